@@ -1,0 +1,55 @@
+// A cut is one slice through an antenna's pattern: its strength at each angle in one plane.
+import ./units { Decibels, Degrees, Direction, direction, full_turn }
+
+// This is far beyond any measurement, and keeps the arithmetic from overflowing.
+pub type Strength = Decibels where -1_000_000 <= it <= 1_000_000
+
+// A strength relative to the cut's peak.
+pub type Level = Decibels where -2_000_000 <= it <= 0
+
+pub data Reading { angle: Degrees, strength: Strength }
+pub data Sample { angle: Degrees, level: Level }
+
+// The angles rise through less than one turn, and may pass 360. If only an arc was measured, they
+// run from one end of it to the other.
+pub type Cut { pub readonly samples: List<Sample>, pub readonly is_full_circle: Bool }
+
+// Takes the readings in any order. Returns none if they point in fewer than three directions.
+pub fn Cut.from_readings(readings: [Reading]) -> Cut? {
+  merged = one_for_each_direction(readings)
+  if merged.size < 3 { return none }
+  peak = try merged.map(reading => reading.strength).max()
+  samples = merged.map(reading => Sample { angle: reading.angle, level: reading.strength - peak })
+  start = arc_start(samples) else return Cut { samples, is_full_circle: true }
+  next_turn = samples[..start].map(sample => Sample { ..sample, angle: sample.angle + full_turn })
+  Cut { samples: samples[start..] + next_turn, is_full_circle: false }
+}
+
+// A turntable often measures both 0 and 360 degrees, and gets slightly different answers, so the
+// readings for one direction are averaged.
+fn one_for_each_direction(readings: [Reading]) -> List<Reading> {
+  sorted = readings
+    .map(reading => Reading { ..reading, angle: direction(reading.angle) })
+    .sorted_by(reading => reading.angle)
+  var merged = List<Reading>()
+  for same in sorted.chunks_by(reading => reading.angle) {
+    total = same.sum(reading => i128(reading.strength.units))
+    strength = Decibels.units(Int(total / same.size))
+    merged.push(Reading { angle: same[0].angle, strength })
+  }
+
+  merged
+}
+
+// Finds the sample that follows an unmeasured part of the circle, if there is one. Joining the ends
+// of a cut from -90 to 90 degrees would invent a back for the antenna.
+fn arc_start(samples: [Sample]) -> Size? {
+  count = samples.size
+  steps = List.filled_by(count, at => {
+    direction(samples[at].angle - samples[(at + count - 1) % count].angle)
+  })
+
+  widest = try steps.find_max_by(step => step)
+  stands_alone = steps.count(step => step * 2 > steps[widest]) == 1
+  if steps[widest] > 90 and stands_alone { widest } else { none }
+}

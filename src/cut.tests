@@ -1,0 +1,47 @@
+import ./helpers { cut_of }
+
+fn Cut.pairs(self) -> List<(Degrees, Decibels)> { @samples.map(each => (each.angle, each.level)) }
+
+test "readings are sorted by direction, and made relative to the peak" {
+  cut = cut_of([(-90, 2), (180, -8), (0, 17), (450, 3)])
+  expect cut.pairs() == [(0, 0), (90, -14), (180, -25), (270, -15)]
+  expect cut.is_full_circle
+}
+
+test "the readings at 0 and 360 degrees are averaged" {
+  cut = cut_of([(0, -1), (120, 0), (240, -9), (360, -2)])
+  expect cut.pairs() == [(0, -1.5), (120, 0), (240, -9)]
+}
+
+test "half a circle stays open, and runs from one end to the other" {
+  cut = cut_of([(-90, -20), (-45, -9), (0, 0), (45, -8), (90, -30)])
+  expect cut.pairs() == [(270, -20), (315, -9), (360, 0), (405, -8), (450, -30)]
+  expect not cut.is_full_circle
+}
+
+test "a circle that's only coarse at the back is still a circle" {
+  expect cut_of([(0, 0), (30, -3), (60, -9), (180, -20), (300, -9), (330, -3)]).is_full_circle
+  expect cut_of([
+    (0, 0),
+    (90, -3),
+    (135, -9),
+    (180, -9),
+    (225, -9),
+    (270, -9),
+    (315, -3),
+  ]).is_full_circle
+}
+
+test "two directions aren't a cut" {
+  angles: List<Degrees> = [0, 180, 360]
+  expect Cut.from_readings(angles.map(angle => Reading { angle, strength: 0 })) is none
+}
+
+test "any cut rises through less than a turn, and peaks at 0 dB" (readings: List<Reading>) {
+  cut = Cut.from_readings(readings) else return
+  for at in 1..cut.samples.size {
+    expect cut.samples[at - 1].angle < cut.samples[at].angle < cut.samples[0].angle + 360
+  }
+
+  expect cut.samples.any(sample => sample.level == 0)
+}
