@@ -1,0 +1,96 @@
+// Reads a pattern file, in the plain format or as an MSI (Planet) file. README.md describes both.
+import ./cut { Cut, Reading, Strength }
+import ./units { Decibels, Degrees, read_number }
+
+const separators = ascii_set(" \t,;")
+
+pub type Plane = horizontal | vertical
+pub data Pattern { name: Text?, horizontal: Cut, vertical: Cut }
+
+pub table Problem  | message: Str {
+  no_heading       | "expected the heading \"horizontal\" or \"vertical\" before the readings"
+  bad_heading      | "a heading can only be followed by a count of its readings"
+  repeated_heading | "this cut has already been given"
+  bad_reading      | "expected an angle in degrees and a strength in dB"
+  out_of_range     | "a strength has to be within 1,000,000 dB of zero"
+  negative_loss    | "a heading with a count is followed by losses, which can't be negative; for strengths, remove the count"
+  repeated_angle   | "this angle has already been given another strength"
+  wrong_count      | "this heading's count isn't the number of readings that follow it"
+  too_few          | "this cut needs readings in at least three directions"
+}
+
+pub type Invalid = line(Int, Problem) | missing(Plane)
+
+pub fn Invalid.message(self) -> Text {
+  match self {
+    :line(number, problem) => "line {number}: {problem.message}"
+    :missing(plane) => "there's no {plane.name} cut"
+  }
+}
+
+// The lines from one heading to the next. Only an MSI file's headings give a count.
+type Section {
+  plane: Plane,
+  line_number: Int,
+  stated_count: Int?,
+  count: Int = 0,
+  strengths: Map<Degrees, Strength> = Map(),
+}
+
+pub fn parse(text: Str) -> Pattern {
+  var name: Text? = none, sections = List<Section>()
+  for index, line in text.trim_prefix("\u{feff}").lines() {
+    line_number = index + 1
+    fields = line.cut('#').0.split_in(separators).filter(field => not field.is_empty())
+    first = fields.first() else continue
+    keyword = first.lower_ascii()
+    {
+      if Plane.from_name(keyword) is some(plane) {
+        if sections.any(section => section.plane == plane) { fail Problem.repeated_heading }
+        sections.push(Section { plane, line_number, stated_count: stated_count(fields[1..]) })
+      } else if not sections.is_empty() {
+        sections[sections.size - 1].add(fields)
+      } else if first.to_float() is not none {
+        fail Problem.no_heading
+      } else if keyword == "name" {
+        name = line.cut_text(first).1.map(rest => Text(rest.trim()))
+      }
+    } catch problem {
+      fail Invalid.line(line_number, problem)
+    }
+  }
+
+  Pattern { name, horizontal: cut_in(sections, :horizontal), vertical: cut_in(sections, :vertical) }
+}
+
+fn stated_count(fields: [Str]) -> Int? {
+  match fields {
+    [] => none
+    [count] => count.to_int() else fail Problem.bad_heading
+    else => fail Problem.bad_heading
+  }
+}
+
+fn Section.add(edit self, fields: [Str]) {
+  [angle_text, value_text] = fields else fail Problem.bad_reading
+  angle = read_number<Degrees>(angle_text) else fail Problem.bad_reading
+  number = read_number<Decibels>(value_text) else fail Problem.bad_reading
+  value = Strength.of(number) else fail Problem.out_of_range
+
+  // Strengths that were taken for losses would turn the pattern inside out.
+  is_loss = @stated_count is not none
+  if is_loss and value < 0 { fail Problem.negative_loss }
+  strength = if is_loss { -value } else { value }
+  if @strengths.get_or_insert(angle, strength) != strength { fail Problem.repeated_angle }
+  @count += 1
+}
+
+fn cut_in(sections: [Section], plane: Plane) -> Cut {
+  section = sections.first_where(each => each.plane == plane) else fail Invalid.missing(plane)
+  if section.stated_count is some(stated) and stated != section.count {
+    fail Invalid.line(section.line_number, :wrong_count)
+  }
+
+  readings = section.strengths.map((angle, strength) => Reading { angle, strength })
+  Cut.from_readings(readings) else fail Invalid.line(section.line_number, :too_few)
+}

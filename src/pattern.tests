@@ -1,0 +1,66 @@
+import ./helpers { cut_of }
+
+const horizontal = "horizontal\n0 17\n120 2\n240 -3\n"
+const vertical = "vertical\n0 0\n120 -20\n240 -30\n"
+
+const expected = Pattern {
+  name: none,
+  horizontal: cut_of([(0, 0), (120, -15), (240, -20)]),
+  vertical: cut_of([(0, 0), (120, -20), (240, -30)]),
+}
+
+test "the cuts may come in either order" {
+  expect parse(horizontal + vertical) == expected
+  expect parse(vertical + horizontal) == expected
+}
+
+test "comments, commas, capitals, CR LF and a byte-order mark are accepted" {
+  text = "\u{feff}Horizontal,\r\n# in dBi\r\n\r\n0,17 # peak\r\n 120;\t2\r\n-120, -3e0\r\n"
+  expect parse(text + vertical) == expected
+}
+
+test "an MSI file's values are losses, and its other headers are skipped" {
+  text = """
+    NAME Panel #2, 65°
+    FREQUENCY 1800
+    GAIN 17 dBi
+    HORIZONTAL 3
+    0 0.00
+    120 15.00
+    240 20.00
+    VERTICAL 3
+    0 -0.00
+    120 20.00
+    240 30.00
+    """
+  expect parse(text) == Pattern { ..expected, name: "Panel #2, 65°" }
+}
+
+test "a reading may be repeated, but not contradicted" {
+  expect parse(horizontal + "120 2.0\n" + vertical) == expected
+  expect parse(horizontal + "120 3\n" + vertical) fails :line(5, :repeated_angle)
+}
+
+test "a damaged reading is refused with its line" {
+  reading = each("10", "10 1 2", "ten 1", "10 nan", "10 -inf", "1e99 0", "10 0,25", "name x")
+  expect parse("{horizontal}{reading}\n{vertical}") fails :line(5, :bad_reading)
+}
+
+test "a file with the wrong shape is refused" {
+  expect parse("") fails :missing(:horizontal)
+  expect parse(horizontal) fails :missing(:vertical)
+  expect parse("0 1\n" + horizontal) fails :line(1, :no_heading)
+  expect parse("horizontal cut\n") fails :line(1, :bad_heading)
+  expect parse(horizontal + horizontal) fails :line(5, :repeated_heading)
+  expect parse(horizontal + "10 1000001\n") fails :line(5, :out_of_range)
+  expect parse(horizontal + "vertical\n0 0\n90 -3\n") fails :line(5, :too_few)
+  expect parse(horizontal + "vertical 3\n0 0\n90 -3\n") fails :line(7, :negative_loss)
+  expect parse(horizontal + "vertical 4\n0 0\n90 3\n180 9\n") fails :line(5, :wrong_count)
+}
+
+test "a damaged file never causes a panic" (position: u16, new_byte: u8?) {
+  var input = copy "name x\nhorizontal 3\n0 0\n120 1e1\n240 3\n{vertical}".bytes
+  at = Int(position) % input.size
+  if new_byte is some(byte) { input[at] = byte } else { input.truncate(at) }
+  _ = parse(input.utf8_lossy()) catch _ { return }
+}
