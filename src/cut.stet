@@ -1,5 +1,5 @@
 // A cut is one slice through an antenna's pattern: its strength at each angle in one plane.
-import ./units { Decibels, Degrees, Direction, direction, full_turn }
+import ./units { Decibels, Degrees, direction, full_turn, signed }
 
 // This is far beyond any measurement, and keeps the arithmetic from overflowing.
 pub type Strength = Decibels where -1_000_000 <= it <= 1_000_000
@@ -21,8 +21,7 @@ pub fn Cut.from_readings(readings: [Reading]) -> Cut? {
   peak = try merged.map(reading => reading.strength).max()
   samples = merged.map(reading => Sample { angle: reading.angle, level: reading.strength - peak })
   start = arc_start(samples) else return Cut { samples, is_full_circle: true }
-  next_turn = samples[..start].map(sample => Sample { ..sample, angle: sample.angle + full_turn })
-  Cut { samples: samples[start..] + next_turn, is_full_circle: false }
+  Cut { samples: samples[start..] + turned(samples[..start], full_turn), is_full_circle: false }
 }
 
 // A turntable often measures both 0 and 360 degrees, and gets slightly different answers, so the
@@ -52,4 +51,28 @@ fn arc_start(samples: [Sample]) -> Size? {
   widest = try steps.find_max_by(step => step)
   stands_alone = steps.count(step => step * 2 > steps[widest]) == 1
   if steps[widest] > 90 and stands_alone { widest } else { none }
+}
+
+// The position of the strongest sample. Of several, it's the one that's nearest to 0 degrees, so
+// that a dipole's main beam is its front.
+pub fn Cut.peak(self) -> Size {
+  @samples.find_min_by(
+    sample => (-sample.level, signed(sample.angle).abs(), direction(sample.angle))
+  ) else panic("a cut has samples")
+}
+
+// The samples from `start` on, as far as the end of an arc, or round a circle and back to `start`.
+// Their angles carry on through 360 degrees, so a walk has no seam at zero.
+pub fn Cut.walk_forward(self, start: Size) -> List<Sample> {
+  if not @is_full_circle { return @samples[start..] }
+  @samples[start..] + turned(@samples[..start + 1], full_turn)
+}
+
+pub fn Cut.walk_backward(self, start: Size) -> List<Sample> {
+  if not @is_full_circle { return @samples[..start + 1].reversed() }
+  (turned(@samples[start..], -full_turn) + @samples[..start + 1]).reversed()
+}
+
+fn turned(samples: [Sample], by: Degrees) -> List<Sample> {
+  samples.map(sample => Sample { ..sample, angle: sample.angle + by })
 }

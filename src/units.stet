@@ -18,8 +18,15 @@ pub fn direction(angle: Degrees) -> Direction {
   Degrees.units(angle.units.floor_mod(full_turn.units))
 }
 
+// The same direction, as an angle above -180 and up to 180.
+pub fn signed(angle: Degrees) -> Degrees {
+  forward = direction(angle)
+  if forward > half_turn { forward - full_turn } else { forward }
+}
+
 expect read_number<Degrees>("-1.5e1") == -15
 expect read_number<Degrees>("0.30000000000000004") == 0.3
 expect read_number<Degrees>(each("", "nan", "-inf", "1e300", "3 dB")) is none
 expect direction(each(-370, -10, 350, 710)) == 350
 expect direction(360) == 0
+expect signed(350) == -10 and signed(-180) == 180

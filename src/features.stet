@@ -1,0 +1,87 @@
+// Finds a cut's main beam, its half-power edges, the side lobes and the gaps between them.
+import ./cut { Cut, Level, Sample }
+import ./turns { Depth, Kind, find_turns }
+import ./units { Decibels, Degrees, Direction, direction }
+
+pub const half_power: Level = -3
+
+// The half-power beam runs from `start` toward larger angles, through zero if need be.
+pub data Edges { start: Direction, width: Degrees }
+
+// A beam has no edges unless it falls to half power on both sides.
+pub data Beam { direction: Direction, edges: Edges? }
+
+// A side lobe or a gap. Each kind is numbered from 1, going from the main beam toward larger
+// angles.
+pub data Feature { kind: Kind, number: Int, direction: Direction, level: Level }
+
+// A cut whose whole variation is less than the depth is all ripple, and has no beam.
+pub data Findings { beam: Beam?, features: List<Feature>, variation: Decibels }
+
+pub fn find(cut: Cut, depth: Depth) -> Findings {
+  claim (result.beam is not none) == cut.samples.any(sample => sample.level <= -depth)
+
+  weakest = cut.samples.min_by(sample => sample.level) else panic("a cut has samples")
+  variation = -weakest.level
+  if variation < depth { return Findings { beam: none, features: [], variation } }
+
+  // Both walks start at the peak, so zero degrees is no different from any other angle.
+  peak = cut.peak()
+  forward = cut.walk_forward(peak)
+  backward = cut.walk_backward(peak)
+  beam = Beam {
+    direction: middle(end_of_flat(backward), end_of_flat(forward)),
+    edges: half_power_edges(backward, forward),
+  }
+
+  var features = features_along(forward, depth)
+  if not cut.is_full_circle { features.append(features_along(backward, depth).reversed()) }
+  number_each_kind(edit features)
+  Findings { beam, features, variation }
+}
+
+fn features_along(walk: [Sample], depth: Depth) -> List<Feature> {
+  find_turns(walk.map(sample => sample.level), depth).map(turn => Feature {
+    kind: turn.kind,
+    number: 0,
+    direction: middle(walk[turn.at].angle, end_of_flat(walk[turn.at..])),
+    level: walk[turn.at].level,
+  })
+}
+
+fn number_each_kind(edit features: List<Feature>) {
+  var counts = Map<Kind, Int>()
+  for edit feature in features {
+    edit count = counts.get_or_insert(feature.kind, 0)
+    count += 1
+    feature.number = count
+  }
+}
+
+// The last angle at which a walk still has the level that it started with. Rounded readings make
+// flat tops, and a receiver's noise floor makes flat bottoms.
+fn end_of_flat(walk: [Sample]) -> Degrees {
+  size = walk.find_where(sample => sample.level != walk[0].level) else walk.size
+  walk[size - 1].angle
+}
+
+fn middle(a: Degrees, b: Degrees) -> Direction { direction((a + b).div(2, :half_even)) }
+
+fn half_power_edges(backward: [Sample], forward: [Sample]) -> Edges? {
+  start = try half_power_angle(backward)
+  end = try half_power_angle(forward)
+  Edges { start: direction(start), width: end - start }
+}
+
+// Where a walk from the peak first falls to half power, on a straight line in dB between samples.
+fn half_power_angle(walk: [Sample]) -> Degrees? {
+  at = try walk.find_where(sample => sample.level <= half_power)
+  inside = walk[at - 1]
+  outside = walk[at]
+  offset = (outside.angle - inside.angle).mul_div(
+    (inside.level - half_power).units,
+    (inside.level - outside.level).units,
+    :half_even,
+  ) else panic("a part of a step is no larger than the step")
+  inside.angle + offset
+}
