@@ -1,0 +1,86 @@
+// Works out where a tilted antenna's beams and gaps meet level ground.
+//
+// A depression is an angle below the horizon in front of the mast, so 90 degrees is straight down
+// and 180 is the horizon behind. A distance behind the mast is negative.
+import ./features { Beam, Edges, Feature }
+import ./units { Degrees, Meters, direction, full_turn, half_turn }
+
+// The limit keeps the distance of a ray just below the horizon from overflowing.
+pub type Height = Meters where 0 < it <= 100_000, "has to be above 0, and at most 100,000 meters"
+pub type Tilt = Degrees where -90 <= it <= 90
+
+// A stretch of ground inside the half-power beam. A missing end runs on to the horizon.
+pub data Stretch { from: Meters?, to: Meters? }
+
+pub data Landing { feature: Feature, distance: Meters? }
+
+// What one tilt puts on the ground. The upper edge is the one at the smaller angle.
+pub data Footprint {
+  tilt: Tilt,
+  peak: Meters?,
+  upper_edge: Meters?,
+  lower_edge: Meters?,
+  stretches: List<Stretch>,
+  landings: List<Landing>,
+}
+
+spec fn points_below_horizon(depression: Degrees) -> Bool {
+  0 < depression.units.floor_mod(360_000_000) < 180_000_000
+}
+
+pub fn distance(height: Height, depression: Degrees) -> Meters? {
+  claim (result is not none) == points_below_horizon(depression)
+
+  angle = direction(depression)
+  if angle == 0 or angle >= half_turn { return none }
+  radians = F64(angle).to_radians()
+  Meters.from_float(F64(height) * radians.cos() / radians.sin(), :half_even)
+    else panic("the limit on the height keeps a distance in range")
+}
+
+// The depression at which the antenna sees the ground at a distance.
+pub fn depression_to(height: Height, meters: F64) -> Degrees {
+  Degrees.from_float(F64(height).atan2(meters).to_degrees(), :half_even)
+    else panic("an angle is at most half a turn")
+}
+
+pub fn footprint(
+  peak: Degrees,
+  edges: Edges,
+  features: [Feature],
+  height: Height,
+  tilt: Tilt,
+) -> Footprint {
+  // Whatever points at or above the horizon gets no distance, and everything else gets one.
+  claim (result.peak is not none) == points_below_horizon(peak + tilt)
+  claim (result.upper_edge is not none) == points_below_horizon(edges.start + tilt)
+  claim (result.lower_edge is not none) == points_below_horizon(edges.start + edges.width + tilt)
+  claim every landing in result.landings {
+    (landing.distance is not none) == points_below_horizon(landing.feature.direction + tilt)
+  }
+
+  upper = edges.start + tilt
+  Footprint {
+    tilt,
+    peak: distance(height, peak + tilt),
+    upper_edge: distance(height, upper),
+    lower_edge: distance(height, upper + edges.width),
+    stretches: stretches(height, upper, edges.width),
+    landings: features.map(feature => Landing {
+      feature,
+      distance: distance(height, feature.direction + tilt),
+    }),
+  }
+}
+
+// A beam that's wider than half a turn can leave the ground at one horizon and come back at the
+// other, so there may be two stretches.
+fn stretches(height: Height, upper: Degrees, width: Degrees) -> List<Stretch> {
+  starts: [Degrees; 2] = [direction(upper), direction(upper) - full_turn]
+  starts.filter_map(start => {
+    first = max(start, 0)
+    last = min(start + width, half_turn)
+    if first >= last { return none }
+    Stretch { from: distance(height, last), to: distance(height, first) }
+  })
+}

@@ -1,0 +1,51 @@
+// A beam that's 10 degrees wide, and points at the horizon until it's tilted.
+fn tilted(tilt: Tilt) -> Footprint {
+  back_lobe = Feature { kind: :lobe, number: 1, direction: 180, level: -20 }
+  footprint(0, Edges { start: 355, width: 10 }, [back_lobe], 30, tilt)
+}
+
+test "a ray lands in front of the mast, under it or behind it" {
+  expect distance(30, 45) == 30
+  expect distance(30, 5) == 342.902
+  expect distance(30, 365) == 342.902
+  expect distance(30, 90) == 0
+  expect distance(30, 135) == -30
+  expect distance(30, each(0, -0.000001, -5, 180, 270, 360)) is none
+}
+
+test "the flattest rays from the tallest mast have a distance" {
+  expect distance(100_000, 0.000001) is some(ahead) and ahead > 5_729_000_000_000
+  expect distance(100_000, 179.999999) is some(behind) and behind < -5_729_000_000_000
+}
+
+test "a beam below the horizon lights the ground between its edges" {
+  landed = tilted(10)
+  expect (landed.lower_edge, landed.peak, landed.upper_edge) == (111.962, 170.138, 342.902)
+  expect landed.stretches == [Stretch { from: 111.962, to: 342.902 }]
+}
+
+test "an edge exactly at the horizon gets no distance" {
+  expect tilted(5).upper_edge is none
+  expect tilted(5).stretches == [Stretch { from: 170.138, to: none }]
+  expect tilted(-5).lower_edge is none
+  expect tilted(-5).stretches == []
+}
+
+test "the back of the antenna dips as the front rises" {
+  expect tilted(5).landings[0].distance is none
+  expect tilted(-5).landings[0].distance == -342.902
+}
+
+test "a beam that points straight down lights both sides of the mast" {
+  expect tilted(90).stretches == [Stretch { from: -2.625, to: 2.625 }]
+}
+
+test "a very wide beam meets the ground twice" {
+  expect stretches(30, 135, 270)
+    == [Stretch { from: none, to: -30 }, Stretch { from: 30, to: none }]
+}
+
+test "the antenna sees a ray's landing place along that ray" (degrees: u8) {
+  meters = distance(30, Degrees(degrees)) else return
+  expect (depression_to(30, F64(meters)) - Degrees(degrees)).abs() < 0.001
+}
