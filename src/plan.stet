@@ -1,0 +1,75 @@
+// Compares tilts, and picks the one that best covers a range of distances.
+import ./features { Findings }
+import ./ground { Footprint, Height, Stretch, Tilt, depression_to }
+import ./units { Degrees, Meters, signed }
+
+// Distances in front of the mast.
+pub data Range { near: Meters, far: Meters } where 0 <= near < far
+
+pub data Site { height: Height, tilts: List<Tilt>, range: Range? }
+
+// `best` is a position in `footprints`. It's none if there's no range, or no tilt covers any of it.
+pub data Plan { height: Height, range: Range?, footprints: List<Footprint>, best: Size? }
+
+// Returns none if the vertical cut has no half-power beam to put on the ground.
+pub fn make(vertical: Findings, site: Site) -> Plan? {
+  claim if result is some(plan) and site.range is some(range) {
+    plan.range == range and is_best(plan.best, plan.footprints, range)
+  }
+
+  claim (result is not none) == (vertical.beam?.edges is not none)
+  claim if result is some(plan) {
+    plan.footprints.size == site.tilts.size
+      and every at, tilt in site.tilts { plan.footprints[at].tilt == tilt }
+  }
+
+  beam = try vertical.beam
+  edges = try beam.edges
+  footprints = site.tilts.map(tilt => {
+    ground.footprint(beam.direction, edges, vertical.features, site.height, tilt)
+  })
+
+  var best: Size? = none
+  if site.range is some(range) {
+    best = choose(footprints, range, ideal_tilt(beam.direction, site.height, range))
+  }
+
+  Plan { height: site.height, range: site.range, footprints, best }
+}
+
+spec fn is_best(best: Size?, footprints: [Footprint], range: Range) -> Bool {
+  at = best else return every other in footprints { covered(other, range) <= 0 }
+  at < footprints.size
+    and covered(footprints[at], range) > 0
+    and every other in footprints { covered(other, range) <= covered(footprints[at], range) }
+}
+
+// Tilts often tie, by covering the whole range. Then the one nearest to `ideal` wins.
+fn choose(footprints: [Footprint], range: Range, ideal: Degrees) -> Size? {
+  claim is_best(result, footprints, range)
+
+  best = try footprints.find_min_by(footprint => {
+    (-covered(footprint, range), signed(footprint.tilt - ideal).abs(), footprint.tilt)
+  })
+
+  if covered(footprints[best], range) > 0 { best } else { none }
+}
+
+// The tilt that aims the peak at the middle of the range, as it's seen from the antenna.
+fn ideal_tilt(peak: Degrees, height: Height, range: Range) -> Degrees {
+  both_ends = depression_to(height, F64(range.near)) + depression_to(height, F64(range.far))
+  both_ends.div(2, :half_even) - peak
+}
+
+// How much of the range is inside the half-power beam.
+pub fn covered(footprint: Footprint, range: Range) -> Meters {
+  footprint.stretches.sum(stretch => overlap(stretch, range))
+}
+
+fn overlap(stretch: Stretch, range: Range) -> Meters {
+  claim 0 <= result <= range.far - range.near
+
+  from = max(stretch.from else range.near, range.near)
+  to = min(stretch.to else range.far, range.far)
+  if from < to { to - from } else { 0 }
+}

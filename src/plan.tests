@@ -1,0 +1,50 @@
+import ./features { Beam, Edges }
+
+type Angle = Int where 0 <= it < 360
+type Width = Int where 1 <= it <= 360
+type WholeTilt = Int where -90 <= it <= 90
+
+fn plan_for(edges: Edges, tilts: List<Tilt>, range: Range?) -> Plan {
+  findings = Findings { beam: Beam { direction: 0, edges }, features: [], variation: 30 }
+  make(findings, Site { height: 30, tilts, range }) else panic("the beam has edges")
+}
+
+// The beam is 10 degrees wide, and points at the horizon until it's tilted.
+fn best_tilt(tilts: List<Tilt>, range: Range?) -> Tilt? {
+  plan = plan_for(Edges { start: 355, width: 10 }, tilts, range)
+  tilts[try plan.best]
+}
+
+test "the tilt that covers the most meters wins" {
+  expect best_tilt([0, 5, 10, 15], Range { near: 100, far: 350 }) == 10
+  expect best_tilt([0, 5, 10, 15], Range { near: 100, far: 3000 }) == 5
+}
+
+test "of tilts that cover it all, the one aimed at its middle wins, in any order" {
+  range = Range { near: 300, far: 400 }
+  expect best_tilt([2, 5, 8], range) == 5
+  expect best_tilt([8, 2, 5], range) == 5
+}
+
+test "no tilt wins if none reaches the range, or there's no range" {
+  expect best_tilt([-10, 40], Range { near: 300, far: 400 }) is none
+  expect best_tilt([5], none) is none
+}
+
+test "coverage agrees with walking the range and looking up at the mast" (
+  start: Angle,
+  width: Width,
+  tilt: WholeTilt,
+  near: u8,
+) {
+  range = Range { near: Meters(near), far: Meters(near) + 300 }
+  plan = plan_for(Edges { start: Degrees(start), width: Degrees(width) }, [Tilt(tilt)], range)
+  var meters_lit = 0.0
+  for step in 0..300 {
+    depression = (30.0 / (F64(near) + F64(step) + 0.5)).atan().to_degrees()
+    if (depression - F64(start + tilt)).floor_mod(360.0) <= F64(width) { meters_lit += 1.0 }
+  }
+
+  // The walk can be out by half a step at each of the beam's two edges.
+  expect F64(covered(plan.footprints[0], range)).is_near(meters_lit, 1.001)
+}
