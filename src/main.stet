@@ -2,21 +2,10 @@
 import cli
 import io
 import system
+import ./options { Options }
 import ./pattern
 import ./report
 import ./survey { Survey }
-import ./turns { Depth }
-
-// Charts an antenna's beams and gaps.
-data Options {
-  file: cli.File?,   // the pattern; without it, standard input is read
-  out: cli.File?,    // save the result here instead of printing it
-  depth: Depth = 3,  // a rise or a dip smaller than this is a ripple
-}
-
-Options is cli.Cli {
-  file as "FILE", out as "-o --out FILE", depth as "--depth DB"
-}
 
 table Failure | exit_code: u8 {
   bad_pattern | 1
@@ -49,7 +38,12 @@ fn run(options: Options) {
     fail Stop { failure: :bad_pattern, message: e.message() }
   }
 
-  output = report.write(Survey(antenna, options.depth))
+  survey = Survey(antenna, options.depth, options.site()) catch _ {
+    message = "the vertical cut has no half-power beam, so there's nothing to tilt"
+    fail Stop { failure: :bad_pattern, message }
+  }
+
+  output = report.write(survey)
   io.save_or_print(options.out?.path(), add => add(output)) catch e {
     fail Stop { failure: :lost_output, message: "couldn't write the result: {e}" }
   }

@@ -71,3 +71,55 @@ test "a run that fails says why, and changes no file" with scenarios {
     expect read_file("in") == antenna
   })
 }
+
+const tilts = """
+
+  Tilt 2° at a height of 30 m covers 61.8%
+    lower edge    429 m
+    main beam     859 m
+    upper edge    at or above the horizon
+    gap G1        141 m
+    side lobe S1  74.3 m
+    gap G2        1 m behind
+
+  Tilt 4° at a height of 30 m covers 85.7%
+    lower edge    285 m
+    main beam     429 m
+    upper edge    859 m
+    gap G1        120 m
+    side lobe S1  67.4 m
+    gap G2        2.1 m behind
+
+  Best tilt: 4°, which covers 85.7% of 200 to 800 m
+
+  """
+
+test "tilts are compared over a range" with scenarios {
+  with_tool(() => {
+    expect run_command("in --height 30 --tilts 2,4,2 --range 200-800")
+      == CommandResult { stdout: findings + tilts }
+    expect run_command("in --height 30 --tilts -9,-2 --range 200-800").stdout
+      .ends_with("No tilt puts the half-power beam on 200 to 800 m\n")
+    expect not run_command("in --height 30 --tilts 2,4").stdout.contains("covers")
+    expect run_command("in --height 30 --tilts 2 --depth 50")
+      == refusal(1, "the vertical cut has no half-power beam, so there's nothing to tilt")
+  })
+}
+
+test "a site that makes no sense is refused" with scenarios {
+  arguments = each(
+    "--height 30",
+    "--tilts 2",
+    "--range 1-2",
+    "--height 0 --tilts 2",
+    "--height 30 --tilts 91",
+    "--height 30 --tilts 2,,4",
+    "--height 30 --tilts 2 --range 800-200",
+    "--height 30 --tilts 2 --range 200-200",
+    "--height 30 --tilts 2 --range 200",
+  )
+  with_tool(() => {
+    result = run_command("in {arguments}")
+    expect result.exit_code == 2 and result.stdout == ""
+  })
+}

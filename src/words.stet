@@ -1,7 +1,9 @@
 // How numbers and features are written, in the picture and in the text report alike.
 import ./features { Feature, Findings }
+import ./ground { Footprint }
 import ./pattern { Plane }
-import ./units { Decibels, Degrees, direction, signed }
+import ./plan { Plan, Range, covered }
+import ./units { Decibels, Degrees, Meters, direction, signed }
 
 // A horizontal angle is a bearing from 0 to 360. A vertical one is negative above the horizon.
 pub fn angle(plane: Plane, value: Degrees) -> Text {
@@ -52,6 +54,35 @@ pub fn beam_summary(plane: Plane, findings: Findings) -> Text {
   "{main}, half-power width {degrees(edges.width)} ({start} to {end})"
 }
 
+pub fn distance(meters: Meters) -> Text {
+  size = meters.abs()
+  rounded = if size < 100 { to_tenths(size) } else { Meters(size.to_int(:half_even)) }
+  side = if meters < 0 { " behind" } else { "" }
+  "{exact(rounded).with_commas()} m{side}"
+}
+
+pub fn range(wanted: Range) -> Text {
+  "{exact(wanted.near).with_commas()} to {exact(wanted.far).with_commas()} m"
+}
+
+// This rounds down, so that 100% means all of it.
+pub fn coverage(footprint: Footprint, wanted: Range) -> Text {
+  meters = covered(footprint, wanted)
+  tenths = Int(i128(meters.units) * 1000 / (wanted.far - wanted.near).units)
+  if tenths == 0 and meters > 0 { "under 0.1%" } else { "{F64(tenths) / 10.0}%" }
+}
+
+// Returns none if no range was asked for.
+pub fn verdict(plan: Plan) -> Text? {
+  wanted = try plan.range
+  at = plan.best else return "No tilt puts the half-power beam on {range(wanted)}"
+  best = plan.footprints[at]
+  "Best tilt: {exact(best.tilt)}°, which covers {coverage(best, wanted)} of {range(wanted)}"
+}
+
+expect distance(42.26) == "42.3 m"
+expect distance(1718.7) == "1,719 m"
+expect distance(-30) == "30 m behind"
 expect angle(:horizontal, 359.96) == "0°"
 expect angle(:horizontal, 352.34) == "352.3°"
 expect angle(:vertical, 352.34) == "-7.7°"

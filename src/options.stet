@@ -1,0 +1,67 @@
+// The command line. The comments on Options are its help.
+import cli
+import ./ground { Height, Tilt }
+import ./plan { Range, Site }
+import ./turns { Depth }
+import ./units { Degrees, Meters, read_number }
+
+// Charts an antenna's beams and gaps, and where they land as it's tilted.
+pub data Options {
+  file: cli.File?,      // the pattern; without it, standard input is read
+  out: cli.File?,       // save the result here instead of printing it
+  depth: Depth = 3,     // a rise or a dip smaller than this is a ripple
+  height: Height?,      // the antenna's height above the ground
+  tilts: TiltList?,     // the tilts to compare, positive downward, such as 0,2,4,6
+  range: RangeOption?,  // the distances to cover, such as 200-800
+}
+  where (height is none) == (tilts is none), "--height and --tilts go together",
+    range is none or tilts is not none, "--range needs --height and --tilts"
+
+pub Options is cli.Cli {
+  file as "FILE",
+  out as "-o --out FILE",
+  depth as "--depth DB",
+  height as "--height METERS",
+  tilts as "--tilts DEGREES",
+  range as "--range METERS"
+}
+
+pub fn Options.site(self) -> Site? {
+  Site { height: try @height, tilts: (try @tilts).tilts, range: @range?.range }
+}
+
+pub type TiltList { tilts: List<Tilt> }
+
+pub TiltList is Shown {
+  fn text(self) -> Text { @tilts.map(tilt => "{tilt}").join(",") }
+}
+
+pub TiltList is FromText {
+  misfit = "must be angles from -90 to 90 with commas between them, such as 0,2,4"
+
+  fn read(text: Str) -> TiltList? {
+    var tilts = List<Tilt>()
+    for item in text.split(',') {
+      tilts.push_unique(try Tilt.of(try read_number<Degrees>(item)))
+    }
+
+    TiltList { tilts }
+  }
+}
+
+pub type RangeOption { range: Range }
+
+pub RangeOption is Shown {
+  fn text(self) -> Text { "{@range.near}-{@range.far}" }
+}
+
+pub RangeOption is FromText {
+  misfit = "must be a distance and a larger one, such as 200-800"
+
+  fn read(text: Str) -> RangeOption? {
+    (first, second) = text.cut('-')
+    near = try read_number<Meters>(first)
+    far = try read_number<Meters>(try second)
+    if 0 <= near < far { RangeOption { range: Range { near, far } } } else { none }
+  }
+}
