@@ -76,3 +76,30 @@ pub fn Cut.walk_backward(self, start: Size) -> List<Sample> {
 fn turned(samples: [Sample], by: Degrees) -> List<Sample> {
   samples.map(sample => Sample { ..sample, angle: sample.angle + by })
 }
+
+// The samples in order, with more between them so that no step is over half a degree. A straight
+// line in dB is a curve on a polar grid.
+pub fn Cut.outline(self) -> List<Sample> {
+  walk = @walk_forward(0)
+  var outline: List<Sample> = [walk[0]]
+  for at in 1..walk.size {
+    var angle = walk[at - 1].angle + 0.5
+    while angle < walk[at].angle {
+      outline.push(Sample { angle, level: level_between(walk[at - 1], walk[at], angle) })
+      angle += 0.5
+    }
+
+    outline.push(walk[at])
+  }
+
+  outline
+}
+
+fn level_between(before: Sample, after: Sample, angle: Degrees) -> Level {
+  rise = (after.level - before.level).mul_div(
+    (angle - before.angle).units,
+    (after.angle - before.angle).units,
+    :half_even,
+  ) else panic("a part of a step is no larger than the step")
+  before.level + rise
+}

@@ -45,3 +45,10 @@ test "any cut rises through less than a turn, and peaks at 0 dB" (readings: List
 
   expect cut.samples.any(sample => sample.level == 0)
 }
+
+test "an outline fills in between the samples, and closes a circle" {
+  outline = cut_of([(0, 0), (120, -12), (240, -6)]).outline()
+  expect outline.size == 721
+  expect outline[120] == Sample { angle: 60, level: -6 }
+  expect outline[720] == Sample { angle: 360, level: 0 }
+}

@@ -5,6 +5,7 @@ import system
 import ./options { Options }
 import ./pattern
 import ./report
+import ./sheet
 import ./survey { Survey }
 
 table Failure | exit_code: u8 {
@@ -43,7 +44,7 @@ fn run(options: Options) {
     fail Stop { failure: :bad_pattern, message }
   }
 
-  output = report.write(survey)
+  output = if options.text { report.write(survey) } else { sheet.draw(survey, options.scale) }
   io.save_or_print(options.out?.path(), add => add(output)) catch e {
     fail Stop { failure: :lost_output, message: "couldn't write the result: {e}" }
   }

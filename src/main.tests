@@ -46,17 +46,17 @@ fn refusal(exit_code: u8, message: Str) -> CommandResult {
 
 test "the findings are printed or saved" with scenarios {
   with_tool(() => {
-    expect run_command("in") == CommandResult { stdout: findings }
-    expect run_command("", input: antenna) == CommandResult { stdout: findings }
-    expect run_command("in -o out") == CommandResult {}
+    expect run_command("in --text") == CommandResult { stdout: findings }
+    expect run_command("--text", input: antenna) == CommandResult { stdout: findings }
+    expect run_command("in --text -o out") == CommandResult {}
     expect read_file("out") == findings
   })
 }
 
 test "the depth decides what's a ripple" with scenarios {
   with_tool(() => {
-    expect run_command("in --depth 1").stdout.contains("side lobe S2  180°  -38 dB")
-    expect run_command("in --depth 31").stdout.contains("No lobes: even to within 30 dB")
+    expect run_command("in --text --depth 1").stdout.contains("side lobe S2  180°  -38 dB")
+    expect run_command("in --text --depth 31").stdout.contains("No lobes: even to within 30 dB")
     expect run_command("in --depth 0").exit_code == 2
   })
 }
@@ -96,12 +96,12 @@ const tilts = """
 
 test "tilts are compared over a range" with scenarios {
   with_tool(() => {
-    expect run_command("in --height 30 --tilts 2,4,2 --range 200-800")
+    expect run_command("in --text --height 30 --tilts 2,4,2 --range 200-800")
       == CommandResult { stdout: findings + tilts }
-    expect run_command("in --height 30 --tilts -9,-2 --range 200-800").stdout
+    expect run_command("in --text --height 30 --tilts -9,-2 --range 200-800").stdout
       .ends_with("No tilt puts the half-power beam on 200 to 800 m\n")
-    expect not run_command("in --height 30 --tilts 2,4").stdout.contains("covers")
-    expect run_command("in --height 30 --tilts 2 --depth 50")
+    expect not run_command("in --text --height 30 --tilts 2,4").stdout.contains("covers")
+    expect run_command("in --text --height 30 --tilts 2 --depth 50")
       == refusal(1, "the vertical cut has no half-power beam, so there's nothing to tilt")
   })
 }
@@ -121,5 +121,15 @@ test "a site that makes no sense is refused" with scenarios {
   with_tool(() => {
     result = run_command("in {arguments}")
     expect result.exit_code == 2 and result.stdout == ""
+  })
+}
+
+test "the picture is SVG, with the antenna's name escaped and the scale that was asked for"
+    with scenarios {
+  with_tool(() => {
+    picture = run_command("in --scale 25").stdout
+    expect picture.starts_with("<svg xmlns=") and picture.ends_with("</svg>\n")
+    expect picture.contains("<title>Test &lt;panel&gt; &amp; co</title>")
+    expect picture.contains("down to -25 dB at the center")
   })
 }

@@ -2,6 +2,7 @@
 import cli
 import ./ground { Height, Tilt }
 import ./plan { Range, Site }
+import ./scale { Scale }
 import ./turns { Depth }
 import ./units { Degrees, Meters, read_number }
 
@@ -9,6 +10,8 @@ import ./units { Degrees, Meters, read_number }
 pub data Options {
   file: cli.File?,      // the pattern; without it, standard input is read
   out: cli.File?,       // save the result here instead of printing it
+  text: Bool,           // write the findings as text instead of SVG
+  scale: Scale = 40,    // the decibels from a chart's rim to its center
   depth: Depth = 3,     // a rise or a dip smaller than this is a ripple
   height: Height?,      // the antenna's height above the ground
   tilts: TiltList?,     // the tilts to compare, positive downward, such as 0,2,4,6
@@ -20,6 +23,7 @@ pub data Options {
 pub Options is cli.Cli {
   file as "FILE",
   out as "-o --out FILE",
+  scale as "--scale DB",
   depth as "--depth DB",
   height as "--height METERS",
   tilts as "--tilts DEGREES",

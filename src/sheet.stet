@@ -1,0 +1,51 @@
+// Lays a survey's charts out as one SVG picture.
+import markup
+import ./polar
+import ./scale { Scale }
+import ./survey { Survey, View }
+import ./svg { Point }
+import ./words
+
+const style: Html = embed "style.html"
+
+const width = 1560.0
+const margin = 40.0
+const header_height = 100.0
+const polar_height = 840.0
+
+pub fn draw(survey: Survey, scale: Scale) -> Text {
+  title = survey.name else "Antenna pattern"
+  key = "Strength in dB below each cut's peak, down to {words.exact(-scale)} dB at the center."
+  body = Html.join([
+    svg.text("title", Point { x: margin, y: 38.0 }, title),
+    svg.text("note", Point { x: margin, y: 68.0 }, key),
+    svg.moved(Point { x: width * 0.25, y: header_height }, panel(survey.horizontal, scale)),
+    svg.moved(Point { x: width * 0.75, y: header_height }, panel(survey.vertical, scale)),
+  ])
+
+  height = header_height + polar_height
+  picture: Html = """
+    <svg xmlns="http://www.w3.org/2000/svg" width="{width}" height="{height}" viewBox="0 0 {width} {height}">
+    <title>{title}</title>
+    {style}<rect width="100%" height="100%" fill="#fff"/>
+    {body}</svg>
+
+    """
+  picture.xml()
+}
+
+// A polar chart under its heading, centered on x = 0.
+fn panel(view: View, scale: Scale) -> Html {
+  viewpoint = match view.plane {
+    :horizontal => "seen from above"
+    :vertical => "seen from the side, with positive angles below the horizon"
+  }
+
+  summary = words.beam_summary(view.plane, view.findings)
+  Html.join([
+    svg.text("heading middle", Point { x: 0.0, y: 10.0 }, words.heading(view.plane)),
+    svg.text("note middle", Point { x: 0.0, y: 31.0 }, viewpoint),
+    svg.text("summary middle", Point { x: 0.0, y: 52.0 }, summary),
+    svg.moved(Point { x: 0.0, y: 450.0 }, polar.draw(view, scale)),
+  ])
+}
