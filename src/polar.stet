@@ -1,21 +1,40 @@
 // Draws one cut on a polar decibel grid, around the point (0, 0).
 import markup
 import ./cut { Level }
+import ./features { Edges, Findings, half_power }
+import ./labels
+import ./marks { Mark }
 import ./pattern { Plane }
 import ./scale { Scale, reach, rings }
 import ./survey { View }
 import ./svg { Point }
-import ./units { Degrees }
+import ./units { Degrees, Direction }
 import ./words
 
 const rim = 220.0
 const center = Point { x: 0.0, y: 0.0 }
+const label_radius = rim + 48.0
+const label_spacing = 3.0  // in degrees, which is a line's height at that radius
+const labels_of_each_kind = 40
 
 type Grid { plane: Plane, scale: Scale }
+type Callout { mark: Mark, direction: Direction, level: Level, text: Text }
 
 pub fn draw(view: View, scale: Scale) -> Html {
   grid = Grid { plane: view.plane, scale }
-  Html.join([grid.lines(), grid.curve(view), grid.numbers()])
+  edges = view.findings.beam?.edges
+  Html.join([
+    grid.lines(),
+    edges.map(found => grid.half_power_wedge(found)) else "",
+    grid.curve(view),
+    grid.draw_callouts(callouts(view.plane, view.findings)),
+    grid.numbers(),
+  ])
+}
+
+// How many of a cut's features there's no room for.
+pub fn count_left_out(findings: Findings) -> Int {
+  findings.features.size - labels.most_important(findings.features, labels_of_each_kind).size
 }
 
 // Angles run clockwise. Zero is at the top when seen from above, and at the right when seen from
@@ -67,4 +86,63 @@ fn Grid.curve(self, view: View) -> Html {
   curve = svg.polyline("curve", points)
   if not view.cut.is_full_circle { points.push(center) }
   Html.join([svg.polygon("area", points), curve])
+}
+
+fn Grid.half_power_wedge(self, edges: Edges) -> Html {
+  steps = 120
+  arc = List.filled_by(steps + 1, step => {
+    @point(F64(edges.start) + F64(edges.width) * F64(step) / F64(steps), @radius(half_power))
+  })
+
+  Html.join([
+    svg.polygon("wedge", arc + [center]),
+    marks.draw(:edge, arc[0]),
+    marks.draw(:edge, arc[steps]),
+  ])
+}
+
+// They're sorted by direction.
+fn callouts(plane: Plane, findings: Findings) -> List<Callout> {
+  beam = findings.beam else return []
+  width = beam.edges.map(edges => ", {words.degrees(edges.width)} wide") else ""
+  main = Callout {
+    mark: :beam,
+    direction: beam.direction,
+    level: 0,
+    text: "Main: {words.angle(plane, beam.direction)}{width}",
+  }
+
+  others = labels.most_important(findings.features, labels_of_each_kind).map(feature => {
+    angle = words.angle(plane, feature.direction)
+    text = "{words.short_name(feature)}: {angle}, {words.decibels(feature.level)}"
+    Callout { mark: marks.of(feature), direction: feature.direction, level: feature.level, text }
+  })
+
+  (others + [main]).sorted_by(callout => callout.direction)
+}
+
+fn Grid.draw_callouts(self, all: [Callout]) -> Html {
+  places = labels.spread_round(all.map(callout => F64(callout.direction)), label_spacing)
+  var leaders: Html = "", labeled_marks: Html = ""
+  for at, callout in all {
+    name = callout.mark.name
+    label_start = @point(places[at], label_radius)
+    leaders.add(svg.polyline("leader {name}", @leader(callout, places[at])))
+    labeled_marks.add(marks.draw(callout.mark, @plot(callout.direction, callout.level)))
+    labeled_marks.add(svg.outward_text(name, label_start, @screen_angle(places[at]), callout.text))
+  }
+
+  Html.join([leaders, labeled_marks])
+}
+
+// A line that goes straight out from a feature to the rim, and then bends round to its label.
+fn Grid.leader(self, callout: Callout, label_angle: F64) -> List<Point> {
+  angle = F64(callout.direction)
+  steps = 12
+  bend = List.filled_by(steps + 1, step => {
+    part = F64(step) / F64(steps)
+    @point(angle + (label_angle - angle) * part, rim + (label_radius - 4.0 - rim) * part)
+  })
+
+  [@plot(callout.direction, callout.level)] + bend
 }

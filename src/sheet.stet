@@ -1,5 +1,6 @@
 // Lays a survey's charts out as one SVG picture.
 import markup
+import ./marks
 import ./polar
 import ./scale { Scale }
 import ./survey { Survey, View }
@@ -8,17 +9,19 @@ import ./words
 
 const style: Html = embed "style.html"
 
-const width = 1560.0
+const width = 1640.0
 const margin = 40.0
 const header_height = 100.0
-const polar_height = 840.0
+const polar_height = 870.0
 
 pub fn draw(survey: Survey, scale: Scale) -> Text {
   title = survey.name else "Antenna pattern"
-  key = "Strength in dB below each cut's peak, down to {words.exact(-scale)} dB at the center."
+  key = "Strength relative to each cut's peak, down to {words.exact(-scale)} dB at the center. "
+    + "Ripples under {words.exact(survey.depth)} dB aren't labeled."
   body = Html.join([
     svg.text("title", Point { x: margin, y: 38.0 }, title),
     svg.text("note", Point { x: margin, y: 68.0 }, key),
+    svg.moved(Point { x: width - 520.0, y: 68.0 }, marks.legend()),
     svg.moved(Point { x: width * 0.25, y: header_height }, panel(survey.horizontal, scale)),
     svg.moved(Point { x: width * 0.75, y: header_height }, panel(survey.vertical, scale)),
   ])
@@ -42,10 +45,12 @@ fn panel(view: View, scale: Scale) -> Html {
   }
 
   summary = words.beam_summary(view.plane, view.findings)
+  left_out = words.left_out(polar.count_left_out(view.findings))
   Html.join([
     svg.text("heading middle", Point { x: 0.0, y: 10.0 }, words.heading(view.plane)),
     svg.text("note middle", Point { x: 0.0, y: 31.0 }, viewpoint),
     svg.text("summary middle", Point { x: 0.0, y: 52.0 }, summary),
-    svg.moved(Point { x: 0.0, y: 450.0 }, polar.draw(view, scale)),
+    svg.moved(Point { x: 0.0, y: 465.0 }, polar.draw(view, scale)),
+    svg.text("note middle", Point { x: 0.0, y: polar_height - 12.0 }, left_out),
   ])
 }

@@ -12,4 +12,14 @@ polyline { fill: none; stroke-linejoin: round }
 .grid { fill: none; stroke: #d9dee4 }
 .area { fill: #2563a8; fill-opacity: .1 }
 .curve { stroke: #1d4e89; stroke-width: 1.6px }
+.wedge { fill: #2563a8; fill-opacity: .2 }
+.mark { stroke: #fff }
+.beam { fill: #1d4e89; font-weight: bold }
+.edge { fill: #1d4e89 }
+.mark.edge { fill: #fff; stroke: #1d4e89; stroke-width: 1.5px }
+.lobe { fill: #b35c00 }
+.gap { fill: #a3216b }
+.leader { fill: none; stroke: #1d4e89; stroke-opacity: .45; stroke-width: .8px }
+.leader.lobe { stroke: #b35c00 }
+.leader.gap { stroke: #a3216b; stroke-dasharray: 2 3 }
 </style>

@@ -30,6 +30,15 @@ pub fn text(class: Str, at: Point, words: Str) -> Html {
   "<text class='{class}' x='{pixels(at.x)}' y='{pixels(at.y)}' dy='.35em'>{words}</text>\n"
 }
 
+// Text that runs outward from `at` in a direction, clockwise from the right. It's turned round
+// where it would be upside down.
+pub fn outward_text(class: Str, at: Point, degrees: F64, words: Str) -> Html {
+  is_leftward = degrees.to_radians().cos() < -1e-9
+  turn = (if is_leftward { degrees + 180.0 } else { degrees }).round_to(2)
+  label = text(if is_leftward { "{class} end" } else { "{class}" }, at, words)
+  "<g transform='rotate({turn} {pixels(at.x)} {pixels(at.y)})'>{label}</g>\n"
+}
+
 pub fn moved(by: Point, shapes: Html) -> Html {
   "<g transform='translate({pixels(by.x)} {pixels(by.y)})'>\n{shapes}</g>\n"
 }

@@ -54,6 +54,11 @@ pub fn beam_summary(plane: Plane, findings: Findings) -> Text {
   "{main}, half-power width {degrees(edges.width)} ({start} to {end})"
 }
 
+pub fn left_out(count: Int) -> Text {
+  if count == 0 { return "" }
+  "No room for {count.with_commas()} of the lesser lobes and gaps. --text lists them all."
+}
+
 pub fn distance(meters: Meters) -> Text {
   size = meters.abs()
   rounded = if size < 100 { to_tenths(size) } else { Meters(size.to_int(:half_even)) }
