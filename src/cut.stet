@@ -103,3 +103,15 @@ fn level_between(before: Sample, after: Sample, angle: Degrees) -> Level {
   ) else panic("a part of a step is no larger than the step")
   before.level + rise
 }
+
+// Returns none in the part of the circle that wasn't measured.
+pub fn Cut.level_at(self, angle: Degrees) -> Level? {
+  first = @samples[0]
+  wanted = first.angle + direction(angle - first.angle)
+  next = @samples.partition_point(sample => sample.angle <= wanted)
+  before = @samples[next - 1]
+  if before.angle == wanted { return before.level }
+  if next < @samples.size { return level_between(before, @samples[next], wanted) }
+  if not @is_full_circle { return none }
+  level_between(before, Sample { ..first, angle: first.angle + full_turn }, wanted)
+}

@@ -52,3 +52,11 @@ test "an outline fills in between the samples, and closes a circle" {
   expect outline[120] == Sample { angle: 60, level: -6 }
   expect outline[720] == Sample { angle: 360, level: 0 }
 }
+
+test "a level is found between samples and across zero, but not outside an arc" {
+  circle = cut_of([(10, 0), (130, -12), (250, -6)])
+  expect circle.level_at(70) == -6 and circle.level_at(-10) == -1
+  arc = cut_of([(-20, -8), (0, 0), (20, -4)])
+  expect arc.level_at(350) == -4 and arc.level_at(20) == -4
+  expect arc.level_at(each(20.1, 180, -20.1)) is none
+}

@@ -1,6 +1,9 @@
 // Lays a survey's charts out as one SVG picture.
 import markup
+import ./cut { Cut }
+import ./ground_chart
 import ./marks
+import ./plan { Plan }
 import ./polar
 import ./scale { Scale }
 import ./survey { Survey, View }
@@ -13,12 +16,13 @@ const width = 1640.0
 const margin = 40.0
 const header_height = 100.0
 const polar_height = 870.0
+const ground_header_height = 84.0
 
 pub fn draw(survey: Survey, scale: Scale) -> Text {
   title = survey.name else "Antenna pattern"
   key = "Strength relative to each cut's peak, down to {words.exact(-scale)} dB at the center. "
     + "Ripples under {words.exact(survey.depth)} dB aren't labeled."
-  body = Html.join([
+  var body = Html.join([
     svg.text("title", Point { x: margin, y: 38.0 }, title),
     svg.text("note", Point { x: margin, y: 68.0 }, key),
     svg.moved(Point { x: width - 520.0, y: 68.0 }, marks.legend()),
@@ -26,7 +30,14 @@ pub fn draw(survey: Survey, scale: Scale) -> Text {
     svg.moved(Point { x: width * 0.75, y: header_height }, panel(survey.vertical, scale)),
   ])
 
-  height = header_height + polar_height
+  var height = header_height + polar_height
+  if survey.plan is some(plan) {
+    body.add(
+      svg.moved(Point { x: margin, y: height }, ground_panel(plan, survey.vertical.cut, scale))
+    )
+    height += ground_header_height + ground_chart.height(plan)
+  }
+
   picture: Html = """
     <svg xmlns="http://www.w3.org/2000/svg" width="{width}" height="{height}" viewBox="0 0 {width} {height}">
     <title>{title}</title>
@@ -52,5 +63,18 @@ fn panel(view: View, scale: Scale) -> Html {
     svg.text("summary middle", Point { x: 0.0, y: 52.0 }, summary),
     svg.moved(Point { x: 0.0, y: 465.0 }, polar.draw(view, scale)),
     svg.text("note middle", Point { x: 0.0, y: polar_height - 12.0 }, left_out),
+  ])
+}
+
+fn ground_panel(plan: Plan, vertical: Cut, scale: Scale) -> Html {
+  heading = "On level ground, from a height of {words.exact(plan.height)} m"
+  key = "The bar is the ground inside the half-power beam. The curve is the antenna's strength "
+    + "toward each point, before any loss over distance. Negative distances are behind the mast."
+  chart = ground_chart.draw(plan, vertical, scale, width - 2.0 * margin)
+  Html.join([
+    svg.text("heading", Point { x: 0.0, y: 16.0 }, heading),
+    svg.text("note", Point { x: 0.0, y: 40.0 }, key),
+    svg.text("verdict", Point { x: 0.0, y: 65.0 }, words.verdict(plan) else ""),
+    svg.moved(Point { x: 0.0, y: ground_header_height }, chart),
   ])
 }

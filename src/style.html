@@ -22,4 +22,11 @@ polyline { fill: none; stroke-linejoin: round }
 .leader { fill: none; stroke: #1d4e89; stroke-opacity: .45; stroke-width: .8px }
 .leader.lobe { stroke: #b35c00 }
 .leader.gap { stroke: #a3216b; stroke-dasharray: 2 3 }
+.ground { stroke: #52606d; stroke-width: 1.2px }
+.mast { fill: #52606d; fill-opacity: .7 }
+.profile { stroke: #1d4e89; stroke-opacity: .7 }
+.band { fill: #2f9e6b; fill-opacity: .12; stroke: #2f9e6b; stroke-opacity: .6; stroke-dasharray: 5 3 }
+.wanted { font-size: 13px; font-weight: bold; fill: #1c7049 }
+.best { fill: #fff8dc; stroke: #dba400; stroke-width: 3px }
+.verdict { font-size: 15px; font-weight: bold; fill: #7a5b00 }
 </style>

@@ -25,6 +25,13 @@ pub fn circle(class: Str, center: Point, radius: F64) -> Html {
   "<circle class='{class}' cx='{pixels(center.x)}' cy='{pixels(center.y)}' r='{pixels(radius)}'/>\n"
 }
 
+pub fn rectangle(class: Str, top_left: Point, bottom_right: Point) -> Html {
+  (x, y) = (pixels(top_left.x), pixels(top_left.y))
+  width = pixels(bottom_right.x - top_left.x)
+  height = pixels(bottom_right.y - top_left.y)
+  "<rect class='{class}' x='{x}' y='{y}' width='{width}' height='{height}'/>\n"
+}
+
 // `at` is on the text's middle line. The classes "middle" and "end" align it.
 pub fn text(class: Str, at: Point, words: Str) -> Html {
   "<text class='{class}' x='{pixels(at.x)}' y='{pixels(at.y)}' dy='.35em'>{words}</text>\n"

@@ -60,10 +60,12 @@ pub fn left_out(count: Int) -> Text {
 }
 
 pub fn distance(meters: Meters) -> Text {
-  size = meters.abs()
-  rounded = if size < 100 { to_tenths(size) } else { Meters(size.to_int(:half_even)) }
-  side = if meters < 0 { " behind" } else { "" }
-  "{exact(rounded).with_commas()} m{side}"
+  if meters < 0 { "{signed_distance(-meters)} behind" } else { signed_distance(meters) }
+}
+
+pub fn signed_distance(meters: Meters) -> Text {
+  rounded = if meters.abs() < 100 { to_tenths(meters) } else { Meters(meters.to_int(:half_even)) }
+  "{exact(rounded).with_commas()} m"
 }
 
 pub fn range(wanted: Range) -> Text {
@@ -87,6 +89,7 @@ pub fn verdict(plan: Plan) -> Text? {
 
 expect distance(42.26) == "42.3 m"
 expect distance(1718.7) == "1,719 m"
+expect signed_distance(-1234) == "-1,234 m"
 expect distance(-30) == "30 m behind"
 expect angle(:horizontal, 359.96) == "0°"
 expect angle(:horizontal, 352.34) == "352.3°"

@@ -1,0 +1,223 @@
+// Draws a row for each tilt, which shows where the vertical cut's features meet the ground.
+import markup
+import ./axis { Axis }
+import ./cut { Cut, Level }
+import ./features { half_power }
+import ./ground { Footprint, Stretch, depression_to }
+import ./labels
+import ./marks { Mark }
+import ./plan { Plan, Range }
+import ./scale { Scale, reach }
+import ./svg { Point }
+import ./units { Degrees, Meters }
+import ./words
+
+// The rows' headings are to the left of x = 0, where the axis starts.
+const heading_width = 150.0
+const axis_height = 44.0
+const row_height = 168.0
+
+// These are measured down from the top of a row.
+const peak_y = 56.0
+const ground_y = 114.0
+
+const label_spacing = 66.0
+const labels_of_each_kind = 16
+
+type Chart { plan: read Plan, cut: read Cut, scale: Scale, axis: Axis }
+
+// A feature that meets the ground.
+type Spot { mark: Mark, name: Text, distance: Meters, level: Level }
+
+pub fn height(plan: Plan) -> F64 { 2.0 * axis_height + F64(plan.footprints.size) * row_height }
+
+pub fn draw(plan: Plan, cut: Cut, scale: Scale, width: F64) -> Html {
+  var distances = plan.footprints.flat_map(each => spots(each).map(spot => spot.distance))
+  if plan.range is some(range) { distances.push(range.far) }
+  chart = Chart { plan, cut, scale, axis: Axis(distances, plan.height, width - heading_width) }
+
+  var shapes: Html = ""
+  if plan.best is some(at) { shapes.add(chart.highlight(at)) }
+  if plan.range is some(range) { shapes.add(chart.band(range)) }
+  shapes.add(chart.grid())
+  for at, footprint in plan.footprints {
+    shapes.add(svg.moved(Point { x: 0.0, y: row_top(at) }, chart.row(footprint, plan.best == at)))
+  }
+
+  svg.moved(Point { x: heading_width, y: 0.0 }, shapes)
+}
+
+fn row_top(at: Int) -> F64 { axis_height + F64(at) * row_height }
+
+fn spots(footprint: Footprint) -> List<Spot> {
+  var found = List<Spot>()
+  if footprint.lower_edge is some(distance) {
+    found.push(Spot { mark: :edge, name: "lower edge", distance, level: half_power })
+  }
+
+  if footprint.peak is some(distance) {
+    found.push(Spot { mark: :beam, name: "Main", distance, level: 0 })
+  }
+
+  if footprint.upper_edge is some(distance) {
+    found.push(Spot { mark: :edge, name: "upper edge", distance, level: half_power })
+  }
+
+  landed = footprint.landings.filter(landing => landing.distance is not none)
+  chosen = labels.most_important(landed.map(landing => landing.feature), labels_of_each_kind)
+  for landing in landed {
+    feature = landing.feature
+    if landing.distance is some(distance) and chosen.has(feature) {
+      name = words.short_name(feature)
+      found.push(Spot { mark: marks.of(feature), name, distance, level: feature.level })
+    }
+  }
+
+  found.sorted_by(spot => spot.distance)
+}
+
+fn Chart.highlight(self, at: Int) -> Html {
+  corner = Point { x: -heading_width, y: row_top(at) }
+  svg.rectangle("best", corner, Point { x: @axis.width, y: row_top(at + 1) })
+}
+
+fn Chart.band(self, range: Range) -> Html {
+  near = Point { x: @axis.x(range.near), y: axis_height }
+  far = Point { x: @axis.x(range.far), y: row_top(@plan.footprints.size) }
+  caption = Point { x: (near.x + far.x) / 2.0, y: 12.0 }
+  Html.join([
+    svg.rectangle("band", near, far),
+    svg.text("wanted middle", caption, "wanted: {words.range(range)}"),
+  ])
+}
+
+fn Chart.grid(self) -> Html {
+  bottom = row_top(@plan.footprints.size)
+  var shapes: Html = ""
+  for meters in @axis.ticks() {
+    x = @axis.x(meters)
+    label = if meters == 0 { "mast" } else { words.signed_distance(meters) }
+    shapes.add(svg.line("grid", Point { x, y: axis_height }, Point { x, y: bottom }))
+    shapes.add(svg.text("tick middle", Point { x, y: axis_height - 11.0 }, label))
+    shapes.add(svg.text("tick middle", Point { x, y: bottom + 12.0 }, label))
+  }
+
+  for at in 0..=@plan.footprints.size {
+    y = row_top(at)
+    shapes.add(svg.line("grid", Point { x: -heading_width, y }, Point { x: @axis.width, y }))
+  }
+
+  shapes
+}
+
+fn Chart.row(self, footprint: Footprint, is_best: Bool) -> Html {
+  all = spots(footprint)
+  Html.join([
+    @heading(footprint, all, is_best),
+    @profile(footprint.tilt, all),
+    svg.line("ground", Point { x: 0.0, y: ground_y }, Point { x: @axis.width, y: ground_y }),
+    Html.join(footprint.stretches.map(stretch => @bar(stretch))),
+    mast(@axis.mast),
+    @lane(all.filter(spot => spot.mark != :gap), label_y: 16.0, leader_y: 39.0),
+    @lane(
+      all.filter(spot => spot.mark == :gap),
+      label_y: ground_y + 26.0,
+      leader_y: ground_y + 18.0,
+    ),
+  ])
+}
+
+fn Chart.heading(self, footprint: Footprint, all: [Spot], is_best: Bool) -> Html {
+  var lines: List<(Text, Text)> = [("heading", "Tilt {words.exact(footprint.tilt)}°")]
+  if is_best { lines.push(("verdict", "Best tilt")) }
+  if @plan.range is some(range) {
+    lines.push(("summary", "covers {words.coverage(footprint, range)}"))
+  }
+
+  if footprint.upper_edge is none or footprint.lower_edge is none {
+    both = footprint.upper_edge is none and footprint.lower_edge is none
+    which = if footprint.upper_edge is none { "upper edge" } else { "lower edge" }
+    lines.push(("tick", "{if both { "both edges" } else { which }} at or"))
+    lines.push(("tick", "above the horizon"))
+  }
+
+  left_out = footprint.landings.count(landing => landing.distance is not none)
+    - all.count(spot => spot.mark is :lobe | :gap)
+  if left_out > 0 {
+    lines.push(("tick", "{left_out.with_commas()} more with --text"))
+  }
+
+  var shapes: Html = "", y = 36.0
+  for (class, text) in lines {
+    shapes.add(svg.text(class, Point { x: 12.0 - heading_width, y }, text))
+    y += if class == "tick" { 14.0 } else { 23.0 }
+  }
+
+  shapes
+}
+
+fn Chart.y(self, level: Level) -> F64 { ground_y - (ground_y - peak_y) * F64(reach(level, @scale)) }
+
+// The pattern's strength toward each point of the ground. It breaks off where nothing was measured.
+fn Chart.profile(self, tilt: Degrees, all: [Spot]) -> Html {
+  steps = 700
+  evenly = List.filled_by(steps + 1, step => @axis.width * F64(step) / F64(steps))
+  points = (evenly + all.map(spot => @axis.x(spot.distance))).sorted_by(x => x).map(x => {
+    angle = depression_to(@plan.height, @axis.meters_at(x)) - tilt
+    @cut.level_at(angle).map(level => Point { x, y: @y(level) })
+  })
+
+  var shapes: Html = ""
+  for run in points.chunks_by(point => point is none) {
+    curve = run.filter_map(point => point)
+    [first, .., last] = curve else continue
+    base = [Point { ..last, y: ground_y }, Point { ..first, y: ground_y }]
+    shapes.add(svg.polygon("area", curve + base))
+    shapes.add(svg.polyline("profile", curve))
+  }
+
+  shapes
+}
+
+// The ground inside the half-power beam. An end that runs on to the horizon is an arrowhead.
+fn Chart.bar(self, stretch: Stretch) -> Html {
+  from = stretch.from.map(meters => @axis.x(meters)) else 14.0
+  to = stretch.to.map(meters => @axis.x(meters)) else @axis.width - 14.0
+  var shapes =
+    svg.rectangle("beam", Point { x: from, y: ground_y - 4.0 }, Point { x: to, y: ground_y + 4.0 })
+  if stretch.from is none { shapes.add(arrowhead(from + 1.0, 0.0)) }
+  if stretch.to is none { shapes.add(arrowhead(to - 1.0, @axis.width)) }
+  shapes
+}
+
+fn arrowhead(base: F64, tip: F64) -> Html {
+  corners = [(base, -9.0), (tip, 0.0), (base, 9.0)]
+  svg.polygon("beam", corners.map(((x, y)) => Point { x, y: ground_y + y }))
+}
+
+fn mast(x: F64) -> Html {
+  corners = [(x - 5.0, ground_y), (x, ground_y - 34.0), (x + 5.0, ground_y)]
+  svg.polygon("mast", corners.map(((across, y)) => Point { x: across, y }))
+}
+
+// Marks some spots, and labels them side by side. Their leaders end at `leader_y`.
+fn Chart.lane(self, lane: [Spot], label_y: F64, leader_y: F64) -> Html {
+  wanted = lane.map(spot => @axis.x(spot.distance))
+  inset = label_spacing / 2.0
+  places = labels.spread(wanted, label_spacing, inset, @axis.width - inset)
+  var shapes: Html = ""
+  for at, spot in lane {
+    name = spot.mark.name
+    on_curve = Point { x: wanted[at], y: @y(spot.level) }
+    knee = Point { ..on_curve, y: if leader_y < ground_y { peak_y - 6.0 } else { ground_y + 6.0 } }
+    x = places[at]
+    foot = Point { ..on_curve, y: ground_y }
+    shapes.add(svg.polyline("leader {name}", [foot, on_curve, knee, Point { x, y: leader_y }]))
+    shapes.add(marks.draw(spot.mark, on_curve))
+    shapes.add(svg.text("{name} middle", Point { x, y: label_y }, spot.name))
+    distance = words.signed_distance(spot.distance)
+    shapes.add(svg.text("{name} middle", Point { x, y: label_y + 14.0 }, distance))
+  }
+
+  shapes
+}

@@ -1,0 +1,50 @@
+import ./ground { Tilt }
+import ./helpers { cut_of }
+import ./plan { Site }
+import ./units { Decibels }
+
+// The beam is 4 degrees wide, with a gap at 10 degrees and a side lobe at 20.
+fn picture(tilts: List<Tilt>, range: Range?) -> Text {
+  cut = cut_of([(-4, -6), (0, 0), (4, -6), (10, -30), (20, -13), (90, -40)])
+  planned = plan.make(features.find(cut, 3), Site { height: 30, tilts, range })
+    else panic("the beam has edges")
+  draw(planned, cut, 40, 1560.0).into_text()
+}
+
+test "each feature is labeled with its distance" {
+  label = each(
+    "lower edge",
+    "285 m",
+    "Main",
+    "429 m",
+    "upper edge",
+    "859 m",
+    "G1",
+    "120 m",
+    "S1",
+    "67.4 m",
+  )
+  expect picture([4], none).contains(">{label}</text>")
+}
+
+test "an edge at the horizon gets a note in place of a distance" {
+  drawn = picture([2], none)
+  expect drawn.count("class='mark edge'") == 1 and not drawn.contains(">upper edge</text>")
+  expect drawn.contains(">upper edge at or</text>")
+  expect picture([-2], none).contains(">both edges at or</text>")
+}
+
+test "only the best tilt's row is highlighted" {
+  drawn = picture([2, 4, 6], Range { near: 200, far: 800 })
+  expect drawn.count("class='best'") == 1 and drawn.count(">Best tilt<") == 1
+  expect drawn.contains("<rect class='best' x='-150' y='{row_top(1)}'")
+  expect drawn.cut_text("Tilt 4°").1?.cut_text("Tilt 6°").0.contains("Best tilt") == true
+  expect not picture([-9, 60], Range { near: 200, far: 800 }).contains("class='best'")
+}
+
+test "a row counts the features that it has no room for" {
+  comb = cut_of(List.filled_by(101, n => (Degrees(n - 2), Decibels(-20 * (n % 2)))))
+  planned = plan.make(features.find(comb, 3), Site { height: 30, tilts: [0], range: none })
+    else panic("the beam has edges")
+  expect draw(planned, comb, 40, 1560.0).text().contains(">{49 + 48 - 32} more with --text<")
+}
