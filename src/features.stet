@@ -1,6 +1,6 @@
 // Finds a cut's main beam, its half-power edges, the side lobes and the gaps between them.
 import ./cut { Cut, Level, Sample }
-import ./turns { Depth, Kind, find_turns }
+import ./turns { Depth, Kind, Turn, find_turns }
 import ./units { Decibels, Degrees, Direction, direction }
 
 pub const half_power: Level = -3
@@ -12,8 +12,8 @@ pub data Edges { start: Direction, width: Degrees }
 pub data Beam { direction: Direction, edges: Edges? }
 
 // A side lobe or a gap. Each kind is numbered from 1, going from the main beam toward larger
-// angles.
-pub data Feature { kind: Kind, number: Int, direction: Direction, level: Level }
+// angles. `nearby_peak` is a lobe's own level, or that of the stronger lobe beside a gap.
+pub data Feature { kind: Kind, number: Int, direction: Direction, level: Level, nearby_peak: Level }
 
 // A cut whose whole variation is less than the depth is all ripple, and has no beam.
 pub data Findings { beam: Beam?, features: List<Feature>, variation: Decibels }
@@ -41,12 +41,21 @@ pub fn find(cut: Cut, depth: Depth) -> Findings {
 }
 
 fn features_along(walk: [Sample], depth: Depth) -> List<Feature> {
-  find_turns(walk.map(sample => sample.level), depth).map(turn => Feature {
-    kind: turn.kind,
+  levels = walk.map(sample => sample.level)
+  turns = find_turns(levels, depth)
+  List.filled_by(turns.size, n => Feature {
+    kind: turns[n].kind,
     number: 0,
-    direction: middle(walk[turn.at].angle, end_of_flat(walk[turn.at..])),
-    level: walk[turn.at].level,
+    direction: middle(walk[turns[n].at].angle, end_of_flat(walk[turns[n].at..])),
+    level: levels[turns[n].at],
+    nearby_peak: nearby_peak(levels, turns, n),
   })
+}
+
+fn nearby_peak(levels: [Level], turns: [Turn], n: Size) -> Level {
+  if turns[n].kind == :lobe { return levels[turns[n].at] }
+  end = turns.get(n + 1)?.to else levels.size
+  levels[turns[n].from..end].max() else panic("a gap has samples on both sides")
 }
 
 fn number_each_kind(edit features: List<Feature>) {

@@ -14,7 +14,7 @@ test "a main beam that straddles zero is one beam, with edges between the sample
   cut = cut_of([(0, -1), (10, -5), (90, -9), (180, -30), (270, -9), (345, -6), (355, 0)])
   expect find(cut, 3) == Findings {
     beam: beam(355, 350, 15),
-    features: [Feature { kind: :gap, number: 1, direction: 180, level: -30 }],
+    features: [Feature { kind: :gap, number: 1, direction: 180, level: -30, nearby_peak: 0 }],
     variation: 30,
   }
 }
@@ -22,10 +22,15 @@ test "a main beam that straddles zero is one beam, with edges between the sample
 test "a side lobe that straddles zero is one lobe, at the middle of its flat top" {
   cut = cut_of([(0, -10), (10, -10), (90, -30), (180, 0), (270, -25), (340, -10)])
   expect find(cut, 3).features == [
-    Feature { kind: :gap, number: 1, direction: 270, level: -25 },
-    Feature { kind: :lobe, number: 1, direction: 355, level: -10 },
-    Feature { kind: :gap, number: 2, direction: 90, level: -30 },
+    Feature { kind: :gap, number: 1, direction: 270, level: -25, nearby_peak: 0 },
+    Feature { kind: :lobe, number: 1, direction: 355, level: -10, nearby_peak: -10 },
+    Feature { kind: :gap, number: 2, direction: 90, level: -30, nearby_peak: 0 },
   ]
+}
+
+test "a gap knows the stronger of the lobes beside it" {
+  cut = cut_of([(0, 0), (60, -30), (120, -20), (180, -40), (240, -10), (300, -30)])
+  expect find(cut, 3).features.map(feature => feature.nearby_peak) == [0, -20, -10, -10, 0]
 }
 
 test "a flat main beam points through its middle" {
@@ -45,9 +50,9 @@ test "a cut that's all ripple has no beam, and a shallow beam has no edges" {
 test "the ends of an arc aren't joined, and aren't lobes or gaps" {
   cut = cut_of([(-90, -40), (-60, -12), (-30, -30), (0, 0), (30, -30), (60, -20), (90, -9)])
   expect find(cut, 3).features == [
-    Feature { kind: :gap, number: 1, direction: 30, level: -30 },
-    Feature { kind: :lobe, number: 1, direction: 300, level: -12 },
-    Feature { kind: :gap, number: 2, direction: 330, level: -30 },
+    Feature { kind: :gap, number: 1, direction: 30, level: -30, nearby_peak: 0 },
+    Feature { kind: :lobe, number: 1, direction: 300, level: -12, nearby_peak: -12 },
+    Feature { kind: :gap, number: 2, direction: 330, level: -30, nearby_peak: 0 },
   ]
   expect beam_of([(0, 0), (10, -9), (20, -20)]) == Beam { direction: 0, edges: none }
 }

@@ -1,6 +1,6 @@
 // A beam that's 10 degrees wide, and points at the horizon until it's tilted.
 fn tilted(tilt: Tilt) -> Footprint {
-  back_lobe = Feature { kind: :lobe, number: 1, direction: 180, level: -20 }
+  back_lobe = Feature { kind: :lobe, number: 1, direction: 180, level: -20, nearby_peak: -20 }
   footprint(0, Edges { start: 355, width: 10 }, [back_lobe], 30, tilt)
 }
 

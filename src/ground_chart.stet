@@ -22,7 +22,7 @@ const peak_y = 56.0
 const ground_y = 114.0
 
 const label_spacing = 66.0
-const labels_of_each_kind = 16
+const labels_of_each_kind = 10
 
 type Chart { plan: read Plan, cut: read Cut, scale: Scale, axis: Axis }
 

@@ -46,5 +46,5 @@ test "a row counts the features that it has no room for" {
   comb = cut_of(List.filled_by(101, n => (Degrees(n - 2), Decibels(-20 * (n % 2)))))
   planned = plan.make(features.find(comb, 3), Site { height: 30, tilts: [0], range: none })
     else panic("the beam has edges")
-  expect draw(planned, comb, 40, 1560.0).text().contains(">{49 + 48 - 32} more with --text<")
+  expect draw(planned, comb, 40, 1560.0).text().contains(">{49 + 48 - 20} more with --text<")
 }

@@ -2,10 +2,11 @@
 import ./features { Feature }
 
 // A noisy pattern can have more features than a chart has room for. This keeps the `room` strongest
-// side lobes and the `room` deepest gaps.
+// side lobes, and the `room` gaps that are beside the strongest lobes.
 pub fn most_important(features: [Feature], room: Size) -> List<Feature> {
-  lobes = features.filter(each => each.kind == :lobe).sorted_by(lobe => -lobe.level)
-  gaps = features.filter(each => each.kind == :gap).sorted_by(gap => gap.level)
+  ranked = features.sorted_by(feature => -feature.nearby_peak)
+  lobes = ranked.filter(feature => feature.kind == :lobe)
+  gaps = ranked.filter(feature => feature.kind == :gap)
   lobes.first_items(room) + gaps.first_items(room)
 }
 

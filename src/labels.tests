@@ -1,5 +1,5 @@
-import ./cut { Level }
-import ./turns { Kind }
+import ./features
+import ./helpers { cut_of }
 
 type Places = List<u8> where it.size <= 30
 
@@ -25,8 +25,9 @@ test "labels round a circle never overlap, even across zero" (wanted: Places, tu
   if places.size > 0 { expect places[0] + 360.0 - places[places.size - 1] > 10.999 }
 }
 
-test "the strongest lobes and the deepest gaps get the room" {
-  found: List<(Kind, Level)> = [(:gap, -30), (:lobe, -20), (:gap, -40), (:lobe, -10), (:gap, -25)]
-  features = found.map(((kind, level)) => Feature { kind, number: 1, direction: 0, level })
-  expect most_important(features, 1).map(feature => feature.level) == [-10, -40]
+test "the strongest lobes and the gaps beside the main beam get the room" {
+  cut = cut_of([(0, 0), (60, -30), (120, -20), (180, -40), (240, -10), (300, -25)])
+  found = features.find(cut, 3).features
+  expect most_important(found, 1).map(feature => feature.direction) == [240, 60]
+  expect most_important(found, 2).map(feature => feature.direction) == [240, 120, 60, 300]
 }
