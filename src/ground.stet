@@ -14,7 +14,7 @@ pub data Stretch { from: Meters?, to: Meters? }
 
 pub data Landing { feature: Feature, distance: Meters? }
 
-// What one tilt puts on the ground. The upper edge is the one at the smaller angle.
+// What one tilt puts on the ground.
 pub data Footprint {
   tilt: Tilt,
   peak: Meters?,
@@ -53,19 +53,19 @@ pub fn footprint(
 ) -> Footprint {
   // Whatever points at or above the horizon gets no distance, and everything else gets one.
   claim (result.peak is not none) == points_below_horizon(peak + tilt)
-  claim (result.upper_edge is not none) == points_below_horizon(edges.start + tilt)
-  claim (result.lower_edge is not none) == points_below_horizon(edges.start + edges.width + tilt)
+  claim (result.upper_edge is not none) == points_below_horizon(upper_and_lower(edges).0 + tilt)
+  claim (result.lower_edge is not none) == points_below_horizon(upper_and_lower(edges).1 + tilt)
   claim every landing in result.landings {
     (landing.distance is not none) == points_below_horizon(landing.feature.direction + tilt)
   }
 
-  upper = edges.start + tilt
+  (upper, lower) = upper_and_lower(edges)
   Footprint {
     tilt,
     peak: distance(height, peak + tilt),
-    upper_edge: distance(height, upper),
-    lower_edge: distance(height, upper + edges.width),
-    stretches: stretches(height, upper, edges.width),
+    upper_edge: distance(height, upper + tilt),
+    lower_edge: distance(height, lower + tilt),
+    stretches: stretches(height, edges.start + tilt, edges.width),
     landings: features.map(feature => Landing {
       feature,
       distance: distance(height, feature.direction + tilt),
@@ -73,10 +73,20 @@ pub fn footprint(
   }
 }
 
+// Angles grow downward in front of the mast, and upward behind it.
+fn upper_and_lower(edges: Edges) -> (Degrees, Degrees) {
+  claim result == (edges.start, edges.start + edges.width)
+    or result == (edges.start + edges.width, edges.start)
+
+  end = edges.start + edges.width
+  faces_backward = 90 < direction((edges.start + end).div(2, :half_even)) < 270
+  if faces_backward { (end, edges.start) } else { (edges.start, end) }
+}
+
 // A beam that's wider than half a turn can leave the ground at one horizon and come back at the
 // other, so there may be two stretches.
-fn stretches(height: Height, upper: Degrees, width: Degrees) -> List<Stretch> {
-  starts: [Degrees; 2] = [direction(upper), direction(upper) - full_turn]
+fn stretches(height: Height, beam_start: Degrees, width: Degrees) -> List<Stretch> {
+  starts: [Degrees; 2] = [direction(beam_start), direction(beam_start) - full_turn]
   starts.filter_map(start => {
     first = max(start, 0)
     last = min(start + width, half_turn)

@@ -40,6 +40,11 @@ test "a beam that points straight down lights both sides of the mast" {
   expect tilted(90).stretches == [Stretch { from: -2.625, to: 2.625 }]
 }
 
+test "a beam that faces backward has its lower edge on the ground, behind the mast" {
+  landed = footprint(180, Edges { start: 175, width: 10 }, [], 30, 0)
+  expect (landed.lower_edge, landed.upper_edge) == (-342.902, none)
+}
+
 test "a very wide beam meets the ground twice" {
   expect stretches(30, 135, 270)
     == [Stretch { from: none, to: -30 }, Stretch { from: 30, to: none }]
