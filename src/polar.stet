@@ -104,7 +104,7 @@ fn Grid.half_power_wedge(self, edges: Edges) -> Html {
 // They're sorted by direction.
 fn callouts(plane: Plane, findings: Findings) -> List<Callout> {
   beam = findings.beam else return []
-  width = beam.edges.map(edges => ", {words.degrees(edges.width)} wide") else ""
+  width = beam.edges.map(edges => ", {words.width(edges.width)} wide") else ""
   main = Callout {
     mark: :beam,
     direction: beam.direction,

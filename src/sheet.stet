@@ -13,6 +13,7 @@ import ./words
 const style: Html = embed "style.html"
 
 const width = 1640.0
+const max_title_bytes = 90
 const margin = 40.0
 const header_height = 100.0
 const polar_height = 870.0
@@ -23,7 +24,7 @@ pub fn draw(survey: Survey, scale: Scale) -> Text {
   key = "Strength relative to each cut's peak, down to {words.exact(-scale)} dB at the center. "
     + "Ripples under {words.exact(survey.depth)} dB aren't labeled."
   var body = Html.join([
-    svg.text("title", Point { x: margin, y: 38.0 }, title),
+    svg.text("title", Point { x: margin, y: 38.0 }, shortened(title)),
     svg.text("note", Point { x: margin, y: 68.0 }, key),
     svg.moved(Point { x: width - 520.0, y: 68.0 }, marks.legend()),
     svg.moved(Point { x: width * 0.25, y: header_height }, panel(survey.horizontal, scale)),
@@ -47,6 +48,13 @@ pub fn draw(survey: Survey, scale: Scale) -> Text {
     """
   picture.xml()
 }
+
+// The whole name is still in the picture's title element.
+fn shortened(title: Str) -> Text {
+  if title.size <= max_title_bytes { title } else { "{title.first_bytes(max_title_bytes)}…" }
+}
+
+expect shortened("é".repeat(60)) == "{"é".repeat(45)}…"
 
 // A polar chart under its heading, centered on x = 0.
 fn panel(view: View, scale: Scale) -> Html {

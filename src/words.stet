@@ -8,20 +8,28 @@ import ./units { Decibels, Degrees, Meters, direction, signed }
 // A horizontal angle is a bearing from 0 to 360. A vertical one is negative above the horizon.
 pub fn angle(plane: Plane, value: Degrees) -> Text {
   rounded = to_tenths(value)
-  degrees(match plane {
+  shown = match plane {
     :horizontal => direction(rounded)
     :vertical => signed(rounded)
-  })
+  }
+
+  "{exact(shown)}°"
 }
 
-pub fn degrees(value: Degrees) -> Text { "{exact(to_tenths(value))}°" }
+// A dish's beam can be far narrower than a degree.
+pub fn width(value: Degrees) -> Text {
+  "{exact(if value < 1 { rounded_to(value, 3) } else { to_tenths(value) })}°"
+}
+
 pub fn decibels(value: Decibels) -> Text { "{exact(to_tenths(value))} dB" }
 
 // For a number that the user gave, which shouldn't come back rounded.
 pub fn exact<D: Decimal>(value: D) -> Text { value.text().without_trailing_zeros() }
 
-fn to_tenths<D: Decimal>(value: D) -> D {
-  value.round(1, :half_even) else panic("no quantity is near the largest decimal")
+fn to_tenths<D: Decimal>(value: D) -> D { rounded_to(value, 1) }
+
+fn rounded_to<D: Decimal>(value: D, places: Int) -> D {
+  value.round(places, :half_even) else panic("no quantity is near the largest decimal")
 }
 
 pub fn short_name(feature: Feature) -> Text {
@@ -51,7 +59,7 @@ pub fn beam_summary(plane: Plane, findings: Findings) -> Text {
   edges = beam.edges else return "{main}, without a half-power edge on both sides"
   start = angle(plane, edges.start)
   end = angle(plane, edges.start + edges.width)
-  "{main}, half-power width {degrees(edges.width)} ({start} to {end})"
+  "{main}, half-power width {width(edges.width)} ({start} to {end})"
 }
 
 pub fn left_out(count: Int) -> Text {
@@ -95,4 +103,5 @@ expect angle(:horizontal, 359.96) == "0°"
 expect angle(:horizontal, 352.34) == "352.3°"
 expect angle(:vertical, 352.34) == "-7.7°"
 expect decibels(-0.04) == "0 dB"
+expect width(0.0412) == "0.041°" and width(65.26) == "65.3°"
 expect decibels(-30) == "-30 dB"
