@@ -31,7 +31,7 @@ pub fn find(cut: Cut, depth: Depth) -> Findings {
   backward = cut.walk_backward(peak)
   beam = Beam {
     direction: middle(end_of_flat(backward), end_of_flat(forward)),
-    edges: half_power_edges(backward, forward),
+    edges: half_power_edges(backward, forward, depth),
   }
 
   var features = features_along(forward, depth)
@@ -76,17 +76,20 @@ fn end_of_flat(walk: [Sample]) -> Degrees {
 
 fn middle(a: Degrees, b: Degrees) -> Direction { direction((a + b).div(2, :half_even)) }
 
-fn half_power_edges(backward: [Sample], forward: [Sample]) -> Edges? {
-  start = try half_power_angle(backward)
-  end = try half_power_angle(forward)
+fn half_power_edges(backward: [Sample], forward: [Sample], depth: Depth) -> Edges? {
+  start = try half_power_angle(backward, depth)
+  end = try half_power_angle(forward, depth)
   Edges { start: direction(start), width: end - start }
 }
 
-// Where a walk from the peak first falls to half power, on a straight line in dB between samples.
-fn half_power_angle(walk: [Sample]) -> Degrees? {
-  at = try walk.find_where(sample => sample.level <= half_power)
-  inside = walk[at - 1]
-  outside = walk[at]
+// Where a walk from the peak falls to half power, on a straight line in dB between samples. A
+// ripple that dips below half power and comes back doesn't end the beam.
+fn half_power_angle(walk: [Sample], depth: Depth) -> Degrees? {
+  beyond = walk.find_where(sample => sample.level <= min(half_power, -depth)) else walk.size
+  at = walk[..beyond].find_last_where(sample => sample.level > half_power)
+    else panic("a walk starts at the peak")
+  inside = walk[at]
+  outside = try walk.get(at + 1)
   offset = (outside.angle - inside.angle).mul_div(
     (inside.level - half_power).units,
     (inside.level - outside.level).units,

@@ -37,6 +37,12 @@ test "a flat main beam points through its middle" {
   expect beam_of([(0, 0), (20, 0), (80, -6), (180, -9), (290, -6), (350, 0)]) == beam(5, 320, 90)
 }
 
+test "a dip below half power only ends the beam if it's no ripple" {
+  cut = cut_of([(0, 0), (8, -4), (20, -1), (30, -5), (90, -9), (180, -20), (270, -9), (350, -3)])
+  expect find(cut, 3).beam == beam(0, 350, 16)
+  expect find(cut, 6).beam == beam(0, 350, 35)
+}
+
 test "of two equal beams, the main one is nearer to zero" {
   expect beam_of([(80, -30), (170, 0), (260, -30), (350, 0)]) == beam(350, 341, 18)
 }
