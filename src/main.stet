@@ -16,26 +16,30 @@ table Failure | exit_code: u8 {
 
 type Stop { failure: Failure, message: Text }
 
-fn read_input(options: Options) -> Text {
-  if options.file is some(file)
-      and options.out is some(out)
-      and io.exists(out.path())
-      and io.is_same_file(file.path(), out.path()) {
+fn read_input(options: Options) -> List<u8> {
+  opened: io.File? = if options.file is some(named) {
+    io.open(named.path())
+  } else {
+    io.open_stdin()
+  }
+
+  file = opened else return io.read_stdin()
+  if options.out is some(out)
+      and io.stat(out.path()) is some(existing)
+      and existing.is_same_file(file.stat()) {
     fail Stop { failure: :bad_request, message: "--out would overwrite the pattern file" }
   }
 
-  reader = io.reader_or_stdin(options.file?.path())
-
-  // Makers' files often have a degree sign in an older encoding, in a header that isn't used.
-  reader.read_all().utf8_lossy()
+  file.reader().read_all()
 }
 
 fn run(options: Options) {
-  text = read_input(options) catch io.Error(e) {
+  input = read_input(options) catch io.Error(e) {
     fail Stop { failure: :bad_request, message: "{e}" }
   }
 
-  antenna = pattern.parse(text) catch e {
+  // Makers' files often have a degree sign in an older encoding, in a header that isn't used.
+  antenna = pattern.parse(input.utf8_lossy()) catch e {
     fail Stop { failure: :bad_pattern, message: e.message() }
   }
 
