@@ -6,16 +6,19 @@ import ./units { Meters }
 const share_behind = 0.4
 const tick_spacing = 64.0
 
+// The pixels beyond the furthest distance at each end, for its label and an arrowhead.
+const end_room = 60.0
+
 // `mast` is the x of the mast's foot, and `unit` is how many pixels a factor of e takes far out.
 pub type Axis { pub readonly width: F64, pub readonly mast: F64, height: F64, unit: F64 }
 
 // Makes an axis from x = 0 to `width`, with every one of the distances well inside it.
 pub fn Axis.new(distances: [Meters], height: Meters, width: F64) -> Axis {
   warped = distances.map(meters => warp(F64(meters) / F64(height))) + [0.0, 2.0]
-  low = (warped.min_by(each => each) else panic("it has the mast")) - 0.15
-  high = (warped.max_by(each => each) else panic("it has the mast")) + 0.4
-  unit = width / (high - low)
-  Axis { width, mast: -low * unit, height: F64(height), unit }
+  low = warped.min_by(each => each) else panic("it has the mast")
+  high = warped.max_by(each => each) else panic("it has the mast")
+  unit = (width - 2.0 * end_room) / (high - low)
+  Axis { width, mast: end_room - low * unit, height: F64(height), unit }
 }
 
 fn warp(heights: F64) -> F64 {

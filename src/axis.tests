@@ -10,7 +10,7 @@ test "every distance is on the axis, in order, and can be read back" (
   axis = Axis(distances, Meters(height) + 1, 1000.0)
   expect distances.map(each => axis.x(each)).is_sorted()
   for distance in distances {
-    expect 0.0 < axis.x(distance) < 1000.0
+    expect 59.9 < axis.x(distance) < 940.1
     expect axis.meters_at(axis.x(distance)).is_near(F64(distance), 0.01)
   }
 }

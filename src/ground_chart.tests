@@ -48,3 +48,10 @@ test "a row counts the features that it has no room for" {
     else panic("the beam has edges")
   expect draw(planned, comb, 40, 1560.0).text().contains(">{49 + 48 - 20} more with --text<")
 }
+
+test "a bar to the horizon has room for its arrowhead, however long the axis is" {
+  cut = cut_of([(0, 0), (-0.000001, 0), (180, 4.632607)])
+  site = Site { height: 0.001, tilts: [0], range: Range { near: 0, far: 1055.361 } }
+  planned = plan.make(features.find(cut, 3), site) else panic("the beam has edges")
+  expect not draw(planned, cut, 1, 1560.0).text().contains("width='-")
+}
