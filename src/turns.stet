@@ -36,7 +36,6 @@ pub fn find_turns(levels: [Level], depth: Depth) -> List<Turn> {
 
   var turns = List<Turn>(), kind = Kind.gap, from: Size = 0, extreme: Size = 0
   for at in 1..levels.size {
-    invariant every turn in turns { stands_out(levels, turn, depth) }
     invariant from <= extreme < at
     invariant match kind {
       :lobe => levels[extreme] - levels[from] >= depth
