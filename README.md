@@ -46,7 +46,7 @@ their values are losses from the peak.
 Proved:
 - Along a list of levels, every side lobe that's found stands the whole depth above the pattern on
   both sides, and every gap lies that far below it. Lobes and gaps alternate. A cut has a main beam
-  exactly when it varies by at least the depth.
+  exactly when one of its levels is at least the depth below 0 dB.
 - A level's distance from a chart's center is never negative or past the rim, and is zero for any
   level below the scale.
 - A beam edge, a peak or a gap gets a ground distance exactly when it points below the horizon.
@@ -57,4 +57,5 @@ Only tested:
   (against a slow search).
 - The angles of the features, the half-power edges, the distances, and each tilt's coverage (against
   a walk along the ground).
-- Reading files and options, protecting the input from `-o`, and all of the drawing and wording.
+- Reading files and options, making levels relative to the peak, protecting the input from `-o`, and
+  all of the drawing and wording.
