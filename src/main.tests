@@ -133,3 +133,54 @@ test "the picture is SVG, with the antenna's name escaped and the scale that was
     expect picture.contains("down to -25 dB at the center")
   })
 }
+
+// Reports on a vertical cut, whose readings have commas between them.
+fn report_on(vertical: Str, site: Str) -> CommandResult {
+  input = "horizontal\n0 0\n120 0\n240 0\nvertical\n{vertical.replace(", ", "\n")}\n"
+  run_command("--text {site}", input: input)
+}
+
+// Its back is 0.1 dB stronger than its front.
+const omni = "-90 -30, -10 -12.1, 2 -0.1, 14 -12.1, 90 -30, 166 -12, 178 0, 190 -12"
+
+const omni_report = """
+  Horizontal
+    No lobes: even to within 0 dB
+
+  Vertical
+    Main beam at 178°, half-power width 6° (175° to -179°)
+    gap G1        -90°   -30 dB
+    side lobe S1    2°  -0.1 dB
+    gap G2         90°   -30 dB
+
+  Tilt 0° at a height of 35 m covers 95.9%
+    lower edge    400 m behind
+    main beam     1,002 m behind
+    upper edge    at or above the horizon
+    side lobe S1  1,002 m
+    gap G2        0 m
+
+  Tilt 2° at a height of 35 m covers 56.4%
+    lower edge    668 m behind
+    main beam     at or above the horizon
+    upper edge    at or above the horizon
+    side lobe S1  501 m
+    gap G2        1.2 m behind
+
+  Tilt 4° at a height of 35 m covers 12.8%
+    lower edge    2,005 m behind
+    main beam     at or above the horizon
+    upper edge    at or above the horizon
+    side lobe S1  333 m
+    gap G2        2.4 m behind
+
+  Best tilt: 0°, which covers 95.9% of 300 to 3,000 m
+
+  """
+
+test "an omni whose main beam is at the back covers the ground in front" with scenarios {
+  with_tool(() => {
+    expect report_on(omni, "--height 35 --tilts 0,2,4 --range 300-3000")
+      == CommandResult { stdout: omni_report }
+  })
+}
