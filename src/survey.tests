@@ -1,0 +1,88 @@
+// These tests go from readings to covered ground, and judge it by the pattern itself.
+import ./cut { Strength }
+import ./ground { Stretch, Tilt }
+import ./helpers { cut_of }
+import ./plan { Range, covered }
+import ./units { Degrees, Meters }
+
+type Drop = Int where 0 <= it <= 8
+type Drops = List<Drop> where it.size <= 8
+type Angle = Int where 0 <= it < 360
+type Extent = Int where 20 <= it <= 360
+type WholeDepth = Int where 1 <= it <= 8
+type WholeTilt = Int where -90 <= it <= 90
+
+// An arc or a circle of readings at whole degrees, with a beam somewhere among them.
+data Antenna { before: Drops, after: Drops, start: Angle, extent: Extent }
+
+fn Antenna.cut(self) -> Cut {
+  drops: List<Drop> = @before + [8, 0, 8] + @after
+  cut_of(List.filled_by(drops.size, at => {
+    (Degrees(@start + @extent * at / drops.size), Strength(-drops[at]))
+  }))
+}
+
+// Returns none if tilting is refused.
+fn plan_for(cut: Cut, depth: Depth, tilts: List<Tilt>, range: Range?) -> Plan? {
+  pattern = Pattern { name: none, horizontal: cut, vertical: cut }
+  survey = Survey(pattern, depth, Site { height: 30, tilts, range }) catch _ { return none }
+  survey.plan
+}
+
+// The rule for one direction, with no thought of beams, lobes or edges.
+fn is_covered(cut: Cut, depth: Depth, angle: Degrees) -> Bool {
+  level = cut.level_at(angle) else return false
+  if level > -3 { return true }
+  whole = angle.to_int(:floor)
+  level > -depth and comes_back(cut, depth, whole, -1) and comes_back(cut, depth, whole + 1, 1)
+}
+
+fn comes_back(cut: Cut, depth: Depth, from: Int, step: Int) -> Bool {
+  for degrees in 0..360 {
+    level = cut.level_at(Degrees(from + step * degrees)) else return false
+    if level > -3 { return true }
+    if level <= -depth { return false }
+  }
+
+  false
+}
+
+fn Stretch.holds(self, meters: F64) -> Bool {
+  (@from.map(from => F64(from) <= meters) else true)
+    and (@to.map(to => meters <= F64(to)) else true)
+}
+
+test "from horizon to horizon, covered ground counts once, and other ground never does" (
+  antenna: Antenna,
+  depth: WholeDepth,
+  tilt: WholeTilt,
+) {
+  cut = antenna.cut()
+  planned = plan_for(cut, Depth(depth), [Tilt(tilt)], none) else return
+  for degrees in 0..180 {
+    // No edge of such an antenna is within 0.02 degrees of this, so rounding can't matter.
+    depression = Degrees(degrees) + 0.47
+    meters = 30.0 / F64(depression).to_radians().tan()
+    times = planned.footprints[0].stretches.count(stretch => stretch.holds(meters))
+    expect times == if is_covered(cut, Depth(depth), depression - Degrees(tilt)) { 1 } else { 0 }
+  }
+}
+
+test "a range's coverage is the meters of it that are covered" (
+  antenna: Antenna,
+  depth: WholeDepth,
+  tilt: WholeTilt,
+  near: u8,
+) {
+  cut = antenna.cut()
+  range = Range { near: Meters(near), far: Meters(near) + 100 }
+  planned = plan_for(cut, Depth(depth), [Tilt(tilt)], range) else return
+  steps = List.filled_by(1000, step => {
+    depression = ground.depression_to(30, F64(near) + (F64(step) + 0.5) / 10.0)
+    is_covered(cut, Depth(depth), depression - Degrees(tilt))
+  })
+
+  // The walk can be out by half a step at each edge, and there's at most one for each reading.
+  walked = F64(steps.count(step => step)) / 10.0
+  expect F64(covered(planned.footprints[0], range)).is_near(walked, 0.051 * F64(cut.samples.size))
+}
