@@ -1,11 +1,11 @@
-// Finds a cut's main beam, its half-power edges, the side lobes and the gaps between them.
+// Finds a cut's main beam, its half-power edges, the side lobes and the gaps between them, and the
+// directions that it covers.
 import ./cut { Cut, Level, Sample }
+import ./runs { find_runs, half_power }
 import ./turns { Depth, Kind, Turn, find_turns }
 import ./units { Decibels, Degrees, Direction, direction }
 
-pub const half_power: Level = -3
-
-// The half-power beam runs from `start` toward larger angles, through zero if need be.
+// A span of directions runs from `start` toward larger angles, through zero if need be.
 pub data Edges { start: Direction, width: Degrees }
 
 // A beam has no edges unless it falls to half power on both sides.
@@ -15,15 +15,21 @@ pub data Beam { direction: Direction, edges: Edges? }
 // angles. `nearby_peak` is a lobe's own level, or that of the stronger lobe beside a gap.
 pub data Feature { kind: Kind, number: Int, direction: Direction, level: Level, nearby_peak: Level }
 
-// A cut whose whole variation is less than the depth is all ripple, and has no beam.
-pub data Findings { beam: Beam?, features: List<Feature>, variation: Decibels }
+// A cut whose whole variation is less than the depth is all ripple, and has no beam. `spans`
+// are all the directions that are covered, in whichever lobe, and they don't overlap.
+pub data Findings { beam: Beam?, features: List<Feature>, spans: List<Edges>, variation: Decibels }
 
 pub fn find(cut: Cut, depth: Depth) -> Findings {
   claim (result.beam is not none) == cut.samples.any(sample => sample.level <= -depth)
 
-  weakest = cut.samples.min_by(sample => sample.level) else panic("a cut has samples")
-  variation = -weakest.level
-  if variation < depth { return Findings { beam: none, features: [], variation } }
+  weakest = cut.samples.find_min_by(sample => sample.level) else panic("a cut has samples")
+  variation = -cut.samples[weakest].level
+
+  // A circle is opened where it's weakest, so that no span is cut in two.
+  spans = spans_along(cut.walk_forward(if cut.is_full_circle { weakest } else { 0 }), depth)
+  if variation < depth {
+    return Findings { beam: none, features: [], spans, variation }
+  }
 
   // Both walks start at the peak, so zero degrees is no different from any other angle.
   peak = cut.peak()
@@ -37,7 +43,7 @@ pub fn find(cut: Cut, depth: Depth) -> Findings {
   var features = features_along(forward, depth)
   if not cut.is_full_circle { features.append(features_along(backward, depth).reversed()) }
   number_each_kind(edit features)
-  Findings { beam, features, variation }
+  Findings { beam, features, spans, variation }
 }
 
 fn features_along(walk: [Sample], depth: Depth) -> List<Feature> {
@@ -82,14 +88,25 @@ fn half_power_edges(backward: [Sample], forward: [Sample], depth: Depth) -> Edge
   Edges { start: direction(start), width: end - start }
 }
 
-// Where a walk from the peak falls to half power, on a straight line in dB between samples. A
-// ripple that dips below half power and comes back doesn't end the beam.
+// Where a walk from the peak falls to half power. A ripple that dips below half power and comes
+// back doesn't end the beam.
 fn half_power_angle(walk: [Sample], depth: Depth) -> Degrees? {
-  beyond = walk.find_where(sample => sample.level <= min(half_power, -depth)) else walk.size
-  at = walk[..beyond].find_last_where(sample => sample.level > half_power)
-    else panic("a walk starts at the peak")
-  inside = walk[at]
-  outside = try walk.get(at + 1)
+  beam = find_runs(walk, depth).first() else panic("a walk starts at the peak")
+  crossing(walk[beam.last], try walk.get(beam.last + 1))
+}
+
+// A span that reaches an end of the walk stops there, since nothing beyond it was measured.
+fn spans_along(walk: [Sample], depth: Depth) -> List<Edges> {
+  find_runs(walk, depth).map(run => {
+    (first, last) = (walk[run.first], walk[run.last])
+    start = walk.get(run.first - 1).map(outside => crossing(first, outside)) else first.angle
+    end = walk.get(run.last + 1).map(outside => crossing(last, outside)) else last.angle
+    Edges { start: direction(start), width: end - start }
+  })
+}
+
+// Where the pattern is at half power, on a straight line in dB between two samples.
+fn crossing(inside: Sample, outside: Sample) -> Degrees {
   offset = (outside.angle - inside.angle).mul_div(
     (inside.level - half_power).units,
     (inside.level - outside.level).units,

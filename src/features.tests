@@ -15,6 +15,7 @@ test "a main beam that straddles zero is one beam, with edges between the sample
   expect find(cut, 3) == Findings {
     beam: beam(355, 350, 15),
     features: [Feature { kind: :gap, number: 1, direction: 180, level: -30, nearby_peak: 0 }],
+    spans: [Edges { start: 350, width: 15 }],
     variation: 30,
   }
 }
@@ -49,7 +50,13 @@ test "of two equal beams, the main one is nearer to zero" {
 
 test "a cut that's all ripple has no beam, and a shallow beam has no edges" {
   cut = cut_of([(0, 0), (90, -2), (180, -1), (270, -2.5)])
-  expect find(cut, 3) == Findings { beam: none, features: [], variation: 2.5 }
+  expect find(cut, 3) == Findings {
+    beam: none,
+    features: [],
+    spans: [Edges { start: 270, width: 360 }],
+    variation: 2.5,
+  }
+
   expect find(cut, 2.5).beam == Beam { direction: 0, edges: none }
 }
 
@@ -80,6 +87,12 @@ fn circle(drops: [Drop], rotation: Int) -> Cut {
   }))
 }
 
+// Spans come in no set order, and one that goes all the way round may start anywhere.
+fn Findings.tidied(self) -> Findings {
+  spans = @spans.map(span => if span.width == 360 { Edges { ..span, start: 0 } } else { span })
+  Findings { ..self, spans: spans.sorted_by(span => span.start) }
+}
+
 test "turning the antenna through zero only turns what's found" (
   drops: List<Drop>,
   rotation: Rotation,
@@ -92,7 +105,8 @@ test "turning the antenna through zero only turns what's found" (
     if edit main.edges is some(edges) { edges.start = direction(edges.start + by) }
   }
 
-  expect find(circle(drops, rotation), 3) == expected
+  for edit span in expected.spans { span.start = direction(span.start + by) }
+  expect find(circle(drops, rotation), 3).tidied() == expected.tidied()
 }
 
 test "round a circle, one gap follows each lobe" (drops: List<Drop>, rotation: Rotation) {

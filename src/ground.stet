@@ -9,7 +9,7 @@ import ./units { Degrees, Meters, direction, full_turn, half_turn }
 pub type Height = Meters where 0 < it <= 100_000, "has to be above 0, and at most 100,000 meters"
 pub type Tilt = Degrees where -90 <= it <= 90
 
-// A stretch of ground inside the half-power beam. A missing end runs on to the horizon.
+// A stretch of covered ground. A missing end runs on to the horizon.
 pub data Stretch { from: Meters?, to: Meters? }
 
 pub data Landing { feature: Feature, distance: Meters? }
@@ -48,6 +48,7 @@ pub fn footprint(
   peak: Degrees,
   edges: Edges,
   features: [Feature],
+  spans: [Edges],
   height: Height,
   tilt: Tilt,
 ) -> Footprint {
@@ -65,7 +66,7 @@ pub fn footprint(
     peak: distance(height, peak + tilt),
     upper_edge: distance(height, upper + tilt),
     lower_edge: distance(height, lower + tilt),
-    stretches: stretches(height, edges.start + tilt, edges.width),
+    stretches: spans.flat_map(span => stretches(height, span.start + tilt, span.width)),
     landings: features.map(feature => Landing {
       feature,
       distance: distance(height, feature.direction + tilt),
@@ -83,10 +84,10 @@ fn upper_and_lower(edges: Edges) -> (Degrees, Degrees) {
   if faces_backward { (end, edges.start) } else { (edges.start, end) }
 }
 
-// A beam that's wider than half a turn can leave the ground at one horizon and come back at the
+// A span that's wider than half a turn can leave the ground at one horizon and come back at the
 // other, so there may be two stretches.
-fn stretches(height: Height, beam_start: Degrees, width: Degrees) -> List<Stretch> {
-  starts: [Degrees; 2] = [direction(beam_start), direction(beam_start) - full_turn]
+fn stretches(height: Height, span_start: Degrees, width: Degrees) -> List<Stretch> {
+  starts: [Degrees; 2] = [direction(span_start), direction(span_start) - full_turn]
   starts.filter_map(start => {
     first = max(start, 0)
     last = min(start + width, half_turn)

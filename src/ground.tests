@@ -1,7 +1,8 @@
 // A beam that's 10 degrees wide, and points at the horizon until it's tilted.
 fn tilted(tilt: Tilt) -> Footprint {
   back_lobe = Feature { kind: :lobe, number: 1, direction: 180, level: -20, nearby_peak: -20 }
-  footprint(0, Edges { start: 355, width: 10 }, [back_lobe], 30, tilt)
+  edges = Edges { start: 355, width: 10 }
+  footprint(0, edges, [back_lobe], [edges], 30, tilt)
 }
 
 test "a ray lands in front of the mast, under it or behind it" {
@@ -41,7 +42,7 @@ test "a beam that points straight down lights both sides of the mast" {
 }
 
 test "a beam that faces backward has its lower edge on the ground, behind the mast" {
-  landed = footprint(180, Edges { start: 175, width: 10 }, [], 30, 0)
+  landed = footprint(180, Edges { start: 175, width: 10 }, [], [], 30, 0)
   expect (landed.lower_edge, landed.upper_edge) == (-342.902, none)
 }
 

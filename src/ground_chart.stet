@@ -2,11 +2,11 @@
 import markup
 import ./axis { Axis }
 import ./cut { Cut, Level }
-import ./features { half_power }
 import ./ground { Footprint, Stretch, depression_to }
 import ./labels
 import ./marks { Mark }
 import ./plan { Plan, Range }
+import ./runs { half_power }
 import ./scale { Scale, reach }
 import ./svg { Point }
 import ./units { Degrees, Meters }
@@ -33,6 +33,11 @@ pub fn height(plan: Plan) -> F64 { 2.0 * axis_height + F64(plan.footprints.size)
 
 pub fn draw(plan: Plan, cut: Cut, scale: Scale, width: F64) -> Html {
   var distances = plan.footprints.flat_map(each => spots(each).map(spot => spot.distance))
+  for footprint in plan.footprints {
+    distances.append(footprint.stretches.filter_map(stretch => stretch.from))
+    distances.append(footprint.stretches.filter_map(stretch => stretch.to))
+  }
+
   if plan.range is some(range) { distances.push(range.far) }
   chart = Chart { plan, cut, scale, axis: Axis(distances, plan.height, width - heading_width) }
 
@@ -179,7 +184,7 @@ fn Chart.profile(self, tilt: Degrees, all: [Spot]) -> Html {
   shapes
 }
 
-// The ground inside the half-power beam. An end that runs on to the horizon is an arrowhead.
+// A stretch of covered ground. An end that runs on to the horizon is an arrowhead.
 fn Chart.bar(self, stretch: Stretch) -> Html {
   from = stretch.from.map(meters => @axis.x(meters)) else 14.0
   to = stretch.to.map(meters => @axis.x(meters)) else @axis.width - 14.0

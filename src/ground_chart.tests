@@ -2,6 +2,7 @@ import ./ground { Tilt }
 import ./helpers { cut_of }
 import ./plan { Site }
 import ./units { Decibels }
+import ./features
 
 // The beam is 4 degrees wide, with a gap at 10 degrees and a side lobe at 20.
 fn picture(tilts: List<Tilt>, range: Range?) -> Text {
@@ -54,4 +55,13 @@ test "a bar to the horizon has room for its arrowhead, however long the axis is"
   site = Site { height: 0.001, tilts: [0], range: Range { near: 0, far: 1055.361 } }
   planned = plan.make(features.find(cut, 3), site) else panic("the beam has edges")
   expect not draw(planned, cut, 1, 1560.0).text().contains("width='-")
+}
+
+test "the axis reaches both ends of a bar that's far from any labeled feature" {
+  // The arc's strong end is no side lobe, and lands between 859 and 1,719 m behind the mast.
+  cut = cut_of([(40, -6), (45, 0), (50, -6), (110, -30), (177, -4), (179, -2)])
+  planned = plan.make(features.find(cut, 3), Site { height: 30, tilts: [0], range: none })
+    else panic("the beam has edges")
+  drawn = draw(planned, cut, 40, 1560.0).into_text()
+  expect drawn.count("<rect class='beam'") == 2 and drawn.contains("<rect class='beam' x='60' ")
 }

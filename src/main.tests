@@ -184,3 +184,68 @@ test "an omni whose main beam is at the back covers the ground in front" with sc
       == CommandResult { stdout: omni_report }
   })
 }
+
+// The lines of a report that give coverage.
+fn coverage_of(vertical: Str, site: Str) -> List<Text> {
+  report = report_on(vertical, site).stdout
+  report.lines()
+    .filter(line => line.contains("covers") or line.starts_with("No tilt"))
+    .map(line => "{line}")
+}
+
+test "the same omni covers much the same when its front is the stronger" with scenarios {
+  swapped = "-90 -30, -10 -12, 2 0, 14 -12, 90 -30, 166 -12.1, 178 -0.1, 190 -12.1"
+  with_tool(() => {
+    expect coverage_of(swapped, "--height 35 --tilts 0,2,4 --range 300-3000") == [
+      "Tilt 0° at a height of 35 m covers 96.2%",
+      "Tilt 2° at a height of 35 m covers 63.1%",
+      "Tilt 4° at a height of 35 m covers 13.6%",
+      "Best tilt: 0°, which covers 96.2% of 300 to 3,000 m",
+    ]
+  })
+}
+
+test "a lobe that only reaches half power covers nothing" with scenarios {
+  weak_front = "-90 -30, -10 -15, 2 -3, 14 -15, 90 -30, 166 -12, 178 0, 190 -12"
+  with_tool(() => {
+    expect coverage_of(weak_front, "--height 35 --tilts 0,2 --range 300-3000") == [
+      "Tilt 0° at a height of 35 m covers 0%",
+      "Tilt 2° at a height of 35 m covers 0%",
+      "No tilt puts the half-power beam on 300 to 3,000 m",
+    ]
+  })
+}
+
+test "a strong side lobe adds to the main beam's coverage" with scenarios {
+  vertical = "-10 -30, -4 -12, 0 0, 4 -12, 8 -1, 12 -12, 40 -30"
+  with_tool(() => {
+    expect coverage_of(vertical, "--height 30 --tilts 0,2,4 --range 130-500") == [
+      "Tilt 0° at a height of 30 m covers 10.7%",
+      "Tilt 2° at a height of 30 m covers 6.8%",
+      "Tilt 4° at a height of 30 m covers 47.2%",
+      "Best tilt: 4°, which covers 47.2% of 130 to 500 m",
+    ]
+  })
+}
+
+test "a dip in a side lobe only breaks its coverage if it's the whole depth down" with scenarios {
+  vertical = "-10 -30, -4 -12, 0 0, 4 -20, 8 -1, 10 -5, 12 -2, 16 -20, 40 -30"
+  (depth, share) = each((3, "23.6%"), (5, "23.6%"), (6, "43.4%"))
+  with_tool(() => {
+    expect coverage_of(vertical, "--height 30 --tilts 0 --range 100-300 --depth {depth}") == [
+      "Tilt 0° at a height of 30 m covers {share}",
+      "Best tilt: 0°, which covers {share} of 100 to 300 m",
+    ]
+  })
+}
+
+test "a strong end of an arc covers ground as far as it was measured" with scenarios {
+  vertical = "-10 -30, -4 -12, 0 0, 4 -12, 10 -7, 20 -2"
+  with_tool(() => {
+    expect coverage_of(vertical, "--height 30 --tilts 0,5 --range 50-150") == [
+      "Tilt 0° at a height of 30 m covers 9.9%",
+      "Tilt 5° at a height of 30 m covers 6.3%",
+      "Best tilt: 0°, which covers 9.9% of 50 to 150 m",
+    ]
+  })
+}

@@ -26,7 +26,7 @@ pub fn make(vertical: Findings, site: Site) -> Plan? {
   beam = try vertical.beam
   edges = try beam.edges
   footprints = site.tilts.map(tilt => {
-    ground.footprint(beam.direction, edges, vertical.features, site.height, tilt)
+    ground.footprint(beam.direction, edges, vertical.features, vertical.spans, site.height, tilt)
   })
 
   var best: Size? = none
@@ -61,7 +61,7 @@ fn ideal_tilt(peak: Degrees, height: Height, range: Range) -> Degrees {
   both_ends.div(2, :half_even) - peak
 }
 
-// How much of the range is inside the half-power beam.
+// How much of the range is covered, by any lobe.
 pub fn covered(footprint: Footprint, range: Range) -> Meters {
   footprint.stretches.sum(stretch => overlap(stretch, range))
 }

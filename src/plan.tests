@@ -5,7 +5,13 @@ type Width = Int where 1 <= it <= 360
 type WholeTilt = Int where -90 <= it <= 90
 
 fn plan_for(edges: Edges, tilts: List<Tilt>, range: Range?) -> Plan {
-  findings = Findings { beam: Beam { direction: 0, edges }, features: [], variation: 30 }
+  findings = Findings {
+    beam: Beam { direction: 0, edges },
+    features: [],
+    spans: [edges],
+    variation: 30,
+  }
+
   make(findings, Site { height: 30, tilts, range }) else panic("the beam has edges")
 }
 

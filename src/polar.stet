@@ -1,10 +1,11 @@
 // Draws one cut on a polar decibel grid, around the point (0, 0).
 import markup
 import ./cut { Level }
-import ./features { Edges, Findings, half_power }
+import ./features { Edges, Findings }
 import ./labels
 import ./marks { Mark }
 import ./pattern { Plane }
+import ./runs { half_power }
 import ./scale { Scale, reach, rings }
 import ./survey { View }
 import ./svg { Point }

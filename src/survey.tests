@@ -86,3 +86,10 @@ test "a range's coverage is the meters of it that are covered" (
   walked = F64(steps.count(step => step)) / 10.0
   expect F64(covered(planned.footprints[0], range)).is_near(walked, 0.051 * F64(cut.samples.size))
 }
+
+test "a pattern that only touches half power between two lobes covers all of a range, once" {
+  cut = cut_of([(-10, -30), (5, 0), (10, -3), (15, -1), (40, -30)])
+  range = Range { near: 120, far: 300 }
+  planned = plan_for(cut, each(1, 3, 6), [0], range) else panic("the beam has edges")
+  expect covered(planned.footprints[0], range) == 180
+}
