@@ -41,6 +41,7 @@ None.
 - A polar chart labels at most 40 side lobes and 40 gaps, and a tilt's row 10 of each. The strongest
   lobes and the gaps beside them come first, and the chart says how many are left out.
 - A lobe that's above half power all the way to the horizon covers everything beyond its lower edge.
-- Of tilts with equal coverage, the best aims its peak nearest the middle of the range as seen from
-  the antenna, and then is the smaller. If none covers anything, none is highlighted.
+- Of tilts with equal coverage, the best aims a peak nearest the middle of the range as seen from the
+  antenna, and then is the smaller. That peak may be the main beam's, or that of any side lobe above
+  -3 dB. If no tilt covers anything, none is highlighted.
 - Coverage is rounded down, so 100% means all of the range.

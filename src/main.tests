@@ -205,6 +205,18 @@ test "the same omni covers much the same when its front is the stronger" with sc
   })
 }
 
+test "of tilts that cover it all, the best aims the omni's front at the range" with scenarios {
+  with_tool(() => {
+    expect coverage_of(omni, "--height 35 --tilts 0,1,2,3 --range 500-600") == [
+      "Tilt 0° at a height of 35 m covers 100%",
+      "Tilt 1° at a height of 35 m covers 100%",
+      "Tilt 2° at a height of 35 m covers 100%",
+      "Tilt 3° at a height of 35 m covers 100%",
+      "Best tilt: 2°, which covers 100% of 500 to 600 m",
+    ]
+  })
+}
+
 test "a lobe that only reaches half power covers nothing" with scenarios {
   weak_front = "-90 -30, -10 -15, 2 -3, 14 -15, 90 -30, 166 -12, 178 0, 190 -12"
   with_tool(() => {

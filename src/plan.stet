@@ -1,6 +1,7 @@
 // Compares tilts, and picks the one that best covers a range of distances.
-import ./features { Findings }
+import ./features { Beam, Feature, Findings }
 import ./ground { Footprint, Height, Stretch, Tilt, depression_to }
+import ./runs { half_power }
 import ./units { Degrees, Meters, signed }
 
 // Distances in front of the mast.
@@ -31,7 +32,8 @@ pub fn make(vertical: Findings, site: Site) -> Plan? {
 
   var best: Size? = none
   if site.range is some(range) {
-    best = choose(footprints, range, ideal_tilt(beam.direction, site.height, range))
+    ideals = strong_peaks(beam, vertical.features).map(peak => ideal_tilt(peak, site.height, range))
+    best = choose(footprints, range, ideals)
   }
 
   Plan { height: site.height, range: site.range, footprints, best }
@@ -44,18 +46,30 @@ spec fn is_best(best: Size?, footprints: [Footprint], range: Range) -> Bool {
     and every other in footprints { covered(other, range) <= covered(footprints[at], range) }
 }
 
-// Tilts often tie, by covering the whole range. Then the one nearest to `ideal` wins.
-fn choose(footprints: [Footprint], range: Range, ideal: Degrees) -> Size? {
+// Tilts often tie, by covering the whole range. Then the one nearest to any of `ideals` wins.
+fn choose(footprints: [Footprint], range: Range, ideals: [Degrees]) -> Size? {
   claim is_best(result, footprints, range)
 
   best = try footprints.find_min_by(footprint => {
-    (-covered(footprint, range), signed(footprint.tilt - ideal).abs(), footprint.tilt)
+    miss = ideals.map(ideal => signed(footprint.tilt - ideal).abs()).min()
+      else panic("the main beam has an ideal tilt")
+    (-covered(footprint, range), miss, footprint.tilt)
   })
 
   if covered(footprints[best], range) > 0 { best } else { none }
 }
 
-// The tilt that aims the peak at the middle of the range, as it's seen from the antenna.
+// The directions of the main beam, and of each side lobe that's above half power.
+fn strong_peaks(beam: Beam, features: [Feature]) -> List<Degrees> {
+  var peaks: List<Degrees> = [beam.direction]
+  for feature in features {
+    if feature.kind == :lobe and feature.level > half_power { peaks.push(feature.direction) }
+  }
+
+  peaks
+}
+
+// The tilt that aims a peak at the middle of the range, as it's seen from the antenna.
 fn ideal_tilt(peak: Degrees, height: Height, range: Range) -> Degrees {
   both_ends = depression_to(height, F64(range.near)) + depression_to(height, F64(range.far))
   both_ends.div(2, :half_even) - peak

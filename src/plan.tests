@@ -1,4 +1,6 @@
-import ./features { Beam, Edges }
+import ./cut { Level }
+import ./features { Edges }
+import ./turns { Kind }
 
 type Angle = Int where 0 <= it < 360
 type Width = Int where 1 <= it <= 360
@@ -30,6 +32,24 @@ test "of tilts that cover it all, the one aimed at its middle wins, in any order
   range = Range { near: 300, far: 400 }
   expect best_tilt([2, 5, 8], range) == 5
   expect best_tilt([8, 2, 5], range) == 5
+}
+
+test "a tie may go to a side lobe's peak, but only if it's above half power" {
+  (kind, level, best) =
+    each((Kind.lobe, Level(-2.9), 2), (Kind.lobe, Level(-3), 5), (Kind.gap, Level(-2.9), 5))
+
+  // The range's middle is 5 degrees down, which is where a tilt of 2 aims this feature.
+  feature = Feature { kind, number: 1, direction: 3, level, nearby_peak: 0 }
+  edges = Edges { start: 355, width: 10 }
+  findings = Findings {
+    beam: Beam { direction: 0.5, edges },
+    features: [feature],
+    spans: [edges],
+    variation: 30,
+  }
+
+  site = Site { height: 30, tilts: [2, 5, 8], range: Range { near: 300, far: 400 } }
+  expect make(findings, site)?.best.map(at => site.tilts[at]) == Tilt(best)
 }
 
 test "no tilt wins if none reaches the range, or there's no range" {
