@@ -261,3 +261,12 @@ test "a strong end of an arc covers ground as far as it was measured" with scena
     ]
   })
 }
+
+test "the picture's caption says what the bars mean at the depth that was asked for"
+    with scenarios {
+  (depth, dips) = each((3, ""), (6, ", and across dips that stay above -6 dB"))
+  with_tool(() => {
+    expect run_command("in --height 30 --tilts 2 --depth {depth}").stdout
+      .contains(">The bars are covered ground: where any lobe is above half power{dips}. ")
+  })
+}

@@ -5,9 +5,11 @@ import ./ground_chart
 import ./marks
 import ./plan { Plan }
 import ./polar
+import ./runs { half_power }
 import ./scale { Scale }
 import ./survey { Survey, View }
 import ./svg { Point }
+import ./turns { Depth }
 import ./words
 
 const style: Html = embed "style.html"
@@ -34,7 +36,10 @@ pub fn draw(survey: Survey, scale: Scale) -> Text {
   var height = header_height + polar_height
   if survey.plan is some(plan) {
     body.add(
-      svg.moved(Point { x: margin, y: height }, ground_panel(plan, survey.vertical.cut, scale))
+      svg.moved(
+        Point { x: margin, y: height },
+        ground_panel(plan, survey.vertical.cut, survey.depth, scale),
+      )
     )
     height += ground_header_height + ground_chart.height(plan)
   }
@@ -74,10 +79,17 @@ fn panel(view: View, scale: Scale) -> Html {
   ])
 }
 
-fn ground_panel(plan: Plan, vertical: Cut, scale: Scale) -> Html {
+fn ground_panel(plan: Plan, vertical: Cut, depth: Depth, scale: Scale) -> Html {
   heading = "On level ground, from a height of {words.exact(plan.height)} m"
-  key = "The bar is the ground inside the half-power beam. The curve is the antenna's strength "
-    + "toward each point, before any loss over distance. Negative distances are behind the mast."
+  dips = if -depth < half_power {
+    ", and across dips that stay above {words.exact(-depth)} dB"
+  } else {
+    ""
+  }
+
+  key = "The bars are covered ground: where any lobe is above half power{dips}. The curve is the "
+    + "antenna's strength toward each point, before any loss over distance. Negative distances are "
+    + "behind the mast."
   chart = ground_chart.draw(plan, vertical, scale, width - 2.0 * margin)
   Html.join([
     svg.text("heading", Point { x: 0.0, y: 16.0 }, heading),
