@@ -44,4 +44,6 @@ None.
 - Of tilts with equal coverage, the best aims a peak nearest the middle of the range as seen from the
   antenna, and then is the smaller. That peak may be the main beam's, or that of any side lobe above
   -3 dB. If no tilt covers anything, none is highlighted.
+- The ground chart's bars show all covered ground, also behind the mast, and its axis reaches their
+  ends. A bar is at least a pixel wide, and bars that then overlap are drawn as one.
 - Coverage is rounded down, so 100% means all of the range.

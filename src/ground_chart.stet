@@ -23,11 +23,14 @@ const ground_y = 114.0
 
 const label_spacing = 66.0
 const labels_of_each_kind = 10
+const min_bar_width = 1.0
 
 type Chart { plan: read Plan, cut: read Cut, scale: Scale, axis: Axis }
 
 // A feature that meets the ground.
 type Spot { mark: Mark, name: Text, distance: Meters, level: Level }
+
+type Bar { left: F64, right: F64 }
 
 pub fn height(plan: Plan) -> F64 { 2.0 * axis_height + F64(plan.footprints.size) * row_height }
 
@@ -121,7 +124,7 @@ fn Chart.row(self, footprint: Footprint, is_best: Bool) -> Html {
     @heading(footprint, all, is_best),
     @profile(footprint.tilt, all),
     svg.line("ground", Point { x: 0.0, y: ground_y }, Point { x: @axis.width, y: ground_y }),
-    Html.join(footprint.stretches.map(stretch => @bar(stretch))),
+    @bars(footprint.stretches),
     mast(@axis.mast),
     @lane(all.filter(spot => spot.mark != :gap), label_y: 16.0, leader_y: 39.0),
     @lane(
@@ -184,15 +187,37 @@ fn Chart.profile(self, tilt: Degrees, all: [Spot]) -> Html {
   shapes
 }
 
-// A stretch of covered ground. An end that runs on to the horizon is an arrowhead.
-fn Chart.bar(self, stretch: Stretch) -> Html {
-  from = stretch.from.map(meters => @axis.x(meters)) else 14.0
-  to = stretch.to.map(meters => @axis.x(meters)) else @axis.width - 14.0
-  var shapes =
-    svg.rectangle("beam", Point { x: from, y: ground_y - 4.0 }, Point { x: to, y: ground_y + 4.0 })
-  if stretch.from is none { shapes.add(arrowhead(from + 1.0, 0.0)) }
-  if stretch.to is none { shapes.add(arrowhead(to - 1.0, @axis.width)) }
+// The covered ground. Bars that would overlap are joined, so a row has few, however many lobes the
+// pattern has. An end that runs on to the horizon is an arrowhead.
+fn Chart.bars(self, stretches: [Stretch]) -> Html {
+  var joined = List<Bar>()
+  for bar in stretches.map(stretch => @bar(stretch)).sorted_by(each => each.left) {
+    if edit joined.last() is some(last) and bar.left <= last.right {
+      last.right = max(last.right, bar.right)
+    } else {
+      joined.push(bar)
+    }
+  }
+
+  var shapes = Html.join(joined.map(bar => {
+    top_left = Point { x: bar.left, y: ground_y - 4.0 }
+    svg.rectangle("beam", top_left, Point { x: bar.right, y: ground_y + 4.0 })
+  }))
+
+  if stretches.any(stretch => stretch.from is none) { shapes.add(arrowhead(15.0, 0.0)) }
+  if stretches.any(stretch => stretch.to is none) {
+    shapes.add(arrowhead(@axis.width - 15.0, @axis.width))
+  }
+
   shapes
+}
+
+// A stretch that would be too short to see is widened about its middle.
+fn Chart.bar(self, stretch: Stretch) -> Bar {
+  left = stretch.from.map(meters => @axis.x(meters)) else 14.0
+  right = stretch.to.map(meters => @axis.x(meters)) else @axis.width - 14.0
+  extra = max(min_bar_width - (right - left), 0.0) / 2.0
+  Bar { left: left - extra, right: right + extra }
 }
 
 fn arrowhead(base: F64, tip: F64) -> Html {

@@ -65,3 +65,43 @@ test "the axis reaches both ends of a bar that's far from any labeled feature" {
   drawn = draw(planned, cut, 40, 1560.0).into_text()
   expect drawn.count("<rect class='beam'") == 2 and drawn.contains("<rect class='beam' x='60' ")
 }
+
+// The widths of the bars in one row.
+fn bar_widths(cut: Cut) -> List<F64> {
+  planned = plan.make(features.find(cut, 3), Site { height: 30, tilts: [0], range: none })
+    else panic("the beam has edges")
+  drawn = draw(planned, cut, 40, 1560.0).into_text()
+  drawn.lines().filter(line => line.starts_with("<rect class='beam'")).map(line => {
+    line.cut_text("width='").1?.cut('\'').0.to_float() else panic("a bar has a width")
+  })
+}
+
+test "a lobe that's barely above half power has a bar that can be seen" {
+  cut = cut_of([(10, -30), (20, 0), (30, -30), (40, -2.999), (50, -30)])
+  expect bar_widths(cut) is [thin, wide] and thin == 1.0 and wide > 10.0
+}
+
+test "bars that would overlap are drawn as one" {
+  comb = cut_of(List.filled_by(1001, n => {
+    (45 + Degrees(n).div(1000, :half_even), Decibels(20 * (n % 2)))
+  }))
+
+  expect bar_widths(comb) is [width] and width > 10.0
+}
+
+test "an omni has a bar to each horizon" {
+  cut = cut_of([
+    (-90, -30),
+    (-10, -12.1),
+    (2, -0.1),
+    (14, -12.1),
+    (90, -30),
+    (166, -12),
+    (178, 0),
+    (190, -12),
+  ])
+  planned = plan.make(features.find(cut, 3), Site { height: 35, tilts: [0], range: none })
+    else panic("the beam has edges")
+  drawn = draw(planned, cut, 40, 1560.0).into_text()
+  expect drawn.count("<rect class='beam'") == 2 and drawn.count("<polygon class='beam'") == 2
+}

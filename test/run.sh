@@ -39,5 +39,6 @@ awk 'BEGIN {
 }' > comb.txt
 "$PROGRAM" comb.txt $site -o comb.svg
 expect_text comb.svg 'No room for 359,919 of the lesser lobes and gaps'
+[ "$(grep -c "<rect class='beam'" comb.svg)" -le 5640 ]  # Four rows, each 1,410 pixels wide.
 "$PROGRAM" comb.txt --text -o comb.out
 [ "$(grep -c 'side lobe' comb.out)" = 359998 ]
