@@ -3,6 +3,7 @@
 Draws an antenna's horizontal and vertical patterns on polar decibel grids, and labels the main
 beam, its half-power width, the side lobes and the gaps. Given a mast height and some tilts, it also
 charts where those meet level ground, and highlights the tilt that best covers a range of distances.
+Ground is covered wherever the vertical pattern toward it is above half power, in whichever lobe.
 
     stet build
     tmp/main examples/panel.txt > tmp/pattern.svg
@@ -50,12 +51,17 @@ Proved:
 - A level's distance from a chart's center is never negative or past the rim, and is zero for any
   level below the scale.
 - A beam edge, a peak or a gap gets a ground distance exactly when it points below the horizon.
+- Along a list of readings, each one that's above half power is in exactly one covered run. A run
+  starts and ends above half power, and is broken exactly where a reading is both 3 dB and the whole
+  depth below the peak. Turning those runs into ground is only tested.
 - No tilt has more coverage than the chosen one, and one is chosen whenever any has some.
 
 Only tested:
 - That a lobe across zero counts once (by rotating generated patterns), and that no lobe is missed
   (against a slow search).
-- The angles of the features, the half-power edges, the distances, and each tilt's coverage (against
-  a walk along the ground).
+- That ground above half power counts as covered, and only once, and each tilt's coverage (against a
+  walk along the ground under generated patterns).
+- The angles of the features, the half-power edges, the distances, and which of two tilts with equal
+  coverage is chosen.
 - Reading files and options, making levels relative to the peak, protecting the input from `-o`, and
   all of the drawing and wording.
