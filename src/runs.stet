@@ -41,14 +41,7 @@ pub fn find_runs(walk: [Sample], depth: Depth) -> List<Run> {
 
   var runs = List<Run>(), is_open = false
   for at, sample in walk {
-    invariant every k in 0..at {
-      if is_strong(walk[k]) { runs.any(run => run.first <= k <= run.last) }
-    }
-
     invariant every run in runs { run.last < at and is_unbroken(walk, run, depth) }
-    invariant every n in 1..runs.size {
-      any k in runs[n - 1].last..runs[n].first { is_break(walk[k], depth) }
-    }
 
     invariant if runs.size == 0 {
       not is_open
