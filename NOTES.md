@@ -25,7 +25,8 @@ None.
 - Gaps use the same depth as lobes.
 - A rise or a dip of exactly the depth counts. A cut that varies by less has no main beam either.
 - Of equally strong beams, the main one is nearest to 0 degrees. A flat top or bottom is placed at its
-  middle.
+  middle. Of equal tops or bottoms with only a ripple between them, the one that's met first from the
+  main beam is labeled, going toward larger angles round a circle, and outward along an arc.
 - Half power is 3 dB below the cut's peak. The main beam's edges are where the pattern first falls
   that far. With a depth above 3 dB, a dip doesn't end the beam if it comes back above -3 dB before
   it's the whole depth below the peak.

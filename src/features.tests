@@ -1,8 +1,10 @@
+import ./antennas { Antenna, Model }
 import ./cut { Strength }
 import ./helpers { cut_of }
 
 type Drop = Int where 0 <= it <= 12
 type Rotation = Int where 0 <= it < 360
+type WholeDepth = Int where 1 <= it <= 8
 
 fn beam_of(pairs: [(Degrees, Strength)]) -> Beam? { find(cut_of(pairs), 3).beam }
 
@@ -113,4 +115,105 @@ test "round a circle, one gap follows each lobe" (drops: List<Drop>, rotation: R
   findings = find(circle(drops, rotation), 3)
   lobes = findings.features.count(feature => feature.kind == :lobe)
   expect findings.features.size == if findings.beam is none { 0 } else { 2 * lobes + 1 }
+}
+
+// The position of the main beam's peak.
+fn peak_of(model: Model) -> Int {
+  List.filled_by(model.levels.size, at => at).min_by(at => {
+    bearing = model.angle(at) % 360
+    (-model.levels[at], min(bearing, 360 - bearing), bearing)
+  }) else panic("it has readings")
+}
+
+fn middle_of_flat(model: Model, at: Int) -> Direction {
+  var first = at, last = at
+  while model.level(first - 1) == model.level(at) { first -= 1 }
+  while model.level(last + 1) == model.level(at) { last += 1 }
+  Degrees((model.angle(first) + model.angle(last)).floor_mod(720)).div(2, :half_even)
+}
+
+// Looks both ways from a position, as a surveyor would for a hill's prominence. Of equal tops, the
+// one that's met first from the main beam counts.
+fn is_feature(model: Model, at: Int, kind: Kind, depth: Int) -> Bool {
+  peak = peak_of(model)
+  outward = (at - peak).sign()
+  here = model.level(at) else panic("it was measured")
+  up = if kind == :lobe { 1 } else { -1 }
+  inner = model.seek(at, -outward, level => not (0 < up * (here - level) < depth)) else return false
+  outer = model.seek(at, outward, level => not (0 <= up * (here - level) < depth)) else return false
+  outer < peak + model.levels.size + (if kind == :gap { 1 } else { 0 })
+    and [inner, outer].all(side => model.level(side) is some(level) and up * (here - level) > 0)
+}
+
+fn modeled_features(model: Model, depth: Int) -> List<(Kind, Int, Direction, Level)> {
+  (peak, count) = (peak_of(model), model.levels.size)
+  var found = List<(Kind, Int, Direction, Level)>()
+  for step in 1..count {
+    at = if model.is_arc { (peak + step) % count } else { peak + step }
+    for kind in Kind.all {
+      if is_feature(model, at, kind, depth) {
+        number = found.count(each => each.0 == kind) + 1
+        found.push((kind, number, middle_of_flat(model, at), Level(model.levels[at % count])))
+      }
+    }
+  }
+
+  found
+}
+
+// The main beam's edge on one side, in degrees.
+fn modeled_edge(model: Model, outward: Int, depth: Int) -> F64? {
+  var inside = peak_of(model)
+  for _ in model.levels {
+    next = model.seek(inside, outward, level => level > -3 or level <= -depth)
+    if next is some(at) and model.level(at) is some(level) and level > -3 {
+      inside = at
+    } else {
+      (high, low) = (try model.level(inside), try model.level(inside + outward))
+      step = model.angle(inside + outward) - model.angle(inside)
+      return F64(model.angle(inside)) + F64(step * (high + 3)) / F64(high - low)
+    }
+  }
+
+  none
+}
+
+fn expect_modeled_findings(antenna: Antenna, depth: Int) {
+  model = antenna.model()
+  findings = find(antenna.cut(), Depth(depth))
+  expect findings.features.map(each => (each.kind, each.number, each.direction, each.level))
+    == modeled_features(model, depth)
+  expect (findings.beam is not none) == model.levels.any(level => level <= -depth)
+
+  main = findings.beam else return
+  expect main.direction == middle_of_flat(model, peak_of(model))
+  if modeled_edge(model, -1, depth) is some(start) and modeled_edge(model, 1, depth) is some(end) {
+    expect main.edges is some(edges)
+      and F64(edges.start).is_near(start.floor_mod(360.0), 1e-6)
+      and F64(edges.width).is_near(end - start, 2e-6)
+  } else {
+    expect main.edges is none
+  }
+}
+
+test "the beam, lobes and gaps of any arc or circle are those that a slow search finds" (
+  antenna: Antenna,
+  depth: WholeDepth,
+) {
+  expect_modeled_findings(antenna, depth)
+}
+
+// This has every mix of equal peaks, flat tops and ripples that six readings allow. They're 0, 1,
+// 3, 4, 7 and 9 tenths of the way round, so zero falls on a reading or between different pairs.
+test "so are those of every small antenna, wherever zero falls in it" {
+  (start, extent) =
+    each((0, 360), (342, 360), (252, 360), (170, 360), (350, 100), (310, 100), (280, 100))
+  depth = each(2, 4, 6)
+  for code in 0..3.pow(6) {
+    steps = List.filled_by(6, at => {
+      (antennas.Step([1, 2, 1, 3, 2, 1][at]), antennas.Drop([0, 4, 7][code / 3.pow(at) % 3]))
+    })
+
+    expect_modeled_findings(Antenna { start, extent, steps }, depth)
+  }
 }

@@ -1,0 +1,70 @@
+// Antennas for generated tests, and a slow model of what they show. The model is written from
+// NOTES.md, and calls none of the program's code.
+import ./cut { Cut, Strength }
+import ./helpers { cut_of }
+import ./units { Degrees }
+
+// With so few levels, equal peaks and flat tops are common.
+pub type Drop = Int where 0 <= it <= 8
+pub type Step = Int where 1 <= it <= 5
+pub type Steps = List<(Step, Drop)> where 3 <= it.size <= 12
+pub type Angle = Int where 0 <= it < 360
+pub type Extent = Int where 60 <= it <= 360
+
+// Unevenly spaced readings at whole degrees, which may be an arc or a circle.
+pub data Antenna { start: Angle, extent: Extent, steps: Steps }
+
+fn Antenna.readings(self) -> List<(Int, Int)> {
+  total = @steps.sum(((step, _)) => Int(step))
+  List.filled_by(@steps.size, at => {
+    angle = @start + @extent * @steps[..at].sum(((step, _)) => Int(step)) / total
+    (angle, -@steps[at].1)
+  })
+}
+
+pub fn Antenna.cut(self) -> Cut {
+  cut_of(@readings().map(((angle, strength)) => (Degrees(angle % 360), Strength(strength))))
+}
+
+// The readings in order, from one end to the other if they're an arc. A position past either end of
+// a circle goes round again, so zero degrees is nowhere special.
+pub data Model { angles: List<Int>, levels: List<Int>, is_arc: Bool }
+
+pub fn Antenna.model(self) -> Model {
+  readings = @readings()
+  top = readings.map(((_, strength)) => strength).max() else panic("it has readings")
+  circle = Model {
+    angles: readings.map(((angle, _)) => angle),
+    levels: readings.map(((_, strength)) => strength - top),
+    is_arc: false,
+  }
+
+  count = readings.size
+  steps = List.filled_by(count, at => circle.angle(at) - circle.angle(at - 1))
+  for first, step in steps {
+    if step > 90 and steps.count(other => 2 * other <= step) == count - 1 {
+      angles = List.filled_by(count, at => circle.angle(first + at))
+      return Model { angles, levels: circle.levels[first..] + circle.levels[..first], is_arc: true }
+    }
+  }
+
+  circle
+}
+
+pub fn Model.angle(self, at: Int) -> Int {
+  @angles[at.floor_mod(@angles.size)] + 360 * at.floor_div(@angles.size)
+}
+
+// Returns none past the end of an arc.
+pub fn Model.level(self, at: Int) -> Int? {
+  @levels.get(if @is_arc { at } else { at.floor_mod(@levels.size) })
+}
+
+// The first position after `at` whose level passes a test, going by `step` for at most a turn.
+pub fn Model.seek(self, at: Int, step: Int, is_wanted: fn(Int) -> Bool) -> Int? {
+  for n in 1..=@levels.size {
+    if is_wanted(try @level(at + n * step)) { return at + n * step }
+  }
+
+  none
+}
