@@ -68,3 +68,15 @@ pub fn Model.seek(self, at: Int, step: Int, is_wanted: fn(Int) -> Bool) -> Int? 
 
   none
 }
+
+// The level toward any angle. Returns none where nothing was measured.
+pub fn Model.level_toward(self, degrees: F64) -> F64? {
+  angle = F64(@angles[0]) + (degrees - F64(@angles[0])).floor_mod(360.0)
+  at = @angles.find_last_where(each => F64(each) <= angle) else panic("it's past the first")
+  if angle == F64(@angles[at]) { return F64(@levels[at]) }
+  part = (angle - F64(@angles[at])) / F64(@angle(at + 1) - @angles[at])
+  F64(@levels[at]) + part * F64((try @level(at + 1)) - @levels[at])
+}
+
+// How much of a chart's height or radius a level gets.
+pub fn share_of_scale(level: F64, scale: Int) -> F64 { max(1.0 + level / F64(scale), 0.0) }

@@ -48,11 +48,19 @@ fn Grid.screen_angle(self, angle: F64) -> F64 {
 }
 
 fn Grid.point(self, angle: F64, radius: F64) -> Point {
+  // A negative radius would go through the center and out on the other side.
+  proved require radius >= 0.0
+
   radians = @screen_angle(angle).to_radians()
   Point { x: radius * radians.cos(), y: radius * radians.sin() }
 }
 
-fn Grid.radius(self, level: Level) -> F64 { rim * F64(reach(level, @scale)) }
+fn Grid.radius(self, level: Level) -> F64 {
+  claim 0.0 <= result <= rim
+  claim if level <= -@scale { result == 0.0 }
+
+  rim * F64(reach(level, @scale))
+}
 
 fn Grid.plot(self, angle: Degrees, level: Level) -> Point { @point(F64(angle), @radius(level)) }
 

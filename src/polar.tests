@@ -1,5 +1,10 @@
+import ./antennas { Antenna, share_of_scale }
 import ./helpers { cut_of }
+import ./shapes { is_within, read_shapes }
 import ./units { Decibels }
+
+// The antennas fall by up to 8 dB, so most of these scales leave something at the center.
+type SmallScale = Int where 1 <= it <= 9
 
 test "zero is up from above and to the right from the side, and angles run clockwise" {
   above = Grid { plane: :horizontal, scale: 40 }
@@ -29,4 +34,62 @@ test "a comb of lobes gets as many labels as fit, and the rest are counted" {
   picture = draw(View { plane: :horizontal, cut, findings }, 40).into_text()
   expect picture.count("class='mark lobe'") == 40 and picture.count("class='mark gap'") == 40
   expect count_left_out(findings) == 179 + 180 - 80
+}
+
+fn expected_point(plane: Plane, degrees: F64, level: F64, scale: Int) -> Point {
+  radius = 220.0 * share_of_scale(level, scale)
+  (sine, cosine) = (degrees.to_radians().sin(), degrees.to_radians().cos())
+  match plane {
+    :horizontal => Point { x: radius * sine, y: -radius * cosine }
+    :vertical => Point { x: radius * cosine, y: radius * sine }
+  }
+}
+
+test "every mark and leader is at its own angle and level, or else at the center" (
+  antenna: Antenna,
+  plane: Plane,
+  scale: SmallScale,
+) {
+  cut = antenna.cut()
+  findings = features.find(cut, 2)
+  drawn = read_shapes(draw(View { plane, cut, findings }, Scale(scale)))
+  var wanted: List<(Text, Degrees, Level)> = []
+  for feature in findings.features {
+    wanted.push((feature.kind.name, feature.direction, feature.level))
+  }
+
+  if findings.beam is some(beam) { wanted.push(("beam", beam.direction, 0)) }
+  if findings.beam?.edges is some(edges) {
+    for angle in [edges.start, edges.start + edges.width] { wanted.push(("edge", angle, -3)) }
+  }
+
+  expect drawn.count(shape => shape.class.starts_with("mark")) == wanted.size
+  for (name, angle, level) in wanted {
+    at = expected_point(plane, F64(angle), F64(level), scale)
+    expect drawn.any(shape => shape.class == "mark {name}" and is_within(shape.middle(), at, 0.52))
+    expect name == "edge"
+      or drawn.any(shape => shape.class == "leader {name}" and is_within(shape.points[0], at, 0.01))
+  }
+}
+
+test "the curve follows the pattern, and stops at the center" (
+  antenna: Antenna,
+  plane: Plane,
+  scale: SmallScale,
+) {
+  (cut, model) = (antenna.cut(), antenna.model())
+  drawn = read_shapes(draw(View { plane, cut, findings: features.find(cut, 3) }, Scale(scale)))
+  [curve] = drawn.filter(shape => shape.class == "curve") else panic("a chart has one curve")
+  wanted = List.filled_by(720, n => F64(n) / 2.0).filter_map(angle => {
+    expected_point(plane, angle, try model.level_toward(angle), scale)
+  })
+
+  expect curve.points.all(point => wanted.any(at => is_within(point, at, 0.01)))
+  expect wanted.all(at => curve.points.any(point => is_within(point, at, 0.01)))
+
+  // The shading is under the curve, and an arc's closes through the center.
+  [area] = drawn.filter(shape => shape.class == "area") else panic("a chart has one area")
+  var outline = curve.points + if model.is_arc { [center] } else { [] }
+  outline.dedup()
+  expect area.points == outline
 }
