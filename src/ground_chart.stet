@@ -35,15 +35,7 @@ type Bar { left: F64, right: F64 }
 pub fn height(plan: Plan) -> F64 { 2.0 * axis_height + F64(plan.footprints.size) * row_height }
 
 pub fn draw(plan: Plan, cut: Cut, scale: Scale, width: F64) -> Html {
-  var distances = plan.footprints.flat_map(each => spots(each).map(spot => spot.distance))
-  for footprint in plan.footprints {
-    distances.append(footprint.stretches.filter_map(stretch => stretch.from))
-    distances.append(footprint.stretches.filter_map(stretch => stretch.to))
-  }
-
-  if plan.range is some(range) { distances.push(range.far) }
-  chart = Chart { plan, cut, scale, axis: Axis(distances, plan.height, width - heading_width) }
-
+  chart = Chart { plan, cut, scale, axis: axis_for(plan, width - heading_width) }
   var shapes: Html = ""
   if plan.best is some(at) { shapes.add(chart.highlight(at)) }
   if plan.range is some(range) { shapes.add(chart.band(range)) }
@@ -53,6 +45,17 @@ pub fn draw(plan: Plan, cut: Cut, scale: Scale, width: F64) -> Html {
   }
 
   svg.moved(Point { x: heading_width, y: 0.0 }, shapes)
+}
+
+fn axis_for(plan: Plan, width: F64) -> Axis {
+  var distances = plan.footprints.flat_map(each => spots(each).map(spot => spot.distance))
+  for footprint in plan.footprints {
+    distances.append(footprint.stretches.filter_map(stretch => stretch.from))
+    distances.append(footprint.stretches.filter_map(stretch => stretch.to))
+  }
+
+  if plan.range is some(range) { distances.push(range.far) }
+  Axis(distances, plan.height, width)
 }
 
 fn row_top(at: Int) -> F64 { axis_height + F64(at) * row_height }
@@ -164,7 +167,13 @@ fn Chart.heading(self, footprint: Footprint, all: [Spot], is_best: Bool) -> Html
   shapes
 }
 
-fn Chart.y(self, level: Level) -> F64 { ground_y - (ground_y - peak_y) * F64(reach(level, @scale)) }
+fn Chart.y(self, level: Level) -> F64 {
+  // Nothing is drawn under the ground, and what's below the scale is on it.
+  claim peak_y <= result <= ground_y
+  claim if level <= -@scale { result == ground_y }
+
+  ground_y - (ground_y - peak_y) * F64(reach(level, @scale))
+}
 
 // The pattern's strength toward each point of the ground. It breaks off where nothing was measured.
 fn Chart.profile(self, tilt: Degrees, all: [Spot]) -> Html {

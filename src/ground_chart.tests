@@ -1,6 +1,8 @@
+import ./antennas { Antenna, share_of_scale }
 import ./ground { Tilt }
 import ./helpers { cut_of }
 import ./plan { Site }
+import ./shapes { Shape, is_within, read_shapes }
 import ./units { Decibels }
 import ./features
 
@@ -104,4 +106,154 @@ test "an omni has a bar to each horizon" {
     else panic("the beam has edges")
   drawn = draw(planned, cut, 40, 1560.0).into_text()
   expect drawn.count("<rect class='beam'") == 2 and drawn.count("<polygon class='beam'") == 2
+}
+
+type WholeTilt = Int where -90 <= it <= 90
+type SmallScale = Int where 1 <= it <= 9
+
+// Everything that a chart depends on. Two tilts show whether each row is drawn from its own.
+data Scene { antenna: Antenna, tilts: [WholeTilt; 2], scale: SmallScale, height: u8, near: u8 }
+
+data Drawing { plan: Plan, axis: Axis, shapes: List<Shape> }
+
+// Returns none if tilting is refused.
+fn Scene.drawing(self) -> Drawing? {
+  cut = @antenna.cut()
+  site = Site {
+    height: Meters(@height) + 1,
+    tilts: @tilts.map(tilt => Tilt(tilt)),
+    range: Range { near: Meters(@near), far: Meters(@near) + 200 },
+  }
+
+  planned = try plan.make(features.find(cut, 3), site)
+  shapes = read_shapes(draw(planned, cut, Scale(@scale), 1560.0))
+  Drawing { axis: axis_for(planned, 1410.0), plan: planned, shapes }
+}
+
+fn Drawing.in_row(self, at: Int, class: Str) -> List<Shape> {
+  @shapes.filter(shape => shape.origin.y == row_top(at) and shape.class == class)
+}
+
+// The angle below the horizon at which the antenna sees the ground at x.
+fn Drawing.depression(self, x: F64) -> F64 {
+  90.0 - (@axis.meters_at(x) / F64(@plan.height)).atan().to_degrees()
+}
+
+fn Shape.spans(self, x: F64) -> Bool { @points[0].x <= x <= @points[@points.size - 1].x }
+
+fn expected_y(level: F64, scale: Int) -> F64 { 114.0 - 58.0 * share_of_scale(level, scale) }
+
+test "a row's curve is the tilted pattern wherever it was measured, and stops at the ground" (
+  scene: Scene,
+) {
+  drawn = scene.drawing() else return
+  model = scene.antenna.model()
+  for row, tilt in scene.tilts {
+    curves = drawn.in_row(row, "profile")
+    for point in curves.flat_map(curve => curve.points) {
+      // An x is rounded to 0.01 pixels, and no antenna is steeper than 8 dB a degree.
+      angles = [-0.006, 0.006].map(by => drawn.depression(point.x + by) - F64(tilt))
+      slack = 0.01 + 58.0 * 8.0 * (angles[0] - angles[1]) / F64(scene.scale)
+      levels = angles.filter_map(angle => model.level_toward(angle))
+      expect levels.any(level => point.y.is_near(expected_y(level, scene.scale), slack))
+      expect peak_y <= point.y <= ground_y
+    }
+
+    // The curve has a point every two pixels or so, and may end that far short.
+    for column in 5..1410 by 10 {
+      x = F64(column)
+      measured = [-2.1, 0.0, 2.1].count(by => {
+        model.level_toward(drawn.depression(x + by) - F64(tilt)) is not none
+      })
+
+      if measured is 0 | 3 {
+        expect curves.any(curve => curve.spans(x)) == (measured == 3)
+      }
+    }
+  }
+}
+
+test "a row's bars are its covered ground, with an arrowhead where that runs to a horizon" (
+  scene: Scene,
+) {
+  drawn = scene.drawing() else return
+  for row, footprint in drawn.plan.footprints {
+    bars = drawn.in_row(row, "beam").filter(shape => shape.tag == "rect")
+    ends = footprint.stretches.map(stretch => {
+      left = stretch.from.map(meters => drawn.axis.x(meters)) else 0.0
+      (left, stretch.to.map(meters => drawn.axis.x(meters)) else 1410.0)
+    })
+
+    // An arrowhead takes the last 15 pixels, and a thin bar is widened by up to half a pixel.
+    for column in 15..=1395 {
+      x = F64(column)
+      if bars.any(bar => bar.spans(x)) {
+        expect ends.any(((left, right)) => left - 0.52 <= x <= right + 0.52)
+      } else {
+        expect not ends.any(((left, right)) => left + 0.02 <= x <= right - 0.02)
+      }
+    }
+
+    arrowheads = drawn.in_row(row, "beam").filter(shape => shape.tag == "polygon")
+    expect arrowheads.map(shape => shape.points[1].x)
+      == [0.0, 1410.0].filter(x => ends.any(((left, right)) => x == left or x == right))
+  }
+}
+
+test "a row marks and labels what lands on the ground, and nothing else" (scene: Scene) {
+  drawn = scene.drawing() else return
+  for row, footprint in drawn.plan.footprints {
+    var wanted: List<(Text, Text, Meters?, Level)> = [
+      ("beam", "Main", footprint.peak, 0),
+      ("edge", "lower edge", footprint.lower_edge, -3),
+      ("edge", "upper edge", footprint.upper_edge, -3),
+    ]
+    for landing in footprint.landings {
+      feature = landing.feature
+      wanted.push((feature.kind.name, words.short_name(feature), landing.distance, feature.level))
+    }
+
+    expect Mark.all.sum(mark => drawn.in_row(row, "mark {mark.name}").size)
+      == wanted.count(each => each.2 is not none)
+    for (class, name, distance, level) in wanted {
+      texts = drawn.in_row(row, "{class} middle")
+      label = texts.find_where(text => text.words == name)
+      expect (label is none) == (distance is none)
+      (some(meters), some(n)) = (distance, label) else continue
+      expect texts[n + 1].words == words.signed_distance(meters)
+
+      at = Point { x: drawn.axis.x(meters), y: expected_y(F64(level), scene.scale) }
+      expect drawn.in_row(row, "mark {class}").any(mark => is_within(mark.middle(), at, 0.52))
+      expect drawn.in_row(row, "leader {class}").any(leader => {
+        leader.points.any(point => is_within(point, at, 0.01))
+          and leader.points.last()?.x == texts[n].points[0].x
+      })
+    }
+  }
+}
+
+test "the headings, the highlight, the band and the ticks are those of the plan" (scene: Scene) {
+  drawn = scene.drawing() else return
+  range = drawn.plan.range else panic("a scene has a range")
+  for row, footprint in drawn.plan.footprints {
+    expect drawn.in_row(row, "heading").map(text => text.words) == ["Tilt {scene.tilts[row]}°"]
+    expect drawn.in_row(row, "summary").map(text => text.words)
+      == ["covers {words.coverage(footprint, range)}"]
+    is_best = drawn.plan.best == row
+    expect drawn.in_row(row, "verdict").size == if is_best { 1 } else { 0 }
+    expect is_best == drawn.shapes.any(shape => {
+      shape.class == "best"
+        and shape.points.map(point => point.y) == [row_top(row), row_top(row + 1)]
+    })
+
+    expect drawn.in_row(row, "mast")[0].middle().x.is_near(drawn.axis.x(0), 0.01)
+  }
+
+  [band] = drawn.shapes.filter(shape => shape.class == "band") else panic("a chart has one band")
+  expect band.points[0].x.is_near(drawn.axis.x(range.near), 0.01)
+  expect band.points[1].x.is_near(drawn.axis.x(range.far), 0.02)
+  for tick in drawn.shapes.filter(shape => shape.class == "tick middle") {
+    digits = tick.words.replace("mast", "0").replace(",", "").trim_suffix(" m").to_int()
+    expect digits is some(meters) and tick.points[0].x.is_near(drawn.axis.x(Meters(meters)), 0.01)
+  }
 }
