@@ -13,6 +13,15 @@ pub data Sample { angle: Degrees, level: Level }
 // The angles rise through less than one turn, and may pass 360. If only an arc was measured, they
 // run from one end of it to the other.
 pub type Cut { pub readonly samples: List<Sample>, pub readonly is_full_circle: Bool }
+  claim @samples.size >= 3 and is_rising(@samples)
+  claim 0 <= @samples[0].angle < 360 and @samples[@samples.size - 1].angle < @samples[0].angle + 360
+  claim any sample in @samples { sample.level == 0 }
+
+pub spec fn is_rising(samples: [Sample]) -> Bool {
+  every b in 0..samples.size {
+    every a in 0..b { samples[a].angle < samples[b].angle }
+  }
+}
 
 // Takes the readings in any order. Returns none if they point in fewer than three directions.
 pub fn Cut.from_readings(readings: [Reading]) -> Cut? {
@@ -27,17 +36,48 @@ pub fn Cut.from_readings(readings: [Reading]) -> Cut? {
 // A turntable often measures both 0 and 360 degrees, and gets slightly different answers, so the
 // readings for one direction are averaged.
 fn one_for_each_direction(readings: [Reading]) -> List<Reading> {
+  claim every reading in result { 0 <= reading.angle < 360 }
+  claim every b in 0..result.size {
+    every a in 0..b { result[a].angle < result[b].angle }
+  }
+
   sorted = readings
     .map(reading => Reading { ..reading, angle: direction(reading.angle) })
     .sorted_by(reading => reading.angle)
   var merged = List<Reading>()
-  for same in sorted.chunks_by(reading => reading.angle) {
+  groups = sorted.chunks_by(reading => reading.angle)
+  proof groups_rise(sorted)
+  for at, same in groups {
+    invariant merged.size == at and every n in 0..at { merged[n].angle == groups[n][0].angle }
+
     total = same.sum(reading => i128(reading.strength.units))
     strength = Decibels.units(Int(total / same.size))
     merged.push(Reading { angle: same[0].angle, strength })
   }
 
   merged
+}
+
+proof fn groups_rise(sorted: [Reading]) {
+  require every b in 0..sorted.size {
+    every a in 0..b { sorted[a].angle <= sorted[b].angle }
+  }
+
+  decreases sorted.size
+
+  spec groups = sorted.chunks_by(reading => reading.angle)
+  claim every group in groups { sorted[0].angle <= group[0].angle }
+  claim every b in 0..groups.size {
+    every a in 0..b { groups[a][0].angle < groups[b][0].angle }
+  }
+
+  if sorted.size > 0 {
+    end = groups[0].size
+    prove groups[0][0] == sorted[0]
+    prove groups[1..] == sorted[end..].chunks_by(reading => reading.angle)
+    prove if end < sorted.size { sorted[0].angle < sorted[end].angle }
+    groups_rise(sorted[end..])
+  }
 }
 
 // Finds the sample that follows an unmeasured part of the circle, if there is one. Joining the ends
@@ -56,6 +96,8 @@ fn arc_start(samples: [Sample]) -> Size? {
 // The position of the strongest sample. Of several, it's the one that's nearest to 0 degrees, so
 // that a dipole's main beam is its front.
 pub fn Cut.peak(self) -> Size {
+  claim result < @samples.size and @samples[result].level == 0
+
   @samples.find_min_by(
     sample => (-sample.level, signed(sample.angle).abs(), direction(sample.angle))
   ) else panic("a cut has samples")
