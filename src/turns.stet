@@ -24,11 +24,41 @@ pub spec fn stands_out(levels: [Level], turn: Turn, depth: Depth) -> Bool {
   }
 }
 
+// A turn of this kind and level was found between two positions.
+spec fn is_found(
+  levels: [Level],
+  turns: [Turn],
+  kind: Kind,
+  level: Level,
+  from: Int,
+  to: Int,
+) -> Bool {
+  any turn in turns {
+    turn.kind == kind and from < turn.at < to <= levels.size and levels[turn.at] == level
+  }
+}
+
+// The first half of standing out: the pattern has come the whole depth from `from` to `at`, and
+// goes no further before `end`.
+spec fn has_begun(levels: [Level], kind: Kind, from: Int, at: Int, end: Int, depth: Depth) -> Bool {
+  0 <= from < at < end <= levels.size and match kind {
+    :lobe => levels[at] - levels[from] >= depth and every k in from..end { levels[k] <= levels[at] }
+    :gap => levels[from] - levels[at] >= depth and every k in from..end { levels[k] >= levels[at] }
+  }
+}
+
 // Of equal tops that only a ripple separates, this takes the first.
 pub fn find_turns(levels: [Level], depth: Depth) -> List<Turn> {
   require levels.size > 0, levels[0] == 0
 
   claim every turn in result { stands_out(levels, turn, depth) }
+
+  // Nothing that stands out is missed.
+  claim every real: Turn {
+    if stands_out(levels, real, depth) {
+      is_found(levels, result, real.kind, levels[real.at], real.from, real.to)
+    }
+  }
 
   // Gaps and lobes take turns, so nothing is counted twice.
   claim every n, turn in result { (turn.kind == :gap) == (n % 2 == 0) }
@@ -41,9 +71,23 @@ pub fn find_turns(levels: [Level], depth: Depth) -> List<Turn> {
       :lobe => levels[extreme] - levels[from] >= depth
         and every k in from..at { levels[k] <= levels[extreme] }
         and every k in extreme..at { levels[extreme] - levels[k] < depth }
-      :gap => (levels[from] == 0 or levels[from] - levels[extreme] >= depth)
+      :gap => (from == 0 or levels[from] - levels[extreme] >= depth)
         and every k in from..at { levels[k] >= levels[extreme] }
         and every k in extreme..at { levels[k] - levels[extreme] < depth }
+    }
+
+    // Whatever has begun is already found, or else is the turn that's being followed.
+    invariant every begun: Turn {
+      if has_begun(levels, begun.kind, begun.from, begun.at, at, depth) {
+        is_found(levels, turns, begun.kind, levels[begun.at], begun.from, at - 1)
+          or (kind == begun.kind and begun.from < extreme and levels[extreme] == levels[begun.at])
+      }
+    }
+
+    invariant every real: Turn {
+      if stands_out(levels, real, depth) and real.to < at {
+        is_found(levels, turns, real.kind, levels[real.at], real.from, real.to)
+      }
     }
 
     retreat = match kind {
