@@ -106,13 +106,28 @@ pub fn Cut.peak(self) -> Size {
 // The samples from `start` on, as far as the end of an arc, or round a circle and back to `start`.
 // Their angles carry on through 360 degrees, so a walk has no seam at zero.
 pub fn Cut.walk_forward(self, start: Size) -> List<Sample> {
+  claim result.size == if @is_full_circle { @samples.size + 1 } else { @samples.size - start }
+  claim every n, sample in result { @has_at(start + n, sample) }
+  claim is_rising(result)
+
   if not @is_full_circle { return @samples[start..] }
   @samples[start..] + turned(@samples[..start + 1], full_turn)
 }
 
 pub fn Cut.walk_backward(self, start: Size) -> List<Sample> {
+  claim result.size == if @is_full_circle { @samples.size + 1 } else { start + 1 }
+  claim every n, sample in result { @has_at(start - n, sample) }
+
   if not @is_full_circle { return @samples[..start + 1].reversed() }
   (turned(@samples[start..], -full_turn) + @samples[..start + 1]).reversed()
+}
+
+// A position past either end of the samples is a turn further round.
+spec fn Cut.has_at(self, position: Int, sample: Sample) -> Bool {
+  turns = if position < 0 { -1 } else if position < @samples.size { 0 } else { 1 }
+  @samples.get(position - turns * @samples.size) is some(own)
+    and sample.level == own.level
+    and sample.angle.units == own.angle.units + turns * 360_000_000
 }
 
 fn turned(samples: [Sample], by: Degrees) -> List<Sample> {

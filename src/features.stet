@@ -2,7 +2,7 @@
 // directions that it covers.
 import ./cut { Cut, Level, Sample }
 import ./runs { find_runs, half_power }
-import ./turns { Depth, Kind, Turn, find_turns }
+import ./turns { Depth, Kind, Turn, find_turns, stands_out }
 import ./units { Decibels, Degrees, Direction, direction }
 
 // A span of directions runs from `start` toward larger angles, through zero if need be.
@@ -19,8 +19,58 @@ pub data Feature { kind: Kind, number: Int, direction: Direction, level: Level, 
 // are all the directions that are covered, in whichever lobe, and they don't overlap.
 pub data Findings { beam: Beam?, features: List<Feature>, spans: List<Edges>, variation: Decibels }
 
+spec fn levels_of(walk: [Sample]) -> [Level] { walk.map(sample => sample.level) }
+
+// To within the last decimal place, and a whole number of turns.
+spec fn is_halfway(direction: Direction, a: Degrees, b: Degrees) -> Bool {
+  (2 * direction.units - a.units - b.units + 1).floor_mod(720_000_000) <= 2
+}
+
+// The feature has the level at this position, and points at the middle of the flat that starts
+// there.
+spec fn is_at(feature: Feature, walk: [Sample], at: Int) -> Bool {
+  opaque
+  0 <= at and any last in at..walk.size - 1 {
+    is_halfway(feature.direction, walk[at].angle, walk[last].angle)
+      and walk[last + 1].level != feature.level
+      and every k in at..=last { walk[k].level == feature.level }
+  }
+}
+
+spec fn is_no_ripple(feature: Feature, walk: [Sample], depth: Depth) -> Bool {
+  any turn: Turn {
+    stands_out(levels_of(walk), turn, depth)
+      and turn.kind == feature.kind
+      and is_at(feature, walk, turn.at)
+  }
+}
+
+spec fn misses_nothing(features: [Feature], walk: [Sample], depth: Depth) -> Bool {
+  every real: Turn {
+    if stands_out(levels_of(walk), real, depth) {
+      any feature in features {
+        feature.kind == real.kind
+          and feature.level == walk[real.at].level
+          and any at in real.from..real.to { is_at(feature, walk, at) }
+      }
+    }
+  }
+}
+
 pub fn find(cut: Cut, depth: Depth) -> Findings {
   claim (result.beam is not none) == cut.samples.any(sample => sample.level <= -depth)
+
+  // The features are exactly what stands out by this depth, on the way from the peak round a
+  // circle, or to either end of an arc.
+  spec onward = cut.walk_forward(cut.peak())
+  spec back = cut.walk_backward(cut.peak())
+  claim every feature in result.features {
+    is_no_ripple(feature, onward, depth)
+      or (not cut.is_full_circle and is_no_ripple(feature, back, depth))
+  }
+
+  claim misses_nothing(result.features, onward, depth)
+  claim cut.is_full_circle or misses_nothing(result.features, back, depth)
 
   weakest = cut.samples.find_min_by(sample => sample.level) else panic("a cut has samples")
   variation = -cut.samples[weakest].level
@@ -42,20 +92,37 @@ pub fn find(cut: Cut, depth: Depth) -> Findings {
 
   var features = features_along(forward, depth)
   if not cut.is_full_circle { features.append(features_along(backward, depth).reversed()) }
+  spec unnumbered = features
+  prove misses_nothing(features, forward, depth)
+  prove cut.is_full_circle or misses_nothing(features, backward, depth)
   number_each_kind(edit features)
+  proof numbers_hide_nothing(unnumbered, features, forward, depth)
+  proof numbers_hide_nothing(unnumbered, features, backward, depth)
   Findings { beam, features, spans, variation }
 }
 
 fn features_along(walk: [Sample], depth: Depth) -> List<Feature> {
+  claim every feature in result { is_no_ripple(feature, walk, depth) }
+  claim misses_nothing(result, walk, depth)
+
   levels = walk.map(sample => sample.level)
   turns = find_turns(levels, depth)
-  List.filled_by(turns.size, n => Feature {
+  features = List.filled_by(turns.size, n => Feature {
     kind: turns[n].kind,
     number: 0,
     direction: middle(walk[turns[n].at].angle, end_of_flat(walk[turns[n].at..])),
     level: levels[turns[n].at],
     nearby_peak: nearby_peak(levels, turns, n),
   })
+
+  prove levels == levels_of(walk)
+  prove every n, turn in turns {
+    features[n].kind == turn.kind
+      and features[n].level == levels[turn.at]
+      and is_at(features[n], walk, turn.at)
+  }
+
+  features
 }
 
 fn nearby_peak(levels: [Level], turns: [Turn], n: Size) -> Level {
@@ -65,6 +132,11 @@ fn nearby_peak(levels: [Level], turns: [Turn], n: Size) -> Level {
 }
 
 fn number_each_kind(edit features: List<Feature>) {
+  claim features.size == (old features).size
+  claim every n, feature in features {
+    feature == Feature { ..(old features)[n], number: feature.number }
+  }
+
   var counts = Map<Kind, Int>()
   for edit feature in features {
     edit count = counts.get_or_insert(feature.kind, 0)
@@ -80,7 +152,11 @@ fn end_of_flat(walk: [Sample]) -> Degrees {
   walk[size - 1].angle
 }
 
-fn middle(a: Degrees, b: Degrees) -> Direction { direction((a + b).div(2, :half_even)) }
+fn middle(a: Degrees, b: Degrees) -> Direction {
+  claim is_halfway(result, a, b)
+
+  direction((a + b).div(2, :half_even))
+}
 
 fn half_power_edges(backward: [Sample], forward: [Sample], depth: Depth) -> Edges? {
   start = try half_power_angle(backward, depth)
@@ -113,4 +189,14 @@ fn crossing(inside: Sample, outside: Sample) -> Degrees {
     :half_even,
   ) else panic("a part of a step is no larger than the step")
   inside.angle + offset
+}
+
+proof fn numbers_hide_nothing(before: [Feature], after: [Feature], walk: [Sample], depth: Depth) {
+  require after.size == before.size
+  require every n, feature in after { feature == Feature { ..before[n], number: feature.number } }
+  claim if misses_nothing(before, walk, depth) { misses_nothing(after, walk, depth) }
+
+  prove every n, feature in before {
+    every at in 0..walk.size { is_at(feature, walk, at) == is_at(after[n], walk, at) }
+  }
 }
