@@ -1,6 +1,8 @@
 // Finds a cut's main beam, its half-power edges, the side lobes and the gaps between them, and the
 // directions that it covers.
-import ./cut { Cut, Level, Sample }
+part proofs/features
+
+import ./cut { Cut, Level, Sample, is_rising }
 import ./runs { find_runs, half_power }
 import ./turns { Depth, Kind, Turn, find_turns, stands_out }
 import ./units { Decibels, Degrees, Direction, direction }
@@ -57,6 +59,28 @@ spec fn misses_nothing(features: [Feature], walk: [Sample], depth: Depth) -> Boo
   }
 }
 
+// Gaps and lobes take turns, and each is the whole depth from the one before.
+spec fn take_turns(features: [Feature], depth: Depth) -> Bool {
+  every n, feature in features {
+    (feature.kind == :gap) == (n % 2 == 0)
+      and if n > 0 {
+        match feature.kind {
+          :lobe => feature.level - features[n - 1].level >= depth
+          :gap => features[n - 1].level - feature.level >= depth
+        }
+      }
+  }
+}
+
+// How far a feature is from an angle, going toward larger angles.
+spec fn past(angle: Degrees, feature: Feature) -> Int {
+  (feature.direction.units - angle.units).floor_mod(360_000_000)
+}
+
+spec fn go_round_once(features: [Feature], from: Degrees) -> Bool {
+  every n in 1..features.size { past(from, features[n - 1]) < past(from, features[n]) }
+}
+
 pub fn find(cut: Cut, depth: Depth) -> Findings {
   claim (result.beam is not none) == cut.samples.any(sample => sample.level <= -depth)
 
@@ -71,6 +95,11 @@ pub fn find(cut: Cut, depth: Depth) -> Findings {
 
   claim misses_nothing(result.features, onward, depth)
   claim cut.is_full_circle or misses_nothing(result.features, back, depth)
+
+  // No lobe is listed twice, even where a circle closes or passes zero.
+  claim if cut.is_full_circle {
+    take_turns(result.features, depth) and go_round_once(result.features, onward[0].angle)
+  }
 
   weakest = cut.samples.find_min_by(sample => sample.level) else panic("a cut has samples")
   variation = -cut.samples[weakest].level
@@ -104,6 +133,10 @@ pub fn find(cut: Cut, depth: Depth) -> Findings {
 fn features_along(walk: [Sample], depth: Depth) -> List<Feature> {
   claim every feature in result { is_no_ripple(feature, walk, depth) }
   claim misses_nothing(result, walk, depth)
+  claim take_turns(result, depth)
+  claim if is_rising(walk) and walk[walk.size - 1].angle <= walk[0].angle + 360 {
+    go_round_once(result, walk[0].angle)
+  }
 
   levels = walk.map(sample => sample.level)
   turns = find_turns(levels, depth)
@@ -120,6 +153,15 @@ fn features_along(walk: [Sample], depth: Depth) -> List<Feature> {
     features[n].kind == turn.kind
       and features[n].level == levels[turn.at]
       and is_at(features[n], walk, turn.at)
+  }
+
+  prove every n in 1..turns.size {
+    if is_rising(walk) and walk[walk.size - 1].angle <= walk[0].angle + 360 {
+      past(walk[0].angle, features[n - 1]) < past(walk[0].angle, features[n])
+    }
+  } by {
+    lies_between(features[n - 1], walk, turns[n - 1].at, turns[n].at)
+    lies_between(features[n], walk, turns[n].at, turns[n].to)
   }
 
   features
@@ -189,14 +231,4 @@ fn crossing(inside: Sample, outside: Sample) -> Degrees {
     :half_even,
   ) else panic("a part of a step is no larger than the step")
   inside.angle + offset
-}
-
-proof fn numbers_hide_nothing(before: [Feature], after: [Feature], walk: [Sample], depth: Depth) {
-  require after.size == before.size
-  require every n, feature in after { feature == Feature { ..before[n], number: feature.number } }
-  claim if misses_nothing(before, walk, depth) { misses_nothing(after, walk, depth) }
-
-  prove every n, feature in before {
-    every at in 0..walk.size { is_at(feature, walk, at) == is_at(after[n], walk, at) }
-  }
 }

@@ -1,0 +1,37 @@
+part of features
+
+proof fn numbers_hide_nothing(before: [Feature], after: [Feature], walk: [Sample], depth: Depth) {
+  require after.size == before.size
+  require every n, feature in after { feature == Feature { ..before[n], number: feature.number } }
+  claim if misses_nothing(before, walk, depth) { misses_nothing(after, walk, depth) }
+
+  prove every n, feature in before {
+    every at in 0..walk.size { is_at(feature, walk, at) == is_at(after[n], walk, at) }
+  }
+}
+
+// A feature's flat ends before any sample that has another level.
+proof fn lies_between(feature: Feature, walk: [Sample], at: Int, next: Int) {
+  require is_rising(walk),
+    0 <= at < next < walk.size,
+    walk[walk.size - 1].angle <= walk[0].angle + 360
+  require is_at(feature, walk, at), walk[next].level != feature.level
+  claim walk[at].angle.units
+    <= walk[0].angle.units + past(walk[0].angle, feature)
+    < walk[next].angle.units
+
+  prove every last in at..next {
+    if is_halfway(feature.direction, walk[at].angle, walk[last].angle) {
+      walk[at].angle.units
+        <= walk[0].angle.units + past(walk[0].angle, feature)
+        <= walk[last].angle.units
+    }
+  } by {
+    halfway_is_between(walk[0].angle, feature, walk[at].angle, walk[last].angle)
+  }
+}
+
+proof fn halfway_is_between(from: Degrees, feature: Feature, a: Degrees, b: Degrees) {
+  require from <= a <= b < from + 360, is_halfway(feature.direction, a, b)
+  claim a.units <= from.units + past(from, feature) <= b.units
+}
