@@ -3,12 +3,10 @@
 part proofs/features
 
 import ./cut { Cut, Level, Sample, is_rising }
-import ./runs { find_runs, half_power }
+import ./runs { find_runs }
+import ./spans { Edges, crossing, spans_along }
 import ./turns { Depth, Kind, Turn, find_turns, stands_out }
 import ./units { Decibels, Degrees, Direction, direction }
-
-// A span of directions runs from `start` toward larger angles, through zero if need be.
-pub data Edges { start: Direction, width: Degrees }
 
 // A beam has no edges unless it falls to half power on both sides.
 pub data Beam { direction: Direction, edges: Edges? }
@@ -211,24 +209,4 @@ fn half_power_edges(backward: [Sample], forward: [Sample], depth: Depth) -> Edge
 fn half_power_angle(walk: [Sample], depth: Depth) -> Degrees? {
   beam = find_runs(walk, depth).first() else panic("a walk starts at the peak")
   crossing(walk[beam.last], try walk.get(beam.last + 1))
-}
-
-// A span that reaches an end of the walk stops there, since nothing beyond it was measured.
-fn spans_along(walk: [Sample], depth: Depth) -> List<Edges> {
-  find_runs(walk, depth).map(run => {
-    (first, last) = (walk[run.first], walk[run.last])
-    start = walk.get(run.first - 1).map(outside => crossing(first, outside)) else first.angle
-    end = walk.get(run.last + 1).map(outside => crossing(last, outside)) else last.angle
-    Edges { start: direction(start), width: end - start }
-  })
-}
-
-// Where the pattern is at half power, on a straight line in dB between two samples.
-fn crossing(inside: Sample, outside: Sample) -> Degrees {
-  offset = (outside.angle - inside.angle).mul_div(
-    (inside.level - half_power).units,
-    (inside.level - outside.level).units,
-    :half_even,
-  ) else panic("a part of a step is no larger than the step")
-  inside.angle + offset
 }

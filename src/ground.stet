@@ -2,7 +2,8 @@
 //
 // A depression is an angle below the horizon in front of the mast, so 90 degrees is straight down
 // and 180 is the horizon behind. A distance behind the mast is negative.
-import ./features { Beam, Edges, Feature }
+import ./features { Beam, Feature }
+import ./spans { Edges }
 import ./units { Degrees, Meters, direction, full_turn, half_turn }
 
 // The limit keeps the distance of a ray just below the horizon from overflowing.

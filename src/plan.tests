@@ -1,5 +1,5 @@
 import ./cut { Level }
-import ./features { Edges }
+import ./spans { Edges }
 import ./turns { Kind }
 
 type Angle = Int where 0 <= it < 360

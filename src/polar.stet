@@ -1,12 +1,13 @@
 // Draws one cut on a polar decibel grid, around the point (0, 0).
 import markup
 import ./cut { Level }
-import ./features { Edges, Findings }
+import ./features { Findings }
 import ./labels
 import ./marks { Mark }
 import ./pattern { Plane }
 import ./runs { half_power }
 import ./scale { Scale, reach, rings }
+import ./spans { Edges }
 import ./survey { View }
 import ./svg { Point }
 import ./units { Degrees, Direction }
