@@ -4,7 +4,9 @@ part proofs/features
 
 import ./cut { Cut, Level, Sample, is_rising }
 import ./runs { find_runs }
-import ./spans { Edges, crossing, spans_along }
+import ./spans {
+  Edges, are_apart, covers_any_turn, covers_step, crossing, spans_along, stay_within,
+}
 import ./turns { Depth, Kind, Turn, find_turns, stands_out }
 import ./units { Decibels, Degrees, Direction, direction }
 
@@ -99,11 +101,16 @@ pub fn find(cut: Cut, depth: Depth) -> Findings {
     take_turns(result.features, depth) and go_round_once(result.features, onward[0].angle)
   }
 
+  // The spans are right about every direction, measured or not, and none is in two of them.
+  spec whole = cut.walk_forward(0)
+  claim every at in 1..whole.size { covers_step(result.spans, whole[at - 1], whole[at], depth) }
+  claim cut.is_full_circle or stay_within(result.spans, cut.samples)
+  claim are_apart(result.spans)
+
   weakest = cut.samples.find_min_by(sample => sample.level) else panic("a cut has samples")
   variation = -cut.samples[weakest].level
 
-  // A circle is opened where it's weakest, so that no span is cut in two.
-  spans = spans_along(cut.walk_forward(if cut.is_full_circle { weakest } else { 0 }), depth)
+  spans = spans_of(cut, weakest, depth)
   if variation < depth {
     return Findings { beam: none, features: [], spans, variation }
   }
@@ -123,9 +130,31 @@ pub fn find(cut: Cut, depth: Depth) -> Findings {
   prove misses_nothing(features, forward, depth)
   prove cut.is_full_circle or misses_nothing(features, backward, depth)
   number_each_kind(edit features)
-  proof numbers_hide_nothing(unnumbered, features, forward, depth)
-  proof numbers_hide_nothing(unnumbered, features, backward, depth)
+  proof numbers_do_not_matter(unnumbered, features, forward, depth)
+  proof numbers_do_not_matter(unnumbered, features, backward, depth)
   Findings { beam, features, spans, variation }
+}
+
+// A circle is opened where it's weakest, so that no span is cut in two.
+fn spans_of(cut: Cut, weakest: Size, depth: Depth) -> List<Edges> {
+  spec whole = cut.walk_forward(0)
+  claim every at in 1..whole.size { covers_step(result, whole[at - 1], whole[at], depth) }
+  claim cut.is_full_circle or stay_within(result, cut.samples)
+  claim are_apart(result)
+
+  start = if cut.is_full_circle { weakest } else { 0 }
+  walk = cut.walk_forward(start)
+  spans = spans_along(walk, depth)
+  prove every at in 1..whole.size { covers_step(spans, whole[at - 1], whole[at], depth) } by {
+    if at <= start {
+      later = at + cut.samples.size - start
+      covers_any_turn(spans, (whole[at - 1], whole[at]), (walk[later - 1], walk[later]), depth)
+    } else {
+      prove whole[at - 1] == walk[at - start - 1] and whole[at] == walk[at - start]
+    }
+  }
+
+  spans
 }
 
 fn features_along(walk: [Sample], depth: Depth) -> List<Feature> {

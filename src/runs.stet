@@ -14,7 +14,7 @@ spec fn is_break(sample: Sample, depth: Depth) -> Bool {
 }
 
 // A run starts and ends above half power, and has no break inside it.
-spec fn is_unbroken(walk: [Sample], run: Run, depth: Depth) -> Bool {
+pub spec fn is_unbroken(walk: [Sample], run: Run, depth: Depth) -> Bool {
   run.first <= run.last < walk.size
     and is_strong(walk[run.first])
     and is_strong(walk[run.last])

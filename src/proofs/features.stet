@@ -1,9 +1,12 @@
 part of features
 
-proof fn numbers_hide_nothing(before: [Feature], after: [Feature], walk: [Sample], depth: Depth) {
+proof fn numbers_do_not_matter(before: [Feature], after: [Feature], walk: [Sample], depth: Depth) {
   require after.size == before.size
   require every n, feature in after { feature == Feature { ..before[n], number: feature.number } }
   claim if misses_nothing(before, walk, depth) { misses_nothing(after, walk, depth) }
+  claim every n, feature in after {
+    if is_no_ripple(before[n], walk, depth) { is_no_ripple(feature, walk, depth) }
+  }
 
   prove every n, feature in before {
     every at in 0..walk.size { is_at(feature, walk, at) == is_at(after[n], walk, at) }
