@@ -39,6 +39,32 @@ pub fn distance(height: Height, depression: Degrees) -> Meters? {
     else panic("the limit on the height keeps a distance in range")
 }
 
+// The stretch is the ground between where two rays land.
+spec fn is_between(stretch: Stretch, height: Height, rays: (Degrees, Degrees)) -> Bool {
+  (first, last) = rays
+  0 <= first < last <= 180
+    and stretch.from == distance(height, last)
+    and stretch.to == distance(height, first)
+}
+
+// The ray at this depression, in millionths of a degree, is between those that land at the ends of
+// a stretch.
+spec fn is_lit(stretches: [Stretch], height: Height, depression: Int) -> Bool {
+  any stretch in stretches {
+    any rays: (Degrees, Degrees) {
+      is_between(stretch, height, rays) and rays.0.units < depression < rays.1.units
+    }
+  }
+}
+
+// Every ray between those that land at the stretch's ends is in the tilted span.
+spec fn comes_from(stretch: Stretch, span: Edges, height: Height, tilt: Tilt) -> Bool {
+  any rays: (Degrees, Degrees) {
+    is_between(stretch, height, rays)
+      and every depression in rays.0.units..=rays.1.units { span.holds(depression - tilt.units) }
+  }
+}
+
 // The depression at which the antenna sees the ground at a distance.
 pub fn depression_to(height: Height, meters: F64) -> Degrees {
   Degrees.from_float(F64(height).atan2(meters).to_degrees(), :half_even)
@@ -61,13 +87,24 @@ pub fn footprint(
     (landing.distance is not none) == points_below_horizon(landing.feature.direction + tilt)
   }
 
+  // The stretches are where the tilted spans meet the ground, with nothing left out or added.
+  claim every depression in 1..180_000_000 {
+    every span in spans {
+      if span.surrounds(depression - tilt.units) { is_lit(result.stretches, height, depression) }
+    }
+  }
+
+  claim every stretch in result.stretches {
+    any span in spans { comes_from(stretch, span, height, tilt) }
+  }
+
   (upper, lower) = upper_and_lower(edges)
   Footprint {
     tilt,
     peak: distance(height, peak + tilt),
     upper_edge: distance(height, upper + tilt),
     lower_edge: distance(height, lower + tilt),
-    stretches: spans.flat_map(span => stretches(height, span.start + tilt, span.width)),
+    stretches: spans.flat_map(span => stretches(span, height, tilt)),
     landings: features.map(feature => Landing {
       feature,
       distance: distance(height, feature.direction + tilt),
@@ -87,12 +124,31 @@ fn upper_and_lower(edges: Edges) -> (Degrees, Degrees) {
 
 // A span that's wider than half a turn can leave the ground at one horizon and come back at the
 // other, so there may be two stretches.
-fn stretches(height: Height, span_start: Degrees, width: Degrees) -> List<Stretch> {
-  starts: [Degrees; 2] = [direction(span_start), direction(span_start) - full_turn]
-  starts.filter_map(start => {
-    first = max(start, 0)
-    last = min(start + width, half_turn)
-    if first >= last { return none }
-    Stretch { from: distance(height, last), to: distance(height, first) }
-  })
+fn stretches(span: Edges, height: Height, tilt: Tilt) -> List<Stretch> {
+  claim every depression in 1..180_000_000 {
+    if span.surrounds(depression - tilt.units) { is_lit(result, height, depression) }
+  }
+
+  claim every stretch in result { comes_from(stretch, span, height, tilt) }
+
+  tilted = direction(span.start + tilt)
+  starts: [Degrees; 2] = [tilted, tilted - full_turn]
+  prove every depression in 0..=180_000_000 {
+    span.past_start(depression - tilt.units)
+      == depression - starts[if depression >= tilted.units { 0 } else { 1 }].units
+  }
+
+  starts.filter_map(start => stretch_below(start, start + span.width, height))
+}
+
+// The ground under the rays from one depression to another.
+fn stretch_below(start: Degrees, end: Degrees, height: Height) -> Stretch? {
+  spec rays = (max(start, 0), min(end, half_turn))
+  claim (result is not none) == (rays.0 < rays.1)
+  claim if result is some(stretch) { is_between(stretch, height, rays) }
+
+  first = max(start, 0)
+  last = min(end, half_turn)
+  if first >= last { return none }
+  Stretch { from: distance(height, last), to: distance(height, first) }
 }

@@ -47,11 +47,26 @@ test "a beam that faces backward has its lower edge on the ground, behind the ma
 }
 
 test "a very wide beam meets the ground twice" {
-  expect stretches(30, 135, 270)
+  expect stretches(Edges { start: 135, width: 270 }, 30, 0)
     == [Stretch { from: none, to: -30 }, Stretch { from: 30, to: none }]
 }
 
 test "the antenna sees a ray's landing place along that ray" (degrees: u8) {
   meters = distance(30, Degrees(degrees)) else return
   expect (depression_to(30, F64(meters)) - Degrees(degrees)).abs() < 0.001
+}
+
+// The claims about stretches name the rays at their ends, and rely on this for those in between.
+test "a steeper ray never lands further ahead" (height: Height, millionths: u32, step: u16) {
+  flatter = Degrees.units(1 + Int(millionths) % 179_999_998)
+  steeper = min(flatter + Degrees.units(each(1, Int(step))), 179.999999)
+  expect distance(height, steeper) is some(near)
+    and distance(height, flatter) is some(far)
+    and near <= far
+}
+
+test "a ray lands where a right triangle says, from any height" (height: Height, tenths: u16) {
+  depression = Degrees.units((1 + Int(tenths) % 1799) * 100_000)
+  expected = F64(height) * (90.0 - F64(depression)).to_radians().tan()
+  expect distance(height, depression) is some(meters) and F64(meters).is_near(expected, 0.0006)
 }
