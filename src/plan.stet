@@ -40,10 +40,12 @@ pub fn make(vertical: Findings, site: Site) -> Plan? {
 }
 
 spec fn is_best(best: Size?, footprints: [Footprint], range: Range) -> Bool {
-  at = best else return every other in footprints { covered(other, range) <= 0 }
+  at = best else return every other in footprints { millimeters_covered(other, range) <= 0 }
   at < footprints.size
-    and covered(footprints[at], range) > 0
-    and every other in footprints { covered(other, range) <= covered(footprints[at], range) }
+    and millimeters_covered(footprints[at], range) > 0
+    and every other in footprints {
+      millimeters_covered(other, range) <= millimeters_covered(footprints[at], range)
+    }
 }
 
 // Tilts often tie, by covering the whole range. Then the one nearest to any of `ideals` wins.
@@ -75,15 +77,66 @@ fn ideal_tilt(peak: Degrees, height: Height, range: Range) -> Degrees {
   both_ends.div(2, :half_even) - peak
 }
 
-// How much of the range is covered, by any lobe.
-pub fn covered(footprint: Footprint, range: Range) -> Meters {
-  footprint.stretches.sum(stretch => overlap(stretch, range))
+// Whether the millimeter of ground that starts at this distance is in any of the stretches.
+spec fn is_covered(stretches: [Stretch], millimeter: Int) -> Bool {
+  any stretch in stretches {
+    (if stretch.from is some(from) { from.units <= millimeter })
+      and (if stretch.to is some(to) { millimeter < to.units })
+  }
 }
 
-fn overlap(stretch: Stretch, range: Range) -> Meters {
+spec fn count_covered(stretches: [Stretch], from: Int, to: Int) -> Int {
+  range_list(from, to).count(millimeter => is_covered(stretches, millimeter))
+}
+
+pub spec fn millimeters_covered(footprint: Footprint, range: Range) -> Int {
+  count_covered(footprint.stretches, range.near.units, range.far.units)
+}
+
+// How much of the range is covered, by any lobe. Stretches shouldn't overlap, but their ends come
+// from floats, so this doesn't rely on that to count each place once.
+pub fn covered(footprint: Footprint, range: Range) -> Meters {
+  claim result.units == millimeters_covered(footprint, range)
   claim 0 <= result <= range.far - range.near
 
-  from = max(stretch.from else range.near, range.near)
-  to = min(stretch.to else range.far, range.far)
-  if from < to { to - from } else { 0 }
+  parts =
+    footprint.stretches.filter_map(stretch => overlap(stretch, range)).sorted_by(part => part.near)
+  prove every millimeter in range.near.units..range.far.units {
+    is_covered(footprint.stretches, millimeter)
+      == any part in parts { part.near.units <= millimeter < part.far.units }
+  }
+
+  prove every part in parts { range.near <= part.near and part.far <= range.far }
+  var total: Meters = 0, reached = range.near
+  for at, part in parts {
+    invariant range.near <= reached <= range.far
+      and every done in parts[..at] { done.far <= reached }
+    invariant total.units == count_covered(footprint.stretches, range.near.units, reached.units)
+    invariant 0 <= total <= reached - range.near
+
+    if reached < part.far {
+      from = max(part.near, reached)
+      proof count_grows(footprint.stretches, range.near.units, reached.units, from.units, false)
+      proof count_grows(footprint.stretches, range.near.units, from.units, part.far.units, true)
+      total += part.far - from
+      reached = part.far
+    }
+  }
+
+  proof count_grows(footprint.stretches, range.near.units, reached.units, range.far.units, false)
+  total
+}
+
+// The part of the range that's in a stretch.
+fn overlap(stretch: Stretch, range: Range) -> Range? {
+  near = max(stretch.from else range.near, range.near)
+  far = min(stretch.to else range.far, range.far)
+  if near < far { Range { near, far } } else { none }
+}
+
+proof fn count_grows(stretches: [Stretch], near: Int, from: Int, to: Int, is_inside: Bool) {
+  require near <= from <= to
+  require every millimeter in from..to { is_covered(stretches, millimeter) == is_inside }
+  claim count_covered(stretches, near, to)
+    == count_covered(stretches, near, from) + if is_inside { to - from } else { 0 }
 }

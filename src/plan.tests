@@ -74,3 +74,22 @@ test "coverage agrees with walking the range and looking up at the mast" (
   // The walk can be out by half a step at each of the beam's two edges.
   expect F64(covered(plan.footprints[0], range)).is_near(meters_lit, 1.001)
 }
+
+test "ground that's in two stretches counts once" {
+  stretches: List<Stretch> = [
+    Stretch { from: 150, to: none },
+    Stretch { from: none, to: 110 },
+    Stretch { from: 105, to: 120 },
+    Stretch { from: 160, to: 170 },
+  ]
+  footprint = Footprint {
+    tilt: 0,
+    peak: none,
+    upper_edge: none,
+    lower_edge: none,
+    stretches,
+    landings: [],
+  }
+
+  expect covered(footprint, Range { near: 100, far: 200 }) == 70
+}
