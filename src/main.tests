@@ -61,6 +61,17 @@ test "the depth decides what's a ripple" with scenarios {
   })
 }
 
+test "a 4 dB ripple on either side of either cut is only a lobe if the depth is at most 4 dB"
+    with scenarios {
+  arc = "-60 -40\n-40 -16\n-20 -20\n0 0\n20 -20\n40 -16\n60 -40\n"
+  input = "horizontal\n{arc}vertical\n{arc}"
+  (depth, lobes) = each(("3", 4), ("4", 4), ("4.000001", 0), ("6", 0))
+  with_tool(() => {
+    expect run_command("--text --depth {depth}", input: input).stdout.count("side lobe") == lobes
+    expect run_command("--depth {depth}", input: input).stdout.count(", -16 dB</text>") == lobes
+  })
+}
+
 test "a run that fails says why, and changes no file" with scenarios {
   with_tool(() => {
     expect run_command("bad -o in")
@@ -131,6 +142,9 @@ test "the picture is SVG, with the antenna's name escaped and the scale that was
     expect picture.starts_with("<svg xmlns=") and picture.ends_with("</svg>\n")
     expect picture.contains("<title>Test &lt;panel&gt; &amp; co</title>")
     expect picture.contains("down to -25 dB at the center")
+
+    // The back lobe is at -20 dB, so it's a fifth of the way from the center to the rim.
+    expect picture.contains("<polyline class='leader lobe' points='0,44 0,220 ")
   })
 }
 

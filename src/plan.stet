@@ -24,6 +24,15 @@ pub fn make(vertical: Findings, site: Site) -> Plan? {
       and every at, tilt in site.tilts { plan.footprints[at].tilt == tilt }
   }
 
+  // Each footprint is made from all of the findings, so its claims are about them.
+  claim if result is some(plan) and vertical.beam is some(main) and main.edges is some(ends) {
+    plan.height == site.height and every at, tilt in site.tilts {
+      plan.footprints[at] == ground.footprint(
+        main.direction, ends, vertical.features, vertical.spans, site.height, tilt,
+      )
+    }
+  }
+
   beam = try vertical.beam
   edges = try beam.edges
   footprints = site.tilts.map(tilt => {

@@ -1,3 +1,4 @@
+import ./antennas { Antenna }
 import ./cut { Reading }
 import ./ground { Height, Tilt }
 import ./pattern { Pattern }
@@ -25,4 +26,18 @@ test "any pattern and any options that are accepted can be drawn and reported" (
   picture = draw(survey, scale)
   expect not ["NaN", "nan", "inf", "Inf", "width='-"].any(broken => picture.contains(broken))
   expect report.write(survey).starts_with("Horizontal\n")
+}
+
+test "the sheet has each cut's own chart, and tilts the vertical one, all at the stated scale" (
+  horizontal: Antenna,
+  vertical: Antenna,
+) {
+  antenna = Pattern { name: none, horizontal: horizontal.cut(), vertical: vertical.cut() }
+  survey = Survey(antenna, 2, Site { height: 30, tilts: [20], range: none }) catch _ { return }
+  plan = survey.plan else panic("a site was given")
+  picture = draw(survey, 5)
+  (left, right) = picture.cut_text(">Vertical<")
+  expect left.contains(polar.draw(survey.horizontal, 5).text())
+  expect right?.contains(polar.draw(survey.vertical, 5).text()) == true
+  expect picture.contains(ground_chart.draw(plan, antenna.vertical, 5, 1560.0).text())
 }

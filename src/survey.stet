@@ -10,6 +10,18 @@ pub data Survey { name: Text?, depth: Depth, horizontal: View, vertical: View, p
 pub type NoBeamToTilt {}
 
 pub fn Survey.new(pattern: Pattern, depth: Depth, site: Site?) -> Survey {
+  // Both cuts are judged by the stated depth, and it's the vertical one that's tilted.
+  claim if succeeds {
+    result.depth == depth
+      and result.horizontal.cut == pattern.horizontal
+      and result.horizontal.findings == features.find(pattern.horizontal, depth)
+      and result.vertical.cut == pattern.vertical
+      and result.vertical.findings == features.find(pattern.vertical, depth)
+      and if site is some(mast) { result.plan == plan.make(result.vertical.findings, mast) }
+  }
+
+  claim fails == (site is not none and features.find(pattern.vertical, depth).beam?.edges is none)
+
   vertical = view(:vertical, pattern.vertical, depth)
   var planned: Plan? = none
   if site is some(mast) {

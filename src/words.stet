@@ -81,9 +81,18 @@ pub fn range(wanted: Range) -> Text {
 }
 
 // This rounds down, so that 100% means all of it.
+fn thousandths(part: Meters, whole: Meters) -> Int {
+  proved require 0 <= part <= whole and whole > 0
+
+  claim 0 <= result <= 1000 and (result == 1000) == (part == whole)
+  claim result * whole.units <= 1000 * part.units < (result + 1) * whole.units
+
+  Int(i128(part.units) * 1000 / whole.units)
+}
+
 pub fn coverage(footprint: Footprint, wanted: Range) -> Text {
   meters = covered(footprint, wanted)
-  tenths = Int(i128(meters.units) * 1000 / (wanted.far - wanted.near).units)
+  tenths = thousandths(meters, wanted.far - wanted.near)
   if tenths == 0 and meters > 0 { "under 0.1%" } else { "{F64(tenths) / 10.0}%" }
 }
 
