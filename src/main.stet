@@ -8,6 +8,10 @@ import ./report
 import ./sheet
 import ./survey { Survey }
 
+// Nothing is written until the pattern has been read in full, and found to be another file.
+claim before io.save_or_print(_, _) { read_input returned _ and pattern.parse returned _ }
+claim never uses files except [read_input, io.save_or_print]
+
 table Failure | exit_code: u8 {
   bad_pattern | 1
   bad_request | 2

@@ -1,3 +1,4 @@
+import ./antennas { Antenna }
 import ./helpers { cut_of }
 
 const horizontal = "horizontal\n0 17\n120 2\n240 -3\n"
@@ -63,4 +64,33 @@ test "a damaged file never causes a panic" (position: u16, new_byte: u8?) {
   at = Int(position) % input.size
   if new_byte is some(byte) { input[at] = byte } else { input.truncate(at) }
   _ = parse(input.utf8_lossy()) catch _ { return }
+}
+
+// The lines of a file that has this cut twice. An MSI file has counts and losses.
+fn lines_for(cut: Cut, is_msi: Bool, separator: Str) -> List<Text> {
+  readings: List<Text> = cut.samples.reversed().map(sample => {
+    "{sample.angle - 360}{separator}{if is_msi { -sample.level } else { sample.level + 17 }}"
+  })
+
+  Plane.all.flat_map(plane => {
+    heading: Text = if is_msi { "{plane.name} {readings.size}" } else { plane.name }
+    [heading] + readings
+  })
+}
+
+test "any pattern reads back, in either format" (antenna: Antenna, is_msi: Bool) {
+  cut = antenna.cut()
+  text = lines_for(cut, is_msi, each(" ", "\t", ", ", ";")).join("\n")
+  expect parse(text) == Pattern { name: none, horizontal: cut, vertical: cut }
+}
+
+test "an unreadable line is reported wherever it is in either cut" (
+  antenna: Antenna,
+  is_msi: Bool,
+  position: u8,
+) {
+  var lines = lines_for(antenna.cut(), is_msi, " ")
+  at = 1 + Int(position) % lines.size
+  lines.insert(at, each("7", "7 1 1", "x 1", "7 1dB", "7° 1", "7 −1", "gain 17", "name x", "end"))
+  expect parse(lines.join("\n")) fails Invalid.line(at + 1, :bad_reading)
 }
