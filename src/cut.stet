@@ -71,13 +71,7 @@ proof fn groups_rise(sorted: [Reading]) {
     every a in 0..b { groups[a][0].angle < groups[b][0].angle }
   }
 
-  if sorted.size > 0 {
-    end = groups[0].size
-    prove groups[0][0] == sorted[0]
-    prove groups[1..] == sorted[end..].chunks_by(reading => reading.angle)
-    prove if end < sorted.size { sorted[0].angle < sorted[end].angle }
-    groups_rise(sorted[end..])
-  }
+  if sorted.size > 0 { groups_rise(sorted[groups[0].size..]) }
 }
 
 // Finds the sample that follows an unmeasured part of the circle, if there is one. Joining the ends

@@ -127,8 +127,6 @@ pub fn find(cut: Cut, depth: Depth) -> Findings {
   var features = features_along(forward, depth)
   if not cut.is_full_circle { features.append(features_along(backward, depth).reversed()) }
   spec unnumbered = features
-  prove misses_nothing(features, forward, depth)
-  prove cut.is_full_circle or misses_nothing(features, backward, depth)
   number_each_kind(edit features)
   proof numbers_do_not_matter(unnumbered, features, forward, depth)
   proof numbers_do_not_matter(unnumbered, features, backward, depth)
@@ -149,8 +147,6 @@ fn spans_of(cut: Cut, weakest: Size, depth: Depth) -> List<Edges> {
     if at <= start {
       later = at + cut.samples.size - start
       covers_any_turn(spans, (whole[at - 1], whole[at]), (walk[later - 1], walk[later]), depth)
-    } else {
-      prove whole[at - 1] == walk[at - start - 1] and whole[at] == walk[at - start]
     }
   }
 
@@ -175,7 +171,6 @@ fn features_along(walk: [Sample], depth: Depth) -> List<Feature> {
     nearby_peak: nearby_peak(levels, turns, n),
   })
 
-  prove levels == levels_of(walk)
   prove every n, turn in turns {
     features[n].kind == turn.kind
       and features[n].level == levels[turn.at]

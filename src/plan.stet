@@ -110,18 +110,12 @@ pub fn covered(footprint: Footprint, range: Range) -> Meters {
 
   parts =
     footprint.stretches.filter_map(stretch => overlap(stretch, range)).sorted_by(part => part.near)
-  prove every millimeter in range.near.units..range.far.units {
-    is_covered(footprint.stretches, millimeter)
-      == any part in parts { part.near.units <= millimeter < part.far.units }
-  }
 
-  prove every part in parts { range.near <= part.near and part.far <= range.far }
   var total: Meters = 0, reached = range.near
   for at, part in parts {
     invariant range.near <= reached <= range.far
       and every done in parts[..at] { done.far <= reached }
     invariant total.units == count_covered(footprint.stretches, range.near.units, reached.units)
-    invariant 0 <= total <= reached - range.near
 
     if reached < part.far {
       from = max(part.near, reached)

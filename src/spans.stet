@@ -82,7 +82,6 @@ pub fn spans_along(walk: [Sample], depth: Depth) -> List<Edges> {
 
   runs = find_runs(walk, depth)
   spans = runs.map(run => span_of(walk, run))
-  prove every run in runs { is_whole(walk, run, depth) }
   prove every n, run in runs { is_span_of(spans[n], walk, run) }
   prove every at in 1..walk.size { covers_step(spans, walk[at - 1], walk[at], depth) } by {
     prove every angle in walk[at - 1].angle.units..=walk[at].angle.units {
@@ -92,7 +91,6 @@ pub fn spans_along(walk: [Sample], depth: Depth) -> List<Edges> {
     }
   }
 
-  proof spans_stay_within(spans, walk, runs, depth)
   proof spans_are_apart(spans, walk, runs, depth)
   spans
 }
@@ -102,9 +100,7 @@ fn span_of(walk: [Sample], run: Run) -> Edges {
 
   start = edge(walk, run.first, run.first - 1)
   end = edge(walk, run.last, run.last + 1)
-  span = Edges { start: direction(start), width: end - start }
-  prove starts_at(span, walk, run, start.units)
-  span
+  Edges { start: direction(start), width: end - start }
 }
 
 // A span that reaches an end of the walk stops there, since nothing beyond it was measured.

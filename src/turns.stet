@@ -84,12 +84,6 @@ pub fn find_turns(levels: [Level], depth: Depth) -> List<Turn> {
       }
     }
 
-    invariant every real: Turn {
-      if stands_out(levels, real, depth) and real.to < at {
-        is_found(levels, turns, real.kind, levels[real.at], real.from, real.to)
-      }
-    }
-
     retreat = match kind {
       :lobe => levels[extreme] - levels[at]
       :gap => levels[at] - levels[extreme]

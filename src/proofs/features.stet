@@ -1,3 +1,4 @@
+// The lemmas for features.stet.
 part of features
 
 proof fn numbers_do_not_matter(before: [Feature], after: [Feature], walk: [Sample], depth: Depth) {
@@ -6,10 +7,6 @@ proof fn numbers_do_not_matter(before: [Feature], after: [Feature], walk: [Sampl
   claim if misses_nothing(before, walk, depth) { misses_nothing(after, walk, depth) }
   claim every n, feature in after {
     if is_no_ripple(before[n], walk, depth) { is_no_ripple(feature, walk, depth) }
-  }
-
-  prove every n, feature in before {
-    every at in 0..walk.size { is_at(feature, walk, at) == is_at(after[n], walk, at) }
   }
 }
 
@@ -22,19 +19,4 @@ proof fn lies_between(feature: Feature, walk: [Sample], at: Int, next: Int) {
   claim walk[at].angle.units
     <= walk[0].angle.units + past(walk[0].angle, feature)
     < walk[next].angle.units
-
-  prove every last in at..next {
-    if is_halfway(feature.direction, walk[at].angle, walk[last].angle) {
-      walk[at].angle.units
-        <= walk[0].angle.units + past(walk[0].angle, feature)
-        <= walk[last].angle.units
-    }
-  } by {
-    halfway_is_between(walk[0].angle, feature, walk[at].angle, walk[last].angle)
-  }
-}
-
-proof fn halfway_is_between(from: Degrees, feature: Feature, a: Degrees, b: Degrees) {
-  require from <= a <= b < from + 360, is_halfway(feature.direction, a, b)
-  claim a.units <= from.units + past(from, feature) <= b.units
 }

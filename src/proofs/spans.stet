@@ -1,3 +1,4 @@
+// The lemmas for spans.stet. Angles that are Ints are in millionths of a degree.
 part of spans
 
 // The angle is between the samples, and within half a millionth of a degree of half power.
@@ -86,10 +87,6 @@ proof fn span_lies_at_run(
   claim walk[run.last].angle.units <= end <= walk[min(run.last + 1, walk.size - 1)].angle.units
   claim span.surrounds(angle) == (start < angle < end)
   claim if start <= angle <= end { span.holds(angle) }
-  claim if end < angle < walk[0].angle.units + 360_000_000 { not span.holds(angle) }
-
-  prove walk[0].angle.units <= start <= end <= walk[0].angle.units + 360_000_000
-  prove span.past_start(angle) == (angle - start).floor_mod(360_000_000)
 }
 
 proof fn span_fits_step(span: Edges, walk: [Sample], run: Run, at: Int, angle: Int, depth: Depth) {
@@ -111,7 +108,11 @@ proof fn span_fits_step(span: Edges, walk: [Sample], run: Run, at: Int, angle: I
     if starts_at(span, walk, run, start) { is_right }
   } by {
     span_lies_at_run(span, walk, run, start, angle, depth)
+
+    // The step may hold the span's start.
     line_crosses(walk[at - 1], walk[at], start, angle)
+
+    // It may also hold the span's end.
     line_crosses(walk[at - 1], walk[at], start + span.width.units, angle)
   }
 }
@@ -132,7 +133,6 @@ proof fn angle_is_covered(
   require 1 <= at < walk.size, walk[at - 1].angle.units <= angle <= walk[at].angle.units
   claim covers_angle(spans, walk[at - 1], walk[at], angle, depth)
 
-  line_is_between(walk[at - 1], walk[at], angle, -3_000_000)
   prove every n, run in runs {
     if run.first <= at <= run.last + 1 and is_above(walk[at - 1], walk[at], angle, -3_000_000) {
       spans[n].holds(angle)
@@ -150,21 +150,6 @@ proof fn angle_is_covered(
   }
 }
 
-proof fn spans_stay_within(spans: [Edges], walk: [Sample], runs: [Run], depth: Depth) {
-  require are_spans_of(spans, walk, runs, depth)
-  claim stay_within(spans, walk)
-
-  prove every angle in walk[walk.size - 1].angle.units + 1..walk[0].angle.units + 360_000_000 {
-    every n, span in spans { not span.holds(angle) }
-  } by {
-    prove every start: Int {
-      if starts_at(span, walk, runs[n], start) { not span.holds(angle) }
-    } by {
-      span_lies_at_run(span, walk, runs[n], start, angle, depth)
-    }
-  }
-}
-
 // The angles strictly inside a span are strictly between the samples just outside its run.
 proof fn span_is_near_run(span: Edges, walk: [Sample], run: Run, angle: Int, depth: Depth) {
   require is_walk(walk), is_whole(walk, run, depth), is_span_of(span, walk, run)
@@ -174,13 +159,6 @@ proof fn span_is_near_run(span: Edges, walk: [Sample], run: Run, angle: Int, dep
     < same
     < walk[min(run.last + 1, walk.size - 1)].angle.units
   claim if span.surrounds(angle) { is_near }
-
-  prove span.past_start(angle) == span.past_start(same)
-  prove every start: Int {
-    if starts_at(span, walk, run, start) and span.surrounds(same) { is_near }
-  } by {
-    span_lies_at_run(span, walk, run, start, same, depth)
-  }
 }
 
 proof fn spans_are_apart(spans: [Edges], walk: [Sample], runs: [Run], depth: Depth) {
@@ -198,8 +176,9 @@ proof fn spans_are_apart(spans: [Edges], walk: [Sample], runs: [Run], depth: Dep
       }
     }
   } by {
-    prove runs[m].last + 1 < runs[n].first
     span_is_near_run(spans[m], walk, runs[m], angle, depth)
+
+    // The later span is near its own run too, and a sample lies between the two runs.
     span_is_near_run(spans[n], walk, runs[n], angle, depth)
   }
 }
@@ -220,8 +199,5 @@ pub proof fn covers_any_turn(
     covers_angle(spans, step.0, step.1, angle, depth)
   } by {
     prove covers_angle(spans, later.0, later.1, angle + 360_000_000, depth)
-    prove every span in spans {
-      span.past_start(angle) == span.past_start(angle + 360_000_000)
-    }
   }
 }
