@@ -46,6 +46,12 @@ test "a beam that faces backward has its lower edge on the ground, behind the ma
   expect (landed.lower_edge, landed.upper_edge) == (-342.902, none)
 }
 
+test "the upper edge is the one that points higher" (start: u16, width: u16) {
+  edges = Edges { start: Degrees(start % 360), width: Degrees(1 + width % 359) }
+  (upper, lower) = upper_and_lower(edges)
+  expect F64(upper).to_radians().sin() <= F64(lower).to_radians().sin() + 1e-9
+}
+
 test "a very wide beam meets the ground twice" {
   expect stretches(Edges { start: 135, width: 270 }, 30, 0)
     == [Stretch { from: none, to: -30 }, Stretch { from: 30, to: none }]

@@ -239,6 +239,14 @@ test "the headings, the highlight, the band and the ticks are those of the plan"
     expect drawn.in_row(row, "heading").map(text => text.words) == ["Tilt {scene.tilts[row]}°"]
     expect drawn.in_row(row, "summary").map(text => text.words)
       == ["covers {words.coverage(footprint, range)}"]
+    note = match (footprint.upper_edge, footprint.lower_edge) {
+      (none, none) => "both edges at or above the horizon"
+      (none, some(_)) => "upper edge at or above the horizon"
+      (some(_), none) => "lower edge at or above the horizon"
+      (some(_), some(_)) => ""
+    }
+
+    expect drawn.in_row(row, "tick").map(text => text.words).join(" ") == note
     is_best = drawn.plan.best == row
     expect drawn.in_row(row, "verdict").size == if is_best { 1 } else { 0 }
     expect is_best == drawn.shapes.any(shape => {

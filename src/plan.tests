@@ -34,6 +34,26 @@ test "of tilts that cover it all, the one aimed at its middle wins, in any order
   expect best_tilt([8, 2, 5], range) == 5
 }
 
+test "of tilts that are aimed equally well, the smaller wins, in any order" {
+  // From 30 m up, the ends of this range are 90 and 45 degrees down, so its middle is at 67.5.
+  planned =
+    plan_for(Edges { start: 320, width: 80 }, each([65, 70], [70, 65]), Range { near: 0, far: 30 })
+  expect planned.best.map(at => planned.footprints[at].tilt) == 65
+}
+
+test "a tie is settled the short way round when the peak is just above the horizon" {
+  edges = Edges { start: 350, width: 16 }
+  findings = Findings {
+    beam: Beam { direction: 358, edges },
+    features: [],
+    spans: [edges],
+    variation: 30,
+  }
+
+  site = Site { height: 30, tilts: [4, 7, 10], range: Range { near: 300, far: 400 } }
+  expect make(findings, site)?.best == 1
+}
+
 test "a tie may go to a side lobe's peak, but only if it's above half power" {
   (kind, level, best) =
     each((Kind.lobe, Level(-2.9), 2), (Kind.lobe, Level(-3), 5), (Kind.gap, Level(-2.9), 5))

@@ -70,6 +70,12 @@ test "every mark and leader is at its own angle and level, or else at the center
     expect name == "edge"
       or drawn.any(shape => shape.class == "leader {name}" and is_within(shape.points[0], at, 0.01))
   }
+
+  for feature in findings.features {
+    angle = words.angle(plane, feature.direction)
+    label = "{words.short_name(feature)}: {angle}, {words.decibels(feature.level)}"
+    expect drawn.count(shape => shape.words == label) == 1
+  }
 }
 
 test "the curve follows the pattern, and stops at the center" (
@@ -92,4 +98,15 @@ test "the curve follows the pattern, and stops at the center" (
   var outline = curve.points + if model.is_arc { [center] } else { [] }
   outline.dedup()
   expect area.points == outline
+}
+
+test "each ring and its label are at the level that the label gives" {
+  cut = cut_of([(0, 0), (120, -10), (240, -20)])
+  drawing = draw(View { plane: :vertical, cut, findings: features.find(cut, 3) }, 40)
+  (level, radius) = each((0, 220), (-10, 165), (-20, 110), (-30, 55))
+  expect drawing.text().contains(" cx='0' cy='0' r='{radius}'/>")
+  expect read_shapes(drawing).any(shape => {
+    shape.words == "{level} dB"
+      and shape.points[0].x.hypot(shape.points[0].y).is_near(F64(radius), 0.01)
+  })
 }
