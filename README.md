@@ -44,24 +44,43 @@ their values are losses from the peak.
 
 ## What's proved, and what's tested
 
+The proofs are about calls that return. They start from each cut's levels, and end at what's found and
+planned, before it's drawn or put into words.
+
 Proved:
-- Along a list of levels, every side lobe that's found stands the whole depth above the pattern on
-  both sides, and every gap lies that far below it. Lobes and gaps alternate. A cut has a main beam
-  exactly when one of its levels is at least the depth below 0 dB.
-- A level's distance from a chart's center is never negative or past the rim, and is zero for any
-  level below the scale.
+- A cut's angles rise through less than a turn, and its strongest level is 0 dB. It has a main beam
+  exactly when one of its levels is at least the depth below that.
+- Going from the peak round a circle, or to either end of an arc, every side lobe that's found stands
+  the whole stated depth above the pattern on both sides, and every gap lies that far below it. Each
+  has the level and direction of its own top or bottom, and nothing that stands out so far is missed.
+- Round a circle, gaps and side lobes alternate and go round just once, so none is listed twice,
+  wherever zero falls.
+- The radius that a polar chart gives a level is between the center and the rim, and is zero below the
+  scale. No point is placed with a negative radius. The height that the ground chart gives a level is
+  never under the ground, and is on it below the scale. That every shape is drawn there is only tested.
 - A beam edge, a peak or a gap gets a ground distance exactly when it points below the horizon.
-- Along a list of readings, each one that's above half power is in exactly one covered run. A run
-  starts and ends above half power, and is broken exactly where a reading is both 3 dB and the whole
-  depth below the peak. Turning those runs into ground is only tested.
+- Every direction that's above half power, at a reading or between two, is in a covered span. None
+  that's unmeasured is, and none that's both 3 dB and the whole depth down is inside one. Spans don't
+  overlap.
+- Each stretch of covered ground runs between where two rays land. Every ray between those two is in
+  a tilted span, and every downward ray inside a tilted span is between the rays of some stretch. That
+  such a ray lands between them too is only tested, since distances come from floats.
+- A tilt's coverage is the number of millimeters of the range that are in any of its stretches. So no
+  ground counts twice, and it's never more than the range. Its share of the range is rounded down,
+  and is whole only if all of the range is covered.
 - No tilt has more coverage than the chosen one, and one is chosen whenever any has some.
+- A survey judges both cuts by the depth that it's given, and tilts the vertical one.
+- Nothing is written unless the pattern has been read without an error.
 
 Only tested:
-- That a lobe across zero counts once (by rotating generated patterns), and that no lobe is missed
-  (against a slow search).
-- That ground above half power counts as covered, and only once, and each tilt's coverage (against a
-  walk along the ground under generated patterns).
-- The angles of the features, the half-power edges, the distances, and which of two tilts with equal
-  coverage is chosen.
-- Reading files and options, making levels relative to the peak, protecting the input from `-o`, and
-  all of the drawing and wording.
+- Which of equal beams is the main one, its direction and half-power edges, the features' numbers, that
+  an arc lists no feature twice, and telling an arc from a circle. These are compared with a slow
+  search on uneven arcs and circles that have equal peaks and flat tops.
+- Which shallow dips count as covered, and the way from readings to meters as a whole (against a walk
+  along the ground under generated patterns).
+- The distances, which edge is called the upper one, and which of two tilts with equal coverage is
+  chosen.
+- The drawing. Tests read the SVG back for generated antennas, and compare its curves, marks, bars,
+  labels and highlight with the pattern and the plan. The layout and the wording have examples.
+- Reading files and options, reporting an unreadable line, making levels relative to the peak, and
+  protecting the input from `-o`.
