@@ -52,7 +52,7 @@ Proved:
   exactly when one of its levels is at least the depth below that.
 - Going from the peak round a circle, or to either end of an arc, every side lobe that's found stands
   the whole stated depth above the pattern on both sides, and every gap lies that far below it. Each
-  has the level and direction of its own top or bottom, and nothing that stands out so far is missed.
+  has the level and direction of its own top or bottom, and none that stands out that much is missed.
 - Round a circle, gaps and side lobes alternate and go round just once, so none is listed twice,
   wherever zero falls.
 - The radius that a polar chart gives a level is between the center and the rim, and is zero below the
@@ -70,7 +70,7 @@ Proved:
   and is whole only if all of the range is covered.
 - No tilt has more coverage than the chosen one, and one is chosen whenever any has some.
 - A survey judges both cuts by the depth that it's given, and tilts the vertical one.
-- Nothing is written unless the pattern has been read without an error.
+- No result is printed or saved unless the pattern has been read without an error.
 
 Only tested:
 - Which of equal beams is the main one, its direction and half-power edges, the features' numbers, that
