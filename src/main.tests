@@ -284,3 +284,17 @@ test "the picture's caption says what the bars mean at the depth that was asked 
       .contains(">The bars are covered ground: where any lobe is above half power{dips}. ")
   })
 }
+
+test "the edges change names when a tilt turns the beam past straight down" with scenarios {
+  // The edges are at -10 and 170 degrees, so this tilt puts them at 10 and 190.
+  wide = "-60 -20, -10 -3, 40 -1, 80 0, 120 -1, 170 -3, 220 -20, 270 -30"
+  with_tool(() => {
+    expect report_on(wide, "--height 30 --tilts 20").stdout.ends_with("""
+      Tilt 20° at a height of 30 m
+        lower edge  170 m
+        main beam   5.3 m behind
+        upper edge  at or above the horizon
+
+      """)
+  })
+}
