@@ -87,6 +87,9 @@ pub fn footprint(
     (landing.distance is not none) == points_below_horizon(landing.feature.direction + tilt)
   }
 
+  // The lower edge is never in the sky while the upper one is on the ground.
+  claim result.upper_edge is none or result.lower_edge is not none
+
   // The stretches are where the tilted spans meet the ground, with nothing left out or added.
   claim every depression in 1..180_000_000 {
     every span in spans {

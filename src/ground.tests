@@ -52,6 +52,19 @@ test "the upper edge is the one that points higher" (start: u16, width: u16) {
   expect F64(upper).to_radians().sin() <= F64(lower).to_radians().sin() + 1e-9
 }
 
+test "at any tilt, the upper edge lands at least as far from the mast as the lower one" (
+  start: u16,
+  width: u16,
+  tilt: Tilt,
+) {
+  edges = Edges { start: Degrees(start % 360), width: Degrees(1 + width % 360) }
+  landed = footprint(edges.start, edges, [], [], 30, tilt)
+  upper = landed.upper_edge else return
+
+  // Two edges that are equally steep may be rounded to different millimeters.
+  expect landed.lower_edge is some(lower) and lower.abs() <= upper.abs() + 0.001
+}
+
 test "a very wide beam meets the ground twice" {
   expect stretches(Edges { start: 135, width: 270 }, 30, 0)
     == [Stretch { from: none, to: -30 }, Stretch { from: 30, to: none }]
