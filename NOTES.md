@@ -32,6 +32,8 @@ None.
   it's the whole depth below the peak.
 - Tilt is mechanical: the whole vertical cut turns, so the back rises as the front dips. It adds to any
   tilt that's already in the measured pattern. Only the vertical cut lands on the ground.
+- A beam's upper edge is the one that points higher once it's tilted. If they're equally high, it's the
+  first, going toward larger angles.
 - Ground is covered wherever the tilted vertical pattern toward it is above -3 dB, in whichever lobe,
   and across any dip that wouldn't end the main beam. That includes the measured end of an arc, but
   never an unmeasured direction. A dip that's still at or below -3 dB where an arc ends isn't covered.

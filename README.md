@@ -58,7 +58,8 @@ Proved:
 - The radius that a polar chart gives a level is between the center and the rim, and is zero below the
   scale. No point is placed with a negative radius. The height that the ground chart gives a level is
   never under the ground, and is on it below the scale. That every shape is drawn there is only tested.
-- A beam edge, a peak or a gap gets a ground distance exactly when it points below the horizon.
+- A beam edge, a peak or a gap gets a ground distance exactly when it points below the horizon. The
+  upper edge never gets one unless the lower edge does.
 - Every direction that's above half power, at a reading or between two, is in a covered span. None
   that's unmeasured is, and none that's both 3 dB and the whole depth down is inside one. Spans don't
   overlap.
@@ -78,8 +79,8 @@ Only tested:
   search on uneven arcs and circles that have equal peaks and flat tops.
 - Which shallow dips count as covered, and the way from readings to meters as a whole (against a walk
   along the ground under generated patterns).
-- The distances, which edge is called the upper one, and which of two tilts with equal coverage is
-  chosen.
+- The distances, which edge is called the upper one when both land, and which of two tilts with equal
+  coverage is chosen.
 - The drawing. Tests read the SVG back for generated antennas, and compare its curves, marks, bars,
   labels and highlight with the pattern and the plan. The layout and the wording have examples.
 - Reading files and options, reporting an unreadable line, making levels relative to the peak, and

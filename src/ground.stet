@@ -4,7 +4,7 @@
 // and 180 is the horizon behind. A distance behind the mast is negative.
 import ./features { Beam, Feature }
 import ./spans { Edges }
-import ./units { Degrees, Meters, direction, full_turn, half_turn }
+import ./units { Degrees, Meters, direction, full_turn, half_turn, signed }
 
 // The limit keeps the distance of a ray just below the horizon from overflowing.
 pub type Height = Meters where 0 < it <= 100_000, "has to be above 0, and at most 100,000 meters"
@@ -81,8 +81,8 @@ pub fn footprint(
 ) -> Footprint {
   // Whatever points at or above the horizon gets no distance, and everything else gets one.
   claim (result.peak is not none) == points_below_horizon(peak + tilt)
-  claim (result.upper_edge is not none) == points_below_horizon(upper_and_lower(edges).0 + tilt)
-  claim (result.lower_edge is not none) == points_below_horizon(upper_and_lower(edges).1 + tilt)
+  claim (result.upper_edge is not none) == points_below_horizon(upper_and_lower(edges, tilt).0)
+  claim (result.lower_edge is not none) == points_below_horizon(upper_and_lower(edges, tilt).1)
   claim every landing in result.landings {
     (landing.distance is not none) == points_below_horizon(landing.feature.direction + tilt)
   }
@@ -101,12 +101,12 @@ pub fn footprint(
     any span in spans { comes_from(stretch, span, height, tilt) }
   }
 
-  (upper, lower) = upper_and_lower(edges)
+  (upper, lower) = upper_and_lower(edges, tilt)
   Footprint {
     tilt,
     peak: distance(height, peak + tilt),
-    upper_edge: distance(height, upper + tilt),
-    lower_edge: distance(height, lower + tilt),
+    upper_edge: distance(height, upper),
+    lower_edge: distance(height, lower),
     stretches: spans.flat_map(span => stretches(span, height, tilt)),
     landings: features.map(feature => Landing {
       feature,
@@ -115,14 +115,14 @@ pub fn footprint(
   }
 }
 
-// Angles grow downward in front of the mast, and upward behind it.
-fn upper_and_lower(edges: Edges) -> (Degrees, Degrees) {
-  claim result == (edges.start, edges.start + edges.width)
-    or result == (edges.start + edges.width, edges.start)
+// The depressions of a tilted beam's edges. The upper one is further from straight down.
+fn upper_and_lower(edges: Edges, tilt: Tilt) -> (Degrees, Degrees) {
+  claim result == (edges.start + tilt, edges.start + edges.width + tilt)
+    or result == (edges.start + edges.width + tilt, edges.start + tilt)
 
-  end = edges.start + edges.width
-  faces_backward = 90 < direction((edges.start + end).div(2, :half_even)) < 270
-  if faces_backward { (end, edges.start) } else { (edges.start, end) }
+  start = edges.start + tilt
+  end = start + edges.width
+  if signed(end - 90).abs() > signed(start - 90).abs() { (end, start) } else { (start, end) }
 }
 
 // A span that's wider than half a turn can leave the ground at one horizon and come back at the

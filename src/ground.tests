@@ -46,9 +46,9 @@ test "a beam that faces backward has its lower edge on the ground, behind the ma
   expect (landed.lower_edge, landed.upper_edge) == (-342.902, none)
 }
 
-test "the upper edge is the one that points higher" (start: u16, width: u16) {
+test "the upper edge is the one that points higher" (start: u16, width: u16, tilt: Tilt) {
   edges = Edges { start: Degrees(start % 360), width: Degrees(1 + width % 359) }
-  (upper, lower) = upper_and_lower(edges)
+  (upper, lower) = upper_and_lower(edges, tilt)
   expect F64(upper).to_radians().sin() <= F64(lower).to_radians().sin() + 1e-9
 }
 
