@@ -83,6 +83,14 @@ test "a run that fails says why, and changes no file" with scenarios {
   })
 }
 
+test "a pattern that's piped in isn't overwritten" with scenarios {
+  with_tool(() => {
+    expect run_command("-o in", input: antenna)
+      == refusal(2, "--out would overwrite the pattern file")
+    expect read_file("in") == antenna
+  })
+}
+
 const tilts = """
 
   Tilt 2° at a height of 30 m covers 61.8%

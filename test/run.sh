@@ -28,6 +28,7 @@ cat panel.txt | "$PROGRAM" /dev/stdin $site | cmp - panel.svg
 ln -s panel.txt link
 expect_refusal panel.txt -o link
 expect_refusal -o panel.txt < panel.txt
+cat panel.txt | expect_refusal -o panel.txt
 cmp panel.txt "$example"
 
 # A comb with a reading every thousandth of a degree, in which every other reading is a lobe.
