@@ -1,5 +1,6 @@
 // These tests run the real main on a simulated machine.
-import server/scenarios { CommandResult, read_file, run_command }
+import server/scenarios { CommandResult, read_file, run_command, write_file }
+import ./antennas { Antenna }
 
 const antenna = """
   name Test <panel> & co
@@ -88,6 +89,29 @@ test "a pattern that's piped in isn't overwritten" with scenarios {
     expect run_command("-o in", input: antenna)
       == refusal(2, "--out would overwrite the pattern file")
     expect read_file("in") == antenna
+  })
+}
+
+test "-o never replaces a pattern, wherever the input came from" (drawn: Antenna, as_text: Bool)
+    with scenarios {
+  readings = drawn.cut().samples.map(sample => "{sample.angle} {sample.level}\n").join("")
+  measured = "horizontal\n{readings}vertical\n{readings}"
+  (source, input) =
+    each(("mine", ""), ("in", ""), ("", measured[..]), ("", "name Filtered\n{measured}"[..]))
+  with_tool(() => {
+    write_file("mine", measured)
+    expect run_command("{source} -o mine {if as_text { "--text" } else { "" }}", input: input)
+      == refusal(2, "--out would overwrite the pattern file")
+    expect read_file("mine") == measured
+  })
+}
+
+test "-o replaces an earlier result, or any other file that's no pattern" with scenarios {
+  with_tool(() => {
+    earlier = each("", "notes\n", findings, run_command("in").stdout[..])
+    write_file("out", earlier)
+    expect run_command("{each("in", "")} --text -o out", input: antenna) == CommandResult {}
+    expect read_file("out") == findings
   })
 }
 
