@@ -14,6 +14,9 @@ None.
 
 ## Other rules
 - Lines before the first heading are skipped, apart from `name` and readings, which are refused.
+- `-o` refuses the input, any other file that reads as a pattern, and a file that it can't read to find
+  out. It can't protect a file that's only a pattern after a filter, or one that the shell's `>` or `>>`
+  opens.
 - A cut needs three directions. Readings a whole turn apart, such as 0 and 360, are averaged. The same
   angle with two strengths is refused, and so are an MSI file's negative losses and wrong counts.
 - Angles and decibels are kept to six places, and meters to three.

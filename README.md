@@ -18,7 +18,7 @@ Ground is covered wherever the vertical pattern toward it is above half power, i
 | `--tilts A,B,…` | The tilts to compare, in degrees. Positive is downward. |
 | `--range NEAR-FAR` | The distances to cover, in meters in front of the mast. |
 | `--text` | Write the findings as text instead of SVG. |
-| `-o FILE` | Save the result instead of printing it. |
+| `-o FILE` | Save the result instead of printing it. It won't replace a pattern file. |
 
 With no file, it reads standard input. It exits with 1 for a pattern that it can't use, 2 for a wrong
 option or a file that it can't read, and 3 if it can't write the result.
@@ -71,7 +71,8 @@ Proved:
   and is whole only if all of the range is covered.
 - No tilt has more coverage than the chosen one, and one is chosen whenever any has some.
 - A survey judges both cuts by the depth that it's given, and tilts the vertical one.
-- No result is printed or saved unless the pattern has been read without an error.
+- No result is printed or saved unless the pattern has been read without an error, and the file
+  that `-o` names has passed the check that it holds no pattern.
 
 Only tested:
 - Which of equal beams is the main one, its direction and half-power edges, the features' numbers, that
@@ -84,4 +85,4 @@ Only tested:
 - The drawing. Tests read the SVG back for generated antennas, and compare its curves, marks, bars,
   labels and highlight with the pattern and the plan. The layout and the wording have examples.
 - Reading files and options, reporting an unreadable line, making levels relative to the peak, and
-  protecting the input from `-o`.
+  recognizing a pattern file that `-o` would replace.

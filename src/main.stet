@@ -8,9 +8,10 @@ import ./report
 import ./sheet
 import ./survey { Survey }
 
-// Nothing is written until the pattern has been read in full, and found to be another file.
+// Nothing is written until the pattern has been read in full, and the output is found to hold none.
 claim before io.save_or_print(_, _) { read_input returned _ and pattern.parse returned _ }
-claim never uses files except [read_input, io.save_or_print]
+claim before io.save_or_print(out, _) { holds_pattern(out) returned false }
+claim never uses files except [read_input, holds_pattern, io.save_or_print]
 
 table Failure | exit_code: u8 {
   bad_pattern | 1
@@ -19,6 +20,8 @@ table Failure | exit_code: u8 {
 }
 
 type Stop { failure: Failure, message: Text }
+
+const overwrite = Stop { failure: :bad_request, message: "--out would overwrite the pattern file" }
 
 fn read_input(options: Options) -> List<u8> {
   opened: io.File? = if options.file is some(named) {
@@ -31,10 +34,24 @@ fn read_input(options: Options) -> List<u8> {
   if options.out is some(out)
       and io.stat(out.path()) is some(existing)
       and existing.is_same_file(file.stat()) {
-    fail Stop { failure: :bad_request, message: "--out would overwrite the pattern file" }
+    fail overwrite
   }
 
   file.reader().read_all()
+}
+
+// A pipe doesn't say which file it came from, so any pattern may be the one that was read.
+fn holds_pattern(out: Path?) -> Bool {
+  path = out else return false
+  if io.stat(path)?.kind != :file { return false }
+  text = io.read(path).utf8_lossy()
+  _ = pattern.parse(text) catch _ { return false }
+  true
+}
+
+fn save(out: Path?, output: Str) {
+  if holds_pattern(out) { fail overwrite }
+  io.save_or_print(out, add => add(output))
 }
 
 fn run(options: Options) {
@@ -53,7 +70,7 @@ fn run(options: Options) {
   }
 
   output = if options.text { report.write(survey) } else { sheet.draw(survey, options.scale) }
-  io.save_or_print(options.out?.path(), add => add(output)) catch e {
+  save(options.out?.path(), output) catch io.Error(e) {
     fail Stop { failure: :lost_output, message: "couldn't write the result: {e}" }
   }
 }
