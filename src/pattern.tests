@@ -94,3 +94,8 @@ test "an unreadable line is reported wherever it is in either cut" (
   lines.insert(at, each("7", "7 1 1", "x 1", "7 1dB", "7° 1", "7 −1", "gain 17", "name x", "end"))
   expect parse(lines.join("\n")) fails Invalid.line(at + 1, :bad_reading)
 }
+
+test "a spreadsheet's commas aren't part of the name, and an empty name is none" {
+  expect parse("name,Panel,\n{horizontal}{vertical}").name == "Panel"
+  expect parse("NAME\n{horizontal}{vertical}").name is none
+}
