@@ -84,6 +84,23 @@ test "any pattern reads back, in either format" (antenna: Antenna, is_msi: Bool)
   expect parse(text) == Pattern { name: none, horizontal: cut, vertical: cut }
 }
 
+type Padding = List<u8> where it.size <= 3
+
+fn separators_for(padding: Padding) -> Text {
+  padding.map(choice => [" ", "\t", ",", ";"][choice % 4]).join("")
+}
+
+test "a name reads back whole, whatever separates it from the rest of its line" (
+  first: u8,
+  before: Padding,
+  after: Padding,
+) {
+  name: Text? = each(none, "X", "name", "Panel #2, 65°; tilted")
+  line =
+    "Name{separators_for([first])}{separators_for(before)}{name else ""}{separators_for(after)}"
+  expect parse("{line}\n{horizontal}{vertical}") == Pattern { ..expected, name }
+}
+
 test "an unreadable line is reported wherever it is in either cut" (
   antenna: Antenna,
   is_msi: Bool,
