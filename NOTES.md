@@ -14,6 +14,8 @@ None.
 
 ## Other rules
 - Lines before the first heading are skipped, apart from `name` and readings, which are refused.
+- A name is the rest of its line, including any `#`, without the separators at its ends. With none, or
+  an empty one, the title is "Antenna pattern".
 - `-o` refuses the input, any other file that reads as a pattern, and a file that it can't read to find
   out. It can't protect a file that's only a pattern after a filter, or one that the shell's `>` or `>>`
   opens.

@@ -53,7 +53,7 @@ pub fn parse(text: Str) -> Pattern {
       } else if first.to_float() is not none {
         fail Problem.no_heading
       } else if keyword == "name" {
-        name = line.cut_text(first).1.map(rest => Text(rest.trim()))
+        name = name_after(first, line)
       }
     } catch problem {
       fail Invalid.line(line_number, problem)
@@ -61,6 +61,13 @@ pub fn parse(text: Str) -> Pattern {
   }
 
   Pattern { name, horizontal: cut_in(sections, :horizontal), vertical: cut_in(sections, :vertical) }
+}
+
+// A name may have separators or a # inside it, so it's taken from the line and not from the fields.
+fn name_after(keyword: Str, line: Str) -> Text? {
+  rest = line.cut_text(keyword).1 else panic("the keyword is a field of the line")
+  name = rest.trim().trim_chars(separators)
+  if name.is_empty() { none } else { name }
 }
 
 fn stated_count(fields: [Str]) -> Int? {
