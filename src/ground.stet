@@ -83,6 +83,7 @@ pub fn footprint(
   claim (result.peak is not none) == points_below_horizon(peak + tilt)
   claim (result.upper_edge is not none) == points_below_horizon(upper_and_lower(edges, tilt).0)
   claim (result.lower_edge is not none) == points_below_horizon(upper_and_lower(edges, tilt).1)
+  claim result.landings.map(landing => landing.feature) == features
   claim every landing in result.landings {
     (landing.distance is not none) == points_below_horizon(landing.feature.direction + tilt)
   }

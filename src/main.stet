@@ -13,6 +13,9 @@ claim before io.save_or_print(_, _) { read_input returned _ and pattern.parse re
 claim before io.save_or_print(out, _) { holds_pattern(out) returned false }
 claim never uses files except [read_input, holds_pattern, io.save_or_print]
 
+// Apart from the help, nothing is printed any other way.
+claim never uses Stdout except [cli.read, cli.report, io.save_or_print]
+
 table Failure | exit_code: u8 {
   bad_pattern | 1
   bad_request | 2
