@@ -1,7 +1,23 @@
 # Notes
 
 ## Open questions about the spec
-None.
+1. When is a wide step between readings unmeasured? Today a step of up to 90 degrees, or one that isn't
+   twice every other, is filled in with no warning. So the example's horizontal cut, if it stops at 280
+   degrees, has a beam 44.4 degrees wide and not 66.8. A vertical cut that's measured only from -30 to
+   30 and from 150 to 210, and is strong at 30 and 150, gets a side lobe and coverage straight down. The
+   alternative is to warn of or refuse a step that's far wider than the usual one, which would also
+   catch sparse patterns that were typed by hand.
+2. Should a vertical cut with only one half-power edge be tilted? Today one that's measured from the
+   horizon down, and is still above -3 dB there, is refused. The alternative is to chart what was
+   measured, and call the other edge unknown.
+3. Should a count in a heading be enough to mark an MSI file? Today `horizontal 360` above strengths that
+   are all positive is read as losses, which turns the pattern inside out with no warning. The
+   alternative is to ask for a loss near 0 too, or for an option that names the format.
+4. Should readings a whole turn apart be averaged however much they differ? Today 0 dB at 0 degrees and
+   -30 dB at 360 become -15 dB. The alternative is to refuse more than some difference, such as the depth.
+5. Are tenths of a degree fine enough for a dish? Today a beam that's 0.009 degrees wide runs from
+   "0° to 0°", and its side lobes can show the same angle. Distances use the exact angles. The
+   alternative is more places when the beam is narrow.
 
 ## Rules that must always hold
 1. A lobe that straddles zero degrees counts as one lobe.
@@ -21,7 +37,9 @@ None.
   opens.
 - A cut needs three directions. Readings a whole turn apart, such as 0 and 360, are averaged. The same
   angle with two strengths is refused, and so are an MSI file's negative losses and wrong counts.
-- Angles and decibels are kept to six places, and meters to three.
+- Angles and decibels are kept to six places, and meters to three. Those that are worked out are shown
+  to tenths, but a width under a degree to thousandths, and a distance from 100 m up in whole meters.
+- If an option is given twice, the last one counts.
 - Strengths are within 1,000,000 dB of zero, the height is at most 100,000 m, and a tilt is from -90
   to 90 degrees. A repeated tilt is charted once.
 - Between readings, the pattern is a straight line in dB. But a step of over 90 degrees that's at least
