@@ -7,17 +7,9 @@
    30 and from 150 to 210, and is strong at 30 and 150, gets a side lobe and coverage straight down. The
    alternative is to warn of or refuse a step that's far wider than the usual one, which would also
    catch sparse patterns that were typed by hand.
-2. Should a vertical cut with only one half-power edge be tilted? Today one that's measured from the
-   horizon down, and is still above -3 dB there, is refused. The alternative is to chart what was
-   measured, and call the other edge unknown.
-3. Should a count in a heading be enough to mark an MSI file? Today `horizontal 360` above strengths that
+2. Should a count in a heading be enough to mark an MSI file? Today `horizontal 360` above strengths that
    are all positive is read as losses, which turns the pattern inside out with no warning. The
    alternative is to ask for a loss near 0 too, or for an option that names the format.
-4. Should readings a whole turn apart be averaged however much they differ? Today 0 dB at 0 degrees and
-   -30 dB at 360 become -15 dB. The alternative is to refuse more than some difference, such as the depth.
-5. Are tenths of a degree fine enough for a dish? Today a beam that's 0.009 degrees wide runs from
-   "0° to 0°", and its side lobes can show the same angle. Distances use the exact angles. The
-   alternative is more places when the beam is narrow.
 
 ## Rules that must always hold
 1. A lobe that straddles zero degrees counts as one lobe.
@@ -27,6 +19,7 @@
 5. No tilt covers more of my range than the one that's highlighted.
 6. A line that can't be read is reported and not guessed at, and my pattern file is never overwritten.
 7. Ground toward which my antenna is above half power always counts as covered, and only once.
+8. An edge that wasn't measured never gets a distance.
 
 ## Other rules
 - Lines before the first heading are skipped, apart from `name` and readings, which are refused.
@@ -35,8 +28,11 @@
 - `-o` refuses the input, any other file that reads as a pattern, and a file that it can't read to find
   out. It can't protect a file that's only a pattern after a filter, or one that the shell's `>` or `>>`
   opens.
-- A cut needs three directions. Readings a whole turn apart, such as 0 and 360, are averaged. The same
-  angle with two strengths is refused, and so are an MSI file's negative losses and wrong counts.
+- A cut needs three directions. The same angle with two strengths is refused, and so are an MSI file's
+  negative losses and wrong counts.
+- Readings a whole turn apart, such as 0 and 360, are averaged. If one direction's highest and lowest
+  differ by more than 3 dB, the text and the picture say so. A cut gets one such warning, for its largest
+  difference before rounding, and in a tie for the smallest angle as the warning would write it.
 - Angles and decibels are kept to six places, and meters to three. Those that are worked out are shown
   to tenths, but a width under a degree to thousandths, and a distance from 100 m up in whole meters.
 - If an option is given twice, the last one counts.
@@ -56,12 +52,14 @@
 - Tilt is mechanical: the whole vertical cut turns, so the back rises as the front dips. It adds to any
   tilt that's already in the measured pattern. Only the vertical cut lands on the ground.
 - A beam's upper edge is the one that points higher once it's tilted. If they're equally high, it's the
-  first, going toward larger angles.
+  first, going toward larger angles. The end of the arc stands in for an edge that wasn't measured.
 - Ground is covered wherever the tilted vertical pattern toward it is above -3 dB, in whichever lobe,
   and across any dip that wouldn't end the main beam. That includes the measured end of an arc, but
   never an unmeasured direction. A dip that's still at or below -3 dB where an arc ends isn't covered.
 - The best tilt covers the most meters of the range. The loss over distance doesn't count.
-- Tilting is refused if the vertical cut has no main beam with two half-power edges.
+- Tilting is refused if the vertical cut has no main beam with at least one half-power edge. A missing
+  edge is "not measured" at every tilt, in the text and on the ground chart. The cut's own line and
+  polar chart give edges only if there are two.
 - Side lobes (S) and gaps (G) are numbered from the main beam toward larger angles. The scale doesn't
   affect what's found, so a feature below it is marked at the center and labeled with its true level.
 - A polar chart labels at most 40 side lobes and 40 gaps, and a tilt's row 10 of each. The strongest

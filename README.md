@@ -23,6 +23,9 @@ Ground is covered wherever the vertical pattern toward it is above half power, i
 With no file, it reads standard input. It exits with 1 for a pattern that it can't use, 2 for a wrong
 option or a file that it can't read, and 3 if it can't write the result.
 
+Angles are shown in tenths of a degree, so a very narrow beam can run from "0° to 0°". Distances are
+worked out from the exact angles.
+
 ## The pattern file
 
     name My antenna
