@@ -330,3 +330,33 @@ test "the edges change names when a tilt turns the beam past straight down" with
       """)
   })
 }
+
+// Runs on two cuts, whose readings have commas between them.
+fn run_on(horizontal: Str, vertical: Str, options: Str) -> CommandResult {
+  input = "horizontal, {horizontal}, vertical, {vertical}".replace(", ", "\n")
+  run_command(options, input: input)
+}
+
+const even = "0 0, 120 0, 240 0"
+
+test "a cut that stops at 280 degrees is filled in, and the text and the picture say so"
+    with scenarios {
+  losses = [0, 0, 1, 3, 5, 7, 10, 14, 18, 23] + List.filled(17, 25) + [23, 18]
+  stopped: List<Text> = List.filled_by(losses.size, at => "{10 * at} {-losses[at]}")
+  with_tool(() => {
+    expect run_on(stopped.join(", "), even, "--text") == CommandResult {
+      stdout: """
+        Horizontal
+          Main beam at 5°, half-power width 43.3° (346.7° to 30°)
+          No readings from 280° to 0°: filled in
+          gap G1  180°  -25 dB
+
+        Vertical
+          No lobes: even to within 0 dB
+
+        """,
+    }
+
+    expect run_on(stopped.join(", "), even, "").stdout.count("class='curve dashed'") == 1
+  })
+}
