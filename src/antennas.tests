@@ -22,16 +22,42 @@ fn Antenna.readings(self) -> List<(Int, Int)> {
   })
 }
 
-pub fn Antenna.cut(self) -> Cut {
-  cut_of(@readings().map(((angle, strength)) => (Degrees(angle % 360), Strength(strength))))
+pub type Spacing = Int where 1 <= it <= 12
+pub type Count = Int where 0 <= it <= 12
+pub type Lapses = List<(Count, Count, Drop)> where it.size <= 6
+
+// Evenly spaced readings, with some left out. Each lapse skips one count of them, and then takes
+// another. After the last, the sweep either stops or goes on round the circle.
+pub data Sweep { start: Angle, spacing: Spacing, lapses: Lapses, goes_round: Bool }
+
+fn Sweep.readings(self) -> List<(Int, Int)> {
+  var strengths: List<Int?> = [-8, 0, -8]
+  for (skipped, taken, drop) in @lapses {
+    strengths.grow_by(skipped, none)
+    strengths.grow_by(taken, -drop)
+  }
+
+  if @goes_round { strengths.grow_by(360, -8) }
+  List
+    .filled_by(360.ceil_div(@spacing), at => at)
+    .filter_map(at => (@start + at * @spacing, try (try strengths.get(at))))
+}
+
+pub fn Antenna.cut(self) -> Cut { cut_from(@readings()) }
+pub fn Sweep.cut(self) -> Cut { cut_from(@readings()) }
+
+fn cut_from(readings: [(Int, Int)]) -> Cut {
+  cut_of(readings.map(((angle, strength)) => (Degrees(angle % 360), Strength(strength))))
 }
 
 // The readings in order, from one end to the other if they're an arc. A position past either end of
 // a circle goes round again, so zero degrees is nowhere special.
 pub data Model { angles: List<Int>, levels: List<Int>, is_arc: Bool }
 
-pub fn Antenna.model(self) -> Model {
-  readings = @readings()
+pub fn Antenna.model(self) -> Model { model_from(@readings()) }
+pub fn Sweep.model(self) -> Model { model_from(@readings()) }
+
+fn model_from(readings: [(Int, Int)]) -> Model {
   top = readings.map(((_, strength)) => strength).max() else panic("it has readings")
   circle = Model {
     angles: readings.map(((angle, _)) => angle),
@@ -76,6 +102,16 @@ pub fn Model.level_toward(self, degrees: F64) -> F64? {
   if angle == F64(@angles[at]) { return F64(@levels[at]) }
   part = (angle - F64(@angles[at])) / F64(@angle(at + 1) - @angles[at])
   F64(@levels[at]) + part * F64((try @level(at + 1)) - @levels[at])
+}
+
+// The angles at the ends of each hole. A step is over four times the median exactly when it's over
+// four times most of the steps.
+pub fn Model.holes(self) -> List<(Int, Int)> {
+  count = @angles.size - if @is_arc { 1 } else { 0 }
+  steps = List.filled_by(count, at => (@angle(at), @angle(at + 1)))
+  steps.filter(((from, to)) => {
+    to - from > 10 and 2 * steps.count(other => to - from > 4 * (other.1 - other.0)) > count
+  })
 }
 
 // How much of a chart's height or radius a level gets.

@@ -1,4 +1,4 @@
-import ./antennas { Antenna, share_of_scale }
+import ./antennas { Antenna, Sweep, share_of_scale }
 import ./helpers { cut_of }
 import ./shapes { is_within, read_shapes }
 import ./units { Decibels }
@@ -98,6 +98,65 @@ test "the curve follows the pattern, and stops at the center" (
   var outline = curve.points + if model.is_arc { [center] } else { [] }
   outline.dedup()
   expect area.points == outline
+}
+
+// Whether a line goes through all of these places, and no others.
+fn traces(points: [Point], places: [Point]) -> Bool {
+  points.all(point => places.any(at => is_within(point, at, 0.01)))
+    and places.all(at => points.any(point => is_within(point, at, 0.01)))
+}
+
+fn half_degrees(from: Int, to: Int) -> List<F64> {
+  List.filled_by(2 * (to - from) + 1, n => F64(from) + F64(n) / 2.0)
+}
+
+test "the curve is dashed across each hole, and solid everywhere else" (
+  sweep: Sweep,
+  plane: Plane,
+  scale: SmallScale,
+) {
+  (cut, model) = (sweep.cut(), sweep.model())
+  drawn = read_shapes(draw(View { plane, cut, findings: features.find(cut, 3) }, Scale(scale)))
+  holes = model.holes()
+  dashed = drawn.filter(shape => shape.class == "curve dashed")
+  expect dashed.size == holes.size
+
+  var measured = List<Point>()
+  for at in 0..model.angles.size - if model.is_arc { 1 } else { 0 } {
+    step = (model.angle(at), model.angle(at + 1))
+    places = half_degrees(step.0, step.1).filter_map(angle => {
+      expected_point(plane, angle, try model.level_toward(angle), scale)
+    })
+
+    if holes.has(step) {
+      expect dashed.any(curve => traces(curve.points, places))
+    } else {
+      measured.append(places)
+    }
+  }
+
+  solid = drawn.filter(shape => shape.class == "curve")
+  expect traces(solid.flat_map(curve => curve.points), measured)
+}
+
+// Dashes can't be seen where the curve is at the center.
+test "each hole is shaded out to the rim, however weak the pattern is there" (
+  sweep: Sweep,
+  plane: Plane,
+  scale: SmallScale,
+) {
+  cut = sweep.cut()
+  drawn = read_shapes(draw(View { plane, cut, findings: features.find(cut, 3) }, Scale(scale)))
+  holes = sweep.model().holes()
+  sectors = drawn.filter(shape => shape.class == "hole")
+  expect sectors.size == holes.size
+  for (from, to) in holes {
+    arc = List.filled_by(121, n => {
+      expected_point(plane, F64(from) + F64((to - from) * n) / 120.0, 0.0, scale)
+    })
+
+    expect sectors.any(sector => traces(sector.points, arc + [center]))
+  }
 }
 
 test "each ring and its label are at the level that the label gives" {

@@ -1,7 +1,7 @@
-import ./antennas { Antenna }
+import ./antennas { Antenna, Sweep }
 import ./cut { Reading }
 import ./ground { Height, Tilt }
-import ./pattern { Pattern }
+import ./pattern { Pattern, Plane }
 import ./plan { Range, Site }
 import ./report
 import ./turns { Depth }
@@ -40,4 +40,29 @@ test "the sheet has each cut's own chart, and tilts the vertical one, all at the
   expect left.contains(polar.draw(survey.horizontal, 5).text())
   expect right?.contains(polar.draw(survey.vertical, 5).text()) == true
   expect picture.contains(ground_chart.draw(plan, antenna.vertical, 5, 1560.0).text())
+}
+
+fn as_written(plane: Plane, angle: Int) -> Int {
+  if plane == :vertical and angle % 360 > 180 { angle % 360 - 360 } else { angle % 360 }
+}
+
+test "each cut's holes are all listed, in order, and its chart says what the dashes mean" (
+  horizontal: Sweep,
+  vertical: Sweep,
+) {
+  antenna = Pattern { name: none, horizontal: horizontal.cut(), vertical: vertical.cut() }
+  survey = Survey(antenna, each(3, 9), none)
+  sections = report.write(survey).split_text("\n\n").map(section => "{section}")
+  panels = draw(survey, 40).split_text(">Vertical<").map(panel => "{panel}")
+  for at, sweep in [horizontal, vertical] {
+    plane = Plane.all[at]
+    wanted: List<Text> = sweep.model()
+      .holes()
+      .map(((from, to)) => (as_written(plane, from), as_written(plane, to)))
+      .sorted()
+      .map(((from, to)) => "  No readings from {from}° to {to}°: filled in")
+    expect sections[at].count("No readings") == wanted.size
+    expect sections[at].lines()[2..2 + wanted.size].join("\n") == wanted.join("\n")
+    expect panels[at].count(">Dashed") == min(wanted.size, 1)
+  }
 }
