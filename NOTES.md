@@ -1,13 +1,7 @@
 # Notes
 
 ## Open questions about the spec
-1. When is a wide step between readings unmeasured? Today a step of up to 90 degrees, or one that isn't
-   twice every other, is filled in with no warning. So the example's horizontal cut, if it stops at 280
-   degrees, has a beam 44.4 degrees wide and not 66.8. A vertical cut that's measured only from -30 to
-   30 and from 150 to 210, and is strong at 30 and 150, gets a side lobe and coverage straight down. The
-   alternative is to warn of or refuse a step that's far wider than the usual one, which would also
-   catch sparse patterns that were typed by hand.
-2. Should a count in a heading be enough to mark an MSI file? Today `horizontal 360` above strengths that
+1. Should a count in a heading be enough to mark an MSI file? Today `horizontal 360` above strengths that
    are all positive is read as losses, which turns the pattern inside out with no warning. The
    alternative is to ask for a loss near 0 too, or for an option that names the format.
 
@@ -20,6 +14,7 @@
 6. A line that can't be read is reported and not guessed at, and my pattern file is never overwritten.
 7. Ground toward which my antenna is above half power always counts as covered, and only once.
 8. An edge that wasn't measured never gets a distance.
+9. Every hole in my readings is shown to me, in the text and in the picture.
 
 ## Other rules
 - Lines before the first heading are skipped, apart from `name` and readings, which are refused.
@@ -41,6 +36,8 @@
 - Between readings, the pattern is a straight line in dB. But a step of over 90 degrees that's at least
   twice any other is taken as unmeasured, and is left open. The ends of such an arc are never side
   lobes or gaps, but its strongest reading is the main beam even if it's at an end.
+- A cut's holes are listed under its line about the main beam, each running toward larger angles. They're
+  in the order of their first angles as those are written, after rounding.
 - Gaps use the same depth as lobes.
 - A rise or a dip of exactly the depth counts. A cut that varies by less has no main beam either.
 - Of equally strong beams, the main one is nearest to 0 degrees. A flat top or bottom is placed at its

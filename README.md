@@ -42,6 +42,13 @@ Readings may come in any order and at any spacing, with spaces, commas or semico
 numbers. Any dB reference will do, since each cut is drawn relative to its own peak. Horizontal angles
 run clockwise. **Vertical angles are positive below the horizon,** so 90 is straight down.
 
+Between readings, the pattern is filled in with a straight line in dB. A **hole** is such a step that's
+wider than 10°, and more than four times the cut's median step. Of two middle steps, the median is the
+wider. The open part of an arc isn't filled in, so it's neither a hole nor a step. The text lists each
+hole, as in `No readings from 280° to 0°: filled in`. The polar chart dashes the curve across it, and
+shades its sector gray, which shows even where the curve is below the scale. **A narrower hole goes
+unnoticed.** A warning changes no finding, coverage or exit code.
+
 MSI (Planet) files are read too. They're known by the count in a heading, as in `HORIZONTAL 360`, and
 their values are losses from the peak.
 

@@ -283,6 +283,8 @@ test "a strong side lobe adds to the main beam's coverage" with scenarios {
       "Tilt 4° at a height of 30 m covers 47.2%",
       "Best tilt: 4°, which covers 47.2% of 130 to 500 m",
     ]
+    expect report_on(vertical, "").stdout
+      .contains("(-1° to 1°)\n  No readings from 12° to 40°: filled in\n  gap G1 ")
   })
 }
 
@@ -294,6 +296,8 @@ test "a dip in a side lobe only breaks its coverage if it's the whole depth down
       "Tilt 0° at a height of 30 m covers {share}",
       "Best tilt: 0°, which covers {share} of 100 to 300 m",
     ]
+    expect report_on(vertical, "--depth {depth}").stdout
+      .contains("(-1° to 0.6°)\n  No readings from 16° to 40°: filled in\n  gap G1 ")
   })
 }
 
@@ -358,5 +362,62 @@ test "a cut that stops at 280 degrees is filled in, and the text and the picture
     }
 
     expect run_on(stopped.join(", "), even, "").stdout.count("class='curve dashed'") == 1
+  })
+}
+
+test "a vertical cut's holes are listed from the most negative, and still cover ground"
+    with scenarios {
+  front = "-30 -1, -25 -4, -20 -10, -15 -20, -10 -12, -5 -5, 0 0, 5 -5, 10 -12, 15 -20, 20 -10, 25 -4, 30 -1"
+  back = "150 -1, 155 -4, 160 -10, 165 -20, 170 -12, 175 -5, 180 0, "
+    + "185 -5, 190 -12, 195 -20, 200 -10, 205 -4, 210 -1"
+  with_tool(() => {
+    expect report_on("{front}, {back}", "--height 30 --tilts 0 --range 0-40") == CommandResult {
+      stdout: """
+        Horizontal
+          No lobes: even to within 0 dB
+
+        Vertical
+          Main beam at 0°, half-power width 6° (-3° to 3°)
+          No readings from -150° to -30°: filled in
+          No readings from 30° to 150°: filled in
+          gap G1          15°  -20 dB
+          side lobe S1    90°   -1 dB
+          gap G2         165°  -20 dB
+          side lobe S2   180°    0 dB
+          gap G3        -165°  -20 dB
+          side lobe S3   -90°   -1 dB
+          gap G4         -15°  -20 dB
+
+        Tilt 0° at a height of 30 m covers 100%
+          lower edge    572 m
+          main beam     at or above the horizon
+          upper edge    at or above the horizon
+          gap G1        112 m
+          side lobe S1  0 m
+          gap G2        112 m behind
+
+        Best tilt: 0°, which covers 100% of 0 to 40 m
+
+        """,
+    }
+  })
+}
+
+test "a step of just 10 degrees, or just four times the median, is no hole" with scenarios {
+  horizontal = "0 -20, 3 -6, 6 0, 9 -6, 12 -10, 24 -15, 27 -20, 40 -30"
+  vertical = "-4 -20, -3 -12, -2 -6, -1 -2, 0 0, 1 -5, 11 -20, 22 -30"
+  with_tool(() => {
+    expect run_on(horizontal, vertical, "--text") == CommandResult {
+      stdout: """
+        Horizontal
+          Main beam at 6°, half-power width 3° (4.5° to 7.5°)
+          No readings from 27° to 40°: filled in
+
+        Vertical
+          Main beam at 0°, half-power width 1.8° (-1.2° to 0.6°)
+          No readings from 11° to 22°: filled in
+
+        """,
+    }
   })
 }

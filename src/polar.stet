@@ -2,6 +2,7 @@
 import markup
 import ./cut { Level }
 import ./features { Findings }
+import ./holes { Step }
 import ./labels
 import ./marks { Mark }
 import ./pattern { Plane }
@@ -27,6 +28,7 @@ pub fn draw(view: View, scale: Scale) -> Html {
   edges = view.findings.beam?.edges
   Html.join([
     grid.lines(),
+    Html.join(view.holes.map(hole => grid.hole_sector(hole))),
     edges.map(found => grid.half_power_wedge(found)) else "",
     grid.curve(view),
     grid.draw_callouts(callouts(view.plane, view.findings)),
@@ -92,23 +94,41 @@ fn Grid.numbers(self) -> Html {
 }
 
 fn Grid.curve(self, view: View) -> Html {
-  var points = view.cut.outline().map(sample => @plot(sample.angle, sample.level))
-  curve = svg.polyline("curve", points)
-  if not view.cut.is_full_circle { points.push(center) }
-  Html.join([svg.polygon("area", points), curve])
+  outline = view.cut.outline()
+  points = outline.map(sample => @plot(sample.angle, sample.level))
+  var shapes = svg.polygon("area", if view.cut.is_full_circle { points } else { points + [center] })
+  var drawn_to = 0
+  for hole in view.holes {
+    first = outline.partition_point(sample => sample.angle < hole.from)
+    last = outline.partition_point(sample => sample.angle < hole.to)
+    if drawn_to < first { shapes.add(svg.polyline("curve", points[drawn_to..=first])) }
+    shapes.add(svg.polyline("curve dashed", points[first..=last]))
+    drawn_to = last
+  }
+
+  if drawn_to < points.size - 1 { shapes.add(svg.polyline("curve", points[drawn_to..])) }
+  shapes
+}
+
+// A hole that's below the scale has its dashes at the center, where they can't be seen.
+fn Grid.hole_sector(self, hole: Step) -> Html {
+  svg.polygon("hole", @arc(hole.from, hole.width(), 0) + [center])
 }
 
 fn Grid.half_power_wedge(self, edges: Edges) -> Html {
-  steps = 120
-  arc = List.filled_by(steps + 1, step => {
-    @point(F64(edges.start) + F64(edges.width) * F64(step) / F64(steps), @radius(half_power))
-  })
-
+  arc = @arc(edges.start, edges.width, half_power)
   Html.join([
     svg.polygon("wedge", arc + [center]),
     marks.draw(:edge, arc[0]),
-    marks.draw(:edge, arc[steps]),
+    marks.draw(:edge, arc[arc.size - 1]),
   ])
+}
+
+fn Grid.arc(self, start: Degrees, width: Degrees, level: Level) -> List<Point> {
+  steps = 120
+  List.filled_by(steps + 1, step => {
+    @point(F64(start) + F64(width) * F64(step) / F64(steps), @radius(level))
+  })
 }
 
 // They're sorted by direction.

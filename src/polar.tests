@@ -15,14 +15,14 @@ test "zero is up from above and to the right from the side, and angles run clock
 
 test "the part of a curve that's below the scale stays at the center" {
   cut = cut_of([(0, 0), (1, -80), (180, -500), (359, -80)])
-  view = View { plane: :vertical, cut, findings: features.find(cut, 3) }
+  view = View(:vertical, cut, 3)
   expect draw(view, 40).text().contains("<polyline class='curve' points='220,0 0,0 220,0'/>")
 }
 
 test "every feature is labeled with its angle and its true level, even below the scale" {
   cut = cut_of([(0, 0), (10, -6), (90, -55), (180, -20), (270, -30), (350, -6)])
   findings = features.find(cut, 3)
-  picture = draw(View { plane: :vertical, cut, findings }, 40).into_text()
+  picture = draw(View(:vertical, cut, 3), 40).into_text()
   label = each("Main: 0°, 10° wide", "G1: 90°, -55 dB", "S1: 180°, -20 dB", "G2: -90°, -30 dB")
   expect picture.contains(">{label}</text>")
   expect count_left_out(findings) == 0
@@ -31,7 +31,7 @@ test "every feature is labeled with its angle and its true level, even below the
 test "a comb of lobes gets as many labels as fit, and the rest are counted" {
   cut = cut_of(List.filled_by(360, n => (Degrees(n), Decibels(-20 * (n % 2)))))
   findings = features.find(cut, 3)
-  picture = draw(View { plane: :horizontal, cut, findings }, 40).into_text()
+  picture = draw(View(:horizontal, cut, 3), 40).into_text()
   expect picture.count("class='mark lobe'") == 40 and picture.count("class='mark gap'") == 40
   expect count_left_out(findings) == 179 + 180 - 80
 }
@@ -52,7 +52,7 @@ test "every mark and leader is at its own angle and level, or else at the center
 ) {
   cut = antenna.cut()
   findings = features.find(cut, 2)
-  drawn = read_shapes(draw(View { plane, cut, findings }, Scale(scale)))
+  drawn = read_shapes(draw(View(plane, cut, 2), Scale(scale)))
   var wanted: List<(Text, Degrees, Level)> = []
   for feature in findings.features {
     wanted.push((feature.kind.name, feature.direction, feature.level))
@@ -84,18 +84,17 @@ test "the curve follows the pattern, and stops at the center" (
   scale: SmallScale,
 ) {
   (cut, model) = (antenna.cut(), antenna.model())
-  drawn = read_shapes(draw(View { plane, cut, findings: features.find(cut, 3) }, Scale(scale)))
-  [curve] = drawn.filter(shape => shape.class == "curve") else panic("a chart has one curve")
+  drawn = read_shapes(draw(View(plane, cut, 3), Scale(scale)))
+  curve = drawn.filter(shape => shape.class.starts_with("curve")).flat_map(piece => piece.points)
   wanted = List.filled_by(720, n => F64(n) / 2.0).filter_map(angle => {
     expected_point(plane, angle, try model.level_toward(angle), scale)
   })
 
-  expect curve.points.all(point => wanted.any(at => is_within(point, at, 0.01)))
-  expect wanted.all(at => curve.points.any(point => is_within(point, at, 0.01)))
+  expect traces(curve, wanted)
 
   // The shading is under the curve, and an arc's closes through the center.
   [area] = drawn.filter(shape => shape.class == "area") else panic("a chart has one area")
-  var outline = curve.points + if model.is_arc { [center] } else { [] }
+  var outline = curve + if model.is_arc { [center] } else { [] }
   outline.dedup()
   expect area.points == outline
 }
@@ -116,7 +115,7 @@ test "the curve is dashed across each hole, and solid everywhere else" (
   scale: SmallScale,
 ) {
   (cut, model) = (sweep.cut(), sweep.model())
-  drawn = read_shapes(draw(View { plane, cut, findings: features.find(cut, 3) }, Scale(scale)))
+  drawn = read_shapes(draw(View(plane, cut, 3), Scale(scale)))
   holes = model.holes()
   dashed = drawn.filter(shape => shape.class == "curve dashed")
   expect dashed.size == holes.size
@@ -146,7 +145,7 @@ test "each hole is shaded out to the rim, however weak the pattern is there" (
   scale: SmallScale,
 ) {
   cut = sweep.cut()
-  drawn = read_shapes(draw(View { plane, cut, findings: features.find(cut, 3) }, Scale(scale)))
+  drawn = read_shapes(draw(View(plane, cut, 3), Scale(scale)))
   holes = sweep.model().holes()
   sectors = drawn.filter(shape => shape.class == "hole")
   expect sectors.size == holes.size
@@ -161,7 +160,7 @@ test "each hole is shaded out to the rim, however weak the pattern is there" (
 
 test "each ring and its label are at the level that the label gives" {
   cut = cut_of([(0, 0), (120, -10), (240, -20)])
-  drawing = draw(View { plane: :vertical, cut, findings: features.find(cut, 3) }, 40)
+  drawing = draw(View(:vertical, cut, 3), 40)
   (level, radius) = each((0, 220), (-10, 165), (-20, 110), (-30, 55))
   expect drawing.text().contains(" cx='0' cy='0' r='{radius}'/>")
   expect read_shapes(drawing).any(shape => {

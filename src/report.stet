@@ -23,7 +23,9 @@ fn cut_section(view: View) -> Text {
     words.decibels(feature.level),
   ])
 
-  "{words.heading(view.plane)}\n  {words.beam_summary(view.plane, view.findings)}\n"
+  var lines: List<Text> = [words.beam_summary(view.plane, view.findings)]
+  lines.append(words.hole_warnings(view.plane, view.holes))
+  "{words.heading(view.plane)}\n  {lines.join("\n  ")}\n"
     + unicode.format_table(rows, [:left, :right, :right])
 }
 

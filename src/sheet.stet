@@ -19,21 +19,25 @@ const max_title_bytes = 90
 const margin = 40.0
 const header_height = 100.0
 const polar_height = 870.0
+const warning_height = 21.0
 const ground_header_height = 84.0
 
 pub fn draw(survey: Survey, scale: Scale) -> Text {
   title = survey.name else "Antenna pattern"
   key = "Strength relative to each cut's peak, down to {words.exact(-scale)} dB at the center. "
     + "Ripples under {words.exact(survey.depth)} dB aren't labeled."
+
+  // Both charts move down for the warnings of either, so that they stay level.
+  room = warning_height * F64(max(warnings(survey.horizontal).size, warnings(survey.vertical).size))
   var body = Html.join([
     svg.text("title", Point { x: margin, y: 38.0 }, shortened(title)),
     svg.text("note", Point { x: margin, y: 68.0 }, key),
     svg.moved(Point { x: width - 520.0, y: 68.0 }, marks.legend()),
-    svg.moved(Point { x: width * 0.25, y: header_height }, panel(survey.horizontal, scale)),
-    svg.moved(Point { x: width * 0.75, y: header_height }, panel(survey.vertical, scale)),
+    svg.moved(Point { x: width * 0.25, y: header_height }, panel(survey.horizontal, scale, room)),
+    svg.moved(Point { x: width * 0.75, y: header_height }, panel(survey.vertical, scale, room)),
   ])
 
-  var height = header_height + polar_height
+  var height = header_height + room + polar_height
   if survey.plan is some(plan) {
     body.add(
       svg.moved(
@@ -61,8 +65,14 @@ fn shortened(title: Str) -> Text {
 
 expect shortened("é".repeat(60)) == "{"é".repeat(45)}…"
 
-// A polar chart under its heading, centered on x = 0.
-fn panel(view: View, scale: Scale) -> Html {
+fn warnings(view: View) -> List<Text> {
+  if view.holes.is_empty() { return [] }
+  ["Dashed curve in a gray sector: no readings there, filled in"]
+}
+
+// A polar chart under its heading, centered on x = 0. `room` is the height that's left for
+// warnings.
+fn panel(view: View, scale: Scale, room: F64) -> Html {
   viewpoint = match view.plane {
     :horizontal => "seen from above"
     :vertical => "seen from the side, with positive angles below the horizon"
@@ -70,12 +80,19 @@ fn panel(view: View, scale: Scale) -> Html {
 
   summary = words.beam_summary(view.plane, view.findings)
   left_out = words.left_out(polar.count_left_out(view.findings))
+  var lines: Html = ""
+  for at, warning in warnings(view) {
+    y = 52.0 + warning_height * F64(at + 1)
+    lines.add(svg.text("warning middle", Point { x: 0.0, y }, warning))
+  }
+
   Html.join([
     svg.text("heading middle", Point { x: 0.0, y: 10.0 }, words.heading(view.plane)),
     svg.text("note middle", Point { x: 0.0, y: 31.0 }, viewpoint),
     svg.text("summary middle", Point { x: 0.0, y: 52.0 }, summary),
-    svg.moved(Point { x: 0.0, y: 465.0 }, polar.draw(view, scale)),
-    svg.text("note middle", Point { x: 0.0, y: polar_height - 12.0 }, left_out),
+    lines,
+    svg.moved(Point { x: 0.0, y: room + 465.0 }, polar.draw(view, scale)),
+    svg.text("note middle", Point { x: 0.0, y: room + polar_height - 12.0 }, left_out),
   ])
 }
 

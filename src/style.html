@@ -7,11 +7,14 @@ polyline { fill: none; stroke-linejoin: round }
 .heading { font-size: 18px; font-weight: bold }
 .summary { font-size: 14px }
 .note { font-size: 13px; fill: #616e7c }
+.warning { font-size: 14px; font-weight: bold; fill: #b42318 }
 .tick { font-size: 11px; fill: #616e7c; stroke: #fff; stroke-width: 3px; paint-order: stroke }
 .disc { fill: #fbfcfd; stroke: #9aa5b1 }
 .grid { fill: none; stroke: #d9dee4 }
 .area { fill: #2563a8; fill-opacity: .1 }
 .curve { stroke: #1d4e89; stroke-width: 1.6px }
+.dashed { stroke-dasharray: 5 4 }
+.hole { fill: #52606d; fill-opacity: .12; stroke: #9aa5b1 }
 .wedge { fill: #2563a8; fill-opacity: .2 }
 .mark { stroke: #fff }
 .beam { fill: #1d4e89; font-weight: bold }

@@ -1,11 +1,12 @@
 // All that's worked out for one antenna. The picture and the text report only present it.
 import ./cut { Cut }
 import ./features { Findings }
+import ./holes { Step }
 import ./pattern { Pattern, Plane }
 import ./plan { Plan, Site }
 import ./turns { Depth }
 
-pub data View { plane: Plane, cut: Cut, findings: Findings }
+pub data View { plane: Plane, cut: Cut, findings: Findings, holes: List<Step> }
 pub data Survey { name: Text?, depth: Depth, horizontal: View, vertical: View, plan: Plan? }
 pub type NoBeamToTilt {}
 
@@ -22,7 +23,7 @@ pub fn Survey.new(pattern: Pattern, depth: Depth, site: Site?) -> Survey {
 
   claim fails == (site is not none and features.find(pattern.vertical, depth).beam?.edges is none)
 
-  vertical = view(:vertical, pattern.vertical, depth)
+  vertical = View(:vertical, pattern.vertical, depth)
   var planned: Plan? = none
   if site is some(mast) {
     planned = plan.make(vertical.findings, mast) else fail NoBeamToTilt {}
@@ -31,12 +32,12 @@ pub fn Survey.new(pattern: Pattern, depth: Depth, site: Site?) -> Survey {
   Survey {
     name: pattern.name,
     depth,
-    horizontal: view(:horizontal, pattern.horizontal, depth),
+    horizontal: View(:horizontal, pattern.horizontal, depth),
     vertical,
     plan: planned,
   }
 }
 
-fn view(plane: Plane, cut: Cut, depth: Depth) -> View {
-  View { plane, cut, findings: features.find(cut, depth) }
+pub fn View.new(plane: Plane, cut: Cut, depth: Depth) -> View {
+  View { plane, cut, findings: features.find(cut, depth), holes: holes.find(cut) }
 }

@@ -1,20 +1,21 @@
 // How numbers and features are written, in the picture and in the text report alike.
 import ./features { Feature, Findings }
 import ./ground { Footprint }
+import ./holes { Step }
 import ./pattern { Plane }
 import ./plan { Plan, Range, covered }
 import ./units { Decibels, Degrees, Meters, direction, signed }
 
 // A horizontal angle is a bearing from 0 to 360. A vertical one is negative above the horizon.
-pub fn angle(plane: Plane, value: Degrees) -> Text {
+fn as_written(plane: Plane, value: Degrees) -> Degrees {
   rounded = to_tenths(value)
-  shown = match plane {
+  match plane {
     :horizontal => direction(rounded)
     :vertical => signed(rounded)
   }
-
-  "{exact(shown)}°"
 }
+
+pub fn angle(plane: Plane, value: Degrees) -> Text { "{exact(as_written(plane, value))}°" }
 
 // A dish's beam can be far narrower than a degree.
 pub fn width(value: Degrees) -> Text {
@@ -60,6 +61,12 @@ pub fn beam_summary(plane: Plane, findings: Findings) -> Text {
   start = angle(plane, edges.start)
   end = angle(plane, edges.start + edges.width)
   "{main}, half-power width {width(edges.width)} ({start} to {end})"
+}
+
+pub fn hole_warnings(plane: Plane, all: [Step]) -> List<Text> {
+  all.sorted_by(hole => as_written(plane, hole.from)).map(hole => {
+    "No readings from {angle(plane, hole.from)} to {angle(plane, hole.to)}: filled in"
+  })
 }
 
 pub fn left_out(count: Int) -> Text {
@@ -111,6 +118,10 @@ expect distance(-30) == "30 m behind"
 expect angle(:horizontal, 359.96) == "0°"
 expect angle(:horizontal, 352.34) == "352.3°"
 expect angle(:vertical, 352.34) == "-7.7°"
+
+expect hole_warnings(:horizontal, [Step { from: 40, to: 60 }, Step { from: 359.96, to: 380 }])
+  == ["No readings from 0° to 20°: filled in", "No readings from 40° to 60°: filled in"]
+
 expect decibels(-0.04) == "0 dB"
 expect width(0.0412) == "0.041°" and width(65.26) == "65.3°"
 expect decibels(-30) == "-30 dB"
