@@ -421,3 +421,16 @@ test "a step of just 10 degrees, or just four times the median, is no hole" with
     }
   })
 }
+
+const counted_strengths =
+  "horizontal 4\n0 92\n90 70\n180 61\n270 70\nvertical 4\n0 92\n90 65\n180 61\n270 65\n"
+
+test "strengths under a count are refused, and not turned inside out" with scenarios {
+  with_tool(() => {
+    expect run_command("--text", input: counted_strengths) == refusal(
+      1,
+      "line 1: a heading with a count is followed by losses, but none is 3 dB or less; "
+        + "for strengths, remove the count",
+    )
+  })
+}
