@@ -434,3 +434,11 @@ test "strengths under a count are refused, and not turned inside out" with scena
     )
   })
 }
+
+test "-o doesn't replace measurements that only need their count removed" with scenarios {
+  with_tool(() => {
+    write_file("mine", counted_strengths)
+    expect run_command("in -o mine") == refusal(2, "--out would overwrite the pattern file")
+    expect read_file("mine") == counted_strengths
+  })
+}

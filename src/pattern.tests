@@ -116,3 +116,39 @@ test "a spreadsheet's commas aren't part of the name, and an empty name is none"
   expect parse("name,Panel,\n{horizontal}{vertical}").name == "Panel"
   expect parse("NAME\n{horizontal}{vertical}").name is none
 }
+
+// One cut of a file. Its smallest value is `least`, wherever that falls among its readings.
+data Listing { antenna: Antenna, has_count: Bool, least: Least }
+type Least = just_over_3 | exactly_3 | zero | sixty
+
+fn Listing.lines(self, plane: Plane) -> List<Text> {
+  least: Decibels = match @least {
+    :zero => 0
+    :exactly_3 => 3
+    :just_over_3 => 3.000001
+    :sixty => 60
+  }
+
+  readings: List<Text> =
+    @antenna.cut().samples.map(sample => "{sample.angle} {least - sample.level}")
+  heading: Text = if @has_count { "{plane.name} {readings.size}" } else { plane.name }
+  [heading] + readings
+}
+
+test "values are only taken for losses if one of them, in either cut, is 3 dB or less" (
+  first: Listing,
+  second: Listing,
+) {
+  planes: [Plane; 2] = each([:horizontal, :vertical], [:vertical, :horizontal])
+  lines = ["name x"] + first.lines(planes[0]) + second.lines(planes[1])
+  counted = [first, second].filter(listing => listing.has_count)
+  is_believable = counted.is_empty() or counted.any(listing => listing.least is :zero | :exactly_3)
+  _ = parse(lines.join("\n")) catch e {
+    heading = if first.has_count { 2 } else { 2 + first.lines(planes[0]).size }
+    expect not is_believable
+    expect e is :line(number, _) and number == heading and e.message().ends_with("remove the count")
+    return
+  }
+
+  expect is_believable
+}
