@@ -1,9 +1,7 @@
 # Notes
 
 ## Open questions about the spec
-1. Should a count in a heading be enough to mark an MSI file? Today `horizontal 360` above strengths that
-   are all positive is read as losses, which turns the pattern inside out with no warning. The
-   alternative is to ask for a loss near 0 too, or for an option that names the format.
+None.
 
 ## Rules that must always hold
 1. A lobe that straddles zero degrees counts as one lobe.
@@ -20,11 +18,13 @@
 - Lines before the first heading are skipped, apart from `name` and readings, which are refused.
 - A name is the rest of its line, including any `#`, without the separators at its ends. With none, or
   an empty one, the title is "Antenna pattern".
-- `-o` refuses the input, any other file that reads as a pattern, and a file that it can't read to find
-  out. It can't protect a file that's only a pattern after a filter, or one that the shell's `>` or `>>`
-  opens.
+- `-o` refuses the input, any other file that reads as a pattern or only lacks a loss of 3 dB or less,
+  and a file that it can't read to find out. It can't protect a file that's only a pattern after a
+  filter, or one that the shell's `>` or `>>` opens.
 - A cut needs three directions. The same angle with two strengths is refused, and so are an MSI file's
   negative losses and wrong counts.
+- The loss of 3 dB or less that a file with a count needs has to be under a heading with a count. It's
+  looked for before readings are averaged, and any other fault in the file is reported first.
 - Readings a whole turn apart, such as 0 and 360, are averaged. If one direction's highest and lowest
   differ by more than 3 dB, the text and the picture say so. A cut gets one such warning, for its largest
   difference before rounding, and in a tie for the smallest angle as the warning would write it.

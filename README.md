@@ -50,7 +50,10 @@ shades its sector gray, which shows even where the curve is below the scale. **A
 unnoticed.** A warning changes no finding, coverage or exit code.
 
 MSI (Planet) files are read too. They're known by the count in a heading, as in `HORIZONTAL 360`, and
-their values are losses from the peak.
+their values are losses from the peak. A file that has losses is refused if none of them, in either
+cut, is 3 dB or less, since they're probably strengths. For strengths, remove the count. That's the limit
+of the check: strengths under a count are still read as losses, and so turned inside out, if none is
+negative and one is 3 dB or less.
 
 ## What's proved, and what's tested
 

@@ -48,7 +48,9 @@ fn holds_pattern(out: Path?) -> Bool {
   path = out else return false
   if io.stat(path)?.kind != :file { return false }
   text = io.read(path).utf8_lossy()
-  _ = pattern.parse(text) catch _ { return false }
+
+  // Strengths under a count are refused, but they're still somebody's measurements.
+  _ = pattern.parse(text) catch e { return e is :line(_, :no_small_loss) }
   true
 }
 

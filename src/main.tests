@@ -442,3 +442,23 @@ test "-o doesn't replace measurements that only need their count removed" with s
     expect read_file("mine") == counted_strengths
   })
 }
+
+test "one loss of 3 dB, in either cut, is enough" with scenarios {
+  input = "horizontal 4\n0 12\n90 27\n180 37\n270 27\nvertical 4\n0 3\n90 33\n180 28\n270 33\n"
+  with_tool(() => {
+    expect run_command("--text", input: input) == CommandResult {
+      stdout: """
+        Horizontal
+          Main beam at 0°, half-power width 36° (342° to 18°)
+          gap G1  180°  -25 dB
+
+        Vertical
+          Main beam at 0°, half-power width 18° (-9° to 9°)
+          gap G1         90°  -30 dB
+          side lobe S1  180°  -25 dB
+          gap G2        -90°  -30 dB
+
+        """,
+    }
+  })
+}

@@ -14,6 +14,7 @@ pub table Problem  | message: Str {
   bad_reading      | "expected an angle in degrees and a strength in dB"
   out_of_range     | "a strength has to be within 1,000,000 dB of zero"
   negative_loss    | "a heading with a count is followed by losses, which can't be negative; for strengths, remove the count"
+  no_small_loss    | "a heading with a count is followed by losses, but none is 3 dB or less; for strengths, remove the count"
   repeated_angle   | "this angle has already been given another strength"
   wrong_count      | "this heading's count isn't the number of readings that follow it"
   too_few          | "this cut needs readings in at least three directions"
@@ -36,6 +37,8 @@ type Section {
   count: Int = 0,
   strengths: Map<Degrees, Strength> = Map(),
 }
+
+fn Section.has_losses(self) -> Bool { @stated_count is not none }
 
 pub fn parse(text: Str) -> Pattern {
   var name: Text? = none, sections = List<Section>()
@@ -60,7 +63,21 @@ pub fn parse(text: Str) -> Pattern {
     }
   }
 
-  Pattern { name, horizontal: cut_in(sections, :horizontal), vertical: cut_in(sections, :vertical) }
+  (horizontal, vertical) = (cut_in(sections, :horizontal), cut_in(sections, :vertical))
+
+  // This comes last, so that only a file that's otherwise a pattern fails it.
+  check_losses(sections)
+  Pattern { name, horizontal, vertical }
+}
+
+// Losses are from the antenna's peak, so if none is small, they're more likely to be strengths.
+fn check_losses(sections: [Section]) {
+  first = sections.first_where(section => section.has_losses()) else return
+  has_small_loss = sections.any(section => {
+    section.has_losses() and section.strengths.any((_, strength) => strength >= -3)
+  })
+
+  if not has_small_loss { fail Invalid.line(first.line_number, :no_small_loss) }
 }
 
 // A name may have separators or a # inside it, so it's taken from the line and not from the fields.
@@ -85,7 +102,7 @@ fn Section.add(edit self, fields: [Str]) {
   value = Strength.of(number) else fail Problem.out_of_range
 
   // Strengths that were taken for losses would turn the pattern inside out.
-  is_loss = @stated_count is not none
+  is_loss = @has_losses()
   if is_loss and value < 0 { fail Problem.negative_loss }
   strength = if is_loss { -value } else { value }
   if @strengths.get_or_insert(angle, strength) != strength { fail Problem.repeated_angle }
