@@ -47,7 +47,11 @@ wider than 10°, and more than four times the cut's median step. Of two middle s
 wider. The open part of an arc isn't filled in, so it's neither a hole nor a step. The text lists each
 hole, as in `No readings from 280° to 0°: filled in`. The polar chart dashes the curve across it, and
 shades its sector gray, which shows even where the curve is below the scale. **A narrower hole goes
-unnoticed.** A warning changes no finding, coverage or exit code.
+unnoticed.**
+
+Readings a whole turn apart, such as 0 and 360, are averaged. If one direction's differ by more than
+3 dB, the text and the chart say so, for the cut's largest difference. No warning changes a finding,
+the coverage or the exit code.
 
 MSI (Planet) files are read too. They're known by the count in a heading, as in `HORIZONTAL 360`, and
 their values are losses from the peak. A file that has losses is refused if none of them, in either

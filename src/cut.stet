@@ -10,9 +10,19 @@ pub type Level = Decibels where -2_000_000 <= it <= 0
 pub data Reading { angle: Degrees, strength: Strength }
 pub data Sample { angle: Degrees, level: Level }
 
+// A direction whose highest and lowest readings are more than 3 dB apart.
+pub data Disagreement { angle: Degrees, difference: Decibels }
+
+// All of one direction's readings. `difference` is between the highest and the lowest.
+type Average { angle: Degrees, strength: Strength, difference: Decibels }
+
 // The angles rise through less than one turn, and may pass 360. If only an arc was measured, they
 // run from one end of it to the other.
-pub type Cut { pub readonly samples: List<Sample>, pub readonly is_full_circle: Bool }
+pub type Cut {
+  pub readonly samples: List<Sample>,
+  pub readonly is_full_circle: Bool,
+  pub readonly disagreements: List<Disagreement>,
+}
   claim @samples.size >= 3 and is_rising(@samples)
   claim 0 <= @samples[0].angle < 360 and @samples[@samples.size - 1].angle < @samples[0].angle + 360
   claim any sample in @samples { sample.level == 0 }
@@ -29,13 +39,17 @@ pub fn Cut.from_readings(readings: [Reading]) -> Cut? {
   if merged.size < 3 { return none }
   peak = try merged.map(reading => reading.strength).max()
   samples = merged.map(reading => Sample { angle: reading.angle, level: reading.strength - peak })
-  start = arc_start(samples) else return Cut { samples, is_full_circle: true }
-  Cut { samples: samples[start..] + turned(samples[..start], full_turn), is_full_circle: false }
+  disagreements = merged
+    .filter(average => average.difference > 3)
+    .map(average => Disagreement { angle: average.angle, difference: average.difference })
+  start = arc_start(samples) else return Cut { samples, is_full_circle: true, disagreements }
+  arc = samples[start..] + turned(samples[..start], full_turn)
+  Cut { samples: arc, is_full_circle: false, disagreements }
 }
 
 // A turntable often measures both 0 and 360 degrees, and gets slightly different answers, so the
 // readings for one direction are averaged.
-fn one_for_each_direction(readings: [Reading]) -> List<Reading> {
+fn one_for_each_direction(readings: [Reading]) -> List<Average> {
   claim every reading in result { 0 <= reading.angle < 360 }
   claim every b in 0..result.size {
     every a in 0..b { result[a].angle < result[b].angle }
@@ -44,7 +58,7 @@ fn one_for_each_direction(readings: [Reading]) -> List<Reading> {
   sorted = readings
     .map(reading => Reading { ..reading, angle: direction(reading.angle) })
     .sorted_by(reading => reading.angle)
-  var merged = List<Reading>()
+  var merged = List<Average>()
   groups = sorted.chunks_by(reading => reading.angle)
   proof groups_rise(sorted)
   for at, same in groups {
@@ -52,10 +66,16 @@ fn one_for_each_direction(readings: [Reading]) -> List<Reading> {
 
     total = same.sum(reading => i128(reading.strength.units))
     strength = Decibels.units(Int(total / same.size))
-    merged.push(Reading { angle: same[0].angle, strength })
+    merged.push(Average { angle: same[0].angle, strength, difference: difference_among(same) })
   }
 
   merged
+}
+
+fn difference_among(readings: [Reading]) -> Decibels {
+  highest = readings.max_by(reading => reading.strength) else panic("a direction has a reading")
+  lowest = readings.min_by(reading => reading.strength) else panic("a direction has a reading")
+  highest.strength - lowest.strength
 }
 
 proof fn groups_rise(sorted: [Reading]) {

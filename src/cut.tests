@@ -13,6 +13,11 @@ test "the readings at 0 and 360 degrees are averaged" {
   expect cut.pairs() == [(0, -1.5), (120, 0), (240, -9)]
 }
 
+test "a direction's readings disagree if its highest and lowest are more than 3 dB apart" {
+  cut = cut_of([(0, -2), (360, 0), (720, -4), (120, 0), (480, -3), (240, 0), (-120, -3.000001)])
+  expect cut.disagreements.map(each => (each.angle, each.difference)) == [(0, 4), (240, 3.000001)]
+}
+
 test "half a circle stays open, and runs from one end to the other" {
   cut = cut_of([(-90, -20), (-45, -9), (0, 0), (45, -8), (90, -30)])
   expect cut.pairs() == [(270, -20), (315, -9), (360, 0), (405, -8), (450, -30)]

@@ -462,3 +462,49 @@ test "one loss of 3 dB, in either cut, is enough" with scenarios {
     }
   })
 }
+
+test "readings a turn apart are averaged, with a warning if they differ by over 3 dB"
+    with scenarios {
+  horizontal = "0 0, 90 -10, 180 -20, 270 -12, 360 -8"
+  vertical = "-180 -20, -90 -30, 0 0, 90 -30, 180 -23"
+  with_tool(() => {
+    expect run_on(horizontal, vertical, "--text") == CommandResult {
+      stdout: """
+        Horizontal
+          Main beam at 0°, half-power width 78.8° (326.2° to 45°)
+          Readings at 0° differ by 8 dB: averaged
+          gap G1  180°  -16 dB
+
+        Vertical
+          Main beam at 0°, half-power width 18° (-9° to 9°)
+          gap G1         90°    -30 dB
+          side lobe S1  180°  -21.5 dB
+          gap G2        -90°    -30 dB
+
+        """,
+    }
+  })
+}
+
+test "a cut is warned of its largest difference, at the smallest angle as written, after its holes"
+    with scenarios {
+  (last, horizontal, vertical) = each(
+    ("350 -5", "10° differ by 5 dB", "-10° differ by 5 dB"),
+    ("350 -4.99", "10° differ by 5 dB", "10° differ by 5 dB"),
+    ("350 -6.26", "350° differ by 6.3 dB", "-10° differ by 6.3 dB"),
+  )
+  cut = "-10 0, -5 0, 0 0, 5 0, 10 0, 40 0, 360 -4, 370 -5, {last}"
+  hole = "  No readings from 10° to 40°: filled in"
+  with_tool(() => {
+    report = run_on(cut, cut, "--text").stdout
+    panels = run_on(cut, cut, "").stdout.split_text(">Vertical<").map(panel => "{panel}")
+    for at, section in report.split_text("\n\n").list() {
+      warning = "Readings at {[horizontal, vertical][at]}: averaged"
+      expect section.lines()[2..4] == [hole, "  {warning}"]
+      expect section.count("Readings at") == 1
+      expect panels[at].count("Readings at") == 1 and panels[at].contains(">{warning}<")
+    }
+
+    expect report.count("Readings at") == 2
+  })
+}

@@ -25,6 +25,10 @@ fn cut_section(view: View) -> Text {
 
   var lines: List<Text> = [words.beam_summary(view.plane, view.findings)]
   lines.append(words.hole_warnings(view.plane, view.holes))
+  if words.disagreement_warning(view.plane, view.cut.disagreements) is some(warning) {
+    lines.push(warning)
+  }
+
   "{words.heading(view.plane)}\n  {lines.join("\n  ")}\n"
     + unicode.format_table(rows, [:left, :right, :right])
 }

@@ -66,8 +66,16 @@ fn shortened(title: Str) -> Text {
 expect shortened("é".repeat(60)) == "{"é".repeat(45)}…"
 
 fn warnings(view: View) -> List<Text> {
-  if view.holes.is_empty() { return [] }
-  ["Dashed curve in a gray sector: no readings there, filled in"]
+  var lines = List<Text>()
+  if not view.holes.is_empty() {
+    lines.push("Dashed curve in a gray sector: no readings there, filled in")
+  }
+
+  if words.disagreement_warning(view.plane, view.cut.disagreements) is some(warning) {
+    lines.push(warning)
+  }
+
+  lines
 }
 
 // A polar chart under its heading, centered on x = 0. `room` is the height that's left for

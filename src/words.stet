@@ -1,4 +1,5 @@
 // How numbers and features are written, in the picture and in the text report alike.
+import ./cut { Disagreement }
 import ./features { Feature, Findings }
 import ./ground { Footprint }
 import ./holes { Step }
@@ -67,6 +68,12 @@ pub fn hole_warnings(plane: Plane, all: [Step]) -> List<Text> {
   all.sorted_by(hole => as_written(plane, hole.from)).map(hole => {
     "No readings from {angle(plane, hole.from)} to {angle(plane, hole.to)}: filled in"
   })
+}
+
+// A cut is only warned of its largest disagreement.
+pub fn disagreement_warning(plane: Plane, all: [Disagreement]) -> Text? {
+  worst = try all.min_by(each => (-each.difference, as_written(plane, each.angle)))
+  "Readings at {angle(plane, worst.angle)} differ by {decibels(worst.difference)}: averaged"
 }
 
 pub fn left_out(count: Int) -> Text {
