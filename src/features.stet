@@ -10,8 +10,20 @@ import ./spans {
 import ./turns { Depth, Kind, Turn, find_turns, stands_out }
 import ./units { Decibels, Degrees, Direction, direction }
 
-// A beam has no edges unless it falls to half power on both sides.
-pub data Beam { direction: Direction, edges: Edges? }
+pub type Side = start | end
+
+// The directions between a beam's half-power edges. If an arc ends before the beam falls that far,
+// that side is `unmeasured`, and the end of the arc stands in for its edge.
+pub data Bounds { span: Edges, unmeasured: Side? = none }
+
+// A beam has no bounds unless it falls to half power on at least one side.
+pub data Beam { direction: Direction, bounds: Bounds? }
+
+// Returns none unless both edges were measured.
+pub fn Beam.edges(self) -> Edges? {
+  bounds = try @bounds
+  if bounds.unmeasured is none { bounds.span } else { none }
+}
 
 // A side lobe or a gap. Each kind is numbered from 1, going from the main beam toward larger
 // angles. `nearby_peak` is a lobe's own level, or that of the stronger lobe beside a gap.
@@ -121,7 +133,7 @@ pub fn find(cut: Cut, depth: Depth) -> Findings {
   backward = cut.walk_backward(peak)
   beam = Beam {
     direction: middle(end_of_flat(backward), end_of_flat(forward)),
-    edges: half_power_edges(backward, forward, depth),
+    bounds: half_power_bounds(backward, forward, depth),
   }
 
   var features = features_along(forward, depth)
@@ -222,10 +234,18 @@ fn middle(a: Degrees, b: Degrees) -> Direction {
   direction((a + b).div(2, :half_even))
 }
 
-fn half_power_edges(backward: [Sample], forward: [Sample], depth: Depth) -> Edges? {
-  start = try half_power_angle(backward, depth)
-  end = try half_power_angle(forward, depth)
-  Edges { start: direction(start), width: end - start }
+fn half_power_bounds(backward: [Sample], forward: [Sample], depth: Depth) -> Bounds? {
+  edges = (half_power_angle(backward, depth), half_power_angle(forward, depth))
+  unmeasured: Side? = match edges {
+    (none, none) => return none
+    (none, some(_)) => :start
+    (some(_), none) => :end
+    (some(_), some(_)) => none
+  }
+
+  start = edges.0 else backward[backward.size - 1].angle
+  end = edges.1 else forward[forward.size - 1].angle
+  Bounds { span: Edges { start: direction(start), width: end - start }, unmeasured }
 }
 
 // Where a walk from the peak falls to half power. A ripple that dips below half power and comes

@@ -9,7 +9,7 @@ type WholeDepth = Int where 1 <= it <= 8
 fn beam_of(pairs: [(Degrees, Strength)]) -> Beam? { find(cut_of(pairs), 3).beam }
 
 fn beam(direction: Direction, start: Direction, width: Degrees) -> Beam {
-  Beam { direction, edges: Edges { start, width } }
+  Beam { direction, bounds: Bounds { span: Edges { start, width } } }
 }
 
 test "a main beam that straddles zero is one beam, with edges between the samples" {
@@ -59,7 +59,7 @@ test "a cut that's all ripple has no beam, and a shallow beam has no edges" {
     variation: 2.5,
   }
 
-  expect find(cut, 2.5).beam == Beam { direction: 0, edges: none }
+  expect find(cut, 2.5).beam == Beam { direction: 0, bounds: none }
 }
 
 test "the ends of an arc aren't joined, and aren't lobes or gaps" {
@@ -69,7 +69,17 @@ test "the ends of an arc aren't joined, and aren't lobes or gaps" {
     Feature { kind: :lobe, number: 1, direction: 300, level: -12, nearby_peak: -12 },
     Feature { kind: :gap, number: 2, direction: 330, level: -30, nearby_peak: 0 },
   ]
-  expect beam_of([(0, 0), (10, -9), (20, -20)]) == Beam { direction: 0, edges: none }
+  expect beam_of([(0, 0), (10, -9), (20, -20)]) is some(main)
+    and main.direction == 0
+    and main.edges() is none
+}
+
+test "the end of an arc stands in for an edge that wasn't measured" {
+  expect beam_of([(-4, -1), (0, 0), (10, -6), (20, -20)])?.bounds
+    == Bounds { span: Edges { start: 356, width: 9 }, unmeasured: :start }
+  expect beam_of([(-20, -20), (-10, -6), (0, 0), (4, -2.999999)])?.bounds
+    == Bounds { span: Edges { start: 355, width: 9 }, unmeasured: :end }
+  expect beam_of([(-20, -20), (-10, -6), (0, 0), (4, -3)]) == beam(0, 355, 9)
 }
 
 test "a cosine beam is 90 degrees wide" {
@@ -78,7 +88,7 @@ test "a cosine beam is 90 degrees wide" {
     (Degrees(n - 89), Decibels.from_float(strength, :half_even) else panic("it's small"))
   }))
 
-  expect find(cut, 3).beam?.edges is some(edges) and 89.8 < edges.width < 90
+  expect find(cut, 3).beam?.edges() is some(edges) and 89.8 < edges.width < 90
 }
 
 // A circle of evenly spaced samples, whose only peak is at `rotation`.
@@ -104,7 +114,7 @@ test "turning the antenna through zero only turns what's found" (
   for edit feature in expected.features { feature.direction = direction(feature.direction + by) }
   if edit expected.beam is some(main) {
     main.direction = direction(main.direction + by)
-    if edit main.edges is some(edges) { edges.start = direction(edges.start + by) }
+    if edit main.bounds is some(bounds) { bounds.span.start = direction(bounds.span.start + by) }
   }
 
   for edit span in expected.spans { span.start = direction(span.start + by) }
@@ -187,13 +197,17 @@ fn expect_modeled_findings(antenna: Antenna, depth: Int) {
 
   main = findings.beam else return
   expect main.direction == middle_of_flat(model, peak_of(model))
-  if modeled_edge(model, -1, depth) is some(start) and modeled_edge(model, 1, depth) is some(end) {
-    expect main.edges is some(edges)
-      and F64(edges.start).is_near(start.floor_mod(360.0), 1e-6)
-      and F64(edges.width).is_near(end - start, 2e-6)
-  } else {
-    expect main.edges is none
-  }
+  (before, after) = (modeled_edge(model, -1, depth), modeled_edge(model, 1, depth))
+  expect (main.bounds is none) == (before is none and after is none)
+  expect (main.edges() is none) == (before is none or after is none)
+
+  bounds = main.bounds else return
+  expect (bounds.unmeasured == :start) == (before is none)
+  expect (bounds.unmeasured == :end) == (after is none)
+  start = before else F64(model.angles[0])
+  end = after else F64(model.angles[model.angles.size - 1])
+  expect F64(bounds.span.start).is_near(start.floor_mod(360.0), 1e-6)
+    and F64(bounds.span.width).is_near(end - start, 2e-6)
 }
 
 test "the beam, lobes and gaps of any arc or circle are those that a slow search finds" (

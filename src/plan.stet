@@ -18,14 +18,14 @@ pub fn make(vertical: Findings, site: Site) -> Plan? {
     plan.range == range and is_best(plan.best, plan.footprints, range)
   }
 
-  claim (result is not none) == (vertical.beam?.edges is not none)
+  claim (result is not none) == (vertical.beam?.edges() is not none)
   claim if result is some(plan) {
     plan.footprints.size == site.tilts.size
       and every at, tilt in site.tilts { plan.footprints[at].tilt == tilt }
   }
 
   // Each footprint is made from all of the findings, so its claims are about them.
-  claim if result is some(plan) and vertical.beam is some(main) and main.edges is some(ends) {
+  claim if result is some(plan) and vertical.beam is some(main) and main.edges() is some(ends) {
     plan.height == site.height and every at, tilt in site.tilts {
       plan.footprints[at] == ground.footprint(
         main.direction, ends, vertical.features, vertical.spans, site.height, tilt,
@@ -34,7 +34,7 @@ pub fn make(vertical: Findings, site: Site) -> Plan? {
   }
 
   beam = try vertical.beam
-  edges = try beam.edges
+  edges = try beam.edges()
   footprints = site.tilts.map(tilt => {
     ground.footprint(beam.direction, edges, vertical.features, vertical.spans, site.height, tilt)
   })

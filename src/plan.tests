@@ -1,4 +1,5 @@
 import ./cut { Level }
+import ./features { Bounds }
 import ./spans { Edges }
 import ./turns { Kind }
 
@@ -8,7 +9,7 @@ type WholeTilt = Int where -90 <= it <= 90
 
 fn plan_for(edges: Edges, tilts: List<Tilt>, range: Range?) -> Plan {
   findings = Findings {
-    beam: Beam { direction: 0, edges },
+    beam: Beam { direction: 0, bounds: Bounds { span: edges } },
     features: [],
     spans: [edges],
     variation: 30,
@@ -44,7 +45,7 @@ test "of tilts that are aimed equally well, the smaller wins, in any order" {
 test "a tie is settled the short way round when the peak is just above the horizon" {
   edges = Edges { start: 350, width: 16 }
   findings = Findings {
-    beam: Beam { direction: 358, edges },
+    beam: Beam { direction: 358, bounds: Bounds { span: edges } },
     features: [],
     spans: [edges],
     variation: 30,
@@ -62,7 +63,7 @@ test "a tie may go to a side lobe's peak, but only if it's above half power" {
   feature = Feature { kind, number: 1, direction: 3, level, nearby_peak: 0 }
   edges = Edges { start: 355, width: 10 }
   findings = Findings {
-    beam: Beam { direction: 0.5, edges },
+    beam: Beam { direction: 0.5, bounds: Bounds { span: edges } },
     features: [feature],
     spans: [edges],
     variation: 30,

@@ -25,7 +25,7 @@ type Callout { mark: Mark, direction: Direction, level: Level, text: Text }
 
 pub fn draw(view: View, scale: Scale) -> Html {
   grid = Grid { plane: view.plane, scale }
-  edges = view.findings.beam?.edges
+  edges = view.findings.beam?.edges()
   Html.join([
     grid.lines(),
     Html.join(view.holes.map(hole => grid.hole_sector(hole))),
@@ -134,7 +134,7 @@ fn Grid.arc(self, start: Degrees, width: Degrees, level: Level) -> List<Point> {
 // They're sorted by direction.
 fn callouts(plane: Plane, findings: Findings) -> List<Callout> {
   beam = findings.beam else return []
-  width = beam.edges.map(edges => ", {words.width(edges.width)} wide") else ""
+  width = beam.edges().map(edges => ", {words.width(edges.width)} wide") else ""
   main = Callout {
     mark: :beam,
     direction: beam.direction,

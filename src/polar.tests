@@ -59,7 +59,7 @@ test "every mark and leader is at its own angle and level, or else at the center
   }
 
   if findings.beam is some(beam) { wanted.push(("beam", beam.direction, 0)) }
-  if findings.beam?.edges is some(edges) {
+  if findings.beam?.edges() is some(edges) {
     for angle in [edges.start, edges.start + edges.width] { wanted.push(("edge", angle, -3)) }
   }
 

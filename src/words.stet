@@ -58,7 +58,7 @@ pub fn heading(plane: Plane) -> Str {
 pub fn beam_summary(plane: Plane, findings: Findings) -> Text {
   beam = findings.beam else return "No lobes: even to within {decibels(findings.variation)}"
   main = "Main beam at {angle(plane, beam.direction)}"
-  edges = beam.edges else return "{main}, without a half-power edge on both sides"
+  edges = beam.edges() else return "{main}, without a half-power edge on both sides"
   start = angle(plane, edges.start)
   end = angle(plane, edges.start + edges.width)
   "{main}, half-power width {width(edges.width)} ({start} to {end})"
