@@ -53,6 +53,9 @@ Readings a whole turn apart, such as 0 and 360, are averaged. If one direction's
 3 dB, the text and the chart say so, for the cut's largest difference. No warning changes a finding,
 the coverage or the exit code.
 
+A vertical cut can be tilted if its main beam has at least one half-power edge. If the readings end
+before the other, that edge is `not measured`, and nothing beyond the last reading is covered.
+
 MSI (Planet) files are read too. They're known by the count in a heading, as in `HORIZONTAL 360`, and
 their values are losses from the peak. A file that has losses is refused if none of them, in either
 cut, is 3 dB or less, since they're probably strengths. For strengths, remove the count. That's the limit

@@ -2,7 +2,7 @@
 //
 // A depression is an angle below the horizon in front of the mast, so 90 degrees is straight down
 // and 180 is the horizon behind. A distance behind the mast is negative.
-import ./features { Beam, Feature }
+import ./features { Beam, Bounds, Feature, Side }
 import ./spans { Edges }
 import ./units { Degrees, Meters, direction, full_turn, half_turn, signed }
 
@@ -15,12 +15,15 @@ pub data Stretch { from: Meters?, to: Meters? }
 
 pub data Landing { feature: Feature, distance: Meters? }
 
+// What becomes of a beam's edge. One that's at the horizon is in the sky too.
+pub type Edge = lands(Meters) | in_sky | unmeasured
+
 // What one tilt puts on the ground.
 pub data Footprint {
   tilt: Tilt,
   peak: Meters?,
-  upper_edge: Meters?,
-  lower_edge: Meters?,
+  upper_edge: Edge,
+  lower_edge: Edge,
   stretches: List<Stretch>,
   landings: List<Landing>,
 }
@@ -71,25 +74,35 @@ pub fn depression_to(height: Height, meters: F64) -> Degrees {
     else panic("an angle is at most half a turn")
 }
 
+spec fn is_edge_of(edge: Edge, bounds: Bounds, side: Side, tilt: Tilt) -> Bool {
+  if bounds.unmeasured == side { return edge is :unmeasured }
+  if points_below_horizon(depression_of(bounds.span, side, tilt)) {
+    edge is :lands(_)
+  } else {
+    edge is :in_sky
+  }
+}
+
 pub fn footprint(
   peak: Degrees,
-  edges: Edges,
+  bounds: Bounds,
   features: [Feature],
   spans: [Edges],
   height: Height,
   tilt: Tilt,
 ) -> Footprint {
-  // Whatever points at or above the horizon gets no distance, and everything else gets one.
+  // Whatever points at or above the horizon gets no distance, and all else that was measured
+  // gets one.
   claim (result.peak is not none) == points_below_horizon(peak + tilt)
-  claim (result.upper_edge is not none) == points_below_horizon(upper_and_lower(edges, tilt).0)
-  claim (result.lower_edge is not none) == points_below_horizon(upper_and_lower(edges, tilt).1)
+  claim is_edge_of(result.upper_edge, bounds, upper_and_lower(bounds.span, tilt).0, tilt)
+  claim is_edge_of(result.lower_edge, bounds, upper_and_lower(bounds.span, tilt).1, tilt)
   claim result.landings.map(landing => landing.feature) == features
   claim every landing in result.landings {
     (landing.distance is not none) == points_below_horizon(landing.feature.direction + tilt)
   }
 
   // The lower edge is never in the sky while the upper one is on the ground.
-  claim result.upper_edge is none or result.lower_edge is not none
+  claim not (result.upper_edge is :lands(_) and result.lower_edge is :in_sky)
 
   // The stretches are where the tilted spans meet the ground, with nothing left out or added.
   claim every depression in 1..180_000_000 {
@@ -102,12 +115,12 @@ pub fn footprint(
     any span in spans { comes_from(stretch, span, height, tilt) }
   }
 
-  (upper, lower) = upper_and_lower(edges, tilt)
+  (upper, lower) = upper_and_lower(bounds.span, tilt)
   Footprint {
     tilt,
     peak: distance(height, peak + tilt),
-    upper_edge: distance(height, upper),
-    lower_edge: distance(height, lower),
+    upper_edge: edge_on(upper, bounds, height, tilt),
+    lower_edge: edge_on(lower, bounds, height, tilt),
     stretches: spans.flat_map(span => stretches(span, height, tilt)),
     landings: features.map(feature => Landing {
       feature,
@@ -116,14 +129,27 @@ pub fn footprint(
   }
 }
 
-// The depressions of a tilted beam's edges. The upper one is further from straight down.
-fn upper_and_lower(edges: Edges, tilt: Tilt) -> (Degrees, Degrees) {
-  claim result == (edges.start + tilt, edges.start + edges.width + tilt)
-    or result == (edges.start + edges.width + tilt, edges.start + tilt)
+// The upper side of a tilted beam is the one that's further from straight down.
+fn upper_and_lower(span: Edges, tilt: Tilt) -> (Side, Side) {
+  claim result.0 != result.1
 
-  start = edges.start + tilt
-  end = start + edges.width
-  if signed(end - 90).abs() > signed(start - 90).abs() { (end, start) } else { (start, end) }
+  start = depression_of(span, :start, tilt)
+  end = depression_of(span, :end, tilt)
+  if signed(end - 90).abs() > signed(start - 90).abs() { (:end, :start) } else { (:start, :end) }
+}
+
+fn depression_of(span: Edges, side: Side, tilt: Tilt) -> Degrees {
+  claim result == span.start + tilt + if side == :end { span.width } else { 0 }
+
+  match side {
+    :start => span.start + tilt
+    :end => span.start + span.width + tilt
+  }
+}
+
+fn edge_on(side: Side, bounds: Bounds, height: Height, tilt: Tilt) -> Edge {
+  if bounds.unmeasured == side { return :unmeasured }
+  :lands(distance(height, depression_of(bounds.span, side, tilt)) else return :in_sky)
 }
 
 // A span that's wider than half a turn can leave the ground at one horizon and come back at the

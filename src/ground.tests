@@ -2,7 +2,7 @@
 fn tilted(tilt: Tilt) -> Footprint {
   back_lobe = Feature { kind: :lobe, number: 1, direction: 180, level: -20, nearby_peak: -20 }
   edges = Edges { start: 355, width: 10 }
-  footprint(0, edges, [back_lobe], [edges], 30, tilt)
+  footprint(0, Bounds { span: edges }, [back_lobe], [edges], 30, tilt)
 }
 
 test "a ray lands in front of the mast, under it or behind it" {
@@ -21,14 +21,15 @@ test "the flattest rays from the tallest mast have a distance" {
 
 test "a beam below the horizon lights the ground between its edges" {
   landed = tilted(10)
-  expect (landed.lower_edge, landed.peak, landed.upper_edge) == (111.962, 170.138, 342.902)
+  expect (landed.lower_edge, landed.peak, landed.upper_edge)
+    == (:lands(111.962), 170.138, :lands(342.902))
   expect landed.stretches == [Stretch { from: 111.962, to: 342.902 }]
 }
 
 test "an edge exactly at the horizon gets no distance" {
-  expect tilted(5).upper_edge is none
+  expect tilted(5).upper_edge is :in_sky
   expect tilted(5).stretches == [Stretch { from: 170.138, to: none }]
-  expect tilted(-5).lower_edge is none
+  expect tilted(-5).lower_edge is :in_sky
   expect tilted(-5).stretches == []
 }
 
@@ -42,13 +43,14 @@ test "a beam that points straight down lights both sides of the mast" {
 }
 
 test "a beam that faces backward has its lower edge on the ground, behind the mast" {
-  landed = footprint(180, Edges { start: 175, width: 10 }, [], [], 30, 0)
-  expect (landed.lower_edge, landed.upper_edge) == (-342.902, none)
+  landed = footprint(180, Bounds { span: Edges { start: 175, width: 10 } }, [], [], 30, 0)
+  expect (landed.lower_edge, landed.upper_edge) == (:lands(-342.902), :in_sky)
 }
 
 test "the upper edge is the one that points higher" (start: u16, width: u16, tilt: Tilt) {
   edges = Edges { start: Degrees(start % 360), width: Degrees(1 + width % 359) }
-  (upper, lower) = upper_and_lower(edges, tilt)
+  sides = upper_and_lower(edges, tilt)
+  (upper, lower) = (depression_of(edges, sides.0, tilt), depression_of(edges, sides.1, tilt))
   expect F64(upper).to_radians().sin() <= F64(lower).to_radians().sin() + 1e-9
 }
 
@@ -58,11 +60,27 @@ test "at any tilt, the upper edge lands at least as far from the mast as the low
   tilt: Tilt,
 ) {
   edges = Edges { start: Degrees(start % 360), width: Degrees(1 + width % 360) }
-  landed = footprint(edges.start, edges, [], [], 30, tilt)
-  upper = landed.upper_edge else return
+  landed = footprint(edges.start, Bounds { span: edges }, [], [], 30, tilt)
+  :lands(upper) = landed.upper_edge else return
 
   // Two edges that are equally steep may be rounded to different millimeters.
-  expect landed.lower_edge is some(lower) and lower.abs() <= upper.abs() + 0.001
+  expect landed.lower_edge is :lands(lower) and lower.abs() <= upper.abs() + 0.001
+}
+
+test "the end of the arc decides whether the missing edge is the upper one" {
+  // This is symmetrical about straight down at a tilt of 80, where the first side is the upper.
+  span = Edges { start: 0, width: 20 }
+  (side, tilt, upper, lower) = each(
+    (Side.start, Tilt(25), Edge.unmeasured, Edge.lands(30)),
+    (Side.start, Tilt(-20), Edge.unmeasured, Edge.in_sky),
+    (Side.start, Tilt(80), Edge.unmeasured, Edge.lands(-5.29)),
+    (Side.start, Tilt(90), Edge.lands(-10.919), Edge.unmeasured),
+    (Side.end, Tilt(45), Edge.lands(30), Edge.unmeasured),
+    (Side.end, Tilt(0), Edge.in_sky, Edge.unmeasured),
+    (Side.end, Tilt(90), Edge.unmeasured, Edge.lands(0)),
+  )
+  landed = footprint(10, Bounds { span, unmeasured: side }, [], [], 30, tilt)
+  expect (landed.upper_edge, landed.lower_edge) == (upper, lower)
 }
 
 test "a very wide beam meets the ground twice" {

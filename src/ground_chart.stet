@@ -2,7 +2,7 @@
 import markup
 import ./axis { Axis }
 import ./cut { Cut, Level }
-import ./ground { Footprint, Stretch, depression_to }
+import ./ground { Edge, Footprint, Stretch, depression_to }
 import ./labels
 import ./marks { Mark }
 import ./plan { Plan, Range }
@@ -62,7 +62,7 @@ fn row_top(at: Int) -> F64 { axis_height + F64(at) * row_height }
 
 fn spots(footprint: Footprint) -> List<Spot> {
   var found = List<Spot>()
-  if footprint.lower_edge is some(distance) {
+  if footprint.lower_edge is :lands(distance) {
     found.push(Spot { mark: :edge, name: "lower edge", distance, level: half_power })
   }
 
@@ -70,7 +70,7 @@ fn spots(footprint: Footprint) -> List<Spot> {
     found.push(Spot { mark: :beam, name: "Main", distance, level: 0 })
   }
 
-  if footprint.upper_edge is some(distance) {
+  if footprint.upper_edge is :lands(distance) {
     found.push(Spot { mark: :edge, name: "upper edge", distance, level: half_power })
   }
 
@@ -145,12 +145,7 @@ fn Chart.heading(self, footprint: Footprint, all: [Spot], is_best: Bool) -> Html
     lines.push(("summary", "covers {words.coverage(footprint, range)}"))
   }
 
-  if footprint.upper_edge is none or footprint.lower_edge is none {
-    both = footprint.upper_edge is none and footprint.lower_edge is none
-    which = if footprint.upper_edge is none { "upper edge" } else { "lower edge" }
-    lines.push(("tick", "{if both { "both edges" } else { which }} at or"))
-    lines.push(("tick", "above the horizon"))
-  }
+  for line in edge_notes(footprint) { lines.push(("tick", line)) }
 
   left_out = footprint.landings.count(landing => landing.distance is not none)
     - all.count(spot => spot.mark is :lobe | :gap)
@@ -165,6 +160,23 @@ fn Chart.heading(self, footprint: Footprint, all: [Spot], is_best: Bool) -> Html
   }
 
   shapes
+}
+
+// The lines that say why an edge has no mark.
+fn edge_notes(footprint: Footprint) -> List<Text> {
+  if footprint.upper_edge is :in_sky and footprint.lower_edge is :in_sky {
+    return ["both edges at or", "above the horizon"]
+  }
+
+  edge_note("upper edge", footprint.upper_edge) + edge_note("lower edge", footprint.lower_edge)
+}
+
+fn edge_note(name: Str, edge: Edge) -> List<Text> {
+  match edge {
+    :lands(_) => []
+    :in_sky => ["{name} at or", "above the horizon"]
+    :unmeasured => ["{name} not measured"]
+  }
 }
 
 fn Chart.y(self, level: Level) -> F64 {

@@ -37,6 +37,15 @@ test "an edge at the horizon gets a note in place of a distance" {
   expect picture([-2], none).contains(">both edges at or</text>")
 }
 
+test "a bar that ends where the readings do isn't labeled as an edge" {
+  cut = cut_of([(0, 0), (5, -1), (10, -6), (20, -25)])
+  planned = plan.make(features.find(cut, 3), Site { height: 30, tilts: [5], range: none })
+    else panic("the beam has an edge")
+  drawn = draw(planned, cut, 40, 1560.0).into_text()
+  expect drawn.count("class='mark edge'") == 1 and drawn.contains(">lower edge</text>")
+  expect drawn.count("upper edge") == 1 and drawn.contains(">upper edge not measured</text>")
+}
+
 test "only the best tilt's row is highlighted" {
   drawn = picture([2, 4, 6], Range { near: 200, far: 800 })
   expect drawn.count("class='best'") == 1 and drawn.count(">Best tilt<") == 1
@@ -200,13 +209,17 @@ test "a row's bars are its covered ground, with an arrowhead where that runs to 
   }
 }
 
+fn distance_of(edge: Edge) -> Meters? {
+  if edge is :lands(meters) { meters } else { none }
+}
+
 test "a row marks and labels what lands on the ground, and nothing else" (scene: Scene) {
   drawn = scene.drawing() else return
   for row, footprint in drawn.plan.footprints {
     var wanted: List<(Text, Text, Meters?, Level)> = [
       ("beam", "Main", footprint.peak, 0),
-      ("edge", "lower edge", footprint.lower_edge, -3),
-      ("edge", "upper edge", footprint.upper_edge, -3),
+      ("edge", "lower edge", distance_of(footprint.lower_edge), -3),
+      ("edge", "upper edge", distance_of(footprint.upper_edge), -3),
     ]
     for landing in footprint.landings {
       feature = landing.feature
@@ -240,10 +253,15 @@ test "the headings, the highlight, the band and the ticks are those of the plan"
     expect drawn.in_row(row, "summary").map(text => text.words)
       == ["covers {words.coverage(footprint, range)}"]
     note = match (footprint.upper_edge, footprint.lower_edge) {
-      (none, none) => "both edges at or above the horizon"
-      (none, some(_)) => "upper edge at or above the horizon"
-      (some(_), none) => "lower edge at or above the horizon"
-      (some(_), some(_)) => ""
+      (:in_sky, :in_sky) => "both edges at or above the horizon"
+      (:in_sky, :lands(_)) => "upper edge at or above the horizon"
+      (:lands(_), :in_sky) => "lower edge at or above the horizon"
+      (:lands(_), :lands(_)) => ""
+      (:unmeasured, :lands(_)) => "upper edge not measured"
+      (:lands(_), :unmeasured) => "lower edge not measured"
+      (:unmeasured, :in_sky) => "upper edge not measured lower edge at or above the horizon"
+      (:in_sky, :unmeasured) => "upper edge at or above the horizon lower edge not measured"
+      (:unmeasured, :unmeasured) => panic("a beam with no edges isn't tilted")
     }
 
     expect drawn.in_row(row, "tick").map(text => text.words).join(" ") == note

@@ -508,3 +508,80 @@ test "a cut is warned of its largest difference, at the smallest angle as writte
     expect report.count("Readings at") == 2
   })
 }
+
+test "a cut that starts at the horizon is tilted, and its upper edge isn't measured"
+    with scenarios {
+  vertical = "0 0, 5 -1, 10 -6, 20 -25, 30 -12, 60 -30, 90 -40"
+  with_tool(() => {
+    expect report_on(vertical, "--height 30 --tilts 0,2,5 --range 150-600") == CommandResult {
+      stdout: """
+        Horizontal
+          No lobes: even to within 0 dB
+
+        Vertical
+          Main beam at 0°, without a half-power edge on both sides
+          gap G1        20°  -25 dB
+          side lobe S1  30°  -12 dB
+
+        Tilt 0° at a height of 30 m covers 79%
+          lower edge    244 m
+          main beam     at or above the horizon
+          upper edge    not measured
+          gap G1        82.4 m
+          side lobe S1  52 m
+
+        Tilt 2° at a height of 30 m covers 91.2%
+          lower edge    189 m
+          main beam     859 m
+          upper edge    not measured
+          gap G1        74.3 m
+          side lobe S1  48 m
+
+        Tilt 5° at a height of 30 m covers 42.8%
+          lower edge    141 m
+          main beam     343 m
+          upper edge    not measured
+          gap G1        64.3 m
+          side lobe S1  42.8 m
+
+        Best tilt: 2°, which covers 91.2% of 150 to 600 m
+
+        """,
+    }
+  })
+}
+
+test "a cut that ends inside its beam covers no ground beyond its last reading" with scenarios {
+  vertical = "-12 -20, -8 -6, 0 0, 3 -1"
+  with_tool(() => {
+    expect report_on(vertical, "--height 30 --tilts 0,8 --range 150-600") == CommandResult {
+      stdout: """
+        Horizontal
+          No lobes: even to within 0 dB
+
+        Vertical
+          Main beam at 0°, without a half-power edge on both sides
+
+        Tilt 0° at a height of 30 m covers 6.1%
+          lower edge  not measured
+          main beam   at or above the horizon
+          upper edge  at or above the horizon
+
+        Tilt 8° at a height of 30 m covers 61%
+          lower edge  not measured
+          main beam   213 m
+          upper edge  429 m
+
+        Best tilt: 8°, which covers 61% of 150 to 600 m
+
+        """,
+    }
+  })
+}
+
+test "a beam with neither edge isn't tilted" with scenarios {
+  with_tool(() => {
+    expect report_on("-5 -2, 0 0, 5 -2", "--height 30 --tilts 2 --depth 2")
+      == refusal(1, "the vertical cut has no half-power beam, so there's nothing to tilt")
+  })
+}

@@ -12,20 +12,20 @@ pub data Site { height: Height, tilts: List<Tilt>, range: Range? }
 // `best` is a position in `footprints`. It's none if there's no range, or no tilt covers any of it.
 pub data Plan { height: Height, range: Range?, footprints: List<Footprint>, best: Size? }
 
-// Returns none if the vertical cut has no half-power beam to put on the ground.
+// Returns none if the vertical cut has no main beam, or neither of its half-power edges.
 pub fn make(vertical: Findings, site: Site) -> Plan? {
   claim if result is some(plan) and site.range is some(range) {
     plan.range == range and is_best(plan.best, plan.footprints, range)
   }
 
-  claim (result is not none) == (vertical.beam?.edges() is not none)
+  claim (result is not none) == (vertical.beam?.bounds is not none)
   claim if result is some(plan) {
     plan.footprints.size == site.tilts.size
       and every at, tilt in site.tilts { plan.footprints[at].tilt == tilt }
   }
 
   // Each footprint is made from all of the findings, so its claims are about them.
-  claim if result is some(plan) and vertical.beam is some(main) and main.edges() is some(ends) {
+  claim if result is some(plan) and vertical.beam is some(main) and main.bounds is some(ends) {
     plan.height == site.height and every at, tilt in site.tilts {
       plan.footprints[at] == ground.footprint(
         main.direction, ends, vertical.features, vertical.spans, site.height, tilt,
@@ -34,9 +34,9 @@ pub fn make(vertical: Findings, site: Site) -> Plan? {
   }
 
   beam = try vertical.beam
-  edges = try beam.edges()
+  bounds = try beam.bounds
   footprints = site.tilts.map(tilt => {
-    ground.footprint(beam.direction, edges, vertical.features, vertical.spans, site.height, tilt)
+    ground.footprint(beam.direction, bounds, vertical.features, vertical.spans, site.height, tilt)
   })
 
   var best: Size? = none

@@ -106,8 +106,8 @@ test "ground that's in two stretches counts once" {
   footprint = Footprint {
     tilt: 0,
     peak: none,
-    upper_edge: none,
-    lower_edge: none,
+    upper_edge: :in_sky,
+    lower_edge: :in_sky,
     stretches,
     landings: [],
   }

@@ -1,6 +1,6 @@
 // Writes a survey as plain text.
 import unicode
-import ./ground { Footprint }
+import ./ground { Edge, Footprint }
 import ./plan { Plan, Range }
 import ./survey { Survey, View }
 import ./units { Meters }
@@ -38,9 +38,9 @@ fn tilt_section(plan: Plan, footprint: Footprint) -> Text {
   if plan.range is some(range) { heading += " covers {words.coverage(footprint, range)}" }
 
   var rows: List<List<Text>> = [
-    ground_row("lower edge", footprint.lower_edge),
+    edge_row("lower edge", footprint.lower_edge),
     ground_row("main beam", footprint.peak),
-    ground_row("upper edge", footprint.upper_edge),
+    edge_row("upper edge", footprint.upper_edge),
   ]
   for landing in footprint.landings {
     if landing.distance is not none {
@@ -49,6 +49,14 @@ fn tilt_section(plan: Plan, footprint: Footprint) -> Text {
   }
 
   "{heading}\n{unicode.format_table(rows, [])}"
+}
+
+fn edge_row(name: Str, edge: Edge) -> List<Text> {
+  match edge {
+    :lands(meters) => ground_row(name, meters)
+    :in_sky => ground_row(name, none)
+    :unmeasured => ["  {name}", "not measured"]
+  }
 }
 
 fn ground_row(name: Str, distance: Meters?) -> List<Text> {

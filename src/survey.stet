@@ -21,7 +21,7 @@ pub fn Survey.new(pattern: Pattern, depth: Depth, site: Site?) -> Survey {
       and if site is some(mast) { result.plan == plan.make(result.vertical.findings, mast) }
   }
 
-  claim fails == (site is not none and features.find(pattern.vertical, depth).beam?.edges() is none)
+  claim fails == (site is not none and features.find(pattern.vertical, depth).beam?.bounds is none)
 
   vertical = View(:vertical, pattern.vertical, depth)
   var planned: Plan? = none
