@@ -1,7 +1,9 @@
 # Notes
 
 ## Open questions about the spec
-None.
+1. Is an edge that falls inside a hole "measured"? Today it gets a distance like any other, beside the
+   hole's warning, since a warning changes no finding. With vertical readings at -3, -2, -1, 0 and 30
+   degrees, the lower edge comes from the filled-in step. The alternative is to call it "not measured".
 
 ## Rules that must always hold
 1. A lobe that straddles zero degrees counts as one lobe.

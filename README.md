@@ -78,8 +78,14 @@ Proved:
 - The radius that a polar chart gives a level is between the center and the rim, and is zero below the
   scale. No point is placed with a negative radius. The height that the ground chart gives a level is
   never under the ground, and is on it below the scale. That every shape is drawn there is only tested.
-- A beam edge, a peak or a gap gets a ground distance exactly when it points below the horizon. The
-  upper edge never gets one unless the lower edge does.
+- The holes that are found in each cut are exactly its steps that are wider than 10°, and over four
+  times as wide as most of its steps, which is the median's rule in other words. That each is then
+  listed and drawn is only tested.
+- The main beam has an edge on one side exactly when the readings on that side fall to half power,
+  either by the whole depth or to the end of the arc. An edge that wasn't measured never gets a ground
+  distance, and the end of the arc never gets one in its place.
+- A measured edge, a peak or a gap gets a ground distance exactly when it points below the horizon. The
+  upper edge never gets one while the lower edge is at or above the horizon.
 - Every direction that's above half power, at a reading or between two, is in a covered span. None
   that's unmeasured is, and none that's both 3 dB and the whole depth down is inside one. Spans don't
   overlap.
@@ -100,9 +106,11 @@ Only tested:
   search on uneven arcs and circles that have equal peaks and flat tops.
 - Which shallow dips count as covered, and the way from readings to meters as a whole (against a walk
   along the ground under generated patterns).
-- The distances, which edge is called the upper one when both land, and which of two tilts with equal
-  coverage is chosen.
+- The distances, which edge is called the upper one when both land or one wasn't measured, and which of
+  two tilts with equal coverage is chosen.
+- The warnings in the text and the picture. Holes are compared with a slow model, on sweeps that have
+  readings left out. Readings that differ have examples.
 - The drawing. Tests read the SVG back for generated antennas, and compare its curves, marks, bars,
   labels and highlight with the pattern and the plan. The layout and the wording have examples.
-- Reading files and options, reporting an unreadable line, making levels relative to the peak, and
-  recognizing a pattern file that `-o` would replace.
+- Reading files and options, reporting an unreadable line, refusing strengths under a count, making
+  levels relative to the peak, and recognizing a pattern file that `-o` would replace.

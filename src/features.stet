@@ -93,6 +93,16 @@ spec fn go_round_once(features: [Feature], from: Degrees) -> Bool {
   every n in 1..features.size { past(from, features[n - 1]) < past(from, features[n]) }
 }
 
+// The walk falls to half power, in more than a ripple or for good.
+spec fn has_edge(walk: [Sample], depth: Depth) -> Bool {
+  walk[walk.size - 1].level <= -3
+    or any sample in walk { sample.level <= -3 and sample.level <= -depth }
+}
+
+spec fn is_measured(bounds: Bounds?, side: Side) -> Bool {
+  bounds is some(found) and found.unmeasured != side
+}
+
 pub fn find(cut: Cut, depth: Depth) -> Findings {
   claim (result.beam is not none) == cut.samples.any(sample => sample.level <= -depth)
 
@@ -107,6 +117,12 @@ pub fn find(cut: Cut, depth: Depth) -> Findings {
 
   claim misses_nothing(result.features, onward, depth)
   claim cut.is_full_circle or misses_nothing(result.features, back, depth)
+
+  // The beam has an edge on just the sides where the readings show one.
+  claim if result.beam is some(main) {
+    is_measured(main.bounds, :start) == has_edge(back, depth)
+      and is_measured(main.bounds, :end) == has_edge(onward, depth)
+  }
 
   // No lobe is listed twice, even where a circle closes or passes zero.
   claim if cut.is_full_circle {
@@ -251,6 +267,8 @@ fn half_power_bounds(backward: [Sample], forward: [Sample], depth: Depth) -> Bou
 // Where a walk from the peak falls to half power. A ripple that dips below half power and comes
 // back doesn't end the beam.
 fn half_power_angle(walk: [Sample], depth: Depth) -> Degrees? {
+  claim if walk.size > 0 and walk[0].level == 0 { (result is not none) == has_edge(walk, depth) }
+
   beam = find_runs(walk, depth).first() else panic("a walk starts at the peak")
   crossing(walk[beam.last], try walk.get(beam.last + 1))
 }

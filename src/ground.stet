@@ -104,6 +104,16 @@ pub fn footprint(
   // The lower edge is never in the sky while the upper one is on the ground.
   claim not (result.upper_edge is :lands(_) and result.lower_edge is :in_sky)
 
+  // A distance only ever comes from an edge that was measured, and never from what stands in for
+  // one.
+  claim every edge in [result.upper_edge, result.lower_edge] {
+    if edge is :lands(meters) {
+      (bounds.unmeasured != :start and meters == distance(height, bounds.span.start + tilt))
+        or (bounds.unmeasured != :end
+          and meters == distance(height, bounds.span.start + bounds.span.width + tilt))
+    }
+  }
+
   // The stretches are where the tilted spans meet the ground, with nothing left out or added.
   claim every depression in 1..180_000_000 {
     every span in spans {

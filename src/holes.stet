@@ -1,5 +1,5 @@
 // Finds the steps between readings that are so wide that some must be missing.
-import ./cut { Cut }
+import ./cut { Cut, Sample }
 import ./units { Degrees }
 
 // A step that's filled in. Its angles are the cut's own, so they rise, and may pass 360.
@@ -7,13 +7,66 @@ pub data Step { from: Degrees, to: Degrees }
 
 pub fn Step.width(self) -> Degrees { @to - @from }
 
+spec fn steps_along(walk: [Sample]) -> [Step] {
+  range_list(0, walk.size - 1).map(at => Step { from: walk[at].angle, to: walk[at + 1].angle })
+}
+
+// A step is over four times the median exactly when it's over four times most of the steps.
+spec fn is_hole(step: Step, steps: [Step]) -> Bool {
+  width = step.to.units - step.from.units
+  narrow = steps.count(other => 4 * (other.to.units - other.from.units) < width)
+  width > 10_000_000 and 2 * narrow > steps.size
+}
+
 // They're in the order of the cut's samples. The open part of an arc is no step, so it's no hole.
 pub fn find(cut: Cut) -> List<Step> {
+  // No hole is missed, and nothing else is called one.
+  spec all = steps_along(cut.walk_forward(0))
+  claim every step in all {
+    if is_hole(step, all) { result.has(step) }
+  }
+
+  claim every hole in result { all.has(hole) and is_hole(hole, all) }
+
   walk = cut.walk_forward(0)
   steps = List.filled_by(walk.size - 1, at => Step { from: walk[at].angle, to: walk[at + 1].angle })
-  usual = median(steps.map(step => step.width()))
+  prove steps == all
+  widths = steps.map(step => step.width())
+  usual = median(widths)
+  prove every step in steps {
+    is_hole(step, steps) == (step.to.units - step.from.units > max(10_000_000, 4 * usual.units))
+  } by {
+    prove widths.count(width => 4 * width.units < step.to.units - step.from.units) == steps.count(
+      other => 4 * (other.to.units - other.from.units) < step.to.units - step.from.units
+    )
+    median_splits(widths, step.to.units - step.from.units)
+  }
+
   steps.filter(step => step.width() > 10 and step.width() > usual * 4)
 }
 
 // Of two middle widths, this is the wider.
 fn median(widths: [Degrees]) -> Degrees { widths.sorted()[widths.size / 2] }
+
+proof fn median_splits(widths: [Degrees], limit: Int) {
+  require widths.size > 0
+  claim (4 * widths.sorted()[widths.size / 2].units < limit)
+    == (2 * widths.count(width => 4 * width.units < limit) > widths.size)
+
+  spec sorted = widths.sorted()
+  spec at = if 4 * sorted[widths.size / 2].units < limit {
+    widths.size / 2 + 1
+  } else {
+    widths.size / 2
+  }
+
+  prove sorted.count(width => 4 * width.units < limit)
+    == widths.count(width => 4 * width.units < limit)
+  prove sorted == sorted[..at] + sorted[at..]
+  count_join(sorted[..at], sorted[at..], width => 4 * width.units < limit)
+  prove if at > widths.size / 2 {
+    sorted[..at].count(width => 4 * width.units < limit) == at
+  } else {
+    sorted[at..].count(width => 4 * width.units < limit) == 0
+  }
+}

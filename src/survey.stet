@@ -18,6 +18,8 @@ pub fn Survey.new(pattern: Pattern, depth: Depth, site: Site?) -> Survey {
       and result.horizontal.findings == features.find(pattern.horizontal, depth)
       and result.vertical.cut == pattern.vertical
       and result.vertical.findings == features.find(pattern.vertical, depth)
+      and result.horizontal.holes == holes.find(pattern.horizontal)
+      and result.vertical.holes == holes.find(pattern.vertical)
       and if site is some(mast) { result.plan == plan.make(result.vertical.findings, mast) }
   }
 
