@@ -36,9 +36,6 @@ pub fn find(cut: Cut) -> List<Step> {
   prove every step in steps {
     is_hole(step, steps) == (step.to.units - step.from.units > max(10_000_000, 4 * usual.units))
   } by {
-    prove widths.count(width => 4 * width.units < step.to.units - step.from.units) == steps.count(
-      other => 4 * (other.to.units - other.from.units) < step.to.units - step.from.units
-    )
     median_splits(widths, step.to.units - step.from.units)
   }
 
@@ -53,6 +50,7 @@ proof fn median_splits(widths: [Degrees], limit: Int) {
   claim (4 * widths.sorted()[widths.size / 2].units < limit)
     == (2 * widths.count(width => 4 * width.units < limit) > widths.size)
 
+  // All the widths up to the median pass the test, or else none from the median on does.
   spec sorted = widths.sorted()
   spec at = if 4 * sorted[widths.size / 2].units < limit {
     widths.size / 2 + 1
@@ -60,10 +58,6 @@ proof fn median_splits(widths: [Degrees], limit: Int) {
     widths.size / 2
   }
 
-  prove sorted.count(width => 4 * width.units < limit)
-    == widths.count(width => 4 * width.units < limit)
-  prove sorted == sorted[..at] + sorted[at..]
-  count_join(sorted[..at], sorted[at..], width => 4 * width.units < limit)
   prove if at > widths.size / 2 {
     sorted[..at].count(width => 4 * width.units < limit) == at
   } else {
