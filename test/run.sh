@@ -24,6 +24,12 @@ expect_text panel.svg 'Best tilt: 3°, which covers 89.6% of 150 to 600 m'
 cat panel.txt | "$PROGRAM" $site | cmp - panel.svg
 cat panel.txt | "$PROGRAM" /dev/stdin $site | cmp - panel.svg
 
+# The example has no holes, until its horizontal cut stops at 280 degrees.
+[ "$(grep -c 'filled in' panel.svg)" = 0 ]
+sed '/^284 /,/^356 /d' panel.txt | "$PROGRAM" --text > stopped.out
+expect_text stopped.out 'half-power width 44.4°'
+expect_text stopped.out '  No readings from 280° to 0°: filled in'
+
 # The measurements aren't overwritten, however they're named.
 ln -s panel.txt link
 expect_refusal panel.txt -o link
