@@ -23,8 +23,8 @@ Ground is covered wherever the vertical pattern toward it is above half power, i
 With no file, it reads standard input. It exits with 1 for a pattern that it can't use, 2 for a wrong
 option or a file that it can't read, and 3 if it can't write the result.
 
-Angles are shown in tenths of a degree, so a very narrow beam can run from "0° to 0°". Distances are
-worked out from the exact angles.
+Angles are shown in tenths of a degree, so a very narrow beam can run from "0° to 0°". Only a width
+under a degree gets more places. Distances are worked out from the exact angles.
 
 ## The pattern file
 
@@ -83,9 +83,9 @@ Proved:
   listed and drawn is only tested.
 - The main beam has an edge on one side exactly when the readings on that side fall to half power,
   either by the whole depth or to the end of the arc. An edge that wasn't measured never gets a ground
-  distance, and the end of the arc never gets one in its place.
+  distance. Where a measured edge lies is only tested.
 - A measured edge, a peak or a gap gets a ground distance exactly when it points below the horizon. The
-  upper edge never gets one while the lower edge is at or above the horizon.
+  upper edge never gets one unless the lower edge does too, or wasn't measured.
 - Every direction that's above half power, at a reading or between two, is in a covered span. None
   that's unmeasured is, and none that's both 3 dB and the whole depth down is inside one. Spans don't
   overlap.
