@@ -1,9 +1,9 @@
 # Notes
 
 ## Open questions about the spec
-1. Is an edge that falls inside a hole "measured"? Today it gets a distance like any other, beside the
-   hole's warning, since a warning changes no finding. With vertical readings at -3, -2, -1, 0 and 30
-   degrees, the lower edge comes from the filled-in step. The alternative is to call it "not measured".
+1. With `--need`, should a vertical cut that has no half-power edge be tilted? Its signal could be worked
+   out, but the rows and the last tie-break need a main beam, so it's still refused. That means that a
+   `--depth` larger than the cut's whole variation gets a refusal, though no depth changes the coverage.
 
 ## Rules that must always hold
 1. A lobe that straddles zero degrees counts as one lobe.
@@ -12,12 +12,19 @@
 4. A beam edge at or above the horizon gets no ground distance.
 5. No tilt covers more of my range than the one that's highlighted.
 6. A line that can't be read is reported and not guessed at, and my pattern file is never overwritten.
-7. Ground toward which my antenna is above half power always counts as covered, and only once.
+7. Without `--need`, ground toward which my antenna is above half power always counts as covered. No
+   ground ever counts twice.
 8. An edge that wasn't measured never gets a distance.
 9. Every hole in my readings is shown to me, in the text and in the picture.
+10. With `--need`, ground where my signal is too weak or unmeasured never counts as covered, and all other
+    ground does.
+11. Every uncovered stretch of my range is listed, however narrow the gap that causes it.
 
 ## Other rules
-- Lines before the first heading are skipped, apart from `name` and readings, which are refused.
+- Lines before the first heading are skipped, apart from `name`, a `gain` or a `frequency` that's needed,
+  and readings, which are refused.
+- A `gain` or `frequency` line has the separators and comments of any other, and its unit is a word of its
+  own. A gain's limits apply once it's in dBi. A fault in the pattern is reported first, and then the gain's.
 - A name is the rest of its line, including any `#`, without the separators at its ends. With none, or
   an empty one, the title is "Antenna pattern".
 - `-o` refuses the input, any other file that reads as a pattern or only lacks a loss of 3 dB or less,
@@ -52,10 +59,15 @@
   tilt that's already in the measured pattern. Only the vertical cut lands on the ground.
 - A beam's upper edge is the one that points higher once it's tilted. If they're equally high, it's the
   first, going toward larger angles. The end of the arc stands in for an edge that wasn't measured.
-- Ground is covered wherever the tilted vertical pattern toward it is above -3 dB, in whichever lobe,
-  and across any dip that wouldn't end the main beam. That includes the measured end of an arc, but
-  never an unmeasured direction. A dip that's still at or below -3 dB where an arc ends isn't covered.
-- The best tilt covers the most meters of the range. The loss over distance doesn't count.
+- Without `--need`, ground is covered wherever the tilted vertical pattern toward it is above -3 dB, in
+  whichever lobe, and across any dip that wouldn't end the main beam. That includes the measured end of an
+  arc, but never an unmeasured direction. A dip that's still at or below -3 dB where an arc ends isn't
+  covered.
+- The best tilt covers the most meters of the range. The loss over distance only counts with `--need`.
+- An edge that falls inside a hole gets a distance like any other, and filled-in readings give a signal.
+- With `--need`, a stretch's ends are rounded to the nearest millimeter. A weak one that would then vanish
+  is rounded outward instead, so it's still listed and still uncovered.
+- Of equally weak places, `weakest` is the nearest. A range that only touches measured ground has none.
 - Tilting is refused if the vertical cut has no main beam with at least one half-power edge. A missing
   edge is "not measured" at every tilt, in the text and on the ground chart. The cut's own line and
   polar chart give edges only if there are two.
@@ -63,10 +75,16 @@
   affect what's found, so a feature below it is marked at the center and labeled with its true level.
 - A polar chart labels at most 40 side lobes and 40 gaps, and a tilt's row 10 of each. The strongest
   lobes and the gaps beside them come first, and the chart says how many are left out.
-- A lobe that's above half power all the way to the horizon covers everything beyond its lower edge.
-- Of tilts with equal coverage, the best aims a peak nearest the middle of the range as seen from the
-  antenna, and then is the smaller. That peak may be the main beam's, or that of any side lobe above
-  -3 dB. If no tilt covers anything, none is highlighted.
+- Without `--need`, a lobe that's above half power all the way to the horizon covers everything beyond its
+  lower edge.
+- Of tilts with equal coverage, the best has the highest weakest signal in tenths, if there's a `--need`.
+  Then it aims a peak nearest the middle of the range as seen from the antenna, and then is the smaller.
+  That peak may be the main beam's, or that of any side lobe above -3 dB. If no tilt covers anything, none
+  is highlighted.
 - The ground chart's bars show all covered ground, also behind the mast, and its axis reaches their
   ends. A bar is at least a pixel wide, and bars that then overlap are drawn as one.
+- With `--need`, the axis isn't lengthened for a bar's far end that's past 100 km, on either side of the
+  mast. The arrowhead's tip is at that end, or at the chart's edge if that comes first.
+- The dBm scale starts at a multiple of 10 above the need and every row's signal. It runs down to at least
+  20 dB under the need, or by `--scale` if that's further. A weaker signal is drawn at its bottom.
 - Coverage is rounded down, so 100% means all of the range.
