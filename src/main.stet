@@ -69,7 +69,11 @@ fn run(options: Options) {
     fail Stop { failure: :bad_pattern, message: e.message() }
   }
 
-  survey = Survey(antenna, options.depth, options.site()) catch _ {
+  site = options.site() catch e {
+    fail Stop { failure: :bad_request, message: "--need requires {e.option}" }
+  }
+
+  survey = Survey(antenna, options.depth, site) catch _ {
     message = "the vertical cut has no half-power beam, so there's nothing to tilt"
     fail Stop { failure: :bad_pattern, message }
   }

@@ -585,3 +585,61 @@ test "a beam with neither edge isn't tilted" with scenarios {
       == refusal(1, "the vertical cut has no half-power beam, so there's nothing to tilt")
   })
 }
+
+const sector_site = "--height 35 --tilts 0 --range 100-800"
+
+test "each row that has a distance gains its signal, in front or behind" with scenarios {
+  link = "--power 15.25 --need -100.125 --gain 17.5 --frequency 1800.5 --exponent 2.75"
+  with_tool(() => {
+    report = report_on(omni, "{sector_site} {link}").stdout
+    expect report.contains(
+      "dB\n\nSignal from 15.25 dBm and 17.5 dBi at 1800.5 MHz, exponent 2.75, "
+        + "needing -100.125 dBm\n\nTilt 0°"
+    )
+    expect report.contains("""
+        lower edge    400 m behind, -79.4 dBm
+        main beam     1,002 m behind, -87.3 dBm
+        upper edge    at or above the horizon
+        side lobe S1  1,002 m, -87.4 dBm
+        gap G2        0 m, -77.3 dBm
+      """)
+  })
+}
+
+test "a link that makes no sense is refused, and the message names the option" with scenarios {
+  (arguments, option) = each(
+    ("--range 1-2 --power 15", "--need"),
+    ("--range 1-2 --need -90", "--power"),
+    ("--power 15 --need -90 --gain 1 --frequency 1", "--range"),
+    ("--range 1-2 --gain 1", "--gain"),
+    ("--range 1-2 --frequency 1", "--frequency"),
+    ("--range 1-2 --exponent 2", "--exponent"),
+    ("--range 1-2 --power 15 --need -90 --frequency 1", "--gain"),
+    ("--range 1-2 --power 15 --need -90 --gain 1", "--frequency"),
+  )
+  with_tool(() => {
+    result = run_command("in --height 30 --tilts 2 {arguments}")
+    expect result.exit_code == 2 and result.stdout == "" and result.stderr.contains(option)
+  })
+}
+
+test "a link's numbers are accepted up to their limits, and no further" with scenarios {
+  (option, inside, outside) = each(
+    ("--power", "200", "200.000001"),
+    ("--power", "-200", "-200.000001"),
+    ("--need", "200", "200.000001"),
+    ("--need", "-200", "-200.000001"),
+    ("--gain", "200", "200.000001"),
+    ("--gain", "-200", "-200.000001"),
+    ("--frequency", "1", "0.999999"),
+    ("--frequency", "1000000", "1000000.000001"),
+    ("--exponent", "2", "1.999999"),
+    ("--exponent", "6", "6.000001"),
+  )
+  command = "in --text {sector_site} --power 15 --need -90 --gain 1 --frequency 900 {option}"
+  with_tool(() => {
+    expect run_command("{command} {inside}").exit_code == 0
+    result = run_command("{command} {outside}")
+    expect result.exit_code == 2 and result.stdout == "" and result.stderr.contains(option)
+  })
+}

@@ -1,6 +1,7 @@
 // The command line. The comments on Options are its help.
 import cli
 import ./ground { Height, Tilt }
+import ./link { Exponent, Frequency, Gain, Link, Power, free_space }
 import ./plan { Range, Site }
 import ./scale { Scale }
 import ./turns { Depth }
@@ -8,17 +9,27 @@ import ./units { Degrees, Meters, read_number }
 
 // Charts an antenna's beams and gaps, and where they land as it's tilted.
 pub data Options {
-  file: cli.File?,      // the pattern; without it, standard input is read
-  out: cli.File?,       // save the result here instead of printing it
-  text: Bool,           // write the findings as text instead of SVG
-  scale: Scale = 40,    // the decibels from a chart's rim to its center
-  depth: Depth = 3,     // a rise or a dip smaller than this is a ripple
-  height: Height?,      // the antenna's height above the ground
-  tilts: TiltList?,     // the tilts to compare, positive downward, such as 0,2,4,6
-  range: RangeOption?,  // the distances to cover, such as 200-800
+  file: cli.File?,        // the pattern; without it, standard input is read
+  out: cli.File?,         // save the result here instead of printing it
+  text: Bool,             // write the findings as text instead of SVG
+  scale: Scale = 40,      // the decibels from a chart's rim to its center
+  depth: Depth = 3,       // a rise or a dip smaller than this is a ripple
+  height: Height?,        // the antenna's height above the ground
+  tilts: TiltList?,       // the tilts to compare, positive downward, such as 0,2,4,6
+  range: RangeOption?,    // the distances to cover, such as 200-800
+  power: Power?,          // what feeds the antenna
+  need: Power?,           // the least usable signal, which then decides what's covered
+  gain: Gain?,            // the gain at the vertical cut's peak
+  frequency: Frequency?,  // the signal's frequency
+  exponent: Exponent?,    // how fast the signal fades, from 2 (free space, the default) to 6
 }
   where (height is none) == (tilts is none), "--height and --tilts go together",
-    range is none or tilts is not none, "--range needs --height and --tilts"
+    range is none or tilts is not none, "--range needs --height and --tilts",
+    (power is none) == (need is none), "--power and --need go together",
+    need is none or range is not none, "--power and --need require --range",
+    gain is none or need is not none, "--gain needs --power and --need",
+    frequency is none or need is not none, "--frequency needs --power and --need",
+    exponent is none or need is not none, "--exponent needs --power and --need"
 
 pub Options is cli.Cli {
   file as "FILE",
@@ -27,11 +38,28 @@ pub Options is cli.Cli {
   depth as "--depth DB",
   height as "--height METERS",
   tilts as "--tilts DEGREES",
-  range as "--range METERS"
+  range as "--range METERS",
+  power as "--power DBM",
+  need as "--need DBM",
+  gain as "--gain DBI",
+  frequency as "--frequency MHZ",
+  exponent as "--exponent N"
 }
 
+pub data Missing { option: Text }
+
 pub fn Options.site(self) -> Site? {
-  Site { height: try @height, tilts: (try @tilts).tilts, range: @range?.range }
+  Site { height: try @height, tilts: (try @tilts).tilts, range: @range?.range, link: @link() }
+}
+
+fn Options.link(self) -> Link? {
+  Link {
+    power: try @power,
+    need: try @need,
+    gain: @gain else fail Missing { option: "--gain" },
+    frequency: @frequency else fail Missing { option: "--frequency" },
+    exponent: @exponent else free_space,
+  }
 }
 
 pub type TiltList { tilts: List<Tilt> }

@@ -1,16 +1,24 @@
 // Compares tilts, and picks the one that best covers a range of distances.
 import ./features { Beam, Feature, Findings }
 import ./ground { Footprint, Height, Stretch, Tilt, depression_to }
+import ./link { Link }
 import ./runs { half_power }
 import ./units { Degrees, Meters, signed }
 
 // Distances in front of the mast.
 pub data Range { near: Meters, far: Meters } where 0 <= near < far
 
-pub data Site { height: Height, tilts: List<Tilt>, range: Range? }
+pub data Site { height: Height, tilts: List<Tilt>, range: Range?, link: Link? = none }
+  where link is none or range is not none
 
 // `best` is a position in `footprints`. It's none if there's no range, or no tilt covers any of it.
-pub data Plan { height: Height, range: Range?, footprints: List<Footprint>, best: Size? }
+pub data Plan {
+  height: Height,
+  range: Range?,
+  link: Link?,
+  footprints: List<Footprint>,
+  best: Size?,
+}
 
 // Returns none if the vertical cut has no main beam, or neither of its half-power edges.
 pub fn make(vertical: Findings, site: Site) -> Plan? {
@@ -45,7 +53,7 @@ pub fn make(vertical: Findings, site: Site) -> Plan? {
     best = choose(footprints, range, ideals)
   }
 
-  Plan { height: site.height, range: site.range, footprints, best }
+  Plan { height: site.height, range: site.range, link: site.link, footprints, best }
 }
 
 spec fn is_best(best: Size?, footprints: [Footprint], range: Range) -> Bool {

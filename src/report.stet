@@ -1,7 +1,9 @@
 // Writes a survey as plain text.
 import unicode
+import ./cut { Level }
 import ./ground { Edge, Footprint }
 import ./plan { Plan, Range }
+import ./runs { half_power }
 import ./survey { Survey, View }
 import ./units { Meters }
 import ./words
@@ -9,6 +11,7 @@ import ./words
 pub fn write(survey: Survey) -> Text {
   var sections: List<Text> = [cut_section(survey.horizontal), cut_section(survey.vertical)]
   if survey.plan is some(plan) {
+    if plan.link is some(link) { sections.push("{words.link_summary(link)}\n") }
     for footprint in plan.footprints { sections.push(tilt_section(plan, footprint)) }
     if words.verdict(plan) is some(verdict) { sections.push("{verdict}\n") }
   }
@@ -38,27 +41,34 @@ fn tilt_section(plan: Plan, footprint: Footprint) -> Text {
   if plan.range is some(range) { heading += " covers {words.coverage(footprint, range)}" }
 
   var rows: List<List<Text>> = [
-    edge_row("lower edge", footprint.lower_edge),
-    ground_row("main beam", footprint.peak),
-    edge_row("upper edge", footprint.upper_edge),
+    edge_row(plan, "lower edge", footprint.lower_edge),
+    ground_row(plan, "main beam", footprint.peak, 0),
+    edge_row(plan, "upper edge", footprint.upper_edge),
   ]
   for landing in footprint.landings {
     if landing.distance is not none {
-      rows.push(ground_row(words.long_name(landing.feature), landing.distance))
+      feature = landing.feature
+      rows.push(ground_row(plan, words.long_name(feature), landing.distance, feature.level))
     }
   }
 
   "{heading}\n{unicode.format_table(rows, [])}"
 }
 
-fn edge_row(name: Str, edge: Edge) -> List<Text> {
+fn edge_row(plan: Plan, name: Str, edge: Edge) -> List<Text> {
   match edge {
-    :lands(meters) => ground_row(name, meters)
-    :in_sky => ground_row(name, none)
+    :lands(meters) => ground_row(plan, name, meters, half_power)
+    :in_sky => ground_row(plan, name, none, half_power)
     :unmeasured => ["  {name}", "not measured"]
   }
 }
 
-fn ground_row(name: Str, distance: Meters?) -> List<Text> {
-  ["  {name}", distance.map(meters => words.distance(meters)) else "at or above the horizon"]
+fn ground_row(plan: Plan, name: Str, distance: Meters?, level: Level) -> List<Text> {
+  meters = distance else return ["  {name}", "at or above the horizon"]
+  var place = words.distance(meters)
+  if plan.link is some(link) {
+    place += ", {words.signal(link.signal(plan.height, level, meters))}"
+  }
+
+  ["  {name}", place]
 }

@@ -4,6 +4,7 @@
 pub type Degrees = Decimal(6)
 pub type Decibels = Decimal(6)
 pub type Meters = Decimal(3)
+pub type Number = Decimal(6)
 
 pub const half_turn: Degrees = 180
 pub const full_turn: Degrees = 360

@@ -3,6 +3,7 @@ import ./cut { Disagreement }
 import ./features { Feature, Findings }
 import ./ground { Footprint }
 import ./holes { Step }
+import ./link { Link }
 import ./pattern { Plane }
 import ./plan { Plan, Range, covered }
 import ./units { Decibels, Degrees, Meters, direction, signed }
@@ -24,6 +25,8 @@ pub fn width(value: Degrees) -> Text {
 }
 
 pub fn decibels(value: Decibels) -> Text { "{exact(to_tenths(value))} dB" }
+
+pub fn signal(value: Decibels) -> Text { "{exact(to_tenths(value))} dBm" }
 
 // For a number that the user gave, which shouldn't come back rounded.
 pub fn exact<D: Decimal>(value: D) -> Text { value.text().without_trailing_zeros() }
@@ -92,6 +95,11 @@ pub fn signed_distance(meters: Meters) -> Text {
 
 pub fn range(wanted: Range) -> Text {
   "{exact(wanted.near).with_commas()} to {exact(wanted.far).with_commas()} m"
+}
+
+pub fn link_summary(link: Link) -> Text {
+  "Signal from {exact(link.power)} dBm and {exact(link.gain)} dBi at {exact(link.frequency)} MHz, "
+    + "exponent {exact(link.exponent)}, needing {exact(link.need)} dBm"
 }
 
 // This rounds down, so that 100% means all of it.
