@@ -69,8 +69,9 @@ fn run(options: Options) {
     fail Stop { failure: :bad_pattern, message: e.message() }
   }
 
-  site = options.site() catch e {
-    fail Stop { failure: :bad_request, message: "--need requires {e.option}" }
+  site = options.site(antenna.headers) catch e {
+    failure: Failure = if e.problem is :missing { :bad_request } else { :bad_pattern }
+    fail Stop { failure, message: e.message() }
   }
 
   survey = Survey(antenna, options.depth, site) catch _ {

@@ -643,3 +643,49 @@ test "a link's numbers are accepted up to their limits, and no further" with sce
     expect result.exit_code == 2 and result.stdout == "" and result.stderr.contains(option)
   })
 }
+
+const sector = "-10 -15, -3 -29, 0 -6, 2 -1, 4 0, 6 -1, 8 -6, 11 -31, 14 -13, 22 -20"
+
+// A pattern file that has some lines before its first heading. Commas part its lines.
+fn file_with(header: Str, vertical: Str) -> Text {
+  "{header}, horizontal, {even}, vertical, {vertical}\n".replace(", ", "\n")
+}
+
+test "the gain and the frequency come from the file, unless their options are given"
+    with scenarios {
+  (header, options) = each(
+    ("FREQUENCY 1800, Gain 15.35 dBd", ""),
+    ("FREQUENCY 1800 MHz, GAIN 3, GAIN 4 dBi", "--gain 17.5"),
+    ("FREQUENCY 1710-1880, GAIN 17.5 dBi", "--frequency 1800"),
+  )
+  with_tool(() => {
+    command = "--text {sector_site} --power 15 --need -100 {options}"
+    expect run_command(command, input: file_with(header, sector)).stdout
+      .contains("\nSignal from 15 dBm and 17.5 dBi at 1800 MHz, exponent 2, needing -100 dBm\n")
+  })
+}
+
+test "a line that's needed has to be there once, and be readable" with scenarios {
+  (header, exit_code, message) = each(
+    ("GAIN 17 dBi", 2, "--need requires --frequency, or a FREQUENCY line before the first heading"),
+    (
+      "FREQUENCY 1800, GAIN 15.35",
+      1,
+      "line 2: expected a gain from -200 to 200 dBi with its unit, as in GAIN 17 dBi or GAIN 15.35 dBd; correct it, or use --gain",
+    ),
+    (
+      "FREQUENCY 900, GAIN 1 dBi, FREQUENCY 1800",
+      1,
+      "line 3: the frequency has already been given; remove one, or use --frequency",
+    ),
+  )
+  input = file_with(header, sector)
+  with_tool(() => {
+    expect run_command("--text {sector_site} --power 15 --need -100", input: input)
+      == refusal(u8(exit_code), message)
+    expect run_command("--text {sector_site}", input: input) == report_on(sector, sector_site)
+
+    write_file("mine", input)
+    expect run_command("in -o mine") == refusal(2, "--out would overwrite the pattern file")
+  })
+}

@@ -1,6 +1,7 @@
 // The command line. The comments on Options are its help.
 import cli
 import ./ground { Height, Tilt }
+import ./headers { Header }
 import ./link { Exponent, Frequency, Gain, Link, Power, free_space }
 import ./plan { Range, Site }
 import ./scale { Scale }
@@ -19,8 +20,8 @@ pub data Options {
   range: RangeOption?,    // the distances to cover, such as 200-800
   power: Power?,          // what feeds the antenna
   need: Power?,           // the least usable signal, which then decides what's covered
-  gain: Gain?,            // the gain at the vertical cut's peak
-  frequency: Frequency?,  // the signal's frequency
+  gain: Gain?,            // the gain at the vertical cut's peak, in place of the file's GAIN line
+  frequency: Frequency?,  // the frequency, in place of the file's FREQUENCY line
   exponent: Exponent?,    // how fast the signal fades, from 2 (free space, the default) to 6
 }
   where (height is none) == (tilts is none), "--height and --tilts go together",
@@ -46,18 +47,16 @@ pub Options is cli.Cli {
   exponent as "--exponent N"
 }
 
-pub data Missing { option: Text }
-
-pub fn Options.site(self) -> Site? {
-  Site { height: try @height, tilts: (try @tilts).tilts, range: @range?.range, link: @link() }
+pub fn Options.site(self, stated: [Header]) -> Site? {
+  Site { height: try @height, tilts: (try @tilts).tilts, range: @range?.range, link: @link(stated) }
 }
 
-fn Options.link(self) -> Link? {
+fn Options.link(self, stated: [Header]) -> Link? {
   Link {
     power: try @power,
     need: try @need,
-    gain: @gain else fail Missing { option: "--gain" },
-    frequency: @frequency else fail Missing { option: "--frequency" },
+    gain: @gain else headers.gain(stated),
+    frequency: @frequency else headers.frequency(stated),
     exponent: @exponent else free_space,
   }
 }

@@ -1,11 +1,12 @@
 // Reads a pattern file, in the plain format or as an MSI (Planet) file. README.md describes both.
 import ./cut { Cut, Reading, Strength }
+import ./headers { Header, Key }
 import ./units { Decibels, Degrees, read_number }
 
 const separators = ascii_set(" \t,;")
 
 pub type Plane = horizontal | vertical
-pub data Pattern { name: Text?, horizontal: Cut, vertical: Cut }
+pub data Pattern { name: Text?, horizontal: Cut, vertical: Cut, headers: List<Header> = [] }
 
 pub table Problem  | message: Str {
   no_heading       | "expected the heading \"horizontal\" or \"vertical\" before the readings"
@@ -41,7 +42,7 @@ type Section {
 fn Section.has_losses(self) -> Bool { @stated_count is not none }
 
 pub fn parse(text: Str) -> Pattern {
-  var name: Text? = none, sections = List<Section>()
+  var name: Text? = none, sections = List<Section>(), headers = List<Header>()
   for index, line in text.trim_prefix("\u{feff}").lines() {
     line_number = index + 1
     fields = line.cut('#').0.split_in(separators).filter(field => not field.is_empty())
@@ -57,6 +58,12 @@ pub fn parse(text: Str) -> Pattern {
         fail Problem.no_heading
       } else if keyword == "name" {
         name = name_after(first, line)
+      } else if Key.from_name(keyword) is some(key) {
+        headers.push(Header {
+          key,
+          line_number,
+          words: fields[1..].map(word => word.lower_ascii()),
+        })
       }
     } catch problem {
       fail Invalid.line(line_number, problem)
@@ -67,7 +74,7 @@ pub fn parse(text: Str) -> Pattern {
 
   // This comes last, so that only a file that's otherwise a pattern fails it.
   check_losses(sections)
-  Pattern { name, horizontal, vertical }
+  Pattern { name, horizontal, vertical, headers }
 }
 
 // Losses are from the antenna's peak, so if none is small, they're more likely to be strengths.

@@ -20,7 +20,7 @@ test "comments, commas, capitals, CR LF and a byte-order mark are accepted" {
   expect parse(text + vertical) == expected
 }
 
-test "an MSI file's values are losses, and its other headers are skipped" {
+test "an MSI file's values are losses, and its gain and frequency lines are kept" {
   text = """
     NAME Panel #2, 65°
     FREQUENCY 1800
@@ -34,7 +34,11 @@ test "an MSI file's values are losses, and its other headers are skipped" {
     120 20.00
     240 30.00
     """
-  expect parse(text) == Pattern { ..expected, name: "Panel #2, 65°" }
+  headers: List<Header> = [
+    Header { key: :frequency, line_number: 2, words: ["1800"] },
+    Header { key: :gain, line_number: 3, words: ["17", "dbi"] },
+  ]
+  expect parse(text) == Pattern { ..expected, name: "Panel #2, 65°", headers }
 }
 
 test "a reading may be repeated, but not contradicted" {
