@@ -5,7 +5,8 @@ import ./cut { Cut, Level }
 import ./ground { Edge, Footprint, Stretch, depression_to }
 import ./labels
 import ./marks { Mark }
-import ./plan { Plan, Range }
+import ./plan { Plan }
+import ./ranges { Range }
 import ./runs { half_power }
 import ./scale { Scale, reach }
 import ./svg { Point }

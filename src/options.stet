@@ -3,7 +3,8 @@ import cli
 import ./ground { Height, Tilt }
 import ./headers { Header }
 import ./link { Exponent, Frequency, Gain, Link, Power, free_space }
-import ./plan { Range, Site }
+import ./plan { Site }
+import ./ranges { Range }
 import ./scale { Scale }
 import ./turns { Depth }
 import ./units { Degrees, Meters, read_number }

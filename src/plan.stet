@@ -2,11 +2,9 @@
 import ./features { Beam, Feature, Findings }
 import ./ground { Footprint, Height, Stretch, Tilt, depression_to }
 import ./link { Link }
+import ./ranges { Range, is_covered, overlap }
 import ./runs { half_power }
 import ./units { Degrees, Meters, signed }
-
-// Distances in front of the mast.
-pub data Range { near: Meters, far: Meters } where 0 <= near < far
 
 pub data Site { height: Height, tilts: List<Tilt>, range: Range?, link: Link? = none }
   where link is none or range is not none
@@ -94,14 +92,6 @@ fn ideal_tilt(peak: Degrees, height: Height, range: Range) -> Degrees {
   both_ends.div(2, :half_even) - peak
 }
 
-// Whether the millimeter of ground that starts at this distance is in any of the stretches.
-spec fn is_covered(stretches: [Stretch], millimeter: Int) -> Bool {
-  any stretch in stretches {
-    (if stretch.from is some(from) { from.units <= millimeter })
-      and (if stretch.to is some(to) { millimeter < to.units })
-  }
-}
-
 spec fn count_covered(stretches: [Stretch], from: Int, to: Int) -> Int {
   range_list(from, to).count(millimeter => is_covered(stretches, millimeter))
 }
@@ -136,13 +126,6 @@ pub fn covered(footprint: Footprint, range: Range) -> Meters {
 
   proof count_grows(footprint.stretches, range.near.units, reached.units, range.far.units, false)
   total
-}
-
-// The part of the range that's in a stretch.
-fn overlap(stretch: Stretch, range: Range) -> Range? {
-  near = max(stretch.from else range.near, range.near)
-  far = min(stretch.to else range.far, range.far)
-  if near < far { Range { near, far } } else { none }
 }
 
 proof fn count_grows(stretches: [Stretch], near: Int, from: Int, to: Int, is_inside: Bool) {

@@ -2,7 +2,7 @@
 import unicode
 import ./cut { Level }
 import ./ground { Edge, Footprint }
-import ./plan { Plan, Range }
+import ./plan { Plan }
 import ./runs { half_power }
 import ./survey { Survey, View }
 import ./units { Meters }

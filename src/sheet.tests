@@ -2,7 +2,8 @@ import ./antennas { Antenna, Sweep }
 import ./cut { Reading }
 import ./ground { Height, Tilt }
 import ./pattern { Pattern, Plane }
-import ./plan { Range, Site }
+import ./plan { Site }
+import ./ranges { Range }
 import ./report
 import ./turns { Depth }
 

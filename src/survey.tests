@@ -2,7 +2,8 @@
 import ./cut { Strength }
 import ./ground { Stretch, Tilt }
 import ./helpers { cut_of }
-import ./plan { Range, covered }
+import ./plan { covered }
+import ./ranges { Range }
 import ./units { Degrees, Meters }
 
 type Drop = Int where 0 <= it <= 8

@@ -16,6 +16,12 @@ pub fn read_number<D: Decimal>(text: Str) -> D? {
   D.from_float(try text.trim().to_float(), :half_even)
 }
 
+pub fn to_tenths<D: Decimal>(value: D) -> D { rounded_to(value, 1) }
+
+pub fn rounded_to<D: Decimal>(value: D, places: Int) -> D {
+  value.round(places, :half_even) else panic("no quantity is near the largest decimal")
+}
+
 pub fn direction(angle: Degrees) -> Direction {
   Degrees.units(angle.units.floor_mod(full_turn.units))
 }

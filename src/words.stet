@@ -5,8 +5,9 @@ import ./ground { Footprint }
 import ./holes { Step }
 import ./link { Link }
 import ./pattern { Plane }
-import ./plan { Plan, Range, covered }
-import ./units { Decibels, Degrees, Meters, direction, signed }
+import ./plan { Plan, covered }
+import ./ranges { Range }
+import ./units { Decibels, Degrees, Meters, direction, rounded_to, signed, to_tenths }
 
 // A horizontal angle is a bearing from 0 to 360. A vertical one is negative above the horizon.
 fn as_written(plane: Plane, value: Degrees) -> Degrees {
@@ -30,12 +31,6 @@ pub fn signal(value: Decibels) -> Text { "{exact(to_tenths(value))} dBm" }
 
 // For a number that the user gave, which shouldn't come back rounded.
 pub fn exact<D: Decimal>(value: D) -> Text { value.text().without_trailing_zeros() }
-
-fn to_tenths<D: Decimal>(value: D) -> D { rounded_to(value, 1) }
-
-fn rounded_to<D: Decimal>(value: D, places: Int) -> D {
-  value.round(places, :half_even) else panic("no quantity is near the largest decimal")
-}
 
 pub fn short_name(feature: Feature) -> Text {
   match feature.kind {
