@@ -1,7 +1,9 @@
 // Antennas for generated tests, and a slow model of what they show. The model is written from
 // NOTES.md, and calls none of the program's code.
 import ./cut { Cut, Strength }
+import ./ground { Height }
 import ./helpers { cut_of }
+import ./link { Exponent, Link, Power }
 import ./units { Degrees }
 
 // With so few levels, equal peaks and flat tops are common.
@@ -116,3 +118,44 @@ pub fn Model.holes(self) -> List<(Int, Int)> {
 
 // How much of a chart's height or radius a level gets.
 pub fn share_of_scale(level: F64, scale: Int) -> F64 { max(1.0 + level / F64(scale), 0.0) }
+
+pub type WholeTilt = Int where -90 <= it <= 90
+pub type WholeHeight = Int where 1 <= it <= 60
+pub type WholeExponent = Int where 2 <= it <= 6
+pub type Margin = Int where 0 <= it <= 40
+
+// A mast and its link. The need is about `margin` dB under what the peak would give at the mast's
+// foot, so that it's usually met on some ground and missed on the rest.
+pub data Radio { meters_up: WholeHeight, tilt: WholeTilt, exponent: WholeExponent, margin: Margin }
+
+pub type State = covered | too_weak | unmeasured
+
+pub fn Radio.height(self) -> Height { Height(@meters_up) }
+
+fn Radio.need(self) -> Int {
+  loss = 10.0 * F64(@exponent) * F64(@meters_up).log10()
+  -5 - @margin - loss.to_int_clamped(0, 200)
+}
+
+pub fn Radio.link(self) -> Link {
+  Link {
+    power: 15,
+    need: Power(@need()),
+    gain: 17.5,
+    frequency: 1800,
+    exponent: Exponent(@exponent),
+  }
+}
+
+// The signal on the ground, as README.md gives it. Returns none where nothing was measured.
+pub fn Radio.dbm(self, model: Model, meters: F64) -> F64? {
+  height = F64(@meters_up)
+  level = try model.level_toward(90.0 - (meters / height).atan().to_degrees() - F64(@tilt))
+  straight = (height * height + meters * meters).sqrt()
+  15.0 + 17.5 + level + 27.55 - 20.0 * 1800.0.log10() - 10.0 * F64(@exponent) * straight.log10()
+}
+
+pub fn Radio.state(self, model: Model, meters: F64) -> State {
+  dbm = @dbm(model, meters) else return :unmeasured
+  if dbm >= F64(@need()) { :covered } else { :too_weak }
+}

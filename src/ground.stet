@@ -37,9 +37,14 @@ pub fn distance(height: Height, depression: Degrees) -> Meters? {
 
   angle = direction(depression)
   if angle == 0 or angle >= half_turn { return none }
-  radians = F64(angle).to_radians()
-  Meters.from_float(F64(height) * radians.cos() / radians.sin(), :half_even)
+  Meters.from_float(unrounded_distance(height, angle), :half_even)
     else panic("the limit on the height keeps a distance in range")
+}
+
+// The depression has to be between the horizons.
+pub fn unrounded_distance(height: Height, depression: Degrees) -> F64 {
+  radians = F64(depression).to_radians()
+  F64(height) * radians.cos() / radians.sin()
 }
 
 // The stretch is the ground between where two rays land.
