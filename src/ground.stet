@@ -10,7 +10,7 @@ import ./units { Degrees, Meters, direction, full_turn, half_turn, signed }
 pub type Height = Meters where 0 < it <= 100_000, "has to be above 0, and at most 100,000 meters"
 pub type Tilt = Degrees where -90 <= it <= 90
 
-// A stretch of covered ground. A missing end runs on to the horizon.
+// A stretch of ground. A missing end runs on to the horizon.
 pub data Stretch { from: Meters?, to: Meters? }
 
 pub data Landing { feature: Feature, distance: Meters? }
@@ -18,7 +18,7 @@ pub data Landing { feature: Feature, distance: Meters? }
 // What becomes of a beam's edge. One that's at the horizon is in the sky too.
 pub type Edge = lands(Meters) | in_sky | unmeasured
 
-// What one tilt puts on the ground.
+// What one tilt puts on the ground. `stretches` are the covered ground.
 pub data Footprint {
   tilt: Tilt,
   peak: Meters?,
@@ -169,7 +169,7 @@ fn edge_on(side: Side, bounds: Bounds, height: Height, tilt: Tilt) -> Edge {
 
 // A span that's wider than half a turn can leave the ground at one horizon and come back at the
 // other, so there may be two stretches.
-fn stretches(span: Edges, height: Height, tilt: Tilt) -> List<Stretch> {
+pub fn stretches(span: Edges, height: Height, tilt: Tilt) -> List<Stretch> {
   claim every depression in 1..180_000_000 {
     if span.surrounds(depression - tilt.units) { is_lit(result, height, depression) }
   }

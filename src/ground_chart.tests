@@ -9,7 +9,7 @@ import ./features
 // The beam is 4 degrees wide, with a gap at 10 degrees and a side lobe at 20.
 fn picture(tilts: List<Tilt>, range: Range?) -> Text {
   cut = cut_of([(-4, -6), (0, 0), (4, -6), (10, -30), (20, -13), (90, -40)])
-  planned = plan.make(features.find(cut, 3), Site { height: 30, tilts, range })
+  planned = plan.make(cut, features.find(cut, 3), Site { height: 30, tilts, range })
     else panic("the beam has edges")
   draw(planned, cut, 40, 1560.0).into_text()
 }
@@ -39,7 +39,7 @@ test "an edge at the horizon gets a note in place of a distance" {
 
 test "a bar that ends where the readings do isn't labeled as an edge" {
   cut = cut_of([(0, 0), (5, -1), (10, -6), (20, -25)])
-  planned = plan.make(features.find(cut, 3), Site { height: 30, tilts: [5], range: none })
+  planned = plan.make(cut, features.find(cut, 3), Site { height: 30, tilts: [5], range: none })
     else panic("the beam has an edge")
   drawn = draw(planned, cut, 40, 1560.0).into_text()
   expect drawn.count("class='mark edge'") == 1 and drawn.contains(">lower edge</text>")
@@ -56,7 +56,7 @@ test "only the best tilt's row is highlighted" {
 
 test "a row counts the features that it has no room for" {
   comb = cut_of(List.filled_by(101, n => (Degrees(n - 2), Decibels(-20 * (n % 2)))))
-  planned = plan.make(features.find(comb, 3), Site { height: 30, tilts: [0], range: none })
+  planned = plan.make(comb, features.find(comb, 3), Site { height: 30, tilts: [0], range: none })
     else panic("the beam has edges")
   expect draw(planned, comb, 40, 1560.0).text().contains(">{49 + 48 - 20} more with --text<")
 }
@@ -64,14 +64,14 @@ test "a row counts the features that it has no room for" {
 test "a bar to the horizon has room for its arrowhead, however long the axis is" {
   cut = cut_of([(0, 0), (-0.000001, 0), (180, 4.632607)])
   site = Site { height: 0.001, tilts: [0], range: Range { near: 0, far: 1055.361 } }
-  planned = plan.make(features.find(cut, 3), site) else panic("the beam has edges")
+  planned = plan.make(cut, features.find(cut, 3), site) else panic("the beam has edges")
   expect not draw(planned, cut, 1, 1560.0).text().contains("width='-")
 }
 
 test "the axis reaches both ends of a bar that's far from any labeled feature" {
   // The arc's strong end is no side lobe, and lands between 859 and 1,719 m behind the mast.
   cut = cut_of([(40, -6), (45, 0), (50, -6), (110, -30), (177, -4), (179, -2)])
-  planned = plan.make(features.find(cut, 3), Site { height: 30, tilts: [0], range: none })
+  planned = plan.make(cut, features.find(cut, 3), Site { height: 30, tilts: [0], range: none })
     else panic("the beam has edges")
   drawn = draw(planned, cut, 40, 1560.0).into_text()
   expect drawn.count("<rect class='beam'") == 2 and drawn.contains("<rect class='beam' x='60' ")
@@ -79,7 +79,7 @@ test "the axis reaches both ends of a bar that's far from any labeled feature" {
 
 // The widths of the bars in one row.
 fn bar_widths(cut: Cut) -> List<F64> {
-  planned = plan.make(features.find(cut, 3), Site { height: 30, tilts: [0], range: none })
+  planned = plan.make(cut, features.find(cut, 3), Site { height: 30, tilts: [0], range: none })
     else panic("the beam has edges")
   drawn = draw(planned, cut, 40, 1560.0).into_text()
   drawn.lines().filter(line => line.starts_with("<rect class='beam'")).map(line => {
@@ -111,7 +111,7 @@ test "an omni has a bar to each horizon" {
     (178, 0),
     (190, -12),
   ])
-  planned = plan.make(features.find(cut, 3), Site { height: 35, tilts: [0], range: none })
+  planned = plan.make(cut, features.find(cut, 3), Site { height: 35, tilts: [0], range: none })
     else panic("the beam has edges")
   drawn = draw(planned, cut, 40, 1560.0).into_text()
   expect drawn.count("<rect class='beam'") == 2 and drawn.count("<polygon class='beam'") == 2
@@ -134,7 +134,7 @@ fn Scene.drawing(self) -> Drawing? {
     range: Range { near: Meters(@near), far: Meters(@near) + 200 },
   }
 
-  planned = try plan.make(features.find(cut, 3), site)
+  planned = try plan.make(cut, features.find(cut, 3), site)
   shapes = read_shapes(draw(planned, cut, Scale(@scale), 1560.0))
   Drawing { axis: axis_for(planned, 1410.0), plan: planned, shapes }
 }

@@ -689,3 +689,19 @@ test "a line that's needed has to be there once, and be readable" with scenarios
     expect run_command("in -o mine") == refusal(2, "--out would overwrite the pattern file")
   })
 }
+
+test "a tilt that half power passes over can leave the least dead ground" with scenarios {
+  site = "--height 35 --tilts 0,2,6 --range 100-800"
+  link = "--power 15 --gain 17.5 --frequency 1800 --exponent 3"
+  with_tool(() => {
+    expect coverage_of(sector, site).last()?.starts_with("Best tilt: 0°") == true
+    expect coverage_of(sector, "{site} {link} --need -100 {each("", "--depth 20 --scale 1")}") == [
+      "Tilt 0° at a height of 35 m covers 97.3%",
+      "Tilt 2° at a height of 35 m covers 99.1%",
+      "Tilt 6° at a height of 35 m covers 46.6%",
+      "Best tilt: 2°, which covers 99.1% of 100 to 800 m",
+    ]
+    expect coverage_of(sector, "{site} {link} --need -50.25").last()
+      == "No tilt gives -50.25 dBm on 100 to 800 m"
+  })
+}

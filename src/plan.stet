@@ -1,8 +1,10 @@
 // Compares tilts, and picks the one that best covers a range of distances.
+import ./cut { Cut }
 import ./features { Beam, Feature, Findings }
 import ./ground { Footprint, Height, Stretch, Tilt, depression_to }
 import ./link { Link }
 import ./ranges { Range, is_covered, overlap }
+import ./reception
 import ./runs { half_power }
 import ./units { Degrees, Meters, signed }
 
@@ -19,7 +21,7 @@ pub data Plan {
 }
 
 // Returns none if the vertical cut has no main beam, or neither of its half-power edges.
-pub fn make(vertical: Findings, site: Site) -> Plan? {
+pub fn make(cut: Cut, vertical: Findings, site: Site) -> Plan? {
   claim if result is some(plan) and site.range is some(range) {
     plan.range == range and is_best(plan.best, plan.footprints, range)
   }
@@ -42,7 +44,10 @@ pub fn make(vertical: Findings, site: Site) -> Plan? {
   beam = try vertical.beam
   bounds = try beam.bounds
   footprints = site.tilts.map(tilt => {
-    ground.footprint(beam.direction, bounds, vertical.features, vertical.spans, site.height, tilt)
+    footprint =
+      ground.footprint(beam.direction, bounds, vertical.features, vertical.spans, site.height, tilt)
+    link = site.link else return footprint
+    Footprint { ..footprint, stretches: reception.covered(cut, link, site.height, tilt) }
   })
 
   var best: Size? = none

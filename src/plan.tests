@@ -1,11 +1,15 @@
 import ./cut { Level }
 import ./features { Bounds }
+import ./helpers { cut_of }
 import ./spans { Edges }
 import ./turns { Kind }
 
 type Angle = Int where 0 <= it < 360
 type Width = Int where 1 <= it <= 360
 type WholeTilt = Int where -90 <= it <= 90
+
+// Without a link, a plan comes from the findings alone.
+const unused = cut_of([(0, 0), (120, 0), (240, 0)])
 
 fn plan_for(edges: Edges, tilts: List<Tilt>, range: Range?) -> Plan {
   findings = Findings {
@@ -15,7 +19,7 @@ fn plan_for(edges: Edges, tilts: List<Tilt>, range: Range?) -> Plan {
     variation: 30,
   }
 
-  make(findings, Site { height: 30, tilts, range }) else panic("the beam has edges")
+  make(unused, findings, Site { height: 30, tilts, range }) else panic("the beam has edges")
 }
 
 // The beam is 10 degrees wide, and points at the horizon until it's tilted.
@@ -52,7 +56,7 @@ test "a tie is settled the short way round when the peak is just above the horiz
   }
 
   site = Site { height: 30, tilts: [4, 7, 10], range: Range { near: 300, far: 400 } }
-  expect make(findings, site)?.best == 1
+  expect make(unused, findings, site)?.best == 1
 }
 
 test "a tie may go to a side lobe's peak, but only if it's above half power" {
@@ -70,7 +74,7 @@ test "a tie may go to a side lobe's peak, but only if it's above half power" {
   }
 
   site = Site { height: 30, tilts: [2, 5, 8], range: Range { near: 300, far: 400 } }
-  expect make(findings, site)?.best.map(at => site.tilts[at]) == Tilt(best)
+  expect make(unused, findings, site)?.best.map(at => site.tilts[at]) == Tilt(best)
 }
 
 test "no tilt wins if none reaches the range, or there's no range" {

@@ -19,3 +19,27 @@ pub fn overlap(stretch: Stretch, range: Range) -> Range? {
   far = min(stretch.to else range.far, range.far)
   if near < far { Range { near, far } } else { none }
 }
+
+// All the ground that's in none of the stretches, from behind the mast to in front of it.
+pub fn outside(stretches: [Stretch]) -> List<Stretch> {
+  sorted = stretches
+    .filter(stretch => has_length(stretch))
+    .sorted_by(stretch => (stretch.from is not none, stretch.from else 0))
+
+  // `reached` is none until some ground has been passed.
+  var rest = List<Stretch>(), reached: Meters? = none
+  for stretch in sorted {
+    between = Stretch { from: reached, to: stretch.from }
+    if stretch.from is not none and has_length(between) { rest.push(between) }
+    end = stretch.to else return rest
+    reached = max(reached else end, end)
+  }
+
+  rest.push(Stretch { from: reached, to: none })
+  rest
+}
+
+fn has_length(stretch: Stretch) -> Bool {
+  (some(from), some(to)) = (stretch.from, stretch.to) else return true
+  from < to
+}

@@ -20,7 +20,9 @@ pub fn Survey.new(pattern: Pattern, depth: Depth, site: Site?) -> Survey {
       and result.vertical.findings == features.find(pattern.vertical, depth)
       and result.horizontal.holes == holes.find(pattern.horizontal)
       and result.vertical.holes == holes.find(pattern.vertical)
-      and if site is some(mast) { result.plan == plan.make(result.vertical.findings, mast) }
+      and if site is some(mast) {
+        result.plan == plan.make(pattern.vertical, result.vertical.findings, mast)
+      }
   }
 
   claim fails == (site is not none and features.find(pattern.vertical, depth).beam?.bounds is none)
@@ -28,7 +30,7 @@ pub fn Survey.new(pattern: Pattern, depth: Depth, site: Site?) -> Survey {
   vertical = View(:vertical, pattern.vertical, depth)
   var planned: Plan? = none
   if site is some(mast) {
-    planned = plan.make(vertical.findings, mast) else fail NoBeamToTilt {}
+    planned = plan.make(vertical.cut, vertical.findings, mast) else fail NoBeamToTilt {}
   }
 
   Survey {

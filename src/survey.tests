@@ -1,4 +1,5 @@
 // These tests go from readings to covered ground, and judge it by the pattern itself.
+import ./antennas { Radio }
 import ./cut { Strength }
 import ./ground { Stretch, Tilt }
 import ./helpers { cut_of }
@@ -93,4 +94,26 @@ test "a pattern that only touches half power between two lobes covers all of a r
   range = Range { near: 120, far: 300 }
   planned = plan_for(cut, each(1, 3, 6), [0], range) else panic("the beam has edges")
   expect covered(planned.footprints[0], range) == 180
+}
+
+test "with a link, ground is covered just where the signal meets the need, whatever the depth" (
+  antenna: antennas.Antenna,
+  radio: Radio,
+  depth: WholeDepth,
+) {
+  pattern = Pattern { name: none, horizontal: antenna.cut(), vertical: antenna.cut() }
+  range = Range { near: 0, far: 100 }
+  site = Site { height: radio.height(), tilts: [Tilt(radio.tilt)], range, link: radio.link() }
+  survey = Survey(pattern, Depth(depth), site) catch _ { return }
+  stretches = survey.plan?.footprints[0].stretches else panic("a site was given")
+  model = antenna.model()
+  for step in -400..400 {
+    meters = (F64(step) / 50.0 + 0.003).sinh() * F64(radio.height())
+    times = stretches.count(stretch => stretch.holds(meters))
+
+    // Ends are rounded to a millimeter.
+    expect [-0.001, 0.0, 0.001].any(by => {
+      times == if radio.state(model, meters + by) == :covered { 1 } else { 0 }
+    })
+  }
 }

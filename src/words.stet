@@ -116,7 +116,11 @@ pub fn coverage(footprint: Footprint, wanted: Range) -> Text {
 // Returns none if no range was asked for.
 pub fn verdict(plan: Plan) -> Text? {
   wanted = try plan.range
-  at = plan.best else return "No tilt puts the half-power beam on {range(wanted)}"
+  at = plan.best else {
+    link = plan.link else return "No tilt puts the half-power beam on {range(wanted)}"
+    return "No tilt gives {exact(link.need)} dBm on {range(wanted)}"
+  }
+
   best = plan.footprints[at]
   "Best tilt: {exact(best.tilt)}°, which covers {coverage(best, wanted)} of {range(wanted)}"
 }
