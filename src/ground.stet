@@ -3,6 +3,7 @@
 // A depression is an angle below the horizon in front of the mast, so 90 degrees is straight down
 // and 180 is the horizon behind. A distance behind the mast is negative.
 import ./features { Beam, Bounds, Feature, Side }
+import ./reception { Reception }
 import ./spans { Edges }
 import ./units { Degrees, Meters, direction, full_turn, half_turn, signed }
 
@@ -18,7 +19,8 @@ pub data Landing { feature: Feature, distance: Meters? }
 // What becomes of a beam's edge. One that's at the horizon is in the sky too.
 pub type Edge = lands(Meters) | in_sky | unmeasured
 
-// What one tilt puts on the ground. `stretches` are the covered ground.
+// What one tilt puts on the ground. `stretches` are the covered ground. Only a site with a link has
+// a reception.
 pub data Footprint {
   tilt: Tilt,
   peak: Meters?,
@@ -26,6 +28,7 @@ pub data Footprint {
   lower_edge: Edge,
   stretches: List<Stretch>,
   landings: List<Landing>,
+  reception: Reception? = none,
 }
 
 spec fn points_below_horizon(depression: Degrees) -> Bool {

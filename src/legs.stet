@@ -59,7 +59,7 @@ fn landing(height: Height, depression: Degrees) -> F64 {
 // The signal in dBm at a distance that's on the leg.
 pub fn Leg.dbm(self, link: Link, meters: F64) -> F64 { link.dbm(@height, @level(meters), meters) }
 
-fn Leg.level(self, meters: F64) -> F64 {
+pub fn Leg.level(self, meters: F64) -> F64 {
   // A step can be so steep that a reading's level wouldn't survive the way back from its distance.
   if meters == @from and meters != -horizon { return F64(@after.level) }
   if meters == @to and meters != horizon { return F64(@before.level) }

@@ -46,8 +46,8 @@ pub fn make(cut: Cut, vertical: Findings, site: Site) -> Plan? {
   footprints = site.tilts.map(tilt => {
     footprint =
       ground.footprint(beam.direction, bounds, vertical.features, vertical.spans, site.height, tilt)
-    link = site.link else return footprint
-    Footprint { ..footprint, stretches: reception.covered(cut, link, site.height, tilt) }
+    (some(link), some(range)) = (site.link, site.range) else return footprint
+    reception.apply(footprint, cut, link, site.height, range)
   })
 
   var best: Size? = none

@@ -3,6 +3,7 @@ import unicode
 import ./cut { Level }
 import ./ground { Edge, Footprint }
 import ./plan { Plan }
+import ./reception { Reception }
 import ./runs { half_power }
 import ./survey { Survey, View }
 import ./units { Meters }
@@ -52,6 +53,7 @@ fn tilt_section(plan: Plan, footprint: Footprint) -> Text {
     }
   }
 
+  if footprint.reception is some(reception) { rows.append(reception_rows(reception)) }
   "{heading}\n{unicode.format_table(rows, [])}"
 }
 
@@ -65,10 +67,26 @@ fn edge_row(plan: Plan, name: Str, edge: Edge) -> List<Text> {
 
 fn ground_row(plan: Plan, name: Str, distance: Meters?, level: Level) -> List<Text> {
   meters = distance else return ["  {name}", "at or above the horizon"]
-  var place = words.distance(meters)
-  if plan.link is some(link) {
-    place += ", {words.signal(link.signal(plan.height, level, meters))}"
+  link = plan.link else return ["  {name}", words.distance(meters)]
+  ["  {name}", words.signal_at(meters, link.signal(plan.height, level, meters))]
+}
+
+fn reception_rows(reception: Reception) -> List<List<Text>> {
+  var rows = List<List<Text>>()
+  if reception.weakest is some(weakest) {
+    rows.push(["  weakest", words.signal_at(weakest.distance, weakest.signal)])
   }
 
-  ["  {name}", place]
+  for shortfall in reception.shortfalls {
+    name = match shortfall.cause {
+      :too_weak => "too weak"
+      :unmeasured => "unmeasured"
+    }
+
+    part = shortfall.part
+    rows.push(["  {name}", "{words.distance(part.near)} to {words.distance(part.far)}"])
+  }
+
+  if reception.reach is some(reach) { rows.push(["  reach", words.reach(reach)]) }
+  rows
 }

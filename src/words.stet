@@ -7,6 +7,7 @@ import ./link { Link }
 import ./pattern { Plane }
 import ./plan { Plan, covered }
 import ./ranges { Range }
+import ./reception { Reach }
 import ./units { Decibels, Degrees, Meters, direction, rounded_to, signed, to_tenths }
 
 // A horizontal angle is a bearing from 0 to 360. A vertical one is negative above the horizon.
@@ -95,6 +96,16 @@ pub fn range(wanted: Range) -> Text {
 pub fn link_summary(link: Link) -> Text {
   "Signal from {exact(link.power)} dBm and {exact(link.gain)} dBi at {exact(link.frequency)} MHz, "
     + "exponent {exact(link.exponent)}, needing {exact(link.need)} dBm"
+}
+
+pub fn signal_at(meters: Meters, value: Decibels) -> Text { "{distance(meters)}, {signal(value)}" }
+
+pub fn reach(value: Reach) -> Text {
+  match value {
+    :exactly(meters) => distance(meters)
+    :at_least(meters) => "at least {distance(meters)}"
+    :over_limit => "over 100 km"
+  }
 }
 
 // This rounds down, so that 100% means all of it.
