@@ -860,3 +860,56 @@ test "a link that covers none of the range has no best tilt" with scenarios {
     """
   with_tool(() => expect_signal_report(input, site, link, report))
 }
+
+test "of tilts that cover it all, the best has the highest weakest signal" with scenarios {
+  input = file_with("FREQUENCY 1800, Gain 15.35 dBd", sector)
+  site = "--height 35 --tilts 0,2,4 --range 100-800"
+  link = "--power 15 --need -81.5"
+  report = """
+    Signal from 15 dBm and 17.5 dBi at 1800 MHz, exponent 2, needing -81.5 dBm
+
+    Tilt 0° at a height of 35 m covers 100%
+      lower edge    294 m, -57.5 dBm
+      main beam     501 m, -59.1 dBm
+      upper edge    1,671 m, -72.5 dBm
+      gap G1        180 m, -81.3 dBm
+      side lobe S1  140 m, -61.3 dBm
+      weakest       180 m, -81.3 dBm
+      reach         3,864 m
+
+    Tilt 2° at a height of 35 m covers 100%
+      lower edge    226 m, -55.2 dBm
+      main beam     333 m, -55.6 dBm
+      upper edge    626 m, -64 dBm
+      gap G1        152 m, -79.9 dBm
+      side lobe S1  122 m, -60.1 dBm
+      weakest       152 m, -79.9 dBm
+      reach         1,657 m
+
+    Tilt 4° at a height of 35 m covers 100%
+      lower edge    183 m, -53.5 dBm
+      main beam     249 m, -53.1 dBm
+      upper edge    385 m, -59.8 dBm
+      gap G1        131 m, -78.7 dBm
+      side lobe S1  108 m, -59.1 dBm
+      gap G2        2,005 m, -100.1 dBm
+      weakest       800 m, -80.6 dBm
+      reach         827 m
+
+    Best tilt: 2°, which covers 100% of 100 to 800 m
+
+    """
+  with_tool(() => expect_signal_report(input, site, link, report))
+}
+
+test "weakest signals that are shown alike leave the tie to the aim" with scenarios {
+  // The far end is weakest, and a degree more of tilt takes 0.01 or 0.1 dB from it.
+  (fall, best) = each(("-0.2", "4.3°"), ("-2", "3.5°"))
+  vertical = "-30 -30, -20 {fall}, 0 0, 20 -0.2, 30 -30"
+  site =
+    "--height 30 --tilts 3.5,4.3,5 --range 300-600 --power 0 --need -100 --gain 0 --frequency 1000"
+  with_tool(() => {
+    expect coverage_of(vertical, site).last()
+      == "Best tilt: {best}, which covers 100% of 300 to 600 m"
+  })
+}

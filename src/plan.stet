@@ -6,7 +6,7 @@ import ./link { Link }
 import ./ranges { Range, is_covered, overlap }
 import ./reception
 import ./runs { half_power }
-import ./units { Degrees, Meters, signed }
+import ./units { Decibels, Degrees, Meters, signed, to_tenths }
 
 pub data Site { height: Height, tilts: List<Tilt>, range: Range?, link: Link? = none }
   where link is none or range is not none
@@ -68,17 +68,23 @@ spec fn is_best(best: Size?, footprints: [Footprint], range: Range) -> Bool {
     }
 }
 
-// Tilts often tie, by covering the whole range. Then the one nearest to any of `ideals` wins.
+// Tilts often tie, by covering the whole range. Then the strongest at its weakest place wins, and
+// then the one nearest to any of `ideals`.
 fn choose(footprints: [Footprint], range: Range, ideals: [Degrees]) -> Size? {
   claim is_best(result, footprints, range)
 
   best = try footprints.find_min_by(footprint => {
     miss = ideals.map(ideal => signed(footprint.tilt - ideal).abs()).min()
       else panic("the main beam has an ideal tilt")
-    (-covered(footprint, range), miss, footprint.tilt)
+    (-covered(footprint, range), -(shown_weakest(footprint) else 0), miss, footprint.tilt)
   })
 
   if covered(footprints[best], range) > 0 { best } else { none }
+}
+
+// A difference that the user can't see mustn't settle a tie.
+fn shown_weakest(footprint: Footprint) -> Decibels? {
+  to_tenths((try (try footprint.reception).weakest).signal)
 }
 
 // The directions of the main beam, and of each side lobe that's above half power.
