@@ -25,7 +25,9 @@ fn warp(heights: F64) -> F64 {
   heights.asinh() * if heights < 0.0 { share_behind } else { 1.0 }
 }
 
-pub fn Axis.x(self, meters: Meters) -> F64 { @mast + warp(F64(meters) / @height) * @unit }
+pub fn Axis.x(self, meters: Meters) -> F64 { @x_at(F64(meters)) }
+
+pub fn Axis.x_at(self, meters: F64) -> F64 { @mast + warp(meters / @height) * @unit }
 
 pub fn Axis.meters_at(self, x: F64) -> F64 {
   warped = (x - @mast) / @unit

@@ -9,6 +9,7 @@ import ./plan { Plan }
 import ./ranges { Range }
 import ./runs { half_power }
 import ./scale { Scale, reach }
+import ./signal_curve { Curves }
 import ./svg { Point }
 import ./units { Degrees, Meters }
 import ./words
@@ -18,7 +19,11 @@ const heading_width = 150.0
 const axis_height = 44.0
 const row_height = 168.0
 
-// These are measured down from the top of a row.
+// With a link, a row is taller, and the labels of its scale are to the right of the axis.
+const signal_headroom = peak_y - signal_curve.top_y
+const scale_width = 90.0
+
+// These are measured down from the top of a row, after any headroom.
 const peak_y = 56.0
 const ground_y = 114.0
 
@@ -26,23 +31,25 @@ const label_spacing = 66.0
 const labels_of_each_kind = 10
 const min_bar_width = 1.0
 
-type Chart { plan: read Plan, cut: read Cut, scale: Scale, axis: Axis }
+type Chart { plan: read Plan, cut: read Cut, scale: Scale, axis: Axis, curves: Curves? }
 
 // A feature that meets the ground.
 type Spot { mark: Mark, name: Text, distance: Meters, level: Level }
 
 type Bar { left: F64, right: F64 }
 
-pub fn height(plan: Plan) -> F64 { 2.0 * axis_height + F64(plan.footprints.size) * row_height }
+pub fn height(plan: Plan) -> F64 { row_top(plan.footprints.size, headroom(plan)) + axis_height }
 
 pub fn draw(plan: Plan, cut: Cut, scale: Scale, width: F64) -> Html {
-  chart = Chart { plan, cut, scale, axis: axis_for(plan, width - heading_width) }
+  axis = axis_for(plan, width - heading_width - if plan.link is none { 0.0 } else { scale_width })
+  curves = plan.link.map(link => Curves(plan, link, cut, scale, axis))
+  chart = Chart { plan, cut, scale, axis, curves }
   var shapes: Html = ""
   if plan.best is some(at) { shapes.add(chart.highlight(at)) }
   if plan.range is some(range) { shapes.add(chart.band(range)) }
   shapes.add(chart.grid())
-  for at, footprint in plan.footprints {
-    shapes.add(svg.moved(Point { x: 0.0, y: row_top(at) }, chart.row(footprint, plan.best == at)))
+  for at in 0..plan.footprints.size {
+    shapes.add(svg.moved(Point { x: 0.0, y: chart.top(at) + headroom(plan) }, chart.row(at)))
   }
 
   svg.moved(Point { x: heading_width, y: 0.0 }, shapes)
@@ -59,7 +66,13 @@ fn axis_for(plan: Plan, width: F64) -> Axis {
   Axis(distances, plan.height, width)
 }
 
-fn row_top(at: Int) -> F64 { axis_height + F64(at) * row_height }
+fn headroom(plan: Plan) -> F64 {
+  if plan.link is none { 0.0 } else { signal_headroom }
+}
+
+fn row_top(at: Int, extra: F64) -> F64 { axis_height + F64(at) * (row_height + extra) }
+
+fn Chart.top(self, at: Int) -> F64 { row_top(at, headroom(@plan)) }
 
 fn spots(footprint: Footprint) -> List<Spot> {
   var found = List<Spot>()
@@ -89,13 +102,13 @@ fn spots(footprint: Footprint) -> List<Spot> {
 }
 
 fn Chart.highlight(self, at: Int) -> Html {
-  corner = Point { x: -heading_width, y: row_top(at) }
-  svg.rectangle("best", corner, Point { x: @axis.width, y: row_top(at + 1) })
+  corner = Point { x: -heading_width, y: @top(at) }
+  svg.rectangle("best", corner, Point { x: @axis.width, y: @top(at + 1) })
 }
 
 fn Chart.band(self, range: Range) -> Html {
   near = Point { x: @axis.x(range.near), y: axis_height }
-  far = Point { x: @axis.x(range.far), y: row_top(@plan.footprints.size) }
+  far = Point { x: @axis.x(range.far), y: @top(@plan.footprints.size) }
   caption = Point { x: (near.x + far.x) / 2.0, y: 12.0 }
   Html.join([
     svg.rectangle("band", near, far),
@@ -104,7 +117,7 @@ fn Chart.band(self, range: Range) -> Html {
 }
 
 fn Chart.grid(self) -> Html {
-  bottom = row_top(@plan.footprints.size)
+  bottom = @top(@plan.footprints.size)
   var shapes: Html = ""
   for meters in @axis.ticks() {
     x = @axis.x(meters)
@@ -115,22 +128,24 @@ fn Chart.grid(self) -> Html {
   }
 
   for at in 0..=@plan.footprints.size {
-    y = row_top(at)
+    y = @top(at)
     shapes.add(svg.line("grid", Point { x: -heading_width, y }, Point { x: @axis.width, y }))
   }
 
   shapes
 }
 
-fn Chart.row(self, footprint: Footprint, is_best: Bool) -> Html {
+fn Chart.row(self, at: Size) -> Html {
+  footprint = @plan.footprints[at]
+  up = headroom(@plan)
   all = spots(footprint)
   Html.join([
-    @heading(footprint, all, is_best),
-    @profile(footprint.tilt, all),
+    @heading(footprint, all, @plan.best == at),
+    if @curves is some(curves) { curves.draw(at) } else { @profile(footprint.tilt, all) },
     svg.line("ground", Point { x: 0.0, y: ground_y }, Point { x: @axis.width, y: ground_y }),
     @bars(footprint.stretches),
     mast(@axis.mast),
-    @lane(all.filter(spot => spot.mark != :gap), label_y: 16.0, leader_y: 39.0),
+    @lane(all.filter(spot => spot.mark != :gap), label_y: 16.0 - up, leader_y: 39.0 - up),
     @lane(
       all.filter(spot => spot.mark == :gap),
       label_y: ground_y + 26.0,
@@ -154,7 +169,7 @@ fn Chart.heading(self, footprint: Footprint, all: [Spot], is_best: Bool) -> Html
     lines.push(("tick", "{left_out.with_commas()} more with --text"))
   }
 
-  var shapes: Html = "", y = 36.0
+  var shapes: Html = "", y = 36.0 - headroom(@plan)
   for (class, text) in lines {
     shapes.add(svg.text(class, Point { x: 12.0 - heading_width, y }, text))
     y += if class == "tick" { 14.0 } else { 23.0 }
@@ -186,6 +201,11 @@ fn Chart.y(self, level: Level) -> F64 {
   claim if level <= -@scale { result == ground_y }
 
   ground_y - (ground_y - peak_y) * F64(reach(level, @scale))
+}
+
+fn Chart.spot_y(self, spot: Spot) -> F64 {
+  curves = @curves else return @y(spot.level)
+  curves.y(curves.link.signal(@plan.height, spot.level, spot.distance))
 }
 
 // The pattern's strength toward each point of the ground. It breaks off where nothing was measured.
@@ -257,11 +277,12 @@ fn Chart.lane(self, lane: [Spot], label_y: F64, leader_y: F64) -> Html {
   wanted = lane.map(spot => @axis.x(spot.distance))
   inset = label_spacing / 2.0
   places = labels.spread(wanted, label_spacing, inset, @axis.width - inset)
+  knee_y = if leader_y < ground_y { peak_y - headroom(@plan) - 6.0 } else { ground_y + 6.0 }
   var shapes: Html = ""
   for at, spot in lane {
     name = spot.mark.name
-    on_curve = Point { x: wanted[at], y: @y(spot.level) }
-    knee = Point { ..on_curve, y: if leader_y < ground_y { peak_y - 6.0 } else { ground_y + 6.0 } }
+    on_curve = Point { x: wanted[at], y: @spot_y(spot) }
+    knee = Point { ..on_curve, y: knee_y }
     x = places[at]
     foot = Point { ..on_curve, y: ground_y }
     shapes.add(svg.polyline("leader {name}", [foot, on_curve, knee, Point { x, y: leader_y }]))

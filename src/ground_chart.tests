@@ -1,6 +1,7 @@
-import ./antennas { Antenna, share_of_scale }
+import ./antennas { Antenna, Model, Radio, Sweep, share_of_scale }
 import ./ground { Tilt }
 import ./helpers { cut_of }
+import ./link { Link }
 import ./plan { Site }
 import ./shapes { Shape, is_within, read_shapes }
 import ./units { Decibels }
@@ -49,7 +50,7 @@ test "a bar that ends where the readings do isn't labeled as an edge" {
 test "only the best tilt's row is highlighted" {
   drawn = picture([2, 4, 6], Range { near: 200, far: 800 })
   expect drawn.count("class='best'") == 1 and drawn.count(">Best tilt<") == 1
-  expect drawn.contains("<rect class='best' x='-150' y='{row_top(1)}'")
+  expect drawn.contains("<rect class='best' x='-150' y='{row_top(1, 0.0)}'")
   expect drawn.cut_text("Tilt 4°").1?.cut_text("Tilt 6°").0.contains("Best tilt") == true
   expect not picture([-9, 60], Range { near: 200, far: 800 }).contains("class='best'")
 }
@@ -140,7 +141,7 @@ fn Scene.drawing(self) -> Drawing? {
 }
 
 fn Drawing.in_row(self, at: Int, class: Str) -> List<Shape> {
-  @shapes.filter(shape => shape.origin.y == row_top(at) and shape.class == class)
+  @shapes.filter(shape => shape.origin.y == row_top(at, 0.0) and shape.class == class)
 }
 
 // The angle below the horizon at which the antenna sees the ground at x.
@@ -269,7 +270,7 @@ test "the headings, the highlight, the band and the ticks are those of the plan"
     expect drawn.in_row(row, "verdict").size == if is_best { 1 } else { 0 }
     expect is_best == drawn.shapes.any(shape => {
       shape.class == "best"
-        and shape.points.map(point => point.y) == [row_top(row), row_top(row + 1)]
+        and shape.points.map(point => point.y) == [row_top(row, 0.0), row_top(row + 1, 0.0)]
     })
 
     expect drawn.in_row(row, "mast")[0].middle().x.is_near(drawn.axis.x(0), 0.01)
@@ -282,4 +283,100 @@ test "the headings, the highlight, the band and the ticks are those of the plan"
     digits = tick.words.replace("mast", "0").replace(",", "").trim_suffix(" m").to_int()
     expect digits is some(meters) and tick.points[0].x.is_near(drawn.axis.x(Meters(meters)), 0.01)
   }
+}
+
+// Returns none if tilting is refused.
+fn signal_drawing(cut: Cut, site: Site, scale: Scale) -> Drawing? {
+  planned = try plan.make(cut, features.find(cut, 3), site)
+  shapes = read_shapes(draw(planned, cut, scale, 1560.0))
+  Drawing { axis: axis_for(planned, 1320.0), plan: planned, shapes }
+}
+
+fn Drawing.in_tall_row(self, at: Int, class: Str) -> List<Shape> {
+  @shapes.filter(shape => shape.origin.y == row_top(at, 50.0) + 50.0 and shape.class == class)
+}
+
+// The radio's own tilt is in the second row.
+fn site_of(radio: Radio) -> Site {
+  range = Range { near: 10, far: 200 }
+  Site { height: radio.height(), tilts: [3, Tilt(radio.tilt)], range, link: radio.link() }
+}
+
+// The y and the dBm of each label on a row's scale, with the need's last.
+fn Drawing.scale_labels(self, row: Int) -> List<(F64, F64)> {
+  (@in_tall_row(row, "tick dbm") + @in_tall_row(row, "need-label")).map(label => {
+    dbm = label.words.trim_prefix("need ").trim_suffix(" dBm").to_float() else panic("it's in dBm")
+    (label.points[0].y, dbm)
+  })
+}
+
+// Where a reader would look for a signal, going by the scale's highest and lowest labels.
+fn y_by(scale_labels: [(F64, F64)], dbm: F64) -> F64 {
+  [high, .., low] = scale_labels.sorted_by(label => label.0) else panic("a scale has two labels")
+  min(high.0 + (dbm - high.1) * (low.0 - high.0) / (low.1 - high.1), 102.0)
+}
+
+fn expect_signal_curve(cut: Cut, model: Model, radio: Radio, scale: Scale) {
+  drawn = signal_drawing(cut, site_of(radio), scale) else return
+  marked = drawn.scale_labels(1)
+  expect marked == drawn.scale_labels(0)
+  for (y, dbm) in marked { expect y.is_near(y_by(marked, dbm), 0.02) }
+  [need] = drawn.in_tall_row(1, "need") else panic("a row has one line at the need")
+  expect need.points.all(point => point.y.is_near(y_by(marked, F64(radio.link().need)), 0.02))
+
+  (solid, dashed) = (drawn.in_tall_row(1, "profile"), drawn.in_tall_row(1, "profile dashed"))
+  for point in (solid + dashed).flat_map(curve => curve.points) {
+    // An x is rounded to 0.01 pixels, and no antenna is steeper than 8 dB a degree.
+    xs = [point.x - 0.006, point.x + 0.006]
+    slack = 0.05 + 96.0 / 20.0 * 8.0 * (drawn.depression(xs[0]) - drawn.depression(xs[1]))
+    signals = xs.filter_map(x => radio.dbm(model, drawn.axis.meters_at(x)))
+    expect signals.any(dbm => point.y.is_near(y_by(marked, dbm), slack))
+  }
+
+  holes = model.holes()
+  for column in 5..1320 by 10 {
+    x = F64(column) + 0.123
+    kinds = [-0.01, 0.01].map(by => {
+      angle = drawn.depression(x + by) - F64(radio.tilt)
+      is_hole = holes.any(((from, to)) => (angle - F64(from)).floor_mod(360.0) < F64(to - from))
+      (model.level_toward(angle) is not none and not is_hole, is_hole)
+    })
+
+    expect kinds.has((solid.any(curve => curve.spans(x)), dashed.any(curve => curve.spans(x))))
+  }
+
+  for landing in drawn.plan.footprints[1].landings {
+    meters = landing.distance else continue
+    dbm = radio.link().signal(radio.height(), landing.feature.level, meters)
+    at = Point { x: drawn.axis.x(meters), y: y_by(marked, F64(dbm)) }
+    marks = drawn.in_tall_row(1, "mark {landing.feature.kind.name}")
+    expect marks.any(mark => is_within(mark.middle(), at, 0.55))
+  }
+}
+
+test "with a link, a row's curve and marks are its signal, read by the scale that all rows share" (
+  antenna: Antenna,
+  radio: Radio,
+) {
+  expect_signal_curve(antenna.cut(), antenna.model(), radio, each(1, 90))
+}
+
+test "with a link, a row's curve is dashed across every hole, and nowhere else" (
+  sweep: Sweep,
+  radio: Radio,
+) {
+  expect_signal_curve(sweep.cut(), sweep.model(), radio, 40)
+}
+
+// Where the level is 0, the signal is -72.45 dBm at 100 m, and 20 dB less at ten times that.
+const plain_link = Link { power: 0, need: -100, gain: 0, frequency: 1000, exponent: 2 }
+
+test "a signal's curve dips under the need in a gap that's far narrower than a pixel" {
+  cut = cut_of([(-9, -9), (0, 0), (19.999, 0), (20, -2.9), (20.001, 0), (40, 0), (60, -9)])
+  link = Link { ..plain_link, need: -73 }
+  site = Site { height: 30, tilts: [0], range: Range { near: 70, far: 90 }, link }
+  drawn = signal_drawing(cut, site, 40) else panic("the beam has edges")
+  need_y = drawn.in_tall_row(0, "need")[0].points[0].y
+  points = drawn.in_tall_row(0, "profile").flat_map(curve => curve.points)
+  expect points.any(point => point.x.is_near(drawn.axis.x(82.424), 0.01) and point.y > need_y)
 }

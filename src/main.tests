@@ -913,3 +913,16 @@ test "weakest signals that are shown alike leave the tie to the aim" with scenar
       == "Best tilt: {best}, which covers 100% of 300 to 600 m"
   })
 }
+
+test "with a link, the picture says where the signal is from, and what its bars and curves are"
+    with scenarios {
+  input = file_with("GAIN 17.5 dBi, FREQUENCY 1800", sector)
+  with_tool(() => {
+    picture = run_command("{sector_site} --power 15 --need -100", input: input).stdout
+    expect picture.contains(
+      ">Signal from 15 dBm and 17.5 dBi at 1800 MHz, exponent 2, needing -100 dBm<"
+    )
+    expect picture.contains("where the signal is at least the need")
+    expect not picture.contains("above half power") and not picture.contains("before any loss")
+  })
+}

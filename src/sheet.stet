@@ -13,6 +13,7 @@ import ./turns { Depth }
 import ./words
 
 const style: Html = embed "style.html"
+const signal_style: Html = embed "signal_style.html"
 
 const width = 1640.0
 const max_title_bytes = 90
@@ -20,7 +21,7 @@ const margin = 40.0
 const header_height = 100.0
 const polar_height = 870.0
 const warning_height = 21.0
-const ground_header_height = 84.0
+const key_line_height = 21.0
 
 pub fn draw(survey: Survey, scale: Scale) -> Text {
   title = survey.name else "Antenna pattern"
@@ -39,13 +40,10 @@ pub fn draw(survey: Survey, scale: Scale) -> Text {
 
   var height = header_height + room + polar_height
   if survey.plan is some(plan) {
-    body.add(
-      svg.moved(
-        Point { x: margin, y: height },
-        ground_panel(plan, survey.vertical.cut, survey.depth, scale),
-      )
-    )
-    height += ground_header_height + ground_chart.height(plan)
+    if plan.link is not none { body.add(signal_style) }
+    (ground, ground_height) = ground_panel(plan, survey.vertical.cut, survey.depth, scale)
+    body.add(svg.moved(Point { x: margin, y: height }, ground))
+    height += ground_height
   }
 
   picture: Html = """
@@ -104,8 +102,25 @@ fn panel(view: View, scale: Scale, room: F64) -> Html {
   ])
 }
 
-fn ground_panel(plan: Plan, vertical: Cut, depth: Depth, scale: Scale) -> Html {
-  heading = "On level ground, from a height of {words.exact(plan.height)} m"
+// The lines under the ground chart's heading, each with its class.
+fn ground_key(plan: Plan, depth: Depth) -> List<(Text, Text)> {
+  if plan.link is some(link) {
+    return [
+      ("summary", words.link_summary(link)),
+      (
+        "note",
+        "The curve is the signal on the ground in dBm, after the loss over distance, and stops at the "
+          + "bottom of the scale. It's dashed where readings were filled in, and missing where "
+          + "nothing was measured.",
+      ),
+      (
+        "note",
+        "The bars are covered ground: where the signal is at least the need. Negative distances are "
+          + "behind the mast.",
+      ),
+    ]
+  }
+
   dips = if -depth < half_power {
     ", and across dips that stay above {words.exact(-depth)} dB"
   } else {
@@ -115,11 +130,21 @@ fn ground_panel(plan: Plan, vertical: Cut, depth: Depth, scale: Scale) -> Html {
   key = "The bars are covered ground: where any lobe is above half power{dips}. The curve is the "
     + "antenna's strength toward each point, before any loss over distance. Negative distances are "
     + "behind the mast."
+  [("note", key)]
+}
+
+// Returns the panel and its height.
+fn ground_panel(plan: Plan, vertical: Cut, depth: Depth, scale: Scale) -> (Html, F64) {
+  heading = "On level ground, from a height of {words.exact(plan.height)} m"
+  var shapes = svg.text("heading", Point { x: 0.0, y: 16.0 }, heading), y = 19.0
+  for (class, line) in ground_key(plan, depth) {
+    y += key_line_height
+    shapes.add(svg.text(class, Point { x: 0.0, y }, line))
+  }
+
+  shapes.add(svg.text("verdict", Point { x: 0.0, y: y + 25.0 }, words.verdict(plan) else ""))
+  chart_y = y + 44.0
   chart = ground_chart.draw(plan, vertical, scale, width - 2.0 * margin)
-  Html.join([
-    svg.text("heading", Point { x: 0.0, y: 16.0 }, heading),
-    svg.text("note", Point { x: 0.0, y: 40.0 }, key),
-    svg.text("verdict", Point { x: 0.0, y: 65.0 }, words.verdict(plan) else ""),
-    svg.moved(Point { x: 0.0, y: ground_header_height }, chart),
-  ])
+  shapes.add(svg.moved(Point { x: 0.0, y: chart_y }, chart))
+  (shapes, chart_y + ground_chart.height(plan))
 }

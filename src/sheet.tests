@@ -1,6 +1,7 @@
 import ./antennas { Antenna, Sweep }
 import ./cut { Reading }
 import ./ground { Height, Tilt }
+import ./link { Link }
 import ./pattern { Pattern, Plane }
 import ./plan { Site }
 import ./ranges { Range }
@@ -17,12 +18,12 @@ test "any pattern and any options that are accepted can be drawn and reported" (
   height: Height,
   tilts: Tilts,
   range: Range?,
+  link: Link?,
 ) {
   cut = Cut.from_readings(readings) else return
   antenna = Pattern { name: none, horizontal: cut, vertical: cut }
-  survey = Survey(antenna, depth, Site { height, tilts, range }) catch _ {
-    Survey(antenna, depth, none)
-  }
+  site = Site { height, tilts, range, link: if range is none { none } else { link } }
+  survey = Survey(antenna, depth, site) catch _ { Survey(antenna, depth, none) }
 
   picture = draw(survey, scale)
   expect not ["NaN", "nan", "inf", "Inf", "width='-"].any(broken => picture.contains(broken))

@@ -85,8 +85,8 @@ pub fn distance(meters: Meters) -> Text {
 }
 
 pub fn signed_distance(meters: Meters) -> Text {
-  rounded = if meters.abs() < 100 { to_tenths(meters) } else { Meters(meters.to_int(:half_even)) }
-  "{exact(rounded).with_commas()} m"
+  if meters.abs() < 100 { return "{exact(to_tenths(meters))} m" }
+  "{meters.to_int(:half_even).with_commas()} m"
 }
 
 pub fn range(wanted: Range) -> Text {
@@ -139,6 +139,7 @@ pub fn verdict(plan: Plan) -> Text? {
 expect distance(42.26) == "42.3 m"
 expect distance(1718.7) == "1,719 m"
 expect signed_distance(-1234) == "-1,234 m"
+expect distance(9_223_372_036_854_775.5) == "9,223,372,036,854,776 m"
 expect distance(-30) == "30 m behind"
 expect angle(:horizontal, 359.96) == "0°"
 expect angle(:horizontal, 352.34) == "352.3°"

@@ -1,0 +1,5 @@
+<style>
+.faint { stroke-opacity: .6 }
+.need { stroke: #1f2933; stroke-width: 1.2px }
+.need-label { font-size: 11px; font-weight: bold }
+</style>
