@@ -7,6 +7,7 @@ import ./labels
 import ./marks { Mark }
 import ./plan { Plan }
 import ./ranges { Range }
+import ./reception { Reception, far_limit }
 import ./runs { half_power }
 import ./scale { Scale, reach }
 import ./signal_curve { Curves }
@@ -30,13 +31,14 @@ const ground_y = 114.0
 const label_spacing = 66.0
 const labels_of_each_kind = 10
 const min_bar_width = 1.0
+const arrow_length = 15.0
 
 type Chart { plan: read Plan, cut: read Cut, scale: Scale, axis: Axis, curves: Curves? }
 
 // A feature that meets the ground.
 type Spot { mark: Mark, name: Text, distance: Meters, level: Level }
 
-type Bar { left: F64, right: F64 }
+type Bar { left: F64, right: F64, runs_left: Bool, runs_right: Bool }
 
 pub fn height(plan: Plan) -> F64 { row_top(plan.footprints.size, headroom(plan)) + axis_height }
 
@@ -58,12 +60,20 @@ pub fn draw(plan: Plan, cut: Cut, scale: Scale, width: F64) -> Html {
 fn axis_for(plan: Plan, width: F64) -> Axis {
   var distances = plan.footprints.flat_map(each => spots(each).map(spot => spot.distance))
   for footprint in plan.footprints {
-    distances.append(footprint.stretches.filter_map(stretch => stretch.from))
-    distances.append(footprint.stretches.filter_map(stretch => stretch.to))
+    distances.append(footprint.stretches.filter_map(stretch => plain_ends(plan, stretch).0))
+    distances.append(footprint.stretches.filter_map(stretch => plain_ends(plan, stretch).1))
   }
 
   if plan.range is some(range) { distances.push(range.far) }
   Axis(distances, plan.height, width)
+}
+
+// A stretch's ends, but for those that run on: to the horizon, or with a link past 100 km.
+fn plain_ends(plan: Plan, stretch: Stretch) -> (Meters?, Meters?) {
+  if plan.link is none { return (stretch.from, stretch.to) }
+  from = if stretch.from is some(meters) and meters >= -far_limit { stretch.from } else { none }
+  to = if stretch.to is some(meters) and meters <= far_limit { stretch.to } else { none }
+  (from, to)
 }
 
 fn headroom(plan: Plan) -> F64 {
@@ -151,6 +161,8 @@ fn Chart.row(self, at: Size) -> Html {
       label_y: ground_y + 26.0,
       leader_y: ground_y + 18.0,
     ),
+    // These come last, so that nothing hides them.
+    @weak_bars(footprint),
   ])
 }
 
@@ -159,6 +171,10 @@ fn Chart.heading(self, footprint: Footprint, all: [Spot], is_best: Bool) -> Html
   if is_best { lines.push(("verdict", "Best tilt")) }
   if @plan.range is some(range) {
     lines.push(("summary", "covers {words.coverage(footprint, range)}"))
+  }
+
+  if footprint.reception is some(reception) {
+    for line in reception_notes(reception) { lines.push(("figure", line)) }
   }
 
   for line in edge_notes(footprint) { lines.push(("tick", line)) }
@@ -172,10 +188,16 @@ fn Chart.heading(self, footprint: Footprint, all: [Spot], is_best: Bool) -> Html
   var shapes: Html = "", y = 36.0 - headroom(@plan)
   for (class, text) in lines {
     shapes.add(svg.text(class, Point { x: 12.0 - heading_width, y }, text))
-    y += if class == "tick" { 14.0 } else { 23.0 }
+    y += if class is "tick" | "figure" { 14.0 } else { 23.0 }
   }
 
   shapes
+}
+
+fn reception_notes(reception: Reception) -> List<Text> {
+  reach_note = reception.reach.map(value => "reach {words.reach(value)}") else "no reach in front"
+  weakest = reception.weakest else return ["range not measured", reach_note]
+  ["weakest {words.signal(weakest.signal)}", "at {words.distance(weakest.distance)}", reach_note]
 }
 
 // The lines that say why an edge has no mark.
@@ -229,37 +251,63 @@ fn Chart.profile(self, tilt: Degrees, all: [Spot]) -> Html {
   shapes
 }
 
-// The covered ground. Bars that would overlap are joined, so a row has few, however many lobes the
-// pattern has. An end that runs on to the horizon is an arrowhead.
+// The covered ground. An end that runs on is an arrowhead.
 fn Chart.bars(self, stretches: [Stretch]) -> Html {
-  var joined = List<Bar>()
-  for bar in stretches.map(stretch => @bar(stretch)).sorted_by(each => each.left) {
-    if edit joined.last() is some(last) and bar.left <= last.right {
+  var shapes: Html = "", arrowheads: Html = ""
+  for bar in joined(stretches.map(stretch => @bar(stretch))) {
+    var left = bar.left, right = bar.right
+    if bar.runs_left {
+      arrowheads.add(arrowhead(min(bar.left + arrow_length, bar.right), bar.left))
+      left = min(left + arrow_length - 1.0, right - min_bar_width)
+    }
+
+    if bar.runs_right {
+      arrowheads.add(arrowhead(max(bar.right - arrow_length, bar.left), bar.right))
+      right = max(right - arrow_length + 1.0, left + min_bar_width)
+    }
+
+    shapes.add(strip("beam", left, right, 4.0))
+  }
+
+  Html.join([shapes, arrowheads])
+}
+
+// The range's weak stretches. They're taller than the bars, so that a thin one stands out.
+fn Chart.weak_bars(self, footprint: Footprint) -> Html {
+  reception = footprint.reception else return ""
+  weak = reception.shortfalls.filter(shortfall => shortfall.cause == :too_weak)
+  all = weak.map(each => @bar(Stretch { from: each.part.near, to: each.part.far }))
+  Html.join(joined(all).map(bar => strip("weak", bar.left, bar.right, 7.0)))
+}
+
+// Bars that would overlap are joined, so a row has few, however many lobes the pattern has.
+fn joined(bars: [Bar]) -> List<Bar> {
+  var found = List<Bar>()
+  for bar in bars.sorted_by(each => each.left) {
+    if edit found.last() is some(last) and bar.left <= last.right {
       last.right = max(last.right, bar.right)
+      last.runs_left = last.runs_left or bar.runs_left
+      last.runs_right = last.runs_right or bar.runs_right
     } else {
-      joined.push(bar)
+      found.push(bar)
     }
   }
 
-  var shapes = Html.join(joined.map(bar => {
-    top_left = Point { x: bar.left, y: ground_y - 4.0 }
-    svg.rectangle("beam", top_left, Point { x: bar.right, y: ground_y + 4.0 })
-  }))
-
-  if stretches.any(stretch => stretch.from is none) { shapes.add(arrowhead(15.0, 0.0)) }
-  if stretches.any(stretch => stretch.to is none) {
-    shapes.add(arrowhead(@axis.width - 15.0, @axis.width))
-  }
-
-  shapes
+  found
 }
 
 // A stretch that would be too short to see is widened about its middle.
 fn Chart.bar(self, stretch: Stretch) -> Bar {
-  left = stretch.from.map(meters => @axis.x(meters)) else 14.0
-  right = stretch.to.map(meters => @axis.x(meters)) else @axis.width - 14.0
+  left = stretch.from.map(meters => max(@axis.x(meters), 0.0)) else 0.0
+  right = stretch.to.map(meters => min(@axis.x(meters), @axis.width)) else @axis.width
   extra = max(min_bar_width - (right - left), 0.0) / 2.0
-  Bar { left: left - extra, right: right + extra }
+  (from, to) = plain_ends(@plan, stretch)
+  Bar { left: left - extra, right: right + extra, runs_left: from is none, runs_right: to is none }
+}
+
+fn strip(class: Str, left: F64, right: F64, half_height: F64) -> Html {
+  top_left = Point { x: left, y: ground_y - half_height }
+  svg.rectangle(class, top_left, Point { x: right, y: ground_y + half_height })
 }
 
 fn arrowhead(base: F64, tip: F64) -> Html {

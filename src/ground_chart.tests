@@ -1,8 +1,9 @@
 import ./antennas { Antenna, Model, Radio, Sweep, share_of_scale }
 import ./ground { Tilt }
 import ./helpers { cut_of }
-import ./link { Link }
+import ./link { Link, Power }
 import ./plan { Site }
+import ./reception { Cause }
 import ./shapes { Shape, is_within, read_shapes }
 import ./units { Decibels }
 import ./features
@@ -379,4 +380,79 @@ test "a signal's curve dips under the need in a gap that's far narrower than a p
   need_y = drawn.in_tall_row(0, "need")[0].points[0].y
   points = drawn.in_tall_row(0, "profile").flat_map(curve => curve.points)
   expect points.any(point => point.x.is_near(drawn.axis.x(82.424), 0.01) and point.y > need_y)
+}
+
+test "with a link, the bars are the covered ground, and the range's weak stretches are red on top" (
+  antenna: Antenna,
+  radio: Radio,
+) {
+  drawn = signal_drawing(antenna.cut(), site_of(radio), 40) else return
+  model = antenna.model()
+  (blue, red) = (drawn.in_tall_row(1, "beam"), drawn.in_tall_row(1, "weak"))
+  for column in 0..1320 {
+    x = F64(column) + 0.5
+    meters = drawn.axis.meters_at(x)
+    (is_blue, is_red) = (blue.any(bar => bar.spans(x)), red.any(bar => bar.spans(x)))
+
+    // Ends are rounded to a millimeter, and then to 0.01 pixels.
+    near = [drawn.axis.meters_at(x - 0.02) - 0.001, drawn.axis.meters_at(x + 0.02) + 0.001]
+    if near.all(each => radio.state(model, each) == :covered) { expect is_blue }
+    if near.all(each => radio.state(model, each) == :too_weak and 10.0 < each < 200.0) {
+      expect is_red
+    }
+
+    // A thin bar is widened by up to half a pixel.
+    (from, to) = (drawn.axis.meters_at(x - 0.52), drawn.axis.meters_at(x + 0.52))
+    footprint = drawn.plan.footprints[1]
+    if is_blue and radio.state(model, meters) != :covered {
+      expect footprint.stretches.any(stretch => {
+        [stretch.from, stretch.to].any(end => end is some(at) and from <= F64(at) <= to)
+      })
+    }
+
+    if is_red {
+      expect footprint.reception?.shortfalls.any(each => {
+        each.cause == Cause.too_weak and F64(each.part.near) <= to and from <= F64(each.part.far)
+      }) == true
+    }
+  }
+
+  row = drawn.shapes.filter(shape => shape.origin.y == row_top(1, 50.0) + 50.0)
+  expect row.last_items(red.size).all(shape => shape.class == "weak")
+}
+
+test "a weak stretch of a millimeter is a pixel wide, and its row gives the weakest and the reach" {
+  cut = cut_of([(-9, -9), (0, 0), (29.999999, 0), (30, -60), (30.000001, 0), (70, 0)])
+  site = Site { height: 30, tilts: [0, -80], range: Range { near: 20, far: 600 }, link: plain_link }
+  drawn = signal_drawing(cut, site, 40) else panic("the beam has edges")
+  [red] = drawn.in_tall_row(0, "weak") else panic("there's one weak stretch")
+  expect (red.points[1].x - red.points[0].x).is_near(1.0, 1e-9) and red.spans(drawn.axis.x(51.962))
+  expect drawn.in_tall_row(0, "figure").map(text => text.words)
+    == ["weakest -128 dBm", "at 52 m", "reach 2,385 m"]
+  expect drawn.in_tall_row(1, "figure").map(text => text.words)
+    == ["range not measured", "no reach in front"]
+}
+
+// The level is 0 from one horizon to the other.
+fn open_country(need: Power, range: Range) -> Drawing {
+  cut = cut_of([(0, 0), (90, 0), (180, 0), (270, -30)])
+  site = Site { height: 30, tilts: [0], range, link: Link { ..plain_link, need } }
+  signal_drawing(cut, site, 40) else panic("the beam has edges")
+}
+
+fn Drawing.arrow_tips(self) -> List<F64> {
+  @in_tall_row(0, "beam").filter(shape => shape.tag == "polygon").map(shape => shape.points[1].x)
+}
+
+test "a bar has arrowheads only past 100 km, in front and behind" {
+  range = Range { near: 100, far: 500 }
+  expect open_country(-132.45, range).arrow_tips() == []
+  expect open_country(-132.450001, range).arrow_tips() == [0.0, 1320.0]
+}
+
+test "an arrowhead stops where the signal does, if the range goes further" {
+  drawn = open_country(-152.45, Range { near: 0, far: 9_000_000 })
+  end = drawn.axis.x(1_000_000)
+  expect drawn.arrow_tips() is [_, tip] and tip.is_near(end, 0.01)
+  expect drawn.in_tall_row(0, "weak") is [red] and red.points[0].x.is_near(end, 0.01)
 }

@@ -110,13 +110,14 @@ fn ground_key(plan: Plan, depth: Depth) -> List<(Text, Text)> {
       (
         "note",
         "The curve is the signal on the ground in dBm, after the loss over distance, and stops at the "
-          + "bottom of the scale. It's dashed where readings were filled in, and missing where "
+          + "bottom of the scale. It's dashed across holes in the readings, and missing where "
           + "nothing was measured.",
       ),
       (
         "note",
-        "The bars are covered ground: where the signal is at least the need. Negative distances are "
-          + "behind the mast.",
+        "The blue bars are covered ground: where the signal is at least the need. One that ends past "
+          + "100 km has an arrowhead. Red is where the wanted range is too weak. Negative distances "
+          + "are behind the mast.",
       ),
     ]
   }
