@@ -32,12 +32,18 @@ pub fn make(cut: Cut, vertical: Findings, site: Site) -> Plan? {
       and every at, tilt in site.tilts { plan.footprints[at].tilt == tilt }
   }
 
-  // Each footprint is made from all of the findings, so its claims are about them.
+  // Each footprint is made from all of the findings, and then judged by any link, so the claims of
+  // both steps are about it.
   claim if result is some(plan) and vertical.beam is some(main) and main.bounds is some(ends) {
-    plan.height == site.height and every at, tilt in site.tilts {
-      plan.footprints[at] == ground.footprint(
-        main.direction, ends, vertical.features, vertical.spans, site.height, tilt,
-      )
+    plan.height == site.height and plan.link == site.link and every at, tilt in site.tilts {
+      bare =
+        ground.footprint(main.direction, ends, vertical.features, vertical.spans, site.height, tilt)
+      plan.footprints[at]
+        == if site.link is some(link) and site.range is some(range) {
+          reception.apply(bare, cut, link, site.height, range)
+        } else {
+          bare
+        }
     }
   }
 
@@ -65,6 +71,11 @@ spec fn is_best(best: Size?, footprints: [Footprint], range: Range) -> Bool {
     and millimeters_covered(footprints[at], range) > 0
     and every other in footprints {
       millimeters_covered(other, range) <= millimeters_covered(footprints[at], range)
+        and if millimeters_covered(other, range) == millimeters_covered(footprints[at], range)
+            and shown_weakest(other) is some(theirs)
+            and shown_weakest(footprints[at]) is some(own) {
+              theirs <= own
+            }
     }
 }
 

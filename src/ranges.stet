@@ -20,19 +20,47 @@ pub fn overlap(stretch: Stretch, range: Range) -> Range? {
   if near < far { Range { near, far } } else { none }
 }
 
+// They're in order, none is empty, and there's ground between any two.
+pub spec fn are_apart(stretches: [Stretch]) -> Bool {
+  every n, stretch in stretches {
+    has_length(stretch) and every before in stretches[..n] {
+      before.to is some(to) and stretch.from is some(from) and to < from
+    }
+  }
+}
+
 // All the ground that's in none of the stretches, from behind the mast to in front of it.
 pub fn outside(stretches: [Stretch]) -> List<Stretch> {
+  claim every millimeter: Int {
+    is_covered(result, millimeter) != is_covered(stretches, millimeter)
+  }
+
+  claim are_apart(result)
+
   sorted = stretches
     .filter(stretch => has_length(stretch))
     .sorted_by(stretch => (stretch.from is not none, stretch.from else 0))
 
   // `reached` is none until some ground has been passed.
   var rest = List<Stretch>(), reached: Meters? = none
-  for stretch in sorted {
+  for at, stretch in sorted {
+    invariant (reached is none) == (at == 0)
+    invariant every done in sorted[..at] {
+      done.to is some(to) and reached is some(end) and to <= end
+    }
+
+    invariant every millimeter: Int {
+      is_covered(rest, millimeter)
+        == (reached is some(end) and millimeter < end.units and not is_covered(sorted, millimeter))
+    }
+
+    invariant are_apart(rest)
+    invariant every found in rest { found.to is some(to) and reached is some(end) and to < end }
+
     between = Stretch { from: reached, to: stretch.from }
     if stretch.from is not none and has_length(between) { rest.push(between) }
-    end = stretch.to else return rest
-    reached = max(reached else end, end)
+    far_end = stretch.to else return rest
+    reached = max(reached else far_end, far_end)
   }
 
   rest.push(Stretch { from: reached, to: none })

@@ -3,7 +3,7 @@ import ./cut { Cut }
 import ./ground { Footprint, Height, Stretch, Tilt }
 import ./legs { Leg }
 import ./link { Link, to_decibels }
-import ./ranges { Range, outside, overlap }
+import ./ranges { Range, are_apart, is_covered, outside, overlap }
 import ./spans { Edges }
 import ./units { Decibels, Meters }
 
@@ -23,6 +23,34 @@ pub type Reach = exactly(Meters) | at_least(Meters) | over_limit
 // `shortfalls` are nearest first.
 pub data Reception { weakest: Weakest?, shortfalls: List<Shortfall>, reach: Reach? }
 
+spec fn is_listed(all: [Shortfall], cause: Cause, millimeter: Int) -> Bool {
+  any shortfall in all {
+    shortfall.cause == cause and shortfall.part.near.units <= millimeter < shortfall.part.far.units
+  }
+}
+
+// The stretches hold no ground past this distance.
+spec fn stop_by(stretches: [Stretch], end: Int) -> Bool {
+  every millimeter: Int {
+    if millimeter >= end { not is_covered(stretches, millimeter) }
+  }
+}
+
+spec fn is_reach(found: Reach?, covered: [Stretch], unmeasured: [Stretch]) -> Bool {
+  match found {
+    none => stop_by(covered, 0)
+    some(:over_limit) => not stop_by(covered, 100_000_000)
+    some(:exactly(end)) | some(:at_least(end)) => 0 < end <= 100_000
+      and is_covered(covered, end.units - 1)
+      and stop_by(covered, end.units)
+      and (found is some(:exactly(_))) == stop_by(unmeasured, end.units)
+  }
+}
+
+spec fn is_in(range: Range, millimeter: Int) -> Bool {
+  range.near.units <= millimeter < range.far.units
+}
+
 // Replaces what half power covers with what the signal does.
 pub fn apply(
   footprint: Footprint,
@@ -31,6 +59,32 @@ pub fn apply(
   height: Height,
   range: Range,
 ) -> Footprint {
+  // Ground is covered exactly when it's measured, and not found to be too weak.
+  spec known = measured_ground(cut, height, footprint.tilt)
+  spec weak = legs.too_weak(legs.along(cut, height, footprint.tilt), link)
+  claim every millimeter: Int {
+    is_covered(result.stretches, millimeter)
+      == (is_covered(known, millimeter) and not is_covered(weak, millimeter))
+  }
+
+  // All of the range that isn't covered is listed, with its cause, and nothing else is.
+  claim result.reception is some(found) and every millimeter: Int {
+    is_listed(found.shortfalls, :unmeasured, millimeter)
+        == (is_in(range, millimeter) and not is_covered(known, millimeter))
+      and is_listed(found.shortfalls, :too_weak, millimeter)
+        == (is_in(range, millimeter)
+          and is_covered(known, millimeter)
+          and not is_covered(result.stretches, millimeter))
+  }
+
+  claim result.reception is some(found) and every n in 1..found.shortfalls.size {
+    found.shortfalls[n - 1].part.near <= found.shortfalls[n].part.near
+  }
+
+  claim result.reception is some(found) and is_reach(found.reach, result.stretches, outside(known))
+  claim result
+    == Footprint { ..footprint, stretches: result.stretches, reception: result.reception }
+
   all = legs.along(cut, height, footprint.tilt)
   measured = measured_ground(cut, height, footprint.tilt)
   unmeasured = outside(measured)
@@ -58,6 +112,12 @@ fn shortfalls(covered: [Stretch], unmeasured: [Stretch], range: Range) -> List<S
 }
 
 fn within(stretches: [Stretch], cause: Cause, range: Range) -> List<Shortfall> {
+  claim every shortfall in result { shortfall.cause == cause }
+  claim every millimeter: Int {
+    is_listed(result, cause, millimeter)
+      == (is_in(range, millimeter) and is_covered(stretches, millimeter))
+  }
+
   stretches.filter_map(stretch => Shortfall { cause, part: try overlap(stretch, range) })
 }
 
@@ -81,9 +141,26 @@ fn weakest(all: [Leg], link: Link, height: Height, range: Range) -> Weakest {
 }
 
 fn reach(covered: [Stretch], unmeasured: [Stretch]) -> Reach? {
-  end = (try covered.last()).to else return :over_limit
+  proved require are_apart(covered) and are_apart(unmeasured)
+
+  claim is_reach(result, covered, unmeasured)
+
+  last = try covered.last()
+  if runs_past(covered, far_limit) { return :over_limit }
+  end = last.to else panic("it stops by the limit")
   if end <= 0 { return none }
-  if end > far_limit { return :over_limit }
-  is_open = unmeasured.any(stretch => stretch.to.map(to => to > end) else true)
-  if is_open { :at_least(end) } else { :exactly(end) }
+  if runs_past(unmeasured, end) { :at_least(end) } else { :exactly(end) }
+}
+
+fn runs_past(stretches: [Stretch], end: Meters) -> Bool {
+  proved require are_apart(stretches)
+
+  claim result != stop_by(stretches, end.units)
+
+  last = stretches.last() else return false
+  prove if last.to.map(to => to > end) else true {
+    is_covered(stretches, max(last.from else end, end).units)
+  }
+
+  last.to.map(to => to > end) else true
 }
