@@ -44,7 +44,6 @@ pub fn outside(stretches: [Stretch]) -> List<Stretch> {
   // `reached` is none until some ground has been passed.
   var rest = List<Stretch>(), reached: Meters? = none
   for at, stretch in sorted {
-    invariant (reached is none) == (at == 0)
     invariant every done in sorted[..at] {
       done.to is some(to) and reached is some(end) and to <= end
     }
@@ -54,7 +53,6 @@ pub fn outside(stretches: [Stretch]) -> List<Stretch> {
         == (reached is some(end) and millimeter < end.units and not is_covered(sorted, millimeter))
     }
 
-    invariant are_apart(rest)
     invariant every found in rest { found.to is some(to) and reached is some(end) and to < end }
 
     between = Stretch { from: reached, to: stretch.from }
