@@ -24,6 +24,11 @@ expect_text panel.svg 'Best tilt: 3°, which covers 89.6% of 150 to 600 m'
 cat panel.txt | "$PROGRAM" $site | cmp - panel.svg
 cat panel.txt | "$PROGRAM" /dev/stdin $site | cmp - panel.svg
 
+# So does its example of a link.
+link='--power 15 --need -95 --gain 17 --frequency 1800 --exponent 3'
+"$PROGRAM" panel.txt $site $link -o signal.svg
+expect_text signal.svg 'Signal from 15 dBm and 17 dBi at 1800 MHz, exponent 3, needing -95 dBm'
+
 # The example has no holes, until its horizontal cut stops at 280 degrees.
 [ "$(grep -c 'filled in' panel.svg)" = 0 ]
 sed '/^284 /,/^356 /d' panel.txt | "$PROGRAM" --text > stopped.out
@@ -49,3 +54,10 @@ expect_text comb.svg 'No room for 359,919 of the lesser lobes and gaps'
 [ "$(grep -c "<rect class='beam'" comb.svg)" -le 5640 ]  # Four rows, each 1,410 pixels wide.
 "$PROGRAM" comb.txt --text -o comb.out
 [ "$(grep -c 'side lobe' comb.out)" = 359998 ]
+
+# Each of the comb's gaps leaves its own weak stretch. The range is from 2.863 to 11.309 degrees down.
+faint='--power 15 --need -62 --gain 17 --frequency 1800'
+"$PROGRAM" comb.txt --height 30 --tilts 0 --range 150-600 $faint --text -o comb.out
+[ "$(grep -c 'too weak' comb.out)" = 4224 ]
+"$PROGRAM" comb.txt $site $faint -o comb.svg
+[ "$(grep -c "<rect class='weak'" comb.svg)" -le 5280 ]  # Four rows, each 1,320 pixels wide.
