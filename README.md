@@ -3,12 +3,15 @@
 Draws an antenna's horizontal and vertical patterns on polar decibel grids, and labels the main
 beam, its half-power width, the side lobes and the gaps. Given a mast height and some tilts, it also
 charts where those meet level ground, and highlights the tilt that best covers a range of distances.
-Ground is covered wherever the vertical pattern toward it is above half power, in whichever lobe.
+Ground is covered wherever the vertical pattern toward it is above half power, in whichever lobe. With
+`--need`, it's covered wherever the signal that reaches it is strong enough.
 
     stet build
     tmp/main examples/panel.txt > tmp/pattern.svg
     tmp/main examples/panel.txt --height 30 --tilts 0,3,6,9 --range 150-600 -o tmp/site.svg
     tmp/main examples/panel.txt --height 30 --tilts 3 --text
+    tmp/main examples/panel.txt --height 30 --tilts 0,3,6,9 --range 150-600 \
+      --power 15 --need -95 --gain 17 --frequency 1800 --exponent 3 -o tmp/signal.svg
 
 | Option | Meaning |
 |-|-|
@@ -17,6 +20,11 @@ Ground is covered wherever the vertical pattern toward it is above half power, i
 | `--height METERS` | The antenna's height above the ground. It goes with `--tilts`. |
 | `--tilts A,B,…` | The tilts to compare, in degrees. Positive is downward. |
 | `--range NEAR-FAR` | The distances to cover, in meters in front of the mast. |
+| `--power DBM` | What feeds the antenna, from -200 to 200. It goes with `--need`, and requires `--range`. |
+| `--need DBM` | The least usable signal, from -200 to 200. The next three options require it. |
+| `--gain DBI` | The gain at the vertical cut's peak, from -200 to 200. The default is the file's. |
+| `--frequency MHZ` | From 1 to 1,000,000. The default is the file's. |
+| `--exponent N` | How fast the signal fades, from 2 (free space, the default) to 6. |
 | `--text` | Write the findings as text instead of SVG. |
 | `-o FILE` | Save the result instead of printing it. It won't replace a pattern file. |
 
@@ -25,6 +33,35 @@ option or a file that it can't read, and 3 if it can't write the result.
 
 Angles are shown in tenths of a degree, so a very narrow beam can run from "0° to 0°". Only a width
 under a degree gets more places. Distances are worked out from the exact angles.
+
+## The signal on the ground
+
+With `--power` and `--need`, the signal in dBm on ground that's D meters from the antenna, in a
+straight line, is
+
+    power + gain + level + 27.55 - 20 log10(MHz) - 10 N log10(D)
+
+The level is the tilted vertical cut's toward that ground. Filled-in readings count, and an unmeasured
+direction has no signal. **Terrain and the horizontal cut don't count:** the ground is level and clear,
+and the signal is that along the vertical cut's own bearing.
+
+Ground is covered exactly where the signal is at least the need, whatever `--depth` and `--scale` are.
+The best tilt covers the most of the range, and a tie goes to the highest weakest signal, as shown. In
+the text, each landing gains its signal, and these rows follow:
+
+| Row | Meaning |
+|-|-|
+| `weakest` | The lowest signal in the measured part of the range, if there's any. |
+| `too weak`, `unmeasured` | Every uncovered stretch of the range, to the millimeter, nearest first. |
+| `reach` | The farthest covered ground in front, if there's any, even beyond the range. Past 100 km it's `over 100 km`. Otherwise it says `at least` if any ground beyond it is unmeasured. |
+
+The ground chart's curves then show dBm, on one scale for all rows, with a line at the need. They're
+dashed across holes. The range's weak stretches are red, and a bar that ends past 100 km has an arrowhead.
+
+Without its option, the gain or the frequency comes from a line before the file's first heading, in any
+letter case: `GAIN 17 dBi`, `GAIN 15.35 dBd` (2.15 is added), `FREQUENCY 1800` or `FREQUENCY 1800 MHz`.
+If there's none, the exit code is 2. If it's repeated, out of limits or in another form, it's 1. A line
+that isn't needed is skipped.
 
 ## The pattern file
 
@@ -77,7 +114,9 @@ Proved:
   wherever zero falls.
 - The radius that a polar chart gives a level is between the center and the rim, and is zero below the
   scale. No point is placed with a negative radius. The height that the ground chart gives a level is
-  never under the ground, and is on it below the scale. That every shape is drawn there is only tested.
+  never under the ground, and is on it below the scale. With `--need`, the height that it gives a signal
+  is on the dBm scale, and at its bottom for anything weaker. That every shape is drawn there is only
+  tested.
 - The holes that are found in each cut are exactly its steps that are wider than 10°, and over four
   times as wide as most of its steps, which is the median's rule in other words. That each is then
   listed and drawn is only tested.
@@ -89,13 +128,19 @@ Proved:
 - Every direction that's above half power, at a reading or between two, is in a covered span. None
   that's unmeasured is, and none that's both 3 dB and the whole depth down is inside one. Spans don't
   overlap.
-- Each stretch of covered ground runs between where two rays land. Every ray between those two is in
-  a tilted span, and every downward ray inside a tilted span is between the rays of some stretch. That
-  such a ray lands between them too is only tested, since distances come from floats.
+- Without `--need`, each stretch of covered ground runs between where two rays land. Every ray between
+  those two is in a tilted span, and every downward ray inside a tilted span is between the rays of some
+  stretch. That such a ray lands between them too is only tested, since distances come from floats.
+- With `--need`, a millimeter of ground is covered exactly when it was found to be measured, and wasn't
+  found to be too weak. Finding those two kinds of ground is only tested, since they come from floats.
+- Every millimeter of the range that's then uncovered is listed, with the right cause, nearest first.
+  No other is. The reach is where the covered ground in front ends. It's over 100 km exactly when some
+  lies past that, and otherwise a minimum exactly when some ground beyond it is unmeasured.
 - A tilt's coverage is the number of millimeters of the range that are in any of its stretches. So no
   ground counts twice, and it's never more than the range. Its share of the range is rounded down,
   and is whole only if all of the range is covered.
-- No tilt has more coverage than the chosen one, and one is chosen whenever any has some.
+- No tilt has more coverage than the chosen one, and one is chosen whenever any has some. With `--need`,
+  none with as much has a higher weakest signal, in tenths. Finding and rounding it are only tested.
 - A survey judges both cuts by the depth that it's given, and tilts the vertical one.
 - No result is printed or saved unless the pattern has been read without an error, and the file
   that `-o` names has passed the check that it holds no pattern.
@@ -107,7 +152,9 @@ Only tested:
 - Which shallow dips count as covered, and the way from readings to meters as a whole (against a walk
   along the ground under generated patterns).
 - The distances, which edge is called the upper one when both land or one wasn't measured, and which of
-  two tilts with equal coverage is chosen.
+  two tilts is chosen when their coverage and any weakest signals are equal.
+- The signal, the weak and the measured ground, and the weakest place. They're compared with the formula,
+  on a walk along the ground under generated patterns. Gaps a millionth of a degree wide have examples.
 - The warnings in the text and the picture. Holes are compared with a slow model, on sweeps that have
   readings left out. Readings that differ have examples.
 - The drawing. Tests read the SVG back for generated antennas, and compare its curves, marks, bars,
