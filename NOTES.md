@@ -1,9 +1,7 @@
 # Notes
 
 ## Open questions about the spec
-1. With `--need`, should a vertical cut that has no half-power edge be tilted? Its signal could be worked
-   out, but the rows and the last tie-break need a main beam, so it's still refused. That means that a
-   `--depth` larger than the cut's whole variation gets a refusal, though no depth changes the coverage.
+None.
 
 ## Rules that must always hold
 1. A lobe that straddles zero degrees counts as one lobe.
@@ -19,6 +17,8 @@
 10. With `--need`, ground where my signal is too weak or unmeasured never counts as covered, and all other
     ground does.
 11. Every uncovered stretch of my range is listed, however narrow the gap that causes it.
+12. The saved report is exactly what `--text` would print.
+13. A run that exits with 1 or 2 writes neither the picture nor the report.
 
 ## Other rules
 - Lines before the first heading are skipped, apart from `name`, a `gain` or a `frequency` that's needed,
@@ -30,6 +30,14 @@
 - `-o` refuses the input, any other file that reads as a pattern or only lacks a loss of 3 dB or less,
   and a file that it can't read to find out. It can't protect a file that's only a pattern after a
   filter, or one that the shell's `>` or `>>` opens.
+- The report's file is protected as `-o`'s is, and both are checked before either is saved. So
+  `north.txt -o north.svg --report` exits with 2, by rule 6.
+- A picture that's named just `.svg` has the report `.txt`. If `-o` names a link, the report goes beside
+  the link.
+- The picture is saved first. If a link makes the report the same file, the picture is kept and the exit
+  code is 3. It's also 3 if the report's name is a pipe's.
+- An `-o` that can't even be looked up, such as a loop of links, exits with 3. But without `--report`
+  that's 2, if the pattern comes from a file and not a pipe.
 - A cut needs three directions. The same angle with two strengths is refused, and so are an MSI file's
   negative losses and wrong counts.
 - The loss of 3 dB or less that a file with a count needs has to be under a heading with a count. It's
@@ -68,9 +76,9 @@
 - With `--need`, a stretch's ends are rounded to the nearest millimeter. A weak one that would then vanish
   is rounded outward instead, so it's still listed and still uncovered.
 - Of equally weak places, `weakest` is the nearest. A range that only touches measured ground has none.
-- Tilting is refused if the vertical cut has no main beam with at least one half-power edge. A missing
-  edge is "not measured" at every tilt, in the text and on the ground chart. The cut's own line and
-  polar chart give edges only if there are two.
+- Tilting is refused if the vertical cut has no main beam with at least one half-power edge, also with
+  `--need`. A missing edge is "not measured" at every tilt, in the text and on the ground chart. The cut's
+  own line and polar chart give edges only if there are two.
 - Side lobes (S) and gaps (G) are numbered from the main beam toward larger angles. The scale doesn't
   affect what's found, so a feature below it is marked at the center and labeled with its true level.
 - A polar chart labels at most 40 side lobes and 40 gaps, and a tilt's row 10 of each. The strongest
