@@ -91,7 +91,8 @@ Readings a whole turn apart, such as 0 and 360, are averaged. If one direction's
 the coverage or the exit code.
 
 A vertical cut can be tilted if its main beam has at least one half-power edge. If the readings end
-before the other, that edge is `not measured`, and nothing beyond the last reading is covered.
+before the other, that edge is `not measured`, and nothing beyond the last reading is covered. A cut with
+no half-power edge is refused for tilting, also with `--need`, and the exit code is 1.
 
 MSI (Planet) files are read too. They're known by the count in a heading, as in `HORIZONTAL 360`, and
 their values are losses from the peak. A file that has losses is refused if none of them, in either

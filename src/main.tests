@@ -586,6 +586,15 @@ test "a beam with neither edge isn't tilted" with scenarios {
   })
 }
 
+test "a cut with no half-power edge isn't tilted with --need either" with scenarios {
+  site = "--height 35 --range 100-800 --tilts 0,2"
+  link = "--power 15 --need -100 --gain 17.5 --frequency 1800"
+  with_tool(() => {
+    expect report_on("-10 -1, 0 0, 10 -1, 30 -2", "{site} {link} --depth {each(1, 3)}")
+      == refusal(1, "the vertical cut has no half-power beam, so there's nothing to tilt")
+  })
+}
+
 const sector_site = "--height 35 --tilts 0 --range 100-800"
 
 test "each row that has a distance gains its signal, in front or behind" with scenarios {
