@@ -10,6 +10,7 @@ Ground is covered wherever the vertical pattern toward it is above half power, i
     tmp/main examples/panel.txt > tmp/pattern.svg
     tmp/main examples/panel.txt --height 30 --tilts 0,3,6,9 --range 150-600 -o tmp/site.svg
     tmp/main examples/panel.txt --height 30 --tilts 3 --text
+    tmp/main examples/panel.txt --height 35 --tilts 0,2,4 -o tmp/north.svg --report
     tmp/main examples/panel.txt --height 30 --tilts 0,3,6,9 --range 150-600 \
       --power 15 --need -95 --gain 17 --frequency 1800 --exponent 3 -o tmp/signal.svg
 
@@ -27,9 +28,16 @@ Ground is covered wherever the vertical pattern toward it is above half power, i
 | `--exponent N` | How fast the signal fades, from 2 (free space, the default) to 6. |
 | `--text` | Write the findings as text instead of SVG. |
 | `-o FILE` | Save the result instead of printing it. It won't replace a pattern file. |
+| `--report` | Also save the text beside the picture. It requires `-o NAME.svg`, and doesn't go with `--text`. |
 
 With no file, it reads standard input. It exits with 1 for a pattern that it can't use, 2 for a wrong
 option or a file that it can't read, and 3 if it can't write the result.
+
+With `--report`, one run saves the picture and exactly what `--text` would print, and prints nothing.
+The report's name is the picture's, with `.txt` in place of the final `.svg` in any letter case, so
+`site.2.SVG` gives `site.2.txt`. An earlier report is replaced, but **a pattern file never is:**
+`north.txt -o north.svg --report` exits with 2. A run that exits with 1 or 2 writes neither file. With
+3, the message names the file that couldn't be written, and the other may already have been saved.
 
 Angles are shown in tenths of a degree, so a very narrow beam can run from "0° to 0°". Only a width
 under a degree gets more places. Distances are worked out from the exact angles.

@@ -11,7 +11,9 @@ import ./survey { Survey }
 // Nothing is written until the pattern has been read in full, and the output is found to hold none.
 claim before io.save_or_print(_, _) { read_input returned _ and pattern.parse returned _ }
 claim before io.save_or_print(out, _) { holds_pattern(out) returned false }
-claim never uses files except [read_input, holds_pattern, io.save_or_print]
+claim before io.save(_, _) { read_input returned _ and pattern.parse returned _ }
+claim before io.save(path, _) { holds_pattern(path) returned false }
+claim never uses files except [read_input, holds_pattern, io.save_or_print, io.save]
 
 // Apart from the help, nothing is printed any other way.
 claim never uses Stdout except [cli.read, cli.report, io.save_or_print]
@@ -24,7 +26,9 @@ table Failure | exit_code: u8 {
 
 type Stop { failure: Failure, message: Text }
 
-const overwrite = Stop { failure: :bad_request, message: "--out would overwrite the pattern file" }
+fn overwrite(option: Str) -> Stop {
+  Stop { failure: :bad_request, message: "{option} would overwrite the pattern file" }
+}
 
 fn read_input(options: Options) -> List<u8> {
   opened: io.File? = if options.file is some(named) {
@@ -34,13 +38,13 @@ fn read_input(options: Options) -> List<u8> {
   }
 
   file = opened else return io.read_stdin()
-  if options.out is some(out)
-      and io.stat(out.path()) is some(existing)
-      and existing.is_same_file(file.stat()) {
-    fail overwrite
-  }
-
+  if leads_to(options.out?.path(), file) { fail overwrite("--out") }
+  if leads_to(options.report_path(), file) { fail overwrite("--report") }
   file.reader().read_all()
+}
+
+fn leads_to(out: Path?, file: io.File) -> Bool {
+  out is some(path) and io.stat(path) is some(existing) and existing.is_same_file(file.stat())
 }
 
 // A pipe doesn't say which file it came from, so any pattern may be the one that was read.
@@ -54,9 +58,16 @@ fn holds_pattern(out: Path?) -> Bool {
   true
 }
 
-fn save(out: Path?, output: Str) {
-  if holds_pattern(out) { fail overwrite }
+fn save(options: Options, survey: Survey) {
+  (out, report_path) = (options.out?.path(), options.report_path())
+
+  // Both are checked first, so that a refusal writes neither.
+  if holds_pattern(out) { fail overwrite("--out") }
+  if holds_pattern(report_path) { fail overwrite("--report") }
+
+  output = if options.text { report.write(survey) } else { sheet.draw(survey, options.scale) }
   io.save_or_print(out, add => add(output))
+  if report_path is some(path) { io.save(path, report.write(survey)) }
 }
 
 fn run(options: Options) {
@@ -79,8 +90,7 @@ fn run(options: Options) {
     fail Stop { failure: :bad_pattern, message }
   }
 
-  output = if options.text { report.write(survey) } else { sheet.draw(survey, options.scale) }
-  save(options.out?.path(), output) catch io.Error(e) {
+  save(options, survey) catch io.Error(e) {
     fail Stop { failure: :lost_output, message: "couldn't write the result: {e}" }
   }
 }

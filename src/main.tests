@@ -1,5 +1,5 @@
 // These tests run the real main on a simulated machine.
-import server/scenarios { CommandResult, read_file, run_command, write_file }
+import server/scenarios { CommandResult, main_host, read_file, run_command, write_file }
 import ./antennas { Antenna }
 
 const antenna = """
@@ -933,5 +933,150 @@ test "with a link, the picture says where the signal is from, and what its bars 
     )
     expect picture.contains("where the signal is at least the need")
     expect not picture.contains("above half power") and not picture.contains("before any loss")
+  })
+}
+
+const small_sector = "-10 -20, 0 -6, 4 0, 8 -6, 11 -31, 14 -13, 22 -20"
+
+const sector_file =
+  "horizontal, 0 0, 120 -10, 240 -10, vertical, {small_sector}".replace(", ", "\n")
+
+fn all_files() -> Map<Text, List<u8>> { main_host().edit_disk(disk => disk.files) }
+
+fn expect_no_change(arguments: Str, input: Str, result: CommandResult) {
+  earlier = all_files()
+  expect run_command(arguments, input: input) == result
+  expect all_files() == earlier
+}
+
+// Nothing is printed, and no other file changes.
+fn expect_both_saved(arguments: Str, input: Str, picture: Str, report: Str) {
+  var expected = all_files()
+  expected[picture] = copy run_command(arguments, input: input).stdout.bytes
+  expected[report] = copy run_command("{arguments} --text", input: input).stdout.bytes
+  expect run_command("{arguments} -o {picture} --report", input: input) == CommandResult {}
+  expect all_files() == expected
+}
+
+test "--report saves the text beside the picture, and a rerun replaces both" with scenarios {
+  site = "--height 35 --range 100-800"
+  link = "--power 15 --need -100 --gain 17.5 --frequency 1800"
+  (picture, report) = ("plots/site.2.SVG", "plots/site.2.txt")
+  with_tool(() => {
+    write_file("sector.pat", sector_file)
+    write_file("plots/keep", "")
+    expect_both_saved("sector.pat {site} --tilts 0,2,4", "", picture, report)
+    expect run_command(report)
+      == refusal(1, "line 2: expected an angle in degrees and a strength in dB")
+    expect_both_saved("{site} --tilts 1,3 {link}", sector_file, picture, report)
+  })
+}
+
+test "only the final .svg of the picture's name becomes .txt" with scenarios {
+  (picture, report) = each(
+    ("north.svg", "north.txt"),
+    ("North.sVg", "North.txt"),
+    ("a.svg.svg", "a.svg.txt"),
+    ("Süd.svg", "Süd.txt"),
+    ("old.svg/a.svg", "old.svg/a.txt"),
+    ("/tmp/a.svg", "/tmp/a.txt"),
+    (".a.svg", ".a.txt"),
+    ("..svg", "..txt"),
+    (".svg", ".txt"),
+    ("old.svg/.SVG", "old.svg/.txt"),
+  )
+  with_tool(() => {
+    write_file("old.svg/keep", "")
+    expect_both_saved("in", "", picture, report)
+  })
+}
+
+test "the report has the warnings" with scenarios {
+  input = file_with("", "-10 -20, -5 -9, 0 0, 5 -9, 10 -20, 40 -30, 360 -4")
+  with_tool(() => {
+    expect_both_saved("", input, "north.svg", "north.txt")
+    report = read_file("north.txt") else ""
+    expect report.contains("No readings from 10° to 40°: filled in")
+    expect report.contains("Readings at 0° differ by 4 dB: averaged")
+  })
+}
+
+test "--report saves what two runs would print, or is refused as they are" (drawn: Antenna)
+    with scenarios {
+  readings = drawn.cut().samples.map(sample => "{sample.angle} {sample.level}\n").join("")
+  input = "horizontal\n{readings}vertical\n{readings}"
+  options =
+    each("--depth 2 --scale 5", "{sector_site} --power 15 --need -70 --gain 17 --frequency 1800")
+  with_tool(() => {
+    as_text = run_command("{options} --text", input: input)
+    if as_text.exit_code == 0 {
+      expect_both_saved(options, input, "north.svg", "north.txt")
+    } else {
+      expect_no_change("{options} -o north.svg --report", input, as_text)
+    }
+  })
+}
+
+test "--report needs a picture that's saved as .svg" with scenarios {
+  arguments = each("", "--text -o north.svg", "-o north.svg.png", "-o svg", "-o north.svg/")
+  with_tool(() => {
+    earlier = all_files()
+    result = run_command("{arguments} --report", input: sector_file)
+    expect result.exit_code == 2 and result.stdout == "" and result.stderr.contains("--report")
+    expect all_files() == earlier
+  })
+}
+
+test "the help has --report" with scenarios {
+  with_tool(() => {
+    expect run_command("--help").stdout
+      .contains("  --report         with -o NAME.svg, also save the text as NAME.txt\n")
+  })
+}
+
+test "a run that exits with 1 or 2 writes neither file" with scenarios {
+  link = "--height 35 --range 100-800 --tilts 0,2 --power 15 --need -100 --gain 17.5"
+  (arguments, exit_code) = each(
+    ("bad"[..], 1),
+    ("{link} --frequency 1800"[..], 1),
+    ("missing", 2),
+    ("in {link}"[..], 2),
+    ("in --height 35", 2),
+  )
+  input = file_with("", "-10 -1, 0 0, 10 -1, 30 -2")
+  is_rerun = each(false, true)
+  with_tool(() => {
+    if is_rerun { expect_both_saved("in", "", "north.svg", "north.txt") }
+    plain = run_command(arguments, input: input)
+    expect plain.exit_code == exit_code
+    expect_no_change("{arguments} -o north.svg --report", input, plain)
+  })
+}
+
+test "a pattern at either name is kept, and neither file is written" with scenarios {
+  (mine, option) = each(("north.svg", "--out"), ("north.txt", "--report"))
+  (source, measured) = each(
+    (mine, antenna),
+    (mine, "vertical\n"),
+    ("", antenna),
+    ("in", sector_file),
+    ("in", counted_strengths),
+  )
+  with_tool(() => {
+    write_file(mine, measured)
+    expect_no_change(
+      "{source} -o north.svg --report",
+      antenna,
+      refusal(2, "{option} would overwrite the pattern file"),
+    )
+  })
+}
+
+test "a file that can't be written is named" with scenarios {
+  blocked = each("north.svg", "north.txt")
+  with_tool(() => {
+    write_file("{blocked}/keep", "")
+    expect run_command("-o north.svg --report", input: sector_file)
+      == refusal(3, "couldn't write the result: \"{blocked}\": it's a folder")
   })
 }

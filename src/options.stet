@@ -14,6 +14,7 @@ pub data Options {
   file: cli.File?,        // the pattern; without it, standard input is read
   out: cli.File?,         // save the result here instead of printing it
   text: Bool,             // write the findings as text instead of SVG
+  report: Bool,           // with -o NAME.svg, also save the text as NAME.txt
   scale: Scale = 40,      // the decibels from a chart's rim to its center
   depth: Depth = 3,       // a rise or a dip smaller than this is a ripple
   height: Height?,        // the antenna's height above the ground
@@ -31,7 +32,10 @@ pub data Options {
     need is none or range is not none, "--power and --need require --range",
     gain is none or need is not none, "--gain needs --power and --need",
     frequency is none or need is not none, "--frequency needs --power and --need",
-    exponent is none or need is not none, "--exponent needs --power and --need"
+    exponent is none or need is not none, "--exponent needs --power and --need",
+    not (report and text), "--report doesn't go with --text",
+    not report or (out is some(picture) and picture.text().lower_ascii().ends_with(".svg")),
+    "--report requires -o with a name that ends in .svg"
 
 pub Options is cli.Cli {
   file as "FILE",
@@ -46,6 +50,20 @@ pub Options is cli.Cli {
   gain as "--gain DBI",
   frequency as "--frequency MHZ",
   exponent as "--exponent N"
+}
+
+// The picture's path, with .txt in place of its final .svg.
+pub fn Options.report_path(self) -> Path? {
+  if not @report { return none }
+  picture = (try @out).setting()
+
+  // To with_extension, a dot that begins a name starts no extension.
+  if "/{picture.path_text()}".lower_ascii().ends_with("/.svg") {
+    return "{picture.parent_folder()}/.txt"
+  }
+
+  renamed = picture.with_extension("txt") else panic("the picture's name ends in .svg")
+  "{renamed}"
 }
 
 pub fn Options.site(self, stated: [Header]) -> Site? {
