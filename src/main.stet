@@ -13,7 +13,14 @@ claim before io.save_or_print(_, _) { read_input returned _ and pattern.parse re
 claim before io.save_or_print(out, _) { holds_pattern(out) returned false }
 claim before io.save(_, _) { read_input returned _ and pattern.parse returned _ }
 claim before io.save(path, _) { holds_pattern(path) returned false }
-claim never uses files except [read_input, holds_pattern, io.save_or_print, io.save]
+
+claim never uses files except [
+  read_input,
+  holds_pattern,
+  io.is_same_file,
+  io.save_or_print,
+  io.save,
+]
 
 // Apart from the help, nothing is printed any other way.
 claim never uses Stdout except [cli.read, cli.report, io.save_or_print]
@@ -30,6 +37,10 @@ fn overwrite(option: Str) -> Stop {
   Stop { failure: :bad_request, message: "{option} would overwrite the pattern file" }
 }
 
+fn unwritten(why: Str) -> Stop {
+  Stop { failure: :lost_output, message: "couldn't write the result: {why}" }
+}
+
 fn read_input(options: Options) -> List<u8> {
   opened: io.File? = if options.file is some(named) {
     io.open(named.path())
@@ -38,8 +49,15 @@ fn read_input(options: Options) -> List<u8> {
   }
 
   file = opened else return io.read_stdin()
-  if leads_to(options.out?.path(), file) { fail overwrite("--out") }
-  if leads_to(options.report_path(), file) { fail overwrite("--report") }
+  {
+    if leads_to(options.out?.path(), file) { fail overwrite("--out") }
+    if leads_to(options.report_path(), file) { fail overwrite("--report") }
+  } catch io.Error(e) {
+    // Without --report, a name that can't be looked up counts as a wrong option.
+    if options.report { fail unwritten("{e}") }
+    fail e
+  }
+
   file.reader().read_all()
 }
 
@@ -67,7 +85,11 @@ fn save(options: Options, survey: Survey) {
 
   output = if options.text { report.write(survey) } else { sheet.draw(survey, options.scale) }
   io.save_or_print(out, add => add(output))
-  if report_path is some(path) { io.save(path, report.write(survey)) }
+  (some(picture), some(beside)) = (out, report_path) else return
+
+  // A link may join the two names, and it may have led nowhere until the picture was saved.
+  if io.is_same_file(picture, beside) { fail unwritten("\"{beside}\" is the picture's own file") }
+  io.save(beside, report.write(survey))
 }
 
 fn run(options: Options) {
@@ -90,9 +112,7 @@ fn run(options: Options) {
     fail Stop { failure: :bad_pattern, message }
   }
 
-  save(options, survey) catch io.Error(e) {
-    fail Stop { failure: :lost_output, message: "couldn't write the result: {e}" }
-  }
+  save(options, survey) catch io.Error(e) { fail unwritten("{e}") }
 }
 
 fn main() -> u8 {

@@ -1,4 +1,5 @@
 // These tests run the real main on a simulated machine.
+import file_details
 import server/scenarios { CommandResult, main_host, read_file, run_command, write_file }
 import ./antennas { Antenna }
 
@@ -1078,5 +1079,32 @@ test "a file that can't be written is named" with scenarios {
     write_file("{blocked}/keep", "")
     expect run_command("-o north.svg --report", input: sector_file)
       == refusal(3, "couldn't write the result: \"{blocked}\": it's a folder")
+  })
+}
+
+test "a name that can't even be looked up can't be written" with scenarios {
+  looped: Path = each("north.svg", "north.txt")
+  with_tool(() => {
+    file_details.make_symlink(looped, looped)
+    result = run_command("{each("in", "")} -o north.svg --report", input: antenna)
+    expect result.exit_code == 3 and result.stderr.contains(looped.display())
+  })
+}
+
+test "without --report, such an -o is a wrong option if the pattern is a file's" with scenarios {
+  with_tool(() => {
+    file_details.make_symlink("north.svg", "north.svg")
+    expect run_command("in -o north.svg").exit_code == 2
+    expect run_command("-o north.svg", input: antenna).exit_code == 3
+  })
+}
+
+test "a link between the two names doesn't let the report replace the picture" with scenarios {
+  (target, link): (Path, Path) = each(("north.svg", "north.txt"), ("north.txt", "north.svg"))
+  with_tool(() => {
+    file_details.make_symlink(target, link)
+    expect run_command("in -o north.svg --report")
+      == refusal(3, "couldn't write the result: \"north.txt\" is the picture's own file")
+    expect read_file(target.display()) == run_command("in").stdout
   })
 }
