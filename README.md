@@ -111,7 +111,7 @@ negative and one is 3 dB or less.
 ## What's proved, and what's tested
 
 The proofs are about calls that return. They start from each cut's levels, and end at what's found and
-planned, before it's drawn or put into words.
+planned, before it's drawn or put into words. The last three are about saving the result.
 
 Proved:
 - A cut's angles rise through less than a turn, and its strongest level is 0 dB. It has a main beam
@@ -152,7 +152,10 @@ Proved:
   none with as much has a higher weakest signal, in tenths. Finding and rounding it are only tested.
 - A survey judges both cuts by the depth that it's given, and tilts the vertical one.
 - No result is printed or saved unless the pattern has been read without an error, and the file
-  that `-o` names has passed the check that it holds no pattern.
+  that it goes to has passed the check that it holds no pattern.
+- A run that exits with 1 or 2 writes no file.
+- No file is saved but the one that `-o` names and, with `--report`, the report. What's saved as the
+  report is the whole text of the findings. Its name, and that `--text` prints the same, are only tested.
 
 Only tested:
 - Which of equal beams is the main one, its direction and half-power edges, the features' numbers, that
@@ -169,4 +172,6 @@ Only tested:
 - The drawing. Tests read the SVG back for generated antennas, and compare its curves, marks, bars,
   labels and highlight with the pattern and the plan. The layout and the wording have examples.
 - Reading files and options, reporting an unreadable line, refusing strengths under a count, making
-  levels relative to the peak, and recognizing a pattern file that `-o` would replace.
+  levels relative to the peak, and recognizing a pattern file that `-o` or `--report` would replace.
+- `--report`'s two files. They're compared with what two separate runs print, for generated antennas.
+  Odd names, links and files that can't be written have examples.

@@ -22,6 +22,9 @@ claim never uses files except [
   io.save,
 ]
 
+claim never uses io.save except [save]
+claim never uses io.save_or_print except [save]
+
 // Apart from the help, nothing is printed any other way.
 claim never uses Stdout except [cli.read, cli.report, io.save_or_print]
 
@@ -77,6 +80,15 @@ fn holds_pattern(out: Path?) -> Bool {
 }
 
 fn save(options: Options, survey: Survey) {
+  // The limits allow any folder, but only these two files are written.
+  claim before io.save_or_print(path, _) { path?.bytes == options.out?.path().bytes }
+  claim before io.save(path, _) {
+    options.report and Options.report_path(options) returned path
+  }
+
+  claim before io.save(_, text) { text == report.write(survey).bytes }
+  claim if succeeds and options.report { io.save_or_print returned _ and io.save returned _ }
+
   (out, report_path) = (options.out?.path(), options.report_path())
 
   // Both are checked first, so that a refusal writes neither.
@@ -116,6 +128,8 @@ fn run(options: Options) {
 }
 
 fn main() -> u8 {
+  claim if result == 1 or result == 2 { io.save_or_print never called and io.save never called }
+
   options = cli.read<Options>("lobes") catch e { return cli.report(e) }
   run(options) catch stop {
     return io.report(stop.failure.exit_code, "lobes: {system.unquoted_line(stop.message)}")
