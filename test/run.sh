@@ -40,7 +40,18 @@ ln -s panel.txt link
 expect_refusal panel.txt -o link
 expect_refusal -o panel.txt < panel.txt
 cat panel.txt | expect_refusal -o panel.txt
+expect_refusal panel.txt -o panel.svg --report
+expect_refusal -o panel.svg --report < panel.txt
+cat panel.txt | expect_refusal -o panel.svg --report
 cmp panel.txt "$example"
+"$PROGRAM" panel.txt $site | cmp - panel.svg
+
+# The limits let a report be saved outside the working folder.
+mkdir work plots
+(cd work && "$PROGRAM" ../panel.txt $site -o ../plots/north.svg --report > ../printed 2>&1)
+[ ! -s printed ]
+cmp plots/north.svg panel.svg
+"$PROGRAM" panel.txt $site --text | cmp - plots/north.txt
 
 # A comb with a reading every thousandth of a degree, in which every other reading is a lobe.
 awk 'BEGIN {
@@ -61,3 +72,8 @@ faint='--power 15 --need -62 --gain 17 --frequency 1800'
 [ "$(grep -c 'too weak' comb.out)" = 4224 ]
 "$PROGRAM" comb.txt $site $faint -o comb.svg
 [ "$(grep -c "<rect class='weak'" comb.svg)" -le 5280 ]  # Four rows, each 1,320 pixels wide.
+
+# Its report is whole, though its picture leaves most of the lobes out.
+"$PROGRAM" comb.txt $site $faint -o both.svg --report
+cmp both.svg comb.svg
+"$PROGRAM" comb.txt $site $faint --text | cmp - both.txt
