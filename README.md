@@ -36,8 +36,10 @@ option or a file that it can't read, and 3 if it can't write the result.
 With `--report`, one run saves the picture and exactly what `--text` would print, and prints nothing.
 The report's name is the picture's, with `.txt` in place of the final `.svg` in any letter case, so
 `site.2.SVG` gives `site.2.txt`. An earlier report is replaced, but **a pattern file never is:**
-`north.txt -o north.svg --report` exits with 2. A run that exits with 1 or 2 writes neither file. With
-3, the message names the file that couldn't be written, and the other may already have been saved.
+`north.txt -o north.svg --report` exits with 2. That only protects a file that reads as a pattern just as
+it is, so **`tr , . < north.txt | lobes -o north.svg --report` replaces measurements with decimal commas.**
+A run that exits with 1 or 2 writes neither file. With 3, the message names the file that couldn't be
+written, and the other may already have been saved.
 
 Angles are shown in tenths of a degree, so a very narrow beam can run from "0° to 0°". Only a width
 under a degree gets more places. Distances are worked out from the exact angles.
@@ -60,7 +62,7 @@ the text, each landing gains its signal, and these rows follow:
 | Row | Meaning |
 |-|-|
 | `weakest` | The lowest signal in the measured part of the range, if there's any. |
-| `too weak`, `unmeasured` | Every uncovered stretch of the range, to the millimeter, nearest first. |
+| `too weak`, `unmeasured` | Every uncovered stretch of the range, even a millimeter long, nearest first. Its ends are shown rounded, so a short one can read `170 m to 170 m`. |
 | `reach` | The farthest covered ground in front, if there's any, even beyond the range. Past 100 km it's `over 100 km`. Otherwise it says `at least` if any ground beyond it is unmeasured. |
 
 The ground chart's curves then show dBm, on one scale for all rows, with a line at the need. They're
@@ -110,52 +112,53 @@ negative and one is 3 dB or less.
 
 ## What's proved, and what's tested
 
-The proofs are about calls that return. They start from each cut's levels, and end at what's found and
-planned, before it's drawn or put into words. The last three are about saving the result.
+The proofs start from each cut's levels, and end at what's found and planned. **Reading the file, and
+drawing or wording the results, are only tested.** So is telling an arc from a full circle, which decides
+what's unmeasured. The proofs don't rule out a crash.
 
-Proved:
-- A cut's angles rise through less than a turn, and its strongest level is 0 dB. It has a main beam
-  exactly when one of its levels is at least the depth below that.
-- Going from the peak round a circle, or to either end of an arc, every side lobe that's found stands
-  the whole stated depth above the pattern on both sides, and every gap lies that far below it. Each
-  has the level and direction of its own top or bottom, and none that stands out that much is missed.
-- Round a circle, gaps and side lobes alternate and go round just once, so none is listed twice,
-  wherever zero falls.
-- The radius that a polar chart gives a level is between the center and the rim, and is zero below the
-  scale. No point is placed with a negative radius. The height that the ground chart gives a level is
-  never under the ground, and is on it below the scale. With `--need`, the height that it gives a signal
-  is on the dBm scale, and at its bottom for anything weaker. That every shape is drawn there is only
-  tested.
-- The holes that are found in each cut are exactly its steps that are wider than 10°, and over four
-  times as wide as most of its steps, which is the median's rule in other words. That each is then
-  listed and drawn is only tested.
-- The main beam has an edge on one side exactly when the readings on that side fall to half power,
-  either by the whole depth or to the end of the arc. An edge that wasn't measured never gets a ground
-  distance. Where a measured edge lies is only tested.
-- A measured edge, a peak or a gap gets a ground distance exactly when it points below the horizon. The
-  upper edge never gets one unless the lower edge does too, or wasn't measured.
-- Every direction that's above half power, at a reading or between two, is in a covered span. None
-  that's unmeasured is, and none that's both 3 dB and the whole depth down is inside one. Spans don't
-  overlap.
-- Without `--need`, each stretch of covered ground runs between where two rays land. Every ray between
-  those two is in a tilted span, and every downward ray inside a tilted span is between the rays of some
-  stretch. That such a ray lands between them too is only tested, since distances come from floats.
-- With `--need`, a millimeter of ground is covered exactly when it was found to be measured, and wasn't
-  found to be too weak. Finding those two kinds of ground is only tested, since they come from floats.
-- Every millimeter of the range that's then uncovered is listed, with the right cause, nearest first.
-  No other is. The reach is where the covered ground in front ends. It's over 100 km exactly when some
-  lies past that, and otherwise a minimum exactly when some ground beyond it is unmeasured.
-- A tilt's coverage is the number of millimeters of the range that are in any of its stretches. So no
-  ground counts twice, and it's never more than the range. Its share of the range is rounded down,
-  and is whole only if all of the range is covered.
-- No tilt has more coverage than the chosen one, and one is chosen whenever any has some. With `--need`,
-  none with as much has a higher weakest signal, in tenths. Finding and rounding it are only tested.
-- A survey judges both cuts by the depth that it's given, and tilts the vertical one.
-- No result is printed or saved unless the pattern has been read without an error, and the file
-  that it goes to has passed the check that it holds no pattern.
-- A run that exits with 1 or 2 writes no file.
-- No file is saved but the one that `-o` names and, with `--report`, the report. What's saved as the
-  report is the whole text of the findings. Its name, and that `--text` prints the same, are only tested.
+Proved, of the pattern:
+- A cut has each direction just once, and its strongest level is 0 dB. It has a main beam exactly when
+  some level is at least the depth below that.
+- No ripple is called a side lobe or a gap. Each side lobe stands the whole depth above the pattern on
+  both sides, and each gap lies that far below it. Each has the level and direction of its own top or
+  bottom, and none that stands out that much is missed.
+- Round a circle, gaps and side lobes alternate, and none is listed twice, wherever zero falls.
+- The main beam has an edge on a side exactly when the readings there fall to half power, and either go
+  the whole depth down or are still at or below half power where the arc ends. Where the edge lies is
+  only tested.
+- Every hole is found, and nothing else is called one.
+- Both cuts are judged by the same depth, and it's the vertical one that's tilted.
+
+Proved, of the ground:
+- A measured edge, a peak or a gap gets a distance exactly when it points below the horizon. An edge that
+  wasn't measured never gets one. The upper edge never lands while the lower one is in the sky.
+- Without `--need`, every direction that's above half power counts as covered, at a reading or between
+  two. An unmeasured direction never does, and nor does one that's both 3 dB and the whole depth down.
+  A tilt's covered ground comes from every covered direction that then points below the horizon, and from
+  no other. Turning directions into meters is only tested.
+- With `--need`, ground is covered exactly where it was found to be measured, and wasn't found to be too
+  weak. Finding those two kinds of ground is only tested.
+- With `--need`, every uncovered millimeter of the range is listed, with its cause, nearest first. No
+  covered one is. The reach is where the covered ground in front ends. It's `over 100 km` exactly when
+  some lies past that, and otherwise `at least` exactly when some ground beyond it is unmeasured.
+- A tilt's coverage counts each covered millimeter of the range once. The percentage is rounded down, so
+  100% means all of the range.
+- No tilt covers more than the best one, and there's a best one whenever any covers something. With
+  `--need`, none that covers as much has a higher weakest signal, in tenths. Finding and rounding that
+  signal are only tested.
+
+Proved, of the charts' scales:
+- On a polar chart, every level is between the center and the rim, and one below the scale is at the center.
+- On the ground chart, no level is under the ground, and one below the scale is on it. With `--need`, every
+  signal is on the dBm scale, and one below it is at the bottom.
+
+Proved, of saving:
+- No result is printed or saved until the pattern has been read without an error, and the file that it
+  goes to has been checked for a pattern. The check itself is only tested. **It doesn't protect
+  measurements that can't be read as they are,** such as a file with a bad line, decimal commas or one cut.
+- A run that exits with 1 or 2 saves neither the picture nor the text.
+- A result is only saved to the file that `-o` names and, with `--report`, to the report's file. That gets
+  the text of the findings, unchanged. The report's name, and that `--text` prints the same, are only tested.
 
 Only tested:
 - Which of equal beams is the main one, its direction and half-power edges, the features' numbers, that
@@ -173,5 +176,6 @@ Only tested:
   labels and highlight with the pattern and the plan. The layout and the wording have examples.
 - Reading files and options, reporting an unreadable line, refusing strengths under a count, making
   levels relative to the peak, and recognizing a pattern file that `-o` or `--report` would replace.
+- That reading the pattern, and checking a file for one, change no file.
 - `--report`'s two files. They're compared with what two separate runs print, for generated antennas.
   Odd names, links and files that can't be written have examples.
