@@ -1108,3 +1108,16 @@ test "a link between the two names doesn't let the report replace the picture" w
     expect read_file(target.display()) == run_command("in").stdout
   })
 }
+
+fn not_a_report(name: Str) -> CommandResult {
+  refusal(2, "--report would overwrite \"{name}\", which isn't an earlier report")
+}
+
+test "--report keeps measurements that aren't a pattern as they are, and notes" with scenarios {
+  commas = "Horizontal\n  0 0\n  120 -10,5\n  240 -10,5\nVertical\n  -10 -20\n  0 0\n  10 -15,5\n"
+  mine = each(commas, "{antenna}\n5 oops\n"[..], "The gate's code is 4711.\n")
+  with_tool(() => {
+    write_file("north.txt", mine)
+    expect_no_change("-o north.svg --report", commas.replace(",", "."), not_a_report("north.txt"))
+  })
+}
