@@ -14,6 +14,17 @@ claim before io.save_or_print(out, _) { holds_pattern(out) returned false }
 claim before io.save(_, _) { read_input returned _ and pattern.parse returned _ }
 claim before io.save(path, _) { holds_pattern(path) returned false }
 
+// The user doesn't name the report's file, so it's only replaced if nothing of theirs is in it.
+claim before io.save(path, _) {
+  (any io.stat(seen) returned stat { seen == path and stat?.kind != :file })
+    or any io.read(seen, _) returned contents {
+      seen == path
+        and (contents.is_empty()
+          or contents.starts_with("Horizontal\n  Main beam at")
+          or contents.starts_with("Horizontal\n  No lobes"))
+    }
+}
+
 claim never uses files except [
   read_input,
   holds_pattern,

@@ -1012,6 +1012,9 @@ test "--report saves what two runs would print, or is refused as they are" (draw
     as_text = run_command("{options} --text", input: input)
     if as_text.exit_code == 0 {
       expect_both_saved(options, input, "north.svg", "north.txt")
+
+      // Whatever the report says, the next run takes it for one.
+      expect_both_saved("in", "", "north.svg", "north.txt")
     } else {
       expect_no_change("{options} -o north.svg --report", input, as_text)
     }
@@ -1119,5 +1122,26 @@ test "--report keeps measurements that aren't a pattern as they are, and notes" 
   with_tool(() => {
     write_file("north.txt", mine)
     expect_no_change("-o north.svg --report", commas.replace(",", "."), not_a_report("north.txt"))
+  })
+}
+
+type Kept = Int where 0 <= it <= 30
+
+test "--report replaces a file just if it's empty or begins as a report does" (
+  kept: Kept,
+  rest: List<u8>,
+  is_cut_short: Bool,
+) with scenarios {
+  start = each(findings, omni_report).bytes
+  mine = concat([start[..kept], if is_cut_short { rest[..0] } else { rest[..] }])
+  is_report = mine.utf8_lossy().split('\n').list() is ["Horizontal", second, ..]
+    and (second.starts_with("  Main beam at") or second.starts_with("  No lobes"))
+  with_tool(() => {
+    write_file("north.txt", mine)
+    if mine.is_empty() or is_report {
+      expect_both_saved("in", "", "north.svg", "north.txt")
+    } else {
+      expect_no_change("in -o north.svg --report", "", not_a_report("north.txt"))
+    }
   })
 }
