@@ -19,6 +19,8 @@ None.
 11. Every uncovered stretch of my range is listed, however narrow the gap that causes it.
 12. The saved report is exactly what `--text` would print.
 13. A run that exits with 1 or 2 writes neither the picture nor the report.
+14. `--report` never replaces text of mine that doesn't begin as a report does, and always accepts its own
+    earlier report.
 
 ## Other rules
 - Lines before the first heading are skipped, apart from `name`, a `gain` or a `frequency` that's needed,
@@ -30,12 +32,13 @@ None.
 - `-o` refuses the input, any other file that reads as a pattern or only lacks a loss of 3 dB or less,
   and a file that it can't read to find out. It can't protect a file that's only a pattern after a
   filter, or one that the shell's `>` or `>>` opens.
-- The report's file is protected as `-o`'s is, and both are checked before either is saved. So
-  `north.txt -o north.svg --report` exits with 2, by rule 6.
+- `--report` also refuses the input, whatever it holds. A report's beginning has to match byte for byte, so
+  one that was saved again with CR LF or a byte-order mark is kept. A file that can't be read to find out
+  gives 3. Both files are checked before either is saved.
 - A picture that's named just `.svg` has the report `.txt`. If `-o` names a link, the report goes beside
   the link.
 - The picture is saved first. If a link makes the report the same file, the picture is kept and the exit
-  code is 3. It's also 3 if the report's name is a pipe's.
+  code is 3, or 2 if a picture was there already. It's also 3 if the report's name is a pipe's.
 - An `-o` that can't even be looked up, such as a loop of links, exits with 3. But without `--report`
   that's 2, if the pattern comes from a file and not a pipe.
 - A cut needs three directions. The same angle with two strengths is refused, and so are an MSI file's

@@ -35,9 +35,9 @@ option or a file that it can't read, and 3 if it can't write the result.
 
 With `--report`, one run saves the picture and exactly what `--text` would print, and prints nothing.
 The report's name is the picture's, with `.txt` in place of the final `.svg` in any letter case, so
-`site.2.SVG` gives `site.2.txt`. An earlier report is replaced, but **a pattern file never is:**
-`north.txt -o north.svg --report` exits with 2. That only protects a file that reads as a pattern just as
-it is, so **`tr , . < north.txt | lobes -o north.svg --report` replaces measurements with decimal commas.**
+`site.2.SVG` gives `site.2.txt`. **It only replaces a file that's empty or begins as a report does:** the
+line `Horizontal`, then one that starts with two spaces and `Main beam at` or `No lobes`. For any other
+file, it exits with 2 and names it. Notes that you add further down a report are replaced with it.
 A run that exits with 1 or 2 writes neither file. With 3, the message names the file that couldn't be
 written, and the other may already have been saved.
 
@@ -154,8 +154,10 @@ Proved, of the charts' scales:
 
 Proved, of saving:
 - No result is printed or saved until the pattern has been read without an error, and the file that it
-  goes to has been checked for a pattern. The check itself is only tested. **It doesn't protect
+  goes to has been checked for a pattern. The check itself is only tested. **With `-o`, it doesn't protect
   measurements that can't be read as they are,** such as a file with a bad line, decimal commas or one cut.
+- The report only replaces an ordinary file if that was read, and found to be empty or to begin as a report
+  does. That an earlier report is always accepted is only tested.
 - A run that exits with 1 or 2 saves neither the picture nor the text.
 - A result is only saved to the file that `-o` names and, with `--report`, to the report's file. That gets
   the text of the findings, unchanged. The report's name, and that `--text` prints the same, are only tested.

@@ -28,6 +28,7 @@ claim before io.save(path, _) {
 claim never uses files except [
   read_input,
   holds_pattern,
+  holds_other_than_report,
   io.is_same_file,
   io.save_or_print,
   io.save,
@@ -47,8 +48,8 @@ table Failure | exit_code: u8 {
 
 type Stop { failure: Failure, message: Text }
 
-fn overwrite(option: Str) -> Stop {
-  Stop { failure: :bad_request, message: "{option} would overwrite the pattern file" }
+fn overwrite(option: Str, what: Str = "the pattern file") -> Stop {
+  Stop { failure: :bad_request, message: "{option} would overwrite {what}" }
 }
 
 fn unwritten(why: Str) -> Stop {
@@ -65,7 +66,9 @@ fn read_input(options: Options) -> List<u8> {
   file = opened else return io.read_stdin()
   {
     if leads_to(options.out?.path(), file) { fail overwrite("--out") }
-    if leads_to(options.report_path(), file) { fail overwrite("--report") }
+    if options.report_path() is some(path) and leads_to(path, file) {
+      fail overwrite("--report", "the pattern file \"{path}\"")
+    }
   } catch io.Error(e) {
     // Without --report, a name that can't be looked up counts as a wrong option.
     if options.report { fail unwritten("{e}") }
@@ -90,6 +93,14 @@ fn holds_pattern(out: Path?) -> Bool {
   true
 }
 
+fn holds_other_than_report(path: Path) -> Bool {
+  claim never uses files except [files.read]
+
+  if io.stat(path)?.kind != :file { return false }
+  contents = io.read(path)
+  not (contents.is_empty() or report.begins(contents))
+}
+
 fn save(options: Options, survey: Survey) {
   // The limits allow any folder, but only these two files are written.
   claim before io.save_or_print(path, _) { path?.bytes == options.out?.path().bytes }
@@ -104,7 +115,12 @@ fn save(options: Options, survey: Survey) {
 
   // Both are checked first, so that a refusal writes neither.
   if holds_pattern(out) { fail overwrite("--out") }
-  if holds_pattern(report_path) { fail overwrite("--report") }
+  if report_path is some(path) {
+    if holds_pattern(path) { fail overwrite("--report", "the pattern file \"{path}\"") }
+    if holds_other_than_report(path) {
+      fail overwrite("--report", "\"{path}\", which isn't an earlier report")
+    }
+  }
 
   output = if options.text { report.write(survey) } else { sheet.draw(survey, options.scale) }
   io.save_or_print(out, add => add(output))

@@ -1058,7 +1058,10 @@ test "a run that exits with 1 or 2 writes neither file" with scenarios {
 }
 
 test "a pattern at either name is kept, and neither file is written" with scenarios {
-  (mine, option) = each(("north.svg", "--out"), ("north.txt", "--report"))
+  (mine, message) = each(
+    ("north.svg", "--out would overwrite the pattern file"),
+    ("north.txt", "--report would overwrite the pattern file \"north.txt\""),
+  )
   (source, measured) = each(
     (mine, antenna),
     (mine, "vertical\n"),
@@ -1068,11 +1071,7 @@ test "a pattern at either name is kept, and neither file is written" with scenar
   )
   with_tool(() => {
     write_file(mine, measured)
-    expect_no_change(
-      "{source} -o north.svg --report",
-      antenna,
-      refusal(2, "{option} would overwrite the pattern file"),
-    )
+    expect_no_change("{source} -o north.svg --report", antenna, refusal(2, message))
   })
 }
 
@@ -1143,5 +1142,26 @@ test "--report replaces a file just if it's empty or begins as a report does" (
     } else {
       expect_no_change("in -o north.svg --report", "", not_a_report("north.txt"))
     }
+  })
+}
+
+test "--report keeps a file that's only nearly a report, or that a link leads to" with scenarios {
+  mine = each(
+    "\n",
+    "Horizontal\n",
+    "Horizontal\n  Main beam",
+    "Horizontal\n Main beam at 0°\n",
+    "Horizontal\n   No lobes\n",
+    "Horizontal \n  No lobes\n",
+    "horizontal\n  No lobes\n",
+    "Vertical\n  No lobes\n",
+    "My notes\n{findings}"[..],
+    findings.replace("\n", "\r\n")[..],
+  )
+  with_tool(() => {
+    write_file("north.txt", mine)
+    file_details.make_symlink("north.txt", "south.txt")
+    name = each("north", "south")
+    expect_no_change("in -o {name}.svg --report", "", not_a_report("{name}.txt"))
   })
 }

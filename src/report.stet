@@ -20,6 +20,12 @@ pub fn write(survey: Survey) -> Text {
   sections.join("\n")
 }
 
+// Whether a file starts the way that every report does.
+pub fn begins(contents: [u8]) -> Bool {
+  second_line = contents.strip_prefix("Horizontal\n") else return false
+  second_line.starts_with("  Main beam at") or second_line.starts_with("  No lobes")
+}
+
 fn cut_section(view: View) -> Text {
   rows: List<List<Text>> = view.findings.features.map(feature => [
     "  {words.long_name(feature)}",

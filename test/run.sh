@@ -46,6 +46,16 @@ cat panel.txt | expect_refusal -o panel.svg --report
 cmp panel.txt "$example"
 "$PROGRAM" panel.txt $site | cmp - panel.svg
 
+# Nor are measurements that are only a pattern after a filter.
+sed 's/\./,/' panel.txt > north.txt
+cp north.txt commas.txt
+code=0
+tr , . < north.txt | "$PROGRAM" -o north.svg --report 2> err || code=$?
+[ "$code" = 2 ]
+expect_text err '"north.txt", which isn'
+cmp north.txt commas.txt
+[ ! -e north.svg ]
+
 # The limits let a report be saved outside the working folder.
 mkdir work plots
 (cd work && "$PROGRAM" ../panel.txt $site -o ../plots/north.svg --report > ../printed 2>&1)
