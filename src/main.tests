@@ -700,6 +700,57 @@ test "a line that's needed has to be there once, and be readable" with scenarios
   })
 }
 
+// Its vertical cut runs between its beams, and is 10 dB down at best.
+const twin_beam = "FREQUENCY 1800, HORIZONTAL 5, 0 10, 30 0, 120 25, 240 25, 330 0, "
+  + "VERTICAL 4, -10 30, 0 10, 10 25, 30 40"
+
+const twin_site = "--height 30 --tilts 3 --range 150-600"
+const twin_link = "--power 15 --need -95 --exponent 3"
+
+fn twin_beam_with(gain: Str) -> Text { "GAIN {gain}, {twin_beam}\n".replace(", ", "\n") }
+
+test "an MSI file's gain is lowered by the loss at its vertical cut's peak" with scenarios {
+  input = twin_beam_with("17 dBi")
+  summary = "Signal from 15 dBm and 7 dBi at 1800 MHz, exponent 3, needing -95 dBm"
+  report = """
+    {summary}
+
+    Tilt 3° at a height of 30 m covers 47.5%
+      lower edge  343 m, -94.7 dBm
+      main beam   572 m, -98.3 dBm
+      upper edge  1,146 m, -110.3 dBm
+      weakest     600 m, -99.2 dBm
+      too weak    364 m to 600 m
+      reach       364 m
+
+    Best tilt: 3°, which covers 47.5% of 150 to 600 m
+
+    """
+  with_tool(() => {
+    expect_signal_report(input, twin_site, twin_link, report)
+    expect run_command("{twin_site} {twin_link}", input: input).stdout.contains(">{summary}<")
+  })
+}
+
+test "--gain is at the vertical cut's peak, even in an MSI file" with scenarios {
+  report = """
+    Signal from 15 dBm and 12 dBi at 1800 MHz, exponent 3, needing -95 dBm
+
+    Tilt 3° at a height of 30 m covers 100%
+      lower edge  343 m, -89.7 dBm
+      main beam   572 m, -93.3 dBm
+      upper edge  1,146 m, -105.3 dBm
+      weakest     600 m, -94.2 dBm
+      reach       627 m
+
+    Best tilt: 3°, which covers 100% of 150 to 600 m
+
+    """
+  with_tool(() => {
+    expect_signal_report(twin_beam_with("17 dBi"), twin_site, "{twin_link} --gain 12", report)
+  })
+}
+
 test "a tilt that half power passes over can leave the least dead ground" with scenarios {
   site = "--height 35 --tilts 0,2,6 --range 100-800"
   link = "--power 15 --gain 17.5 --frequency 1800 --exponent 3"
