@@ -751,6 +751,47 @@ test "--gain is at the vertical cut's peak, even in an MSI file" with scenarios 
   })
 }
 
+type Loss = Int where 0 <= it <= 60
+
+// One direction's loss, and maybe another that was measured a turn later.
+data Losses { first: Loss, again: Loss? }
+
+fn Losses.average(self) -> F64 { F64(@first + (@again else @first)) / 2.0 }
+
+// The losses are 45 degrees apart, from the horizon in front to the one behind.
+test "a GAIN line's signal is lowered by the whole loss that's given for each direction" (
+  losses: [Losses; 5],
+  is_msi: Bool,
+) with scenarios {
+  var readings: List<(Int, Int)> = [(225, 99), (315, 99)]
+  for at, each_way in losses {
+    readings.push((45 * at, each_way.first))
+    if each_way.again is some(loss) { readings.push((45 * at - 360, loss)) }
+  }
+
+  (horizontal, vertical) = if is_msi { ("3", "{readings.size}"[..]) } else { ("", "") }
+  lines = readings.map(((angle, loss)) => "{angle} {if is_msi { loss } else { -loss }}\n")
+  (stated, dbi) = each(("17 dBi", 17.0), ("-5.15 dBd", -3.0))
+  input = "GAIN {stated}\nhorizontal {horizontal}\n0 0\n120 0\n240 0\nvertical {vertical}\n"
+    + lines.join("")
+
+  // Strengths have no reference, so there the gain is at the strongest.
+  averages = losses.map(each_way => each_way.average())
+  reference = if is_msi { 0.0 } else { averages.sorted_by(loss => loss)[0] }
+
+  // Each tilt turns one direction straight down, where 0 dBi gives -132 dBm.
+  site = "--height 100000 --tilts 90,45,0,-45,-90 --range 0-0.001"
+  link = "--power 0.45 --frequency 1000 --need -100"
+  with_tool(() => {
+    report = run_command("--text {site} {link}", input: input).stdout
+    rows = report.lines().filter(line => line.starts_with("  weakest"))
+    expect rows.size == 5
+    for at, row in rows {
+      expect row.ends_with(", {dbi - (averages[at] - reference) - 132.0} dBm")
+    }
+  })
+}
+
 test "a tilt that half power passes over can leave the least dead ground" with scenarios {
   site = "--height 35 --tilts 0,2,6 --range 100-800"
   link = "--power 15 --gain 17.5 --frequency 1800 --exponent 3"
