@@ -21,12 +21,15 @@ None.
 13. A run that exits with 1 or 2 writes neither the picture nor the report.
 14. `--report` never replaces text of mine that doesn't begin as a report does, and always accepts its own
     earlier report.
+15. The signal from an MSI file's `GAIN` line is lowered by the whole loss that the file gives for that
+    vertical direction.
 
 ## Other rules
 - Lines before the first heading are skipped, apart from `name`, a `gain` or a `frequency` that's needed,
   and readings, which are refused.
 - A `gain` or `frequency` line has the separators and comments of any other, and its unit is a word of its
-  own. A gain's limits apply once it's in dBi. A fault in the pattern is reported first, and then the gain's.
+  own. A gain's limits apply once it's in dBi, and again once an MSI file's loss is taken off. What's left is
+  shown unrounded. A fault in the pattern is reported first, and then the gain's.
 - A name is the rest of its line, including any `#`, without the separators at its ends. With none, or
   an empty one, the title is "Antenna pattern".
 - `-o` refuses the input, any other file that reads as a pattern or only lacks a loss of 3 dB or less,

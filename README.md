@@ -73,6 +73,11 @@ letter case: `GAIN 17 dBi`, `GAIN 15.35 dBd` (2.15 is added), `FREQUENCY 1800` o
 If there's none, the exit code is 2. If it's repeated, out of limits or in another form, it's 1. A line
 that isn't needed is skipped.
 
+In a file of strengths, a `GAIN` line is the gain at the vertical cut's peak, as `--gain` always is. **In an
+MSI file it's for the antenna's own peak,** so the loss at the vertical cut's peak is taken off it, after
+readings a turn apart are averaged. With `GAIN 17 dBi` and a smallest vertical loss of 10 dB, the text and
+the picture show 7 dBi. A result under -200 dBi is out of limits.
+
 ## The pattern file
 
     name My antenna
@@ -172,6 +177,8 @@ Only tested:
   two tilts is chosen when their coverage and any weakest signals are equal.
 - The signal, the weak and the measured ground, and the weakest place. They're compared with the formula,
   on a walk along the ground under generated patterns. Gaps a millionth of a degree wide have examples.
+- Taking an MSI file's vertical loss off its `GAIN` line. For generated files, the signal toward each
+  reading is compared with the file's own numbers.
 - The warnings in the text and the picture. Holes are compared with a slow model, on sweeps that have
   readings left out. Readings that differ have examples.
 - The drawing. Tests read the SVG back for generated antennas, and compare its curves, marks, bars,

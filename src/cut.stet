@@ -17,9 +17,10 @@ pub data Disagreement { angle: Degrees, difference: Decibels }
 type Average { angle: Degrees, strength: Strength, difference: Decibels }
 
 // The angles rise through less than one turn, and may pass 360. If only an arc was measured, they
-// run from one end of it to the other.
+// run from one end of it to the other. `peak_strength` is what the levels are relative to.
 pub type Cut {
   pub readonly samples: List<Sample>,
+  pub readonly peak_strength: Strength,
   pub readonly is_full_circle: Bool,
   pub readonly disagreements: List<Disagreement>,
 }
@@ -42,9 +43,11 @@ pub fn Cut.from_readings(readings: [Reading]) -> Cut? {
   disagreements = merged
     .filter(average => average.difference > 3)
     .map(average => Disagreement { angle: average.angle, difference: average.difference })
-  start = arc_start(samples) else return Cut { samples, is_full_circle: true, disagreements }
+  start = arc_start(samples)
+    else return Cut { samples, peak_strength: peak, is_full_circle: true, disagreements }
+
   arc = samples[start..] + turned(samples[..start], full_turn)
-  Cut { samples: arc, is_full_circle: false, disagreements }
+  Cut { samples: arc, peak_strength: peak, is_full_circle: false, disagreements }
 }
 
 // A turntable often measures both 0 and 360 degrees, and gets slightly different answers, so the

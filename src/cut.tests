@@ -5,7 +5,7 @@ fn Cut.pairs(self) -> List<(Degrees, Decibels)> { @samples.map(each => (each.ang
 test "readings are sorted by direction, and made relative to the peak" {
   cut = cut_of([(-90, 2), (180, -8), (0, 17), (450, 3)])
   expect cut.pairs() == [(0, 0), (90, -14), (180, -25), (270, -15)]
-  expect cut.is_full_circle
+  expect cut.peak_strength == 17 and cut.is_full_circle
 }
 
 test "the readings at 0 and 360 degrees are averaged" {

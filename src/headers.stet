@@ -1,5 +1,6 @@
 // Reads the gain and the frequency from the lines before a pattern file's first heading. A line is
 // only judged when its option is missing, since makers write them in many ways.
+import ./cut { Strength }
 import ./link { Frequency, Gain }
 import ./units { Decibels, Number, read_number }
 
@@ -27,9 +28,11 @@ pub fn Unusable.message(self) -> Text {
   }
 }
 
-pub fn gain(headers: [Header]) -> Gain {
+// The gain at a place that's `loss` under the one that the line is for.
+pub fn gain(headers: [Header], loss: Strength) -> Gain {
   header = only(headers, :gain)
-  read_gain(header.words) else fail header.unreadable()
+  stated = read_gain(header.words) else fail header.unreadable()
+  Gain.of(stated - loss) else fail header.unreadable()
 }
 
 pub fn frequency(headers: [Header]) -> Frequency {

@@ -12,7 +12,7 @@ test "a gain is in dBi or dBd, in any letter case" {
     ("GAIN 197.85 dBd", Gain(200)),
     ("GAIN -202.15 dBd", Gain(-200)),
   )
-  expect gain(headers_of(line)) == dbi
+  expect gain(headers_of(line), 0) == dbi
 }
 
 test "a frequency may have its unit" {
@@ -33,7 +33,7 @@ test "a gain in another form or out of limits is refused with its line" {
     "197.850001 dBd",
     "9223372036854 dBd",
   )
-  expect gain(headers_of("name x\nGAIN {words}")) fails Unusable {
+  expect gain(headers_of("name x\nGAIN {words}"), 0) fails Unusable {
     key: :gain,
     problem: :unreadable(2),
   }
@@ -49,6 +49,6 @@ test "so is such a frequency" {
 
 test "a repeated line is refused, even if it agrees, and a missing one is told apart" {
   found = headers_of("GAIN 17 dBi\n# FREQUENCY 900\nFREQUENCY_BAND 900\ngain 17 dBi")
-  expect gain(found) fails Unusable { key: :gain, problem: :repeated(4) }
+  expect gain(found, 0) fails Unusable { key: :gain, problem: :repeated(4) }
   expect frequency(found) fails Unusable { key: :frequency, problem: :missing }
 }

@@ -141,7 +141,7 @@ fn run(options: Options) {
     fail Stop { failure: :bad_pattern, message: e.message() }
   }
 
-  site = options.site(antenna.headers) catch e {
+  site = options.site(antenna) catch e {
     failure: Failure = if e.problem is :missing { :bad_request } else { :bad_pattern }
     fail Stop { failure, message: e.message() }
   }

@@ -751,6 +751,23 @@ test "--gain is at the vertical cut's peak, even in an MSI file" with scenarios 
   })
 }
 
+test "a GAIN line has to be within its limits both before and after the loss" with scenarios {
+  (inside, shown, outside) = each(
+    ("-190 dBi", "-200 dBi", "-190.000001 dBi"),
+    ("-192.15 dBd", "-200 dBi", "-192.150001 dBd"),
+    ("200 dBi", "190 dBi", "200.000001 dBi"),
+  )
+  command = "--text {twin_site} {twin_link}"
+  with_tool(() => {
+    expect run_command(command, input: twin_beam_with(inside)).stdout.contains(" and {shown} at ")
+    expect run_command(command, input: twin_beam_with(outside)) == refusal(
+      1,
+      "line 1: expected a gain from -200 to 200 dBi with its unit, "
+        + "as in GAIN 17 dBi or GAIN 15.35 dBd; correct it, or use --gain",
+    )
+  })
+}
+
 type Loss = Int where 0 <= it <= 60
 
 // One direction's loss, and maybe another that was measured a turn later.

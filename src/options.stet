@@ -1,8 +1,9 @@
 // The command line. The comments on Options are its help.
 import cli
 import ./ground { Height, Tilt }
-import ./headers { Header }
+import ./headers
 import ./link { Exponent, Frequency, Gain, Link, Power, free_space }
+import ./pattern { Pattern }
 import ./plan { Site }
 import ./ranges { Range }
 import ./scale { Scale }
@@ -66,16 +67,21 @@ pub fn Options.report_path(self) -> Path? {
   "{renamed}"
 }
 
-pub fn Options.site(self, stated: [Header]) -> Site? {
-  Site { height: try @height, tilts: (try @tilts).tilts, range: @range?.range, link: @link(stated) }
+pub fn Options.site(self, antenna: Pattern) -> Site? {
+  Site {
+    height: try @height,
+    tilts: (try @tilts).tilts,
+    range: @range?.range,
+    link: @link(antenna),
+  }
 }
 
-fn Options.link(self, stated: [Header]) -> Link? {
+fn Options.link(self, antenna: Pattern) -> Link? {
   Link {
     power: try @power,
     need: try @need,
-    gain: @gain else headers.gain(stated),
-    frequency: @frequency else headers.frequency(stated),
+    gain: @gain else headers.gain(antenna.headers, antenna.vertical_loss()),
+    frequency: @frequency else headers.frequency(antenna.headers),
     exponent: @exponent else free_space,
   }
 }

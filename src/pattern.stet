@@ -6,7 +6,20 @@ import ./units { Decibels, Degrees, read_number }
 const separators = ascii_set(" \t,;")
 
 pub type Plane = horizontal | vertical
-pub data Pattern { name: Text?, horizontal: Cut, vertical: Cut, headers: List<Header> = [] }
+
+pub data Pattern {
+  name: Text?,
+  horizontal: Cut,
+  vertical: Cut,
+  headers: List<Header> = [],
+  has_losses: Bool = false,
+}
+
+// How far the vertical cut's peak is under the one that a GAIN line is for. Losses are from the
+// antenna's own peak, which that cut may miss.
+pub fn Pattern.vertical_loss(self) -> Strength {
+  if @has_losses { -@vertical.peak_strength } else { 0 }
+}
 
 pub table Problem  | message: Str {
   no_heading       | "expected the heading \"horizontal\" or \"vertical\" before the readings"
@@ -74,7 +87,8 @@ pub fn parse(text: Str) -> Pattern {
 
   // This comes last, so that only a file that's otherwise a pattern fails it.
   check_losses(sections)
-  Pattern { name, horizontal, vertical, headers }
+  has_losses = sections.any(section => section.plane == :vertical and section.has_losses())
+  Pattern { name, horizontal, vertical, headers, has_losses }
 }
 
 // Losses are from the antenna's peak, so if none is small, they're more likely to be strengths.

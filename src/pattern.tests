@@ -6,7 +6,7 @@ const vertical = "vertical\n0 0\n120 -20\n240 -30\n"
 
 const expected = Pattern {
   name: none,
-  horizontal: cut_of([(0, 0), (120, -15), (240, -20)]),
+  horizontal: cut_of([(0, 17), (120, 2), (240, -3)]),
   vertical: cut_of([(0, 0), (120, -20), (240, -30)]),
 }
 
@@ -38,7 +38,13 @@ test "an MSI file's values are losses, and its gain and frequency lines are kept
     Header { key: :frequency, line_number: 2, words: ["1800"] },
     Header { key: :gain, line_number: 3, words: ["17", "dbi"] },
   ]
-  expect parse(text) == Pattern { ..expected, name: "Panel #2, 65°", headers }
+  expect parse(text) == Pattern {
+    ..expected,
+    name: "Panel #2, 65°",
+    horizontal: cut_of([(0, 0), (120, -15), (240, -20)]),
+    headers,
+    has_losses: true,
+  }
 }
 
 test "a reading may be repeated, but not contradicted" {
@@ -83,9 +89,11 @@ fn lines_for(cut: Cut, is_msi: Bool, separator: Str) -> List<Text> {
 }
 
 test "any pattern reads back, in either format" (antenna: Antenna, is_msi: Bool) {
-  cut = antenna.cut()
-  text = lines_for(cut, is_msi, each(" ", "\t", ", ", ";")).join("\n")
-  expect parse(text) == Pattern { name: none, horizontal: cut, vertical: cut }
+  text = lines_for(antenna.cut(), is_msi, each(" ", "\t", ", ", ";")).join("\n")
+  peak: Strength = if is_msi { 0 } else { 17 }
+  cut = cut_of(antenna.cut().samples.map(sample => (sample.angle, Strength(sample.level + peak))))
+  expect cut.samples == antenna.cut().samples
+  expect parse(text) == Pattern { name: none, horizontal: cut, vertical: cut, has_losses: is_msi }
 }
 
 type Padding = List<u8> where it.size <= 3
