@@ -423,6 +423,43 @@ test "a step of just 10 degrees, or just four times the median, is no hole" with
   })
 }
 
+test "one reading behind the antenna doesn't fill in the ground without a warning" with scenarios {
+  (horizontal, vertical) = ("0 0, 120 -10, 240 -10", "-5 -20, 0 0, 5 -20, 180 -25")
+  options = "--height 30 --tilts 3 --range 20-200 "
+    + "--power 15 --need -95 --exponent 3 --gain 17 --frequency 1800"
+  with_tool(() => {
+    expect run_on(horizontal, vertical, "--text {options}") == CommandResult {
+      stdout: """
+        Horizontal
+          Main beam at 0°, half-power width 72° (324° to 36°)
+          gap G1  180°  -10 dB
+
+        Vertical
+          Main beam at 0°, half-power width 1.5° (-0.8° to 0.8°)
+          No readings from 5° to 180°: filled in
+          No readings from 180° to -5°: filled in
+          gap G1  180°  -25 dB
+
+        Signal from 15 dBm and 17 dBi at 1800 MHz, exponent 3, needing -95 dBm
+
+        Tilt 3° at a height of 30 m covers 100%
+          lower edge  458 m, -88.4 dBm
+          main beam   572 m, -88.3 dBm
+          upper edge  764 m, -95.1 dBm
+          weakest     200 m, -94.7 dBm
+          reach       762 m
+
+        Best tilt: 3°, which covers 100% of 20 to 200 m
+
+        """,
+    }
+
+    picture = run_on(horizontal, vertical, options).stdout
+    expect picture.count("class='curve dashed'") == 2 and picture.count("class='hole'") == 2
+    expect picture.contains("class='profile dashed'")
+  })
+}
+
 const counted_strengths =
   "horizontal 4\n0 92\n90 70\n180 61\n270 70\nvertical 4\n0 92\n90 65\n180 61\n270 65\n"
 
