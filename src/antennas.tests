@@ -4,6 +4,7 @@ import ./cut { Cut, Strength }
 import ./ground { Height }
 import ./helpers { cut_of }
 import ./link { Exponent, Link, Power }
+import ./pattern { Plane }
 import ./units { Degrees }
 
 // With so few levels, equal peaks and flat tops are common.
@@ -46,7 +47,6 @@ fn Sweep.readings(self) -> List<(Int, Int)> {
 }
 
 pub fn Antenna.cut(self) -> Cut { cut_from(@readings()) }
-pub fn Sweep.cut(self) -> Cut { cut_from(@readings()) }
 
 fn cut_from(readings: [(Int, Int)]) -> Cut {
   cut_of(readings.map(((angle, strength)) => (Degrees(angle % 360), Strength(strength))))
@@ -57,7 +57,19 @@ fn cut_from(readings: [(Int, Int)]) -> Cut {
 pub data Model { angles: List<Int>, levels: List<Int>, is_arc: Bool }
 
 pub fn Antenna.model(self) -> Model { model_from(@readings()) }
-pub fn Sweep.model(self) -> Model { model_from(@readings()) }
+
+// A sweep's holes stand out from its usual step, and an antenna's steps may all be wide.
+pub type Spread = sweep(Sweep) | antenna(Antenna)
+
+fn Spread.readings(self) -> List<(Int, Int)> {
+  match self {
+    :sweep(sweep) => sweep.readings()
+    :antenna(antenna) => antenna.readings()
+  }
+}
+
+pub fn Spread.cut(self) -> Cut { cut_from(@readings()) }
+pub fn Spread.model(self) -> Model { model_from(@readings()) }
 
 fn model_from(readings: [(Int, Int)]) -> Model {
   top = readings.map(((_, strength)) => strength).max() else panic("it has readings")
@@ -108,10 +120,11 @@ pub fn Model.level_toward(self, degrees: F64) -> F64? {
 
 // The angles at the ends of each hole. A step is over four times the median exactly when it's over
 // four times most of the steps.
-pub fn Model.holes(self) -> List<(Int, Int)> {
+pub fn Model.holes(self, plane: Plane) -> List<(Int, Int)> {
   count = @angles.size - if @is_arc { 1 } else { 0 }
   steps = List.filled_by(count, at => (@angle(at), @angle(at + 1)))
   steps.filter(((from, to)) => {
+    if plane == :vertical and to - from > 90 { return true }
     to - from > 10 and 2 * steps.count(other => to - from > 4 * (other.1 - other.0)) > count
   })
 }

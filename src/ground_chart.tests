@@ -1,4 +1,4 @@
-import ./antennas { Antenna, Model, Radio, Sweep, share_of_scale }
+import ./antennas { Antenna, Model, Radio, Spread, share_of_scale }
 import ./ground { Tilt }
 import ./helpers { cut_of }
 import ./link { Link, Power }
@@ -334,7 +334,7 @@ fn expect_signal_curve(cut: Cut, model: Model, radio: Radio, scale: Scale) {
     expect signals.any(dbm => point.y.is_near(y_by(marked, dbm), slack))
   }
 
-  holes = model.holes()
+  holes = model.holes(:vertical)
   for column in 5..1320 by 10 {
     x = F64(column) + 0.123
     kinds = [-0.01, 0.01].map(by => {
@@ -363,10 +363,10 @@ test "with a link, a row's curve and marks are its signal, read by the scale tha
 }
 
 test "with a link, a row's curve is dashed across every hole, and nowhere else" (
-  sweep: Sweep,
+  spread: Spread,
   radio: Radio,
 ) {
-  expect_signal_curve(sweep.cut(), sweep.model(), radio, 40)
+  expect_signal_curve(spread.cut(), spread.model(), radio, 40)
 }
 
 // Where the level is 0, the signal is -72.45 dBm at 100 m, and 20 dB less at ten times that.

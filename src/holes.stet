@@ -7,7 +7,7 @@ pub data Step { from: Degrees, to: Degrees }
 
 pub fn Step.width(self) -> Degrees { @to - @from }
 
-spec fn steps_along(walk: [Sample]) -> [Step] {
+pub spec fn steps_along(walk: [Sample]) -> [Step] {
   range_list(0, walk.size - 1).map(at => Step { from: walk[at].angle, to: walk[at + 1].angle })
 }
 

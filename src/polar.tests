@@ -1,4 +1,4 @@
-import ./antennas { Antenna, Sweep, share_of_scale }
+import ./antennas { Antenna, Spread, share_of_scale }
 import ./helpers { cut_of }
 import ./shapes { is_within, read_shapes }
 import ./units { Decibels }
@@ -110,13 +110,13 @@ fn half_degrees(from: Int, to: Int) -> List<F64> {
 }
 
 test "the curve is dashed across each hole, and solid everywhere else" (
-  sweep: Sweep,
+  spread: Spread,
   plane: Plane,
   scale: SmallScale,
 ) {
-  (cut, model) = (sweep.cut(), sweep.model())
+  (cut, model) = (spread.cut(), spread.model())
   drawn = read_shapes(draw(View(plane, cut, 3), Scale(scale)))
-  holes = model.holes()
+  holes = model.holes(plane)
   dashed = drawn.filter(shape => shape.class == "curve dashed")
   expect dashed.size == holes.size
 
@@ -140,13 +140,13 @@ test "the curve is dashed across each hole, and solid everywhere else" (
 
 // Dashes can't be seen where the curve is at the center.
 test "each hole is shaded out to the rim, however weak the pattern is there" (
-  sweep: Sweep,
+  spread: Spread,
   plane: Plane,
   scale: SmallScale,
 ) {
-  cut = sweep.cut()
+  cut = spread.cut()
   drawn = read_shapes(draw(View(plane, cut, 3), Scale(scale)))
-  holes = sweep.model().holes()
+  holes = spread.model().holes(plane)
   sectors = drawn.filter(shape => shape.class == "hole")
   expect sectors.size == holes.size
   for (from, to) in holes {

@@ -1,4 +1,4 @@
-import ./antennas { Antenna, Sweep }
+import ./antennas { Antenna, Spread }
 import ./cut { Reading }
 import ./ground { Height, Tilt }
 import ./link { Link }
@@ -49,17 +49,17 @@ fn as_written(plane: Plane, angle: Int) -> Int {
 }
 
 test "each cut's holes are all listed, in order, and its chart says what the dashes mean" (
-  horizontal: Sweep,
-  vertical: Sweep,
+  horizontal: Spread,
+  vertical: Spread,
 ) {
   antenna = Pattern { name: none, horizontal: horizontal.cut(), vertical: vertical.cut() }
   survey = Survey(antenna, each(3, 9), none)
   sections = report.write(survey).split_text("\n\n").map(section => "{section}")
   panels = draw(survey, 40).split_text(">Vertical<").map(panel => "{panel}")
-  for at, sweep in [horizontal, vertical] {
+  for at, spread in [horizontal, vertical] {
     plane = Plane.all[at]
-    wanted: List<Text> = sweep.model()
-      .holes()
+    wanted: List<Text> = spread.model()
+      .holes(plane)
       .map(((from, to)) => (as_written(plane, from), as_written(plane, to)))
       .sorted()
       .map(((from, to)) => "  No readings from {from}° to {to}°: filled in")

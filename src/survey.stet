@@ -25,6 +25,13 @@ pub fn Survey.new(pattern: Pattern, depth: Depth, site: Site?) -> Survey {
       }
   }
 
+  // However sparse the vertical cut is, no wide guess at the ground goes unmarked.
+  claim if succeeds {
+    every step in holes.steps_along(pattern.vertical.walk_forward(0)) {
+      if step.to.units - step.from.units > 90_000_000 { result.vertical.holes.has(step) }
+    }
+  }
+
   claim fails == (site is not none and features.find(pattern.vertical, depth).beam?.bounds is none)
 
   vertical = View(:vertical, pattern.vertical, depth)
