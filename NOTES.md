@@ -13,7 +13,8 @@ None.
 7. Without `--need`, ground toward which my antenna is above half power always counts as covered. No
    ground ever counts twice.
 8. An edge that wasn't measured never gets a distance.
-9. Every hole in my readings is shown to me, in the text and in the picture.
+9. Every hole in my readings is shown to me, in the text and in the picture. Every filled-in vertical step of
+   over 90 degrees is one.
 10. With `--need`, ground where my signal is too weak or unmeasured never counts as covered, and all other
     ground does.
 11. Every uncovered stretch of my range is listed, however narrow the gap that causes it.

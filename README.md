@@ -96,7 +96,8 @@ run clockwise. **Vertical angles are positive below the horizon,** so 90 is stra
 
 Between readings, the pattern is filled in with a straight line in dB. A **hole** is such a step that's
 wider than 10°, and more than four times the cut's median step. Of two middle steps, the median is the
-wider. The open part of an arc isn't filled in, so it's neither a hole nor a step. The text lists each
+wider. In the vertical cut, every filled-in step of over 90° is a hole too, whatever the median.
+The open part of an arc isn't filled in, so it's neither a hole nor a step. The text lists each
 hole, as in `No readings from 280° to 0°: filled in`. The polar chart dashes the curve across it, and
 shades its sector gray, which shows even where the curve is below the scale. **A narrower hole goes
 unnoticed.**
@@ -131,7 +132,7 @@ Proved, of the pattern:
 - The main beam has an edge on a side exactly when the readings there fall to half power, and either go
   the whole depth down or are still at or below half power where the arc ends. Where the edge lies is
   only tested.
-- Every hole is found, and nothing else is called one.
+- Every hole is found, including every filled-in vertical step of over 90°, and nothing else is called one.
 - Both cuts are judged by the same depth, and it's the vertical one that's tilted.
 
 Proved, of the ground:
@@ -179,8 +180,8 @@ Only tested:
   on a walk along the ground under generated patterns. Gaps a millionth of a degree wide have examples.
 - Taking an MSI file's vertical loss off its `GAIN` line. For generated files, the signal toward each
   reading is compared with the file's own numbers.
-- The warnings in the text and the picture. Holes are compared with a slow model, on sweeps that have
-  readings left out. Readings that differ have examples.
+- The warnings in the text and the picture. Holes are compared with a slow model, on sparse cuts and on
+  sweeps that have readings left out. Readings that differ have examples.
 - The drawing. Tests read the SVG back for generated antennas, and compare its curves, marks, bars,
   labels and highlight with the pattern and the plan. The layout and the wording have examples.
 - Reading files and options, reporting an unreadable line, refusing strengths under a count, making

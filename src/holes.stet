@@ -1,5 +1,6 @@
 // Finds the steps between readings that are so wide that some must be missing.
 import ./cut { Cut, Sample }
+import ./pattern { Plane }
 import ./units { Degrees }
 
 // A step that's filled in. Its angles are the cut's own, so they rise, and may pass 360.
@@ -12,21 +13,26 @@ pub spec fn steps_along(walk: [Sample]) -> [Step] {
 }
 
 // A step is over four times the median exactly when it's over four times most of the steps.
-spec fn is_hole(step: Step, steps: [Step]) -> Bool {
+spec fn stands_out(step: Step, steps: [Step]) -> Bool {
   width = step.to.units - step.from.units
   narrow = steps.count(other => 4 * (other.to.units - other.from.units) < width)
   width > 10_000_000 and 2 * narrow > steps.size
 }
 
+// The vertical cut decides what's covered, so a wide step in it counts even if most are as wide.
+spec fn is_hole(plane: Plane, step: Step, steps: [Step]) -> Bool {
+  stands_out(step, steps) or (plane == :vertical and step.to.units - step.from.units > 90_000_000)
+}
+
 // They're in the order of the cut's samples. The open part of an arc is no step, so it's no hole.
-pub fn find(cut: Cut) -> List<Step> {
+pub fn find(plane: Plane, cut: Cut) -> List<Step> {
   // No hole is missed, and nothing else is called one.
   spec all = steps_along(cut.walk_forward(0))
   claim every step in all {
-    if is_hole(step, all) { result.has(step) }
+    if is_hole(plane, step, all) { result.has(step) }
   }
 
-  claim every hole in result { all.has(hole) and is_hole(hole, all) }
+  claim every hole in result { all.has(hole) and is_hole(plane, hole, all) }
 
   walk = cut.walk_forward(0)
   steps = List.filled_by(walk.size - 1, at => Step { from: walk[at].angle, to: walk[at + 1].angle })
@@ -34,12 +40,14 @@ pub fn find(cut: Cut) -> List<Step> {
   widths = steps.map(step => step.width())
   usual = median(widths)
   prove every step in steps {
-    is_hole(step, steps) == (step.to.units - step.from.units > max(10_000_000, 4 * usual.units))
+    stands_out(step, steps) == (step.to.units - step.from.units > max(10_000_000, 4 * usual.units))
   } by {
     median_splits(widths, step.to.units - step.from.units)
   }
 
-  steps.filter(step => step.width() > 10 and step.width() > usual * 4)
+  steps.filter(step => {
+    (step.width() > 10 and step.width() > usual * 4) or (plane == :vertical and step.width() > 90)
+  })
 }
 
 // Of two middle widths, this is the wider.

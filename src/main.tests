@@ -358,11 +358,15 @@ test "a cut that stops at 280 degrees is filled in, and the text and the picture
 
         Vertical
           No lobes: even to within 0 dB
+          No readings from -120° to 0°: filled in
+          No readings from 0° to 120°: filled in
+          No readings from 120° to -120°: filled in
 
         """,
     }
 
-    expect run_on(stopped.join(", "), even, "").stdout.count("class='curve dashed'") == 1
+    picture = run_on(stopped.join(", "), even, "").stdout
+    expect picture.split_text(">Vertical<").map(panel => panel.count("'curve dashed'")) == [1, 3]
   })
 }
 

@@ -14,7 +14,7 @@ test "zero is up from above and to the right from the side, and angles run clock
 }
 
 test "the part of a curve that's below the scale stays at the center" {
-  cut = cut_of([(0, 0), (1, -80), (180, -500), (359, -80)])
+  cut = cut_of([(0, 0), (1, -80), (90, -290), (180, -500), (270, -290), (359, -80)])
   view = View(:vertical, cut, 3)
   expect draw(view, 40).text().contains("<polyline class='curve' points='220,0 0,0 220,0'/>")
 }

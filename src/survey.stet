@@ -18,8 +18,8 @@ pub fn Survey.new(pattern: Pattern, depth: Depth, site: Site?) -> Survey {
       and result.horizontal.findings == features.find(pattern.horizontal, depth)
       and result.vertical.cut == pattern.vertical
       and result.vertical.findings == features.find(pattern.vertical, depth)
-      and result.horizontal.holes == holes.find(pattern.horizontal)
-      and result.vertical.holes == holes.find(pattern.vertical)
+      and result.horizontal.holes == holes.find(:horizontal, pattern.horizontal)
+      and result.vertical.holes == holes.find(:vertical, pattern.vertical)
       and if site is some(mast) {
         result.plan == plan.make(pattern.vertical, result.vertical.findings, mast)
       }
@@ -50,5 +50,5 @@ pub fn Survey.new(pattern: Pattern, depth: Depth, site: Site?) -> Survey {
 }
 
 pub fn View.new(plane: Plane, cut: Cut, depth: Depth) -> View {
-  View { plane, cut, findings: features.find(cut, depth), holes: holes.find(cut) }
+  View { plane, cut, findings: features.find(cut, depth), holes: holes.find(plane, cut) }
 }
