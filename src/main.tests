@@ -485,6 +485,20 @@ test "-o doesn't replace measurements that only need their count removed" with s
   })
 }
 
+const half_counted = "HORIZONTAL 3\n0 0\n120 10\n240 10\nVERTICAL\n-10 20\n0 0\n10 15\n20 30\n"
+
+test "a count on only one heading is refused, and -o doesn't replace such a file" with scenarios {
+  with_tool(() => {
+    expect run_command("--text", input: half_counted)
+      == refusal(1, "line 5: only the other heading has a count; both need a count, or neither")
+
+    write_file("old.msi", half_counted)
+    expect run_command("-o old.msi", input: antenna)
+      == refusal(2, "--out would overwrite the pattern file")
+    expect read_file("old.msi") == half_counted
+  })
+}
+
 test "one loss of 3 dB, in either cut, is enough" with scenarios {
   input = "horizontal 4\n0 12\n90 27\n180 37\n270 27\nvertical 4\n0 3\n90 33\n180 28\n270 33\n"
   with_tool(() => {
