@@ -2,6 +2,7 @@
 import file_details
 import server/scenarios { CommandResult, main_host, read_file, run_command, write_file }
 import ./antennas { Antenna }
+import ./units { Decibels }
 
 const antenna = """
   name Test <panel> & co
@@ -496,6 +497,19 @@ test "a count on only one heading is refused, and -o doesn't replace such a file
     expect run_command("-o old.msi", input: antenna)
       == refusal(2, "--out would overwrite the pattern file")
     expect read_file("old.msi") == half_counted
+  })
+}
+
+test "-o keeps measurements, whichever of their headings have a count" (drawn: Antenna, least: u8)
+    with scenarios {
+  samples = drawn.cut().samples
+  readings = samples.map(sample => "{sample.angle} {Decibels(least) - sample.level}\n").join("")
+  count = "{samples.size}"
+  measured =
+    "horizontal {each("", count[..])}\n{readings}vertical {each("", count[..])}\n{readings}"
+  with_tool(() => {
+    write_file("mine", measured)
+    expect_no_change("in -o mine", "", refusal(2, "--out would overwrite the pattern file"))
   })
 }
 

@@ -1,4 +1,5 @@
 import ./antennas { Antenna }
+import ./cut { Level }
 import ./helpers { cut_of }
 
 const horizontal = "horizontal\n0 17\n120 2\n240 -3\n"
@@ -147,7 +148,7 @@ fn Listing.lines(self, plane: Plane) -> List<Text> {
   [heading] + readings
 }
 
-test "values are only taken for losses if one of them, in either cut, is 3 dB or less" (
+test "both cuts are read alike, and only as losses if one value in either is 3 dB or less" (
   first: Listing,
   second: Listing,
 ) {
@@ -155,12 +156,30 @@ test "values are only taken for losses if one of them, in either cut, is 3 dB or
   lines = ["name x"] + first.lines(planes[0]) + second.lines(planes[1])
   counted = [first, second].filter(listing => listing.has_count)
   is_believable = counted.is_empty() or counted.any(listing => listing.least is :zero | :exactly_3)
-  _ = parse(lines.join("\n")) catch e {
-    heading = if first.has_count { 2 } else { 2 + first.lines(planes[0]).size }
-    expect not is_believable
-    expect e is :line(number, _) and number == heading and e.message().ends_with("remove the count")
+  (earlier, later) = (2, 2 + first.lines(planes[0]).size)
+  (with_count, without) = if first.has_count { (earlier, later) } else { (later, earlier) }
+  found = parse(lines.join("\n")) catch e {
+    expect not is_believable or counted.size == 1
+    (heading, advice) = if is_believable {
+      (without, "both need a count, or neither")
+    } else {
+      (with_count, "remove the count")
+    }
+
+    expect e is :line(number, _) and number == heading and e.message().ends_with(advice)
     return
   }
 
-  expect is_believable
+  expect is_believable and counted.size == if found.has_losses { 2 } else { 0 }
+
+  // A cut's strongest reading is its largest value, or its smallest if they're losses.
+  for at, listing in [first, second] {
+    cut = if planes[at] == :horizontal { found.horizontal } else { found.vertical }
+    original = listing.antenna.cut().samples
+    lowest = original.map(sample => sample.level).min() else panic("a cut has samples")
+    for n, sample in cut.samples {
+      level = original[n].level
+      expect sample.level == if found.has_losses { level } else { Level(lowest - level) }
+    }
+  }
 }
