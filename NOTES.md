@@ -33,9 +33,9 @@ None.
   shown unrounded. A fault in the pattern is reported first, and then the gain's.
 - A name is the rest of its line, including any `#`, without the separators at its ends. With none, or
   an empty one, the title is "Antenna pattern".
-- `-o` refuses the input, any other file that reads as a pattern or only lacks a loss of 3 dB or less,
-  and a file that it can't read to find out. It can't protect a file that's only a pattern after a
-  filter, or one that the shell's `>` or `>>` opens.
+- `-o` refuses the input, any other file that reads as a pattern or only lacks a loss of 3 dB or less or
+  one heading's count, and a file that it can't read to find out. It can't protect a file that's only a
+  pattern after a filter, or one that the shell's `>` or `>>` opens.
 - `--report` also refuses the input, whatever it holds. A report's beginning has to match byte for byte, so
   one that was saved again with CR LF or a byte-order mark is kept. A file that can't be read to find out
   gives 3. Both files are checked before either is saved.
@@ -48,7 +48,8 @@ None.
 - A cut needs three directions. The same angle with two strengths is refused, and so are an MSI file's
   negative losses and wrong counts.
 - The loss of 3 dB or less that a file with a count needs has to be under a heading with a count. It's
-  looked for before readings are averaged, and any other fault in the file is reported first.
+  looked for before readings are averaged. Its lack is reported after the pattern's other faults, and last
+  of all comes a count on only one heading. `gain` and `frequency` lines are only judged after that.
 - Readings a whole turn apart, such as 0 and 360, are averaged. If one direction's highest and lowest
   differ by more than 3 dB, the text and the picture say so. A cut gets one such warning, for its largest
   difference before rounding, and in a tie for the smallest angle as the warning would write it.

@@ -111,8 +111,9 @@ before the other, that edge is `not measured`, and nothing beyond the last readi
 no half-power edge is refused for tilting, also with `--need`, and the exit code is 1.
 
 MSI (Planet) files are read too. They're known by the count in a heading, as in `HORIZONTAL 360`, and
-their values are losses from the peak. A file that has losses is refused if none of them, in either
-cut, is 3 dB or less, since they're probably strengths. For strengths, remove the count. That's the limit
+their values are losses from the peak. **Both headings need a count, or neither:** a file with just one is
+refused. A file that has losses is also refused if none of them, in either
+cut, is 3 dB or less, since they're probably strengths. For strengths, remove the counts. That's the limit
 of the check: strengths under a count are still read as losses, and so turned inside out, if none is
 negative and one is 3 dB or less.
 
@@ -184,8 +185,9 @@ Only tested:
   sweeps that have readings left out. Readings that differ have examples.
 - The drawing. Tests read the SVG back for generated antennas, and compare its curves, marks, bars,
   labels and highlight with the pattern and the plan. The layout and the wording have examples.
-- Reading files and options, reporting an unreadable line, refusing strengths under a count, making
-  levels relative to the peak, and recognizing a pattern file that `-o` or `--report` would replace.
+- Reading files and options, reporting an unreadable line, refusing strengths under a count or a count
+  on only one heading, making levels relative to the peak, and recognizing a pattern file that `-o` or
+  `--report` would replace.
 - That reading the pattern, and checking a file for one, change no file.
 - `--report`'s two files. They're compared with what two separate runs print, for generated antennas.
   Odd names, links and files that can't be written have examples.

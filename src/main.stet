@@ -88,8 +88,8 @@ fn holds_pattern(out: Path?) -> Bool {
   if io.stat(path)?.kind != :file { return false }
   text = io.read(path).utf8_lossy()
 
-  // Strengths under a count are refused, but they're still somebody's measurements.
-  _ = pattern.parse(text) catch e { return e is :line(_, :no_small_loss) }
+  // A file whose counts are in doubt is refused, but it's still somebody's measurements.
+  _ = pattern.parse(text) catch e { return e is :line(_, :no_small_loss | :missing_count) }
   true
 }
 

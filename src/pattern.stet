@@ -29,6 +29,7 @@ pub table Problem  | message: Str {
   out_of_range     | "a strength has to be within 1,000,000 dB of zero"
   negative_loss    | "a heading with a count is followed by losses, which can't be negative; for strengths, remove the count"
   no_small_loss    | "a heading with a count is followed by losses, but none is 3 dB or less; for strengths, remove the count"
+  missing_count    | "only the other heading has a count; both need a count, or neither"
   repeated_angle   | "this angle has already been given another strength"
   wrong_count      | "this heading's count isn't the number of readings that follow it"
   too_few          | "this cut needs readings in at least three directions"
@@ -85,9 +86,13 @@ pub fn parse(text: Str) -> Pattern {
 
   (horizontal, vertical) = (cut_in(sections, :horizontal), cut_in(sections, :vertical))
 
-  // This comes last, so that only a file that's otherwise a pattern fails it.
+  // These come last, so that only a file that's otherwise a pattern fails them.
   check_losses(sections)
-  has_losses = sections.any(section => section.plane == :vertical and section.has_losses())
+  has_losses = sections.any(section => section.has_losses())
+  if has_losses and sections.first_where(section => not section.has_losses()) is some(bare) {
+    fail Invalid.line(bare.line_number, :missing_count)
+  }
+
   Pattern { name, horizontal, vertical, headers, has_losses }
 }
 

@@ -70,6 +70,16 @@ test "a file with the wrong shape is refused" {
   expect parse(horizontal + "vertical 4\n0 0\n90 3\n180 9\n") fails :line(5, :wrong_count)
 }
 
+test "a missing count is only reported if the file has no other fault" {
+  counted = "horizontal 3\n0 0\n120 10\n240 10\n"
+  expect parse(counted + vertical) fails :line(5, :missing_count)
+  expect parse(vertical + counted) fails :line(1, :missing_count)
+  expect parse(counted) fails :missing(:vertical)
+  expect parse(counted + vertical + "x\n") fails :line(9, :bad_reading)
+  expect parse("vertical\n0 0\n" + counted) fails :line(1, :too_few)
+  expect parse(vertical + counted + "300 5\n") fails :line(5, :wrong_count)
+}
+
 test "a damaged file never causes a panic" (position: u16, new_byte: u8?) {
   var input = copy "name x\nhorizontal 3\n0 0\n120 1e1\n240 3\n{vertical}".bytes
   at = Int(position) % input.size
