@@ -465,6 +465,29 @@ test "one reading behind the antenna doesn't fill in the ground without a warnin
   })
 }
 
+test "a title may start with a number, but a stray reading is refused" with scenarios {
+  cuts = "horizontal\n0 0\n120 -10\n240 -10\nvertical\n-10 -20\n0 0\n10 -15\n"
+  with_tool(() => {
+    expect run_command("--text", input: "2.4 GHz sector\n2027 range test\n742215\n{cuts}")
+      == CommandResult {
+        stdout: """
+          Horizontal
+            Main beam at 0°, half-power width 72° (324° to 36°)
+            gap G1  180°  -10 dB
+
+          Vertical
+            Main beam at 0°, half-power width 3.5° (-1.5° to 2°)
+
+          """,
+      }
+
+    expect run_command("--text", input: "2.4 GHz sector\n60 -3 dB\n{cuts}") == refusal(
+      1,
+      "line 2: expected the heading \"horizontal\" or \"vertical\" before the readings",
+    )
+  })
+}
+
 const counted_strengths =
   "horizontal 4\n0 92\n90 70\n180 61\n270 70\nvertical 4\n0 92\n90 65\n180 61\n270 65\n"
 
