@@ -124,6 +124,33 @@ test "a name reads back whole, whatever separates it from the rest of its line" 
   expect parse("{line}\n{horizontal}{vertical}") == Pattern { ..expected, name }
 }
 
+table Token | text: Str | is_number: Bool {
+  whole     | "742215"  | true
+  decimal   | "2.4"     | true
+  negative  | "-3e0"    | true
+  word      | "GHz"     | false
+  with_unit | "65°"     | false
+  band      | "700-960" | false
+  comment   | "#5"      | false
+}
+
+type Title = List<Token> where it.size <= 4
+
+test "a line before the first heading changes nothing, unless it starts with two numbers" (
+  titles: List<Title>,
+  first: u8,
+  more: Padding,
+) {
+  separator = separators_for([first]) + separators_for(more)
+  lines = titles.map(title => title.map(token => token.text).join(separator))
+  text = "{lines.join("\n")}\n{horizontal}{vertical}"
+  if titles.find_where(title => title is [a, b, ..] and a.is_number and b.is_number) is some(at) {
+    expect parse(text) fails Invalid.line(at + 1, :no_heading)
+  } else {
+    expect parse(text) == expected
+  }
+}
+
 test "an unreadable line is reported wherever it is in either cut" (
   antenna: Antenna,
   is_msi: Bool,
