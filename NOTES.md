@@ -27,7 +27,7 @@ None.
 
 ## Other rules
 - Lines before the first heading are skipped, apart from `name`, a `gain` or a `frequency` that's needed,
-  and readings, which are refused.
+  and those that start with two numbers, which are refused as stray readings.
 - A `gain` or `frequency` line has the separators and comments of any other, and its unit is a word of its
   own. A gain's limits apply once it's in dBi, and again once an MSI file's loss is taken off. What's left is
   shown unrounded. A fault in the pattern is reported first, and then the gain's.

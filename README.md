@@ -94,6 +94,11 @@ Readings may come in any order and at any spacing, with spaces, commas or semico
 numbers. Any dB reference will do, since each cut is drawn relative to its own peak. Horizontal angles
 run clockwise. **Vertical angles are positive below the horizon,** so 90 is straight down.
 
+A title or other text before the first heading is skipped, even `2.4 GHz sector` or a bare `742215`. But **a
+line there that starts with two numbers is refused** as a stray reading, even if it's a title such as
+`742215 1800 MHz` or `2,4 GHz`. A stray reading that doesn't start with two, such as `60 -3dB`, is skipped
+with no warning.
+
 Between readings, the pattern is filled in with a straight line in dB. A **hole** is such a step that's
 wider than 10°, and more than four times the cut's median step. Of two middle steps, the median is the
 wider. In the vertical cut, every filled-in step of over 90° is a hole too, whatever the median.

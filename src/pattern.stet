@@ -68,7 +68,7 @@ pub fn parse(text: Str) -> Pattern {
         sections.push(Section { plane, line_number, stated_count: stated_count(fields[1..]) })
       } else if not sections.is_empty() {
         sections[sections.size - 1].add(fields)
-      } else if first.to_float() is not none {
+      } else if starts_as_reading(fields) {
         fail Problem.no_heading
       } else if keyword == "name" {
         name = name_after(first, line)
@@ -94,6 +94,11 @@ pub fn parse(text: Str) -> Pattern {
   }
 
   Pattern { name, horizontal, vertical, headers, has_losses }
+}
+
+// A title may start with one number, as "2.4 GHz sector" does.
+fn starts_as_reading(fields: [Str]) -> Bool {
+  fields is [angle, value, ..] and angle.to_float() is not none and value.to_float() is not none
 }
 
 // Losses are from the antenna's peak, so if none is small, they're more likely to be strengths.
