@@ -39,7 +39,13 @@ The report's name is the picture's, with `.txt` in place of the final `.svg` in 
 line `Horizontal`, then one that starts with two spaces and `Main beam at` or `No lobes`. For any other
 file, it exits with 2 and names it. Notes that you add further down a report are replaced with it.
 A run that exits with 1 or 2 writes neither file. With 3, the message names the file that couldn't be
-written, and the other may already have been saved.
+written, and the other may already have been saved. **A run without `--report` leaves an old report alone,**
+so it may no longer match the picture. Two runs at once with the same `-o` can leave one's picture beside
+the other's report.
+
+**A large `--depth` can raise the coverage.** Without `--need`, a dip inside a lobe counts as covered unless
+it's the whole depth below the peak, so `--depth 12` can count ground that's 11 dB down. The text doesn't
+say so.
 
 Angles are shown in tenths of a degree, so a very narrow beam can run from "0° to 0°". Only a width
 under a degree gets more places. Distances are worked out from the exact angles.
@@ -97,7 +103,8 @@ run clockwise. **Vertical angles are positive below the horizon,** so 90 is stra
 A title or other text before the first heading is skipped, even `2.4 GHz sector` or a bare `742215`. But **a
 line there that starts with two numbers is refused** as a stray reading, even if it's a title such as
 `742215 1800 MHz` or `2,4 GHz`. A stray reading that doesn't start with two, such as `60 -3dB`, is skipped
-with no warning.
+with no warning. **A header that starts with a cut's name,** such as `Vertical polarization`, is taken for a
+wrong heading and refused.
 
 Between readings, the pattern is filled in with a straight line in dB. A **hole** is such a step that's
 wider than 10°, and more than four times the cut's median step. Of two middle steps, the median is the
@@ -106,6 +113,9 @@ The open part of an arc isn't filled in, so it's neither a hole nor a step. The 
 hole, as in `No readings from 280° to 0°: filled in`. The polar chart dashes the curve across it, and
 shades its sector gray, which shows even where the curve is below the scale. **A narrower hole goes
 unnoticed.**
+
+A step of over 90° that's at least twice any other is left open, and the cut is then an arc. **The text
+doesn't say where an arc is open, or list a side lobe at its end,** however strong that is.
 
 Readings a whole turn apart, such as 0 and 360, are averaged. If one direction's differ by more than
 3 dB, the text and the chart say so, for the cut's largest difference. No warning changes a finding,
