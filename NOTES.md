@@ -1,7 +1,9 @@
 # Notes
 
 ## Open questions about the spec
-None.
+- With a count on only one heading, "any other fault in the file is reported first". Does that include a bad
+  `GAIN` or `FREQUENCY` line? I took it not to, since those are only faults when an option is missing, and
+  were already judged after the pattern. The exit code is 1 either way.
 
 ## Rules that must always hold
 1. A lobe that straddles zero degrees counts as one lobe.

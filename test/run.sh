@@ -87,3 +87,13 @@ faint='--power 15 --need -62 --gain 17 --frequency 1800'
 "$PROGRAM" comb.txt $site $faint -o both.svg --report
 cmp both.svg comb.svg
 "$PROGRAM" comb.txt $site $faint --text | cmp - both.txt
+
+# As an MSI file whose vertical cut is 10 dB down at best, it takes 10 dB more gain to give the same
+# report, which replaces the earlier one.
+awk 'BEGIN { print "GAIN 27 dBi" }
+  NF == 1 { print $1, 360000; least = $1 == "vertical" ? 10 : 0; next }
+  { print $1, least - $2 }' comb.txt > comb.msi
+cp both.txt earlier.txt
+echo 'out of date' >> both.txt
+"$PROGRAM" comb.msi $site --power 15 --need -62 --frequency 1800 -o both.svg --report
+cmp both.txt earlier.txt
