@@ -178,6 +178,7 @@ Proved, of saving:
 - No result is printed or saved until the pattern has been read without an error, and the file that it
   goes to has been checked for a pattern. The check itself is only tested. **With `-o`, it doesn't protect
   measurements that can't be read as they are,** such as a file with a bad line, decimal commas or one cut.
+  Nor can it protect a file that's only a pattern after a filter, or one that the shell's `>` or `>>` opens.
 - The report only replaces an ordinary file if that was read, and found to be empty or to begin as a report
   does. That an earlier report is always accepted is only tested.
 - A run that exits with 1 or 2 saves neither the picture nor the text.
