@@ -1,51 +1,10 @@
 // These tests run the real main on a simulated machine.
 import file_details
-import server/scenarios { CommandResult, main_host, read_file, run_command, write_file }
+import server/scenarios { CommandResult, read_file, run_command, write_file }
 import ./antennas { Antenna }
+import ./command/samples { antenna, findings, pattern_file, readings_of }
+import ./command/tool { all_files, expect_no_change, refusal, with_tool }
 import ./units { Decibels }
-
-const antenna = """
-  name Test <panel> & co
-  horizontal
-  0 17
-  60 11
-  120 -13
-  180 -3
-  240 -13
-  300 11
-  vertical
-  0 0
-  4 -6
-  10 -30
-  20 -13
-  90 -40
-  180 -38
-  270 -39
-  356 -6
-  """
-
-const findings = """
-  Horizontal
-    Main beam at 0°, half-power width 60° (330° to 30°)
-    gap G1        120°  -30 dB
-    side lobe S1  180°  -20 dB
-    gap G2        240°  -30 dB
-
-  Vertical
-    Main beam at 0°, half-power width 4° (-2° to 2°)
-    gap G1        10°  -30 dB
-    side lobe S1  20°  -13 dB
-    gap G2        90°  -40 dB
-
-  """
-
-fn with_tool(scene: fn()) {
-  scenarios.run(main, autostart: false, files: [("in", antenna), ("bad", "vertical\n0\n")], scene)
-}
-
-fn refusal(exit_code: u8, message: Str) -> CommandResult {
-  CommandResult { exit_code, stderr: "lobes: {message}\n" }
-}
 
 test "the findings are printed or saved" with scenarios {
   with_tool(() => {
@@ -66,8 +25,8 @@ test "the depth decides what's a ripple" with scenarios {
 
 test "a 4 dB ripple on either side of either cut is only a lobe if the depth is at most 4 dB"
     with scenarios {
-  arc = "-60 -40\n-40 -16\n-20 -20\n0 0\n20 -20\n40 -16\n60 -40\n"
-  input = "horizontal\n{arc}vertical\n{arc}"
+  arc = "-60 -40, -40 -16, -20 -20, 0 0, 20 -20, 40 -16, 60 -40"
+  input = pattern_file(horizontal: arc, vertical: arc)
   (depth, lobes) = each(("3", 4), ("4", 4), ("4.000001", 0), ("6", 0))
   with_tool(() => {
     expect run_command("--text --depth {depth}", input: input).stdout.count("side lobe") == lobes
@@ -96,8 +55,8 @@ test "a pattern that's piped in isn't overwritten" with scenarios {
 
 test "-o never replaces a pattern, wherever the input came from" (drawn: Antenna, as_text: Bool)
     with scenarios {
-  readings = drawn.cut().samples.map(sample => "{sample.angle} {sample.level}\n").join("")
-  measured = "horizontal\n{readings}vertical\n{readings}"
+  readings = readings_of(drawn.cut())
+  measured = pattern_file(horizontal: readings, vertical: readings)
   (source, input) =
     each(("mine", ""), ("in", ""), ("", measured[..]), ("", "name Filtered\n{measured}"[..]))
   with_tool(() => {
@@ -182,14 +141,9 @@ test "the picture is SVG, with the antenna's name escaped and the scale that was
   })
 }
 
-// Reports on a vertical cut, whose readings have commas between them.
-fn report_on(vertical: Str, site: Str) -> CommandResult {
-  input = "horizontal\n0 0\n120 0\n240 0\nvertical\n{vertical.replace(", ", "\n")}\n"
-  run_command("--text {site}", input: input)
-}
-
 // Its back is 0.1 dB stronger than its front.
-const omni = "-90 -30, -10 -12.1, 2 -0.1, 14 -12.1, 90 -30, 166 -12, 178 0, 190 -12"
+const omni =
+  pattern_file(vertical: "-90 -30, -10 -12.1, 2 -0.1, 14 -12.1, 90 -30, 166 -12, 178 0, 190 -12")
 
 const omni_report = """
   Horizontal
@@ -228,21 +182,22 @@ const omni_report = """
 
 test "an omni whose main beam is at the back covers the ground in front" with scenarios {
   with_tool(() => {
-    expect report_on(omni, "--height 35 --tilts 0,2,4 --range 300-3000")
+    expect run_command("--text --height 35 --tilts 0,2,4 --range 300-3000", input: omni)
       == CommandResult { stdout: omni_report }
   })
 }
 
 // The lines of a report that give coverage.
-fn coverage_of(vertical: Str, site: Str) -> List<Text> {
-  report = report_on(vertical, site).stdout
+fn coverage_of(input: Str, site: Str) -> List<Text> {
+  report = run_command("--text {site}", input: input).stdout
   report.lines()
     .filter(line => line.contains("covers") or line.starts_with("No tilt"))
     .map(line => "{line}")
 }
 
 test "the same omni covers much the same when its front is the stronger" with scenarios {
-  swapped = "-90 -30, -10 -12, 2 0, 14 -12, 90 -30, 166 -12.1, 178 -0.1, 190 -12.1"
+  swapped =
+    pattern_file(vertical: "-90 -30, -10 -12, 2 0, 14 -12, 90 -30, 166 -12.1, 178 -0.1, 190 -12.1")
   with_tool(() => {
     expect coverage_of(swapped, "--height 35 --tilts 0,2,4 --range 300-3000") == [
       "Tilt 0° at a height of 35 m covers 96.2%",
@@ -266,7 +221,8 @@ test "of tilts that cover it all, the best aims the omni's front at the range" w
 }
 
 test "a lobe that only reaches half power covers nothing" with scenarios {
-  weak_front = "-90 -30, -10 -15, 2 -3, 14 -15, 90 -30, 166 -12, 178 0, 190 -12"
+  weak_front =
+    pattern_file(vertical: "-90 -30, -10 -15, 2 -3, 14 -15, 90 -30, 166 -12, 178 0, 190 -12")
   with_tool(() => {
     expect coverage_of(weak_front, "--height 35 --tilts 0,2 --range 300-3000") == [
       "Tilt 0° at a height of 35 m covers 0%",
@@ -277,36 +233,36 @@ test "a lobe that only reaches half power covers nothing" with scenarios {
 }
 
 test "a strong side lobe adds to the main beam's coverage" with scenarios {
-  vertical = "-10 -30, -4 -12, 0 0, 4 -12, 8 -1, 12 -12, 40 -30"
+  input = pattern_file(vertical: "-10 -30, -4 -12, 0 0, 4 -12, 8 -1, 12 -12, 40 -30")
   with_tool(() => {
-    expect coverage_of(vertical, "--height 30 --tilts 0,2,4 --range 130-500") == [
+    expect coverage_of(input, "--height 30 --tilts 0,2,4 --range 130-500") == [
       "Tilt 0° at a height of 30 m covers 10.7%",
       "Tilt 2° at a height of 30 m covers 6.8%",
       "Tilt 4° at a height of 30 m covers 47.2%",
       "Best tilt: 4°, which covers 47.2% of 130 to 500 m",
     ]
-    expect report_on(vertical, "").stdout
+    expect run_command("--text", input: input).stdout
       .contains("(-1° to 1°)\n  No readings from 12° to 40°: filled in\n  gap G1 ")
   })
 }
 
 test "a dip in a side lobe only breaks its coverage if it's the whole depth down" with scenarios {
-  vertical = "-10 -30, -4 -12, 0 0, 4 -20, 8 -1, 10 -5, 12 -2, 16 -20, 40 -30"
+  input = pattern_file(vertical: "-10 -30, -4 -12, 0 0, 4 -20, 8 -1, 10 -5, 12 -2, 16 -20, 40 -30")
   (depth, share) = each((3, "23.6%"), (5, "23.6%"), (6, "43.4%"))
   with_tool(() => {
-    expect coverage_of(vertical, "--height 30 --tilts 0 --range 100-300 --depth {depth}") == [
+    expect coverage_of(input, "--height 30 --tilts 0 --range 100-300 --depth {depth}") == [
       "Tilt 0° at a height of 30 m covers {share}",
       "Best tilt: 0°, which covers {share} of 100 to 300 m",
     ]
-    expect report_on(vertical, "--depth {depth}").stdout
+    expect run_command("--text --depth {depth}", input: input).stdout
       .contains("(-1° to 0.6°)\n  No readings from 16° to 40°: filled in\n  gap G1 ")
   })
 }
 
 test "a strong end of an arc covers ground as far as it was measured" with scenarios {
-  vertical = "-10 -30, -4 -12, 0 0, 4 -12, 10 -7, 20 -2"
+  input = pattern_file(vertical: "-10 -30, -4 -12, 0 0, 4 -12, 10 -7, 20 -2")
   with_tool(() => {
-    expect coverage_of(vertical, "--height 30 --tilts 0,5 --range 50-150") == [
+    expect coverage_of(input, "--height 30 --tilts 0,5 --range 50-150") == [
       "Tilt 0° at a height of 30 m covers 9.9%",
       "Tilt 5° at a height of 30 m covers 6.3%",
       "Best tilt: 0°, which covers 9.9% of 50 to 150 m",
@@ -325,9 +281,9 @@ test "the picture's caption says what the bars mean at the depth that was asked 
 
 test "the edges change names when a tilt turns the beam past straight down" with scenarios {
   // The edges are at -10 and 170 degrees, so this tilt puts them at 10 and 190.
-  wide = "-60 -20, -10 -3, 40 -1, 80 0, 120 -1, 170 -3, 220 -20, 270 -30"
+  wide = pattern_file(vertical: "-60 -20, -10 -3, 40 -1, 80 0, 120 -1, 170 -3, 220 -20, 270 -30")
   with_tool(() => {
-    expect report_on(wide, "--height 30 --tilts 20").stdout.ends_with("""
+    expect run_command("--text --height 30 --tilts 20", input: wide).stdout.ends_with("""
       Tilt 20° at a height of 30 m
         lower edge  170 m
         main beam   5.3 m behind
@@ -337,20 +293,13 @@ test "the edges change names when a tilt turns the beam past straight down" with
   })
 }
 
-// Runs on two cuts, whose readings have commas between them.
-fn run_on(horizontal: Str, vertical: Str, options: Str) -> CommandResult {
-  input = "horizontal, {horizontal}, vertical, {vertical}".replace(", ", "\n")
-  run_command(options, input: input)
-}
-
-const even = "0 0, 120 0, 240 0"
-
 test "a cut that stops at 280 degrees is filled in, and the text and the picture say so"
     with scenarios {
   losses = [0, 0, 1, 3, 5, 7, 10, 14, 18, 23] + List.filled(17, 25) + [23, 18]
   stopped: List<Text> = List.filled_by(losses.size, at => "{10 * at} {-losses[at]}")
+  input = pattern_file(horizontal: stopped.join(", "))
   with_tool(() => {
-    expect run_on(stopped.join(", "), even, "--text") == CommandResult {
+    expect run_command("--text", input: input) == CommandResult {
       stdout: """
         Horizontal
           Main beam at 5°, half-power width 43.3° (346.7° to 30°)
@@ -366,7 +315,7 @@ test "a cut that stops at 280 degrees is filled in, and the text and the picture
         """,
     }
 
-    picture = run_on(stopped.join(", "), even, "").stdout
+    picture = run_command("", input: input).stdout
     expect picture.split_text(">Vertical<").map(panel => panel.count("'curve dashed'")) == [1, 3]
   })
 }
@@ -376,8 +325,9 @@ test "a vertical cut's holes are listed from the most negative, and still cover 
   front = "-30 -1, -25 -4, -20 -10, -15 -20, -10 -12, -5 -5, 0 0, 5 -5, 10 -12, 15 -20, 20 -10, 25 -4, 30 -1"
   back = "150 -1, 155 -4, 160 -10, 165 -20, 170 -12, 175 -5, 180 0, "
     + "185 -5, 190 -12, 195 -20, 200 -10, 205 -4, 210 -1"
+  input = pattern_file(vertical: "{front}, {back}")
   with_tool(() => {
-    expect report_on("{front}, {back}", "--height 30 --tilts 0 --range 0-40") == CommandResult {
+    expect run_command("--text --height 30 --tilts 0 --range 0-40", input: input) == CommandResult {
       stdout: """
         Horizontal
           No lobes: even to within 0 dB
@@ -410,10 +360,12 @@ test "a vertical cut's holes are listed from the most negative, and still cover 
 }
 
 test "a step of just 10 degrees, or just four times the median, is no hole" with scenarios {
-  horizontal = "0 -20, 3 -6, 6 0, 9 -6, 12 -10, 24 -15, 27 -20, 40 -30"
-  vertical = "-4 -20, -3 -12, -2 -6, -1 -2, 0 0, 1 -5, 11 -20, 22 -30"
+  input = pattern_file(
+    horizontal: "0 -20, 3 -6, 6 0, 9 -6, 12 -10, 24 -15, 27 -20, 40 -30",
+    vertical: "-4 -20, -3 -12, -2 -6, -1 -2, 0 0, 1 -5, 11 -20, 22 -30",
+  )
   with_tool(() => {
-    expect run_on(horizontal, vertical, "--text") == CommandResult {
+    expect run_command("--text", input: input) == CommandResult {
       stdout: """
         Horizontal
           Main beam at 6°, half-power width 3° (4.5° to 7.5°)
@@ -429,11 +381,11 @@ test "a step of just 10 degrees, or just four times the median, is no hole" with
 }
 
 test "one reading behind the antenna doesn't fill in the ground without a warning" with scenarios {
-  (horizontal, vertical) = ("0 0, 120 -10, 240 -10", "-5 -20, 0 0, 5 -20, 180 -25")
+  input = pattern_file(horizontal: "0 0, 120 -10, 240 -10", vertical: "-5 -20, 0 0, 5 -20, 180 -25")
   options = "--height 30 --tilts 3 --range 20-200 "
     + "--power 15 --need -95 --exponent 3 --gain 17 --frequency 1800"
   with_tool(() => {
-    expect run_on(horizontal, vertical, "--text {options}") == CommandResult {
+    expect run_command("--text {options}", input: input) == CommandResult {
       stdout: """
         Horizontal
           Main beam at 0°, half-power width 72° (324° to 36°)
@@ -459,14 +411,14 @@ test "one reading behind the antenna doesn't fill in the ground without a warnin
         """,
     }
 
-    picture = run_on(horizontal, vertical, options).stdout
+    picture = run_command(options, input: input).stdout
     expect picture.count("class='curve dashed'") == 2 and picture.count("class='hole'") == 2
     expect picture.contains("class='profile dashed'")
   })
 }
 
 test "a title may start with a number, but a stray reading is refused" with scenarios {
-  cuts = "horizontal\n0 0\n120 -10\n240 -10\nvertical\n-10 -20\n0 0\n10 -15\n"
+  cuts = pattern_file(horizontal: "0 0, 120 -10, 240 -10", vertical: "-10 -20, 0 0, 10 -15")
   with_tool(() => {
     expect run_command("--text", input: "2.4 GHz sector\n2027 range test\n742215\n{cuts}")
       == CommandResult {
@@ -488,8 +440,11 @@ test "a title may start with a number, but a stray reading is refused" with scen
   })
 }
 
-const counted_strengths =
-  "horizontal 4\n0 92\n90 70\n180 61\n270 70\nvertical 4\n0 92\n90 65\n180 61\n270 65\n"
+const counted_strengths = pattern_file(
+  horizontal: "0 92, 90 70, 180 61, 270 70",
+  vertical: "0 92, 90 65, 180 61, 270 65",
+  headings: ("horizontal 4", "vertical 4"),
+)
 
 test "strengths under a count are refused, and not turned inside out" with scenarios {
   with_tool(() => {
@@ -509,7 +464,11 @@ test "-o doesn't replace measurements that only need their count removed" with s
   })
 }
 
-const half_counted = "HORIZONTAL 3\n0 0\n120 10\n240 10\nVERTICAL\n-10 20\n0 0\n10 15\n20 30\n"
+const half_counted = pattern_file(
+  horizontal: "0 0, 120 10, 240 10",
+  vertical: "-10 20, 0 0, 10 15, 20 30",
+  headings: ("HORIZONTAL 3", "VERTICAL"),
+)
 
 test "a count on only one heading is refused, and -o doesn't replace such a file" with scenarios {
   with_tool(() => {
@@ -526,10 +485,14 @@ test "a count on only one heading is refused, and -o doesn't replace such a file
 test "-o keeps measurements, whichever of their headings have a count" (drawn: Antenna, least: u8)
     with scenarios {
   samples = drawn.cut().samples
-  readings = samples.map(sample => "{sample.angle} {Decibels(least) - sample.level}\n").join("")
+  readings = samples.map(sample => "{sample.angle} {Decibels(least) - sample.level}").join(", ")
   count = "{samples.size}"
-  measured =
-    "horizontal {each("", count[..])}\n{readings}vertical {each("", count[..])}\n{readings}"
+  (first, second) = (each("", count[..]), each("", count[..]))
+  measured = pattern_file(
+    horizontal: readings,
+    vertical: readings,
+    headings: ("horizontal {first}", "vertical {second}"),
+  )
   with_tool(() => {
     write_file("mine", measured)
     expect_no_change("in -o mine", "", refusal(2, "--out would overwrite the pattern file"))
@@ -537,7 +500,11 @@ test "-o keeps measurements, whichever of their headings have a count" (drawn: A
 }
 
 test "one loss of 3 dB, in either cut, is enough" with scenarios {
-  input = "horizontal 4\n0 12\n90 27\n180 37\n270 27\nvertical 4\n0 3\n90 33\n180 28\n270 33\n"
+  input = pattern_file(
+    horizontal: "0 12, 90 27, 180 37, 270 27",
+    vertical: "0 3, 90 33, 180 28, 270 33",
+    headings: ("horizontal 4", "vertical 4"),
+  )
   with_tool(() => {
     expect run_command("--text", input: input) == CommandResult {
       stdout: """
@@ -558,10 +525,12 @@ test "one loss of 3 dB, in either cut, is enough" with scenarios {
 
 test "readings a turn apart are averaged, with a warning if they differ by over 3 dB"
     with scenarios {
-  horizontal = "0 0, 90 -10, 180 -20, 270 -12, 360 -8"
-  vertical = "-180 -20, -90 -30, 0 0, 90 -30, 180 -23"
+  input = pattern_file(
+    horizontal: "0 0, 90 -10, 180 -20, 270 -12, 360 -8",
+    vertical: "-180 -20, -90 -30, 0 0, 90 -30, 180 -23",
+  )
   with_tool(() => {
-    expect run_on(horizontal, vertical, "--text") == CommandResult {
+    expect run_command("--text", input: input) == CommandResult {
       stdout: """
         Horizontal
           Main beam at 0°, half-power width 78.8° (326.2° to 45°)
@@ -587,10 +556,11 @@ test "a cut is warned of its largest difference, at the smallest angle as writte
     ("350 -6.26", "350° differ by 6.3 dB", "-10° differ by 6.3 dB"),
   )
   cut = "-10 0, -5 0, 0 0, 5 0, 10 0, 40 0, 360 -4, 370 -5, {last}"
+  input = pattern_file(horizontal: cut, vertical: cut)
   hole = "  No readings from 10° to 40°: filled in"
   with_tool(() => {
-    report = run_on(cut, cut, "--text").stdout
-    panels = run_on(cut, cut, "").stdout.split_text(">Vertical<").map(panel => "{panel}")
+    report = run_command("--text", input: input).stdout
+    panels = run_command("", input: input).stdout.split_text(">Vertical<").map(panel => "{panel}")
     for at, section in report.split_text("\n\n").list() {
       warning = "Readings at {[horizontal, vertical][at]}: averaged"
       expect section.lines()[2..4] == [hole, "  {warning}"]
@@ -604,77 +574,80 @@ test "a cut is warned of its largest difference, at the smallest angle as writte
 
 test "a cut that starts at the horizon is tilted, and its upper edge isn't measured"
     with scenarios {
-  vertical = "0 0, 5 -1, 10 -6, 20 -25, 30 -12, 60 -30, 90 -40"
+  input = pattern_file(vertical: "0 0, 5 -1, 10 -6, 20 -25, 30 -12, 60 -30, 90 -40")
   with_tool(() => {
-    expect report_on(vertical, "--height 30 --tilts 0,2,5 --range 150-600") == CommandResult {
-      stdout: """
-        Horizontal
-          No lobes: even to within 0 dB
+    expect run_command("--text --height 30 --tilts 0,2,5 --range 150-600", input: input)
+      == CommandResult {
+        stdout: """
+          Horizontal
+            No lobes: even to within 0 dB
 
-        Vertical
-          Main beam at 0°, without a half-power edge on both sides
-          gap G1        20°  -25 dB
-          side lobe S1  30°  -12 dB
+          Vertical
+            Main beam at 0°, without a half-power edge on both sides
+            gap G1        20°  -25 dB
+            side lobe S1  30°  -12 dB
 
-        Tilt 0° at a height of 30 m covers 79%
-          lower edge    244 m
-          main beam     at or above the horizon
-          upper edge    not measured
-          gap G1        82.4 m
-          side lobe S1  52 m
+          Tilt 0° at a height of 30 m covers 79%
+            lower edge    244 m
+            main beam     at or above the horizon
+            upper edge    not measured
+            gap G1        82.4 m
+            side lobe S1  52 m
 
-        Tilt 2° at a height of 30 m covers 91.2%
-          lower edge    189 m
-          main beam     859 m
-          upper edge    not measured
-          gap G1        74.3 m
-          side lobe S1  48 m
+          Tilt 2° at a height of 30 m covers 91.2%
+            lower edge    189 m
+            main beam     859 m
+            upper edge    not measured
+            gap G1        74.3 m
+            side lobe S1  48 m
 
-        Tilt 5° at a height of 30 m covers 42.8%
-          lower edge    141 m
-          main beam     343 m
-          upper edge    not measured
-          gap G1        64.3 m
-          side lobe S1  42.8 m
+          Tilt 5° at a height of 30 m covers 42.8%
+            lower edge    141 m
+            main beam     343 m
+            upper edge    not measured
+            gap G1        64.3 m
+            side lobe S1  42.8 m
 
-        Best tilt: 2°, which covers 91.2% of 150 to 600 m
+          Best tilt: 2°, which covers 91.2% of 150 to 600 m
 
-        """,
-    }
+          """,
+      }
   })
 }
 
 test "a cut that ends inside its beam covers no ground beyond its last reading" with scenarios {
-  vertical = "-12 -20, -8 -6, 0 0, 3 -1"
+  input = pattern_file(vertical: "-12 -20, -8 -6, 0 0, 3 -1")
   with_tool(() => {
-    expect report_on(vertical, "--height 30 --tilts 0,8 --range 150-600") == CommandResult {
-      stdout: """
-        Horizontal
-          No lobes: even to within 0 dB
+    expect run_command("--text --height 30 --tilts 0,8 --range 150-600", input: input)
+      == CommandResult {
+        stdout: """
+          Horizontal
+            No lobes: even to within 0 dB
 
-        Vertical
-          Main beam at 0°, without a half-power edge on both sides
+          Vertical
+            Main beam at 0°, without a half-power edge on both sides
 
-        Tilt 0° at a height of 30 m covers 6.1%
-          lower edge  not measured
-          main beam   at or above the horizon
-          upper edge  at or above the horizon
+          Tilt 0° at a height of 30 m covers 6.1%
+            lower edge  not measured
+            main beam   at or above the horizon
+            upper edge  at or above the horizon
 
-        Tilt 8° at a height of 30 m covers 61%
-          lower edge  not measured
-          main beam   213 m
-          upper edge  429 m
+          Tilt 8° at a height of 30 m covers 61%
+            lower edge  not measured
+            main beam   213 m
+            upper edge  429 m
 
-        Best tilt: 8°, which covers 61% of 150 to 600 m
+          Best tilt: 8°, which covers 61% of 150 to 600 m
 
-        """,
-    }
+          """,
+      }
   })
 }
 
 test "a beam with neither edge isn't tilted" with scenarios {
+  input = pattern_file(vertical: "-5 -2, 0 0, 5 -2")
   with_tool(() => {
-    expect report_on("-5 -2, 0 0, 5 -2", "--height 30 --tilts 2 --depth 2")
+    expect run_command("--text --height 30 --tilts 2 --depth 2", input: input)
       == refusal(1, "the vertical cut has no half-power beam, so there's nothing to tilt")
   })
 }
@@ -682,8 +655,9 @@ test "a beam with neither edge isn't tilted" with scenarios {
 test "a cut with no half-power edge isn't tilted with --need either" with scenarios {
   site = "--height 35 --range 100-800 --tilts 0,2"
   link = "--power 15 --need -100 --gain 17.5 --frequency 1800"
+  input = pattern_file(vertical: "-10 -1, 0 0, 10 -1, 30 -2")
   with_tool(() => {
-    expect report_on("-10 -1, 0 0, 10 -1, 30 -2", "{site} {link} --depth {each(1, 3)}")
+    expect run_command("--text {site} {link} --depth {each(1, 3)}", input: input)
       == refusal(1, "the vertical cut has no half-power beam, so there's nothing to tilt")
   })
 }
@@ -693,7 +667,7 @@ const sector_site = "--height 35 --tilts 0 --range 100-800"
 test "each row that has a distance gains its signal, in front or behind" with scenarios {
   link = "--power 15.25 --need -100.125 --gain 17.5 --frequency 1800.5 --exponent 2.75"
   with_tool(() => {
-    report = report_on(omni, "{sector_site} {link}").stdout
+    report = run_command("--text {sector_site} {link}", input: omni).stdout
     expect report.contains(
       "dB\n\nSignal from 15.25 dBm and 17.5 dBi at 1800.5 MHz, exponent 2.75, "
         + "needing -100.125 dBm\n\nTilt 0°"
@@ -748,11 +722,6 @@ test "a link's numbers are accepted up to their limits, and no further" with sce
 
 const sector = "-10 -15, -3 -29, 0 -6, 2 -1, 4 0, 6 -1, 8 -6, 11 -31, 14 -13, 22 -20"
 
-// A pattern file that has some lines before its first heading. Commas part its lines.
-fn file_with(header: Str, vertical: Str) -> Text {
-  "{header}, horizontal, {even}, vertical, {vertical}\n".replace(", ", "\n")
-}
-
 test "the gain and the frequency come from the file, unless their options are given"
     with scenarios {
   (header, options) = each(
@@ -762,7 +731,7 @@ test "the gain and the frequency come from the file, unless their options are gi
   )
   with_tool(() => {
     command = "--text {sector_site} --power 15 --need -100 {options}"
-    expect run_command(command, input: file_with(header, sector)).stdout
+    expect run_command(command, input: pattern_file(header: header, vertical: sector)).stdout
       .contains("\nSignal from 15 dBm and 17.5 dBi at 1800 MHz, exponent 2, needing -100 dBm\n")
   })
 }
@@ -781,11 +750,12 @@ test "a line that's needed has to be there once, and be readable" with scenarios
       "line 3: the frequency has already been given; remove one, or use --frequency",
     ),
   )
-  input = file_with(header, sector)
+  input = pattern_file(header: header, vertical: sector)
   with_tool(() => {
     expect run_command("--text {sector_site} --power 15 --need -100", input: input)
       == refusal(u8(exit_code), message)
-    expect run_command("--text {sector_site}", input: input) == report_on(sector, sector_site)
+    expect run_command("--text {sector_site}", input: input)
+      == run_command("--text {sector_site}", input: pattern_file(vertical: sector))
 
     write_file("mine", input)
     expect run_command("in -o mine") == refusal(2, "--out would overwrite the pattern file")
@@ -793,16 +763,18 @@ test "a line that's needed has to be there once, and be readable" with scenarios
 }
 
 // Its vertical cut runs between its beams, and is 10 dB down at best.
-const twin_beam = "FREQUENCY 1800, HORIZONTAL 5, 0 10, 30 0, 120 25, 240 25, 330 0, "
-  + "VERTICAL 4, -10 30, 0 10, 10 25, 30 40"
+const twin_beam = pattern_file(
+  header: "FREQUENCY 1800",
+  horizontal: "0 10, 30 0, 120 25, 240 25, 330 0",
+  vertical: "-10 30, 0 10, 10 25, 30 40",
+  headings: ("HORIZONTAL 5", "VERTICAL 4"),
+)
 
 const twin_site = "--height 30 --tilts 3 --range 150-600"
 const twin_link = "--power 15 --need -95 --exponent 3"
 
-fn twin_beam_with(gain: Str) -> Text { "GAIN {gain}, {twin_beam}\n".replace(", ", "\n") }
-
 test "an MSI file's gain is lowered by the loss at its vertical cut's peak" with scenarios {
-  input = twin_beam_with("17 dBi")
+  input = "GAIN 17 dBi\n{twin_beam}"
   summary = "Signal from 15 dBm and 7 dBi at 1800 MHz, exponent 3, needing -95 dBm"
   report = """
     {summary}
@@ -839,7 +811,7 @@ test "--gain is at the vertical cut's peak, even in an MSI file" with scenarios 
 
     """
   with_tool(() => {
-    expect_signal_report(twin_beam_with("17 dBi"), twin_site, "{twin_link} --gain 12", report)
+    expect_signal_report("GAIN 17 dBi\n{twin_beam}", twin_site, "{twin_link} --gain 12", report)
   })
 }
 
@@ -851,8 +823,9 @@ test "a GAIN line has to be within its limits both before and after the loss" wi
   )
   command = "--text {twin_site} {twin_link}"
   with_tool(() => {
-    expect run_command(command, input: twin_beam_with(inside)).stdout.contains(" and {shown} at ")
-    expect run_command(command, input: twin_beam_with(outside)) == refusal(
+    expect run_command(command, input: "GAIN {inside}\n{twin_beam}").stdout
+      .contains(" and {shown} at ")
+    expect run_command(command, input: "GAIN {outside}\n{twin_beam}") == refusal(
       1,
       "line 1: expected a gain from -200 to 200 dBi with its unit, "
         + "as in GAIN 17 dBi or GAIN 15.35 dBd; correct it, or use --gain",
@@ -878,11 +851,14 @@ test "a GAIN line's signal is lowered by the whole loss that's given for each di
     if each_way.again is some(loss) { readings.push((45 * at - 360, loss)) }
   }
 
-  (horizontal, vertical) = if is_msi { ("3", "{readings.size}"[..]) } else { ("", "") }
-  lines = readings.map(((angle, loss)) => "{angle} {if is_msi { loss } else { -loss }}\n")
+  lines = readings.map(((angle, loss)) => "{angle} {if is_msi { loss } else { -loss }}")
   (stated, dbi) = each(("17 dBi", 17.0), ("-5.15 dBd", -3.0))
-  input = "GAIN {stated}\nhorizontal {horizontal}\n0 0\n120 0\n240 0\nvertical {vertical}\n"
-    + lines.join("")
+  counts = if is_msi { ("3", "{readings.size}"[..]) } else { ("", "") }
+  input = pattern_file(
+    header: "GAIN {stated}",
+    vertical: lines.join(", "),
+    headings: ("horizontal {counts.0}", "vertical {counts.1}"),
+  )
 
   // Strengths have no reference, so there the gain is at the strongest.
   averages = losses.map(each_way => each_way.average())
@@ -904,15 +880,16 @@ test "a GAIN line's signal is lowered by the whole loss that's given for each di
 test "a tilt that half power passes over can leave the least dead ground" with scenarios {
   site = "--height 35 --tilts 0,2,6 --range 100-800"
   link = "--power 15 --gain 17.5 --frequency 1800 --exponent 3"
+  input = pattern_file(vertical: sector)
   with_tool(() => {
-    expect coverage_of(sector, site).last()?.starts_with("Best tilt: 0°") == true
-    expect coverage_of(sector, "{site} {link} --need -100 {each("", "--depth 20 --scale 1")}") == [
+    expect coverage_of(input, site).last()?.starts_with("Best tilt: 0°") == true
+    expect coverage_of(input, "{site} {link} --need -100 {each("", "--depth 20 --scale 1")}") == [
       "Tilt 0° at a height of 35 m covers 97.3%",
       "Tilt 2° at a height of 35 m covers 99.1%",
       "Tilt 6° at a height of 35 m covers 46.6%",
       "Best tilt: 2°, which covers 99.1% of 100 to 800 m",
     ]
-    expect coverage_of(sector, "{site} {link} --need -50.25").last()
+    expect coverage_of(input, "{site} {link} --need -50.25").last()
       == "No tilt gives -50.25 dBm on 100 to 800 m"
   })
 }
@@ -925,7 +902,7 @@ fn expect_signal_report(input: Str, site: Str, link: Str, report: Str) {
 }
 
 test "each tilt lists its weakest signal, its weak stretches and its reach" with scenarios {
-  input = file_with("", sector)
+  input = pattern_file(vertical: sector)
   site = "--height 35 --tilts 0,2,6 --range 100-800"
   link = "--power 15 --need -100 --gain 17.5 --frequency 1800 --exponent 3"
   report = """
@@ -969,9 +946,9 @@ test "each tilt lists its weakest signal, its weak stretches and its reach" with
 }
 
 test "a ripple that's no gap still leaves weak ground" with scenarios {
-  input = file_with(
-    "frequency 900 MHz, gain 12 dBi",
-    "-10 -20, 0 -2, 2 0, 4 -0.5, 4.2 -2.5, 4.4 -0.5, 10 -2, 20 -20, 30 -25",
+  input = pattern_file(
+    header: "frequency 900 MHz, gain 12 dBi",
+    vertical: "-10 -20, 0 -2, 2 0, 4 -0.5, 4.2 -2.5, 4.4 -0.5, 10 -2, 20 -20, 30 -25",
   )
   site = "--height 30 --tilts 0 --range 150-450 --depth 6 --scale 1"
   link = "--power 10 --need -90 --exponent 3"
@@ -993,7 +970,7 @@ test "a ripple that's no gap still leaves weak ground" with scenarios {
 }
 
 test "unmeasured ground is listed, and makes the reach a minimum" with scenarios {
-  input = file_with("", "0 0, 5 -1, 10 -6, 20 -25, 30 -12")
+  input = pattern_file(vertical: "0 0, 5 -1, 10 -6, 20 -25, 30 -12")
   site = "--height 30 --tilts 0,5 --range 20-600"
   link = "--power 15 --need -96 --gain 15 --frequency 2600 --exponent 3"
   report = """
@@ -1025,7 +1002,10 @@ test "unmeasured ground is listed, and makes the reach a minimum" with scenarios
 }
 
 test "a strong link reaches over 100 km, and lines that aren't needed are skipped" with scenarios {
-  input = file_with("FREQUENCY 1710-1880, GAIN 17", "-30 -30, 0 0, 30 -30, 60 -35, 90 -40")
+  input = pattern_file(
+    header: "FREQUENCY 1710-1880, GAIN 17",
+    vertical: "-30 -30, 0 0, 30 -30, 60 -35, 90 -40",
+  )
   site = "--height 30 --tilts 0 --range 50-1000"
   link = "--power 43 --need -100 --gain 17 --frequency 1800"
   report = """
@@ -1045,7 +1025,10 @@ test "a strong link reaches over 100 km, and lines that aren't needed are skippe
 }
 
 test "a link that covers none of the range has no best tilt" with scenarios {
-  input = file_with("GAIN 3 dBi, FREQUENCY 433", "-30 -30, 0 0, 30 -30, 60 -35, 90 -40")
+  input = pattern_file(
+    header: "GAIN 3 dBi, FREQUENCY 433",
+    vertical: "-30 -30, 0 0, 30 -30, 60 -35, 90 -40",
+  )
   site = "--height 30 --tilts 0,-3 --range 600-1000"
   link = "--power 0 --need -86 --frequency 1000"
   report = """
@@ -1073,7 +1056,7 @@ test "a link that covers none of the range has no best tilt" with scenarios {
 }
 
 test "of tilts that cover it all, the best has the highest weakest signal" with scenarios {
-  input = file_with("FREQUENCY 1800, Gain 15.35 dBd", sector)
+  input = pattern_file(header: "FREQUENCY 1800, Gain 15.35 dBd", vertical: sector)
   site = "--height 35 --tilts 0,2,4 --range 100-800"
   link = "--power 15 --need -81.5"
   report = """
@@ -1116,18 +1099,17 @@ test "of tilts that cover it all, the best has the highest weakest signal" with 
 test "weakest signals that are shown alike leave the tie to the aim" with scenarios {
   // The far end is weakest, and a degree more of tilt takes 0.01 or 0.1 dB from it.
   (fall, best) = each(("-0.2", "4.3°"), ("-2", "3.5°"))
-  vertical = "-30 -30, -20 {fall}, 0 0, 20 -0.2, 30 -30"
+  input = pattern_file(vertical: "-30 -30, -20 {fall}, 0 0, 20 -0.2, 30 -30")
   site =
     "--height 30 --tilts 3.5,4.3,5 --range 300-600 --power 0 --need -100 --gain 0 --frequency 1000"
   with_tool(() => {
-    expect coverage_of(vertical, site).last()
-      == "Best tilt: {best}, which covers 100% of 300 to 600 m"
+    expect coverage_of(input, site).last() == "Best tilt: {best}, which covers 100% of 300 to 600 m"
   })
 }
 
 test "with a link, the picture says where the signal is from, and what its bars and curves are"
     with scenarios {
-  input = file_with("GAIN 17.5 dBi, FREQUENCY 1800", sector)
+  input = pattern_file(header: "GAIN 17.5 dBi, FREQUENCY 1800", vertical: sector)
   with_tool(() => {
     picture = run_command("{sector_site} --power 15 --need -100", input: input).stdout
     expect picture.contains(
@@ -1138,18 +1120,10 @@ test "with a link, the picture says where the signal is from, and what its bars 
   })
 }
 
-const small_sector = "-10 -20, 0 -6, 4 0, 8 -6, 11 -31, 14 -13, 22 -20"
-
-const sector_file =
-  "horizontal, 0 0, 120 -10, 240 -10, vertical, {small_sector}".replace(", ", "\n")
-
-fn all_files() -> Map<Text, List<u8>> { main_host().edit_disk(disk => disk.files) }
-
-fn expect_no_change(arguments: Str, input: Str, result: CommandResult) {
-  earlier = all_files()
-  expect run_command(arguments, input: input) == result
-  expect all_files() == earlier
-}
+const sector_file = pattern_file(
+  horizontal: "0 0, 120 -10, 240 -10",
+  vertical: "-10 -20, 0 -6, 4 0, 8 -6, 11 -31, 14 -13, 22 -20",
+)
 
 // Nothing is printed, and no other file changes.
 fn expect_both_saved(arguments: Str, input: Str, picture: Str, report: Str) {
@@ -1194,7 +1168,7 @@ test "only the final .svg of the picture's name becomes .txt" with scenarios {
 }
 
 test "the report has the warnings" with scenarios {
-  input = file_with("", "-10 -20, -5 -9, 0 0, 5 -9, 10 -20, 40 -30, 360 -4")
+  input = pattern_file(vertical: "-10 -20, -5 -9, 0 0, 5 -9, 10 -20, 40 -30, 360 -4")
   with_tool(() => {
     expect_both_saved("", input, "north.svg", "north.txt")
     report = read_file("north.txt") else ""
@@ -1205,8 +1179,8 @@ test "the report has the warnings" with scenarios {
 
 test "--report saves what two runs would print, or is refused as they are" (drawn: Antenna)
     with scenarios {
-  readings = drawn.cut().samples.map(sample => "{sample.angle} {sample.level}\n").join("")
-  input = "horizontal\n{readings}vertical\n{readings}"
+  readings = readings_of(drawn.cut())
+  input = pattern_file(horizontal: readings, vertical: readings)
   options =
     each("--depth 2 --scale 5", "{sector_site} --power 15 --need -70 --gain 17 --frequency 1800")
   with_tool(() => {
@@ -1248,7 +1222,7 @@ test "a run that exits with 1 or 2 writes neither file" with scenarios {
     ("in {link}"[..], 2),
     ("in --height 35", 2),
   )
-  input = file_with("", "-10 -1, 0 0, 10 -1, 30 -2")
+  input = pattern_file(vertical: "-10 -1, 0 0, 10 -1, 30 -2")
   is_rerun = each(false, true)
   with_tool(() => {
     if is_rerun { expect_both_saved("in", "", "north.svg", "north.txt") }
@@ -1317,7 +1291,11 @@ fn not_a_report(name: Str) -> CommandResult {
 }
 
 test "--report keeps measurements that aren't a pattern as they are, and notes" with scenarios {
-  commas = "Horizontal\n  0 0\n  120 -10,5\n  240 -10,5\nVertical\n  -10 -20\n  0 0\n  10 -15,5\n"
+  commas = pattern_file(
+    horizontal: "  0 0,   120 -10,5,   240 -10,5",
+    vertical: "  -10 -20,   0 0,   10 -15,5",
+    headings: ("Horizontal", "Vertical"),
+  )
   mine = each(commas, "{antenna}\n5 oops\n"[..], "The gate's code is 4711.\n")
   with_tool(() => {
     write_file("north.txt", mine)

@@ -1,0 +1,41 @@
+// The one way that the command's tests write a pattern, and the patterns that several subjects use.
+import ../cut { Cut }
+
+const even = "0 0, 120 0, 240 0"
+
+// Each part has commas between its lines. The header comes before the first heading.
+pub fn pattern_file(
+  header: Str = "",
+  horizontal: Str = even,
+  vertical: Str = even,
+  headings: (Str, Str) = ("horizontal", "vertical"),
+) -> Text {
+  parts = [header, headings.0, horizontal, headings.1, vertical].filter(part => not part.is_empty())
+  "{parts.join(", ").replace(", ", "\n")}\n"
+}
+
+pub fn readings_of(cut: Cut) -> Text {
+  cut.samples.map(sample => "{sample.angle} {sample.level}").join(", ")
+}
+
+pub const antenna = pattern_file(
+  header: "name Test <panel> & co",
+  horizontal: "0 17, 60 11, 120 -13, 180 -3, 240 -13, 300 11",
+  vertical: "0 0, 4 -6, 10 -30, 20 -13, 90 -40, 180 -38, 270 -39, 356 -6",
+)
+
+// What --text says of that antenna.
+pub const findings = """
+  Horizontal
+    Main beam at 0°, half-power width 60° (330° to 30°)
+    gap G1        120°  -30 dB
+    side lobe S1  180°  -20 dB
+    gap G2        240°  -30 dB
+
+  Vertical
+    Main beam at 0°, half-power width 4° (-2° to 2°)
+    gap G1        10°  -30 dB
+    side lobe S1  20°  -13 dB
+    gap G2        90°  -40 dB
+
+  """
