@@ -6,6 +6,8 @@ import ./command/samples { antenna, findings, pattern_file, readings_of }
 import ./command/tool { all_files, expect_no_change, refusal, with_tool }
 import ./units { Decibels }
 
+const pattern_kept = refusal(2, "--out would overwrite the pattern file")
+
 test "the findings are printed or saved" with scenarios {
   with_tool(() => {
     expect run_command("in --text") == CommandResult { stdout: findings }
@@ -36,21 +38,20 @@ test "a 4 dB ripple on either side of either cut is only a lobe if the depth is 
 
 test "a run that fails says why, and changes no file" with scenarios {
   with_tool(() => {
-    expect run_command("bad -o in")
-      == refusal(1, "line 2: expected an angle in degrees and a strength in dB")
-    expect run_command("x") == refusal(2, "\"x\": no such file or folder")
-    expect run_command("in -o ./in") == refusal(2, "--out would overwrite the pattern file")
-    expect run_command("in -o nowhere/out").exit_code == 3
-    expect read_file("in") == antenna
+    bad_line = refusal(1, "line 2: expected an angle in degrees and a strength in dB")
+    expect_no_change("bad -o in", "", bad_line)
+    expect_no_change("x", "", refusal(2, "\"x\": no such file or folder"))
+    expect_no_change("in -o ./in", "", pattern_kept)
+    expect_no_change(
+      "in -o nowhere/out",
+      "",
+      refusal(3, "couldn't write the result: \"nowhere/out\": no such file or folder"),
+    )
   })
 }
 
 test "a pattern that's piped in isn't overwritten" with scenarios {
-  with_tool(() => {
-    expect run_command("-o in", input: antenna)
-      == refusal(2, "--out would overwrite the pattern file")
-    expect read_file("in") == antenna
-  })
+  with_tool(() => expect_no_change("-o in", antenna, pattern_kept))
 }
 
 test "-o never replaces a pattern, wherever the input came from" (drawn: Antenna, as_text: Bool)
@@ -61,9 +62,7 @@ test "-o never replaces a pattern, wherever the input came from" (drawn: Antenna
     each(("mine", ""), ("in", ""), ("", measured[..]), ("", "name Filtered\n{measured}"[..]))
   with_tool(() => {
     write_file("mine", measured)
-    expect run_command("{source} -o mine {if as_text { "--text" } else { "" }}", input: input)
-      == refusal(2, "--out would overwrite the pattern file")
-    expect read_file("mine") == measured
+    expect_no_change("{source} -o mine {if as_text { "--text" } else { "" }}", input, pattern_kept)
   })
 }
 
@@ -459,8 +458,7 @@ test "strengths under a count are refused, and not turned inside out" with scena
 test "-o doesn't replace measurements that only need their count removed" with scenarios {
   with_tool(() => {
     write_file("mine", counted_strengths)
-    expect run_command("in -o mine") == refusal(2, "--out would overwrite the pattern file")
-    expect read_file("mine") == counted_strengths
+    expect_no_change("in -o mine", "", pattern_kept)
   })
 }
 
@@ -476,9 +474,7 @@ test "a count on only one heading is refused, and -o doesn't replace such a file
       == refusal(1, "line 5: only the other heading has a count; both need a count, or neither")
 
     write_file("old.msi", half_counted)
-    expect run_command("-o old.msi", input: antenna)
-      == refusal(2, "--out would overwrite the pattern file")
-    expect read_file("old.msi") == half_counted
+    expect_no_change("-o old.msi", antenna, pattern_kept)
   })
 }
 
@@ -495,7 +491,7 @@ test "-o keeps measurements, whichever of their headings have a count" (drawn: A
   )
   with_tool(() => {
     write_file("mine", measured)
-    expect_no_change("in -o mine", "", refusal(2, "--out would overwrite the pattern file"))
+    expect_no_change("in -o mine", "", pattern_kept)
   })
 }
 
@@ -758,7 +754,7 @@ test "a line that's needed has to be there once, and be readable" with scenarios
       == run_command("--text {sector_site}", input: pattern_file(vertical: sector))
 
     write_file("mine", input)
-    expect run_command("in -o mine") == refusal(2, "--out would overwrite the pattern file")
+    expect_no_change("in -o mine", "", pattern_kept)
   })
 }
 
@@ -1197,12 +1193,16 @@ test "--report saves what two runs would print, or is refused as they are" (draw
 }
 
 test "--report needs a picture that's saved as .svg" with scenarios {
-  arguments = each("", "--text -o north.svg", "-o north.svg.png", "-o svg", "-o north.svg/")
+  needs_svg = "--report requires -o with a name that ends in .svg"
+  (arguments, message) = each(
+    ("", needs_svg),
+    ("--text -o north.svg", "--report doesn't go with --text"),
+    ("-o north.svg.png", needs_svg),
+    ("-o svg", needs_svg),
+    ("-o north.svg/", needs_svg),
+  )
   with_tool(() => {
-    earlier = all_files()
-    result = run_command("{arguments} --report", input: sector_file)
-    expect result.exit_code == 2 and result.stdout == "" and result.stderr.contains("--report")
-    expect all_files() == earlier
+    expect_no_change("{arguments} --report", sector_file, refusal(2, "{message} (see --help)"))
   })
 }
 
