@@ -39,3 +39,19 @@ pub const findings = """
     gap G2        90°  -40 dB
 
   """
+
+pub const counted_strengths = pattern_file(
+  horizontal: "0 92, 90 70, 180 61, 270 70",
+  vertical: "0 92, 90 65, 180 61, 270 65",
+  headings: ("horizontal 4", "vertical 4"),
+)
+
+pub const half_counted = pattern_file(
+  horizontal: "0 0, 120 10, 240 10",
+  vertical: "-10 20, 0 0, 10 15, 20 30",
+  headings: ("HORIZONTAL 3", "VERTICAL"),
+)
+
+pub const sector = "-10 -15, -3 -29, 0 -6, 2 -1, 4 0, 6 -1, 8 -6, 11 -31, 14 -13, 22 -20"
+
+pub const sector_site = "--height 35 --tilts 0 --range 100-800"
