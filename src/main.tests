@@ -1,9 +1,9 @@
 // These tests run the real main on a simulated machine.
 import server/scenarios { CommandResult, run_command }
 import ./command/samples {
-  antenna, counted_strengths, findings, half_counted, pattern_file, sector, sector_site,
+  antenna, counted_strengths, findings, half_counted, omni, pattern_file, sector, sector_site,
 }
-import ./command/tool { refusal, with_tool }
+import ./command/tool { coverage_of, refusal, with_tool }
 
 test "the findings are printed, from a file or from standard input" with scenarios {
   with_tool(() => {
@@ -96,10 +96,6 @@ test "the picture is SVG, with the antenna's name escaped and the scale that was
   })
 }
 
-// Its back is 0.1 dB stronger than its front.
-const omni =
-  pattern_file(vertical: "-90 -30, -10 -12.1, 2 -0.1, 14 -12.1, 90 -30, 166 -12, 178 0, 190 -12")
-
 const omni_report = """
   Horizontal
     No lobes: even to within 0 dB
@@ -140,14 +136,6 @@ test "an omni whose main beam is at the back covers the ground in front" with sc
     expect run_command("--text --height 35 --tilts 0,2,4 --range 300-3000", input: omni)
       == CommandResult { stdout: omni_report }
   })
-}
-
-// The lines of a report that give coverage.
-fn coverage_of(input: Str, site: Str) -> List<Text> {
-  report = run_command("--text {site}", input: input).stdout
-  report.lines()
-    .filter(line => line.contains("covers") or line.starts_with("No tilt"))
-    .map(line => "{line}")
 }
 
 test "the same omni covers much the same when its front is the stronger" with scenarios {
@@ -562,454 +550,6 @@ test "a beam with neither edge isn't tilted" with scenarios {
   with_tool(() => {
     expect run_command("--text --height 30 --tilts 2 --depth 2", input: input)
       == refusal(1, "the vertical cut has no half-power beam, so there's nothing to tilt")
-  })
-}
-
-test "a cut with no half-power edge isn't tilted with --need either" with scenarios {
-  site = "--height 35 --range 100-800 --tilts 0,2"
-  link = "--power 15 --need -100 --gain 17.5 --frequency 1800"
-  input = pattern_file(vertical: "-10 -1, 0 0, 10 -1, 30 -2")
-  with_tool(() => {
-    expect run_command("--text {site} {link} --depth {each(1, 3)}", input: input)
-      == refusal(1, "the vertical cut has no half-power beam, so there's nothing to tilt")
-  })
-}
-
-test "each row that has a distance gains its signal, in front or behind" with scenarios {
-  link = "--power 15.25 --need -100.125 --gain 17.5 --frequency 1800.5 --exponent 2.75"
-  with_tool(() => {
-    report = run_command("--text {sector_site} {link}", input: omni).stdout
-    expect report.contains(
-      "dB\n\nSignal from 15.25 dBm and 17.5 dBi at 1800.5 MHz, exponent 2.75, "
-        + "needing -100.125 dBm\n\nTilt 0°"
-    )
-    expect report.contains("""
-        lower edge    400 m behind, -79.4 dBm
-        main beam     1,002 m behind, -87.3 dBm
-        upper edge    at or above the horizon
-        side lobe S1  1,002 m, -87.4 dBm
-        gap G2        0 m, -77.3 dBm
-      """)
-  })
-}
-
-test "a link that makes no sense is refused, and the message names the option" with scenarios {
-  (arguments, option) = each(
-    ("--range 1-2 --power 15", "--need"),
-    ("--range 1-2 --need -90", "--power"),
-    ("--power 15 --need -90 --gain 1 --frequency 1", "--range"),
-    ("--range 1-2 --gain 1", "--gain"),
-    ("--range 1-2 --frequency 1", "--frequency"),
-    ("--range 1-2 --exponent 2", "--exponent"),
-    ("--range 1-2 --power 15 --need -90 --frequency 1", "--gain"),
-    ("--range 1-2 --power 15 --need -90 --gain 1", "--frequency"),
-  )
-  with_tool(() => {
-    result = run_command("in --height 30 --tilts 2 {arguments}")
-    expect result.exit_code == 2 and result.stdout == "" and result.stderr.contains(option)
-  })
-}
-
-test "a link's numbers are accepted up to their limits, and no further" with scenarios {
-  (option, inside, outside) = each(
-    ("--power", "200", "200.000001"),
-    ("--power", "-200", "-200.000001"),
-    ("--need", "200", "200.000001"),
-    ("--need", "-200", "-200.000001"),
-    ("--gain", "200", "200.000001"),
-    ("--gain", "-200", "-200.000001"),
-    ("--frequency", "1", "0.999999"),
-    ("--frequency", "1000000", "1000000.000001"),
-    ("--exponent", "2", "1.999999"),
-    ("--exponent", "6", "6.000001"),
-  )
-  command = "in --text {sector_site} --power 15 --need -90 --gain 1 --frequency 900 {option}"
-  with_tool(() => {
-    expect run_command("{command} {inside}").exit_code == 0
-    result = run_command("{command} {outside}")
-    expect result.exit_code == 2 and result.stdout == "" and result.stderr.contains(option)
-  })
-}
-
-test "the gain and the frequency come from the file, unless their options are given"
-    with scenarios {
-  (header, options) = each(
-    ("FREQUENCY 1800, Gain 15.35 dBd", ""),
-    ("FREQUENCY 1800 MHz, GAIN 3, GAIN 4 dBi", "--gain 17.5"),
-    ("FREQUENCY 1710-1880, GAIN 17.5 dBi", "--frequency 1800"),
-  )
-  with_tool(() => {
-    command = "--text {sector_site} --power 15 --need -100 {options}"
-    expect run_command(command, input: pattern_file(header: header, vertical: sector)).stdout
-      .contains("\nSignal from 15 dBm and 17.5 dBi at 1800 MHz, exponent 2, needing -100 dBm\n")
-  })
-}
-
-test "a line that's needed has to be there once, and be readable" with scenarios {
-  (header, exit_code, message) = each(
-    ("GAIN 17 dBi", 2, "--need requires --frequency, or a FREQUENCY line before the first heading"),
-    (
-      "FREQUENCY 1800, GAIN 15.35",
-      1,
-      "line 2: expected a gain from -200 to 200 dBi with its unit, as in GAIN 17 dBi or GAIN 15.35 dBd; correct it, or use --gain",
-    ),
-    (
-      "FREQUENCY 900, GAIN 1 dBi, FREQUENCY 1800",
-      1,
-      "line 3: the frequency has already been given; remove one, or use --frequency",
-    ),
-  )
-  input = pattern_file(header: header, vertical: sector)
-  with_tool(() => {
-    expect run_command("--text {sector_site} --power 15 --need -100", input: input)
-      == refusal(u8(exit_code), message)
-    expect run_command("--text {sector_site}", input: input)
-      == run_command("--text {sector_site}", input: pattern_file(vertical: sector))
-  })
-}
-
-// Its vertical cut runs between its beams, and is 10 dB down at best.
-const twin_beam = pattern_file(
-  header: "FREQUENCY 1800",
-  horizontal: "0 10, 30 0, 120 25, 240 25, 330 0",
-  vertical: "-10 30, 0 10, 10 25, 30 40",
-  headings: ("HORIZONTAL 5", "VERTICAL 4"),
-)
-
-const twin_site = "--height 30 --tilts 3 --range 150-600"
-const twin_link = "--power 15 --need -95 --exponent 3"
-
-test "an MSI file's gain is lowered by the loss at its vertical cut's peak" with scenarios {
-  input = "GAIN 17 dBi\n{twin_beam}"
-  summary = "Signal from 15 dBm and 7 dBi at 1800 MHz, exponent 3, needing -95 dBm"
-  report = """
-    {summary}
-
-    Tilt 3° at a height of 30 m covers 47.5%
-      lower edge  343 m, -94.7 dBm
-      main beam   572 m, -98.3 dBm
-      upper edge  1,146 m, -110.3 dBm
-      weakest     600 m, -99.2 dBm
-      too weak    364 m to 600 m
-      reach       364 m
-
-    Best tilt: 3°, which covers 47.5% of 150 to 600 m
-
-    """
-  with_tool(() => {
-    expect_signal_report(input, twin_site, twin_link, report)
-    expect run_command("{twin_site} {twin_link}", input: input).stdout.contains(">{summary}<")
-  })
-}
-
-test "--gain is at the vertical cut's peak, even in an MSI file" with scenarios {
-  report = """
-    Signal from 15 dBm and 12 dBi at 1800 MHz, exponent 3, needing -95 dBm
-
-    Tilt 3° at a height of 30 m covers 100%
-      lower edge  343 m, -89.7 dBm
-      main beam   572 m, -93.3 dBm
-      upper edge  1,146 m, -105.3 dBm
-      weakest     600 m, -94.2 dBm
-      reach       627 m
-
-    Best tilt: 3°, which covers 100% of 150 to 600 m
-
-    """
-  with_tool(() => {
-    expect_signal_report("GAIN 17 dBi\n{twin_beam}", twin_site, "{twin_link} --gain 12", report)
-  })
-}
-
-test "a GAIN line has to be within its limits both before and after the loss" with scenarios {
-  (inside, shown, outside) = each(
-    ("-190 dBi", "-200 dBi", "-190.000001 dBi"),
-    ("-192.15 dBd", "-200 dBi", "-192.150001 dBd"),
-    ("200 dBi", "190 dBi", "200.000001 dBi"),
-  )
-  command = "--text {twin_site} {twin_link}"
-  with_tool(() => {
-    expect run_command(command, input: "GAIN {inside}\n{twin_beam}").stdout
-      .contains(" and {shown} at ")
-    expect run_command(command, input: "GAIN {outside}\n{twin_beam}") == refusal(
-      1,
-      "line 1: expected a gain from -200 to 200 dBi with its unit, "
-        + "as in GAIN 17 dBi or GAIN 15.35 dBd; correct it, or use --gain",
-    )
-  })
-}
-
-type Loss = Int where 0 <= it <= 60
-
-// One direction's loss, and maybe another that was measured a turn later.
-data Losses { first: Loss, again: Loss? }
-
-fn Losses.average(self) -> F64 { F64(@first + (@again else @first)) / 2.0 }
-
-// The losses are 45 degrees apart, from the horizon in front to the one behind.
-test "a GAIN line's signal is lowered by the whole loss that's given for each direction" (
-  losses: [Losses; 5],
-  is_msi: Bool,
-) with scenarios {
-  var readings: List<(Int, Int)> = [(225, 99), (315, 99)]
-  for at, each_way in losses {
-    readings.push((45 * at, each_way.first))
-    if each_way.again is some(loss) { readings.push((45 * at - 360, loss)) }
-  }
-
-  lines = readings.map(((angle, loss)) => "{angle} {if is_msi { loss } else { -loss }}")
-  (stated, dbi) = each(("17 dBi", 17.0), ("-5.15 dBd", -3.0))
-  counts = if is_msi { ("3", "{readings.size}"[..]) } else { ("", "") }
-  input = pattern_file(
-    header: "GAIN {stated}",
-    vertical: lines.join(", "),
-    headings: ("horizontal {counts.0}", "vertical {counts.1}"),
-  )
-
-  // Strengths have no reference, so there the gain is at the strongest.
-  averages = losses.map(each_way => each_way.average())
-  reference = if is_msi { 0.0 } else { averages.sorted_by(loss => loss)[0] }
-
-  // Each tilt turns one direction straight down, where 0 dBi gives -132 dBm.
-  site = "--height 100000 --tilts 90,45,0,-45,-90 --range 0-0.001"
-  link = "--power 0.45 --frequency 1000 --need -100"
-  with_tool(() => {
-    report = run_command("--text {site} {link}", input: input).stdout
-    rows = report.lines().filter(line => line.starts_with("  weakest"))
-    expect rows.size == 5
-    for at, row in rows {
-      expect row.ends_with(", {dbi - (averages[at] - reference) - 132.0} dBm")
-    }
-  })
-}
-
-test "a tilt that half power passes over can leave the least dead ground" with scenarios {
-  site = "--height 35 --tilts 0,2,6 --range 100-800"
-  link = "--power 15 --gain 17.5 --frequency 1800 --exponent 3"
-  input = pattern_file(vertical: sector)
-  with_tool(() => {
-    expect coverage_of(input, site).last()?.starts_with("Best tilt: 0°") == true
-    expect coverage_of(input, "{site} {link} --need -100 {each("", "--depth 20 --scale 1")}") == [
-      "Tilt 0° at a height of 35 m covers 97.3%",
-      "Tilt 2° at a height of 35 m covers 99.1%",
-      "Tilt 6° at a height of 35 m covers 46.6%",
-      "Best tilt: 2°, which covers 99.1% of 100 to 800 m",
-    ]
-    expect coverage_of(input, "{site} {link} --need -50.25").last()
-      == "No tilt gives -50.25 dBm on 100 to 800 m"
-  })
-}
-
-// The cuts' own findings come first, as they do without a link.
-fn expect_signal_report(input: Str, site: Str, link: Str, report: Str) {
-  cuts = run_command("--text {site}", input: input).stdout.cut_text("Tilt ").0
-  expect run_command("--text {site} {link}", input: input)
-    == CommandResult { stdout: "{cuts}{report}" }
-}
-
-test "each tilt lists its weakest signal, its weak stretches and its reach" with scenarios {
-  input = pattern_file(vertical: sector)
-  site = "--height 35 --tilts 0,2,6 --range 100-800"
-  link = "--power 15 --need -100 --gain 17.5 --frequency 1800 --exponent 3"
-  report = """
-    Signal from 15 dBm and 17.5 dBi at 1800 MHz, exponent 3, needing -100 dBm
-
-    Tilt 0° at a height of 35 m covers 97.3%
-      lower edge    294 m, -82.2 dBm
-      main beam     501 m, -86.1 dBm
-      upper edge    1,671 m, -104.7 dBm
-      gap G1        180 m, -104 dBm
-      side lobe S1  140 m, -82.9 dBm
-      weakest       180 m, -104 dBm
-      too weak      171 m to 190 m
-      reach         1,253 m
-
-    Tilt 2° at a height of 35 m covers 99.1%
-      lower edge    226 m, -78.8 dBm
-      main beam     333 m, -80.8 dBm
-      upper edge    626 m, -92 dBm
-      gap G1        152 m, -101.8 dBm
-      side lobe S1  122 m, -81.2 dBm
-      weakest       152 m, -101.8 dBm
-      too weak      149 m to 155 m
-      reach         944 m
-
-    Tilt 6° at a height of 35 m covers 46.6%
-      lower edge    154 m, -74 dBm
-      main beam     198 m, -74.2 dBm
-      upper edge    277 m, -81.4 dBm
-      gap G1        114 m, -98.4 dBm
-      side lobe S1  96.2 m, -78.4 dBm
-      gap G2        668 m, -118.8 dBm
-      weakest       800 m, -120.2 dBm
-      too weak      426 m to 800 m
-      reach         426 m
-
-    Best tilt: 2°, which covers 99.1% of 100 to 800 m
-
-    """
-  with_tool(() => expect_signal_report(input, site, link, report))
-}
-
-test "a ripple that's no gap still leaves weak ground" with scenarios {
-  input = pattern_file(
-    header: "frequency 900 MHz, gain 12 dBi",
-    vertical: "-10 -20, 0 -2, 2 0, 4 -0.5, 4.2 -2.5, 4.4 -0.5, 10 -2, 20 -20, 30 -25",
-  )
-  site = "--height 30 --tilts 0 --range 150-450 --depth 6 --scale 1"
-  link = "--power 10 --need -90 --exponent 3"
-  report = """
-    Signal from 10 dBm and 12 dBi at 900 MHz, exponent 3, needing -90 dBm
-
-    Tilt 0° at a height of 30 m covers 97%
-      lower edge  161 m, -79 dBm
-      main beam   859 m, -97.6 dBm
-      upper edge  at or above the horizon
-      weakest     409 m, -90.4 dBm
-      too weak    406 m to 414 m
-      reach       465 m
-
-    Best tilt: 0°, which covers 97% of 150 to 450 m
-
-    """
-  with_tool(() => expect_signal_report(input, site, link, report))
-}
-
-test "unmeasured ground is listed, and makes the reach a minimum" with scenarios {
-  input = pattern_file(vertical: "0 0, 5 -1, 10 -6, 20 -25, 30 -12")
-  site = "--height 30 --tilts 0,5 --range 20-600"
-  link = "--power 15 --need -96 --gain 15 --frequency 2600 --exponent 3"
-  report = """
-    Signal from 15 dBm and 15 dBi at 2600 MHz, exponent 3, needing -96 dBm
-
-    Tilt 0° at a height of 30 m covers 94.4%
-      lower edge  244 m, -85.5 dBm
-      main beam   at or above the horizon
-      upper edge  not measured
-      gap G1      82.4 m, -94 dBm
-      weakest     600 m, -94.7 dBm
-      unmeasured  20 m to 52 m
-      reach       667 m
-
-    Tilt 5° at a height of 30 m covers 51.7%
-      lower edge  141 m, -78.5 dBm
-      main beam   343 m, -86.9 dBm
-      upper edge  not measured
-      gap G1      64.3 m, -91.3 dBm
-      weakest     64.3 m, -91.3 dBm
-      unmeasured  20 m to 42.8 m
-      unmeasured  343 m to 600 m
-      reach       at least 343 m
-
-    Best tilt: 0°, which covers 94.4% of 20 to 600 m
-
-    """
-  with_tool(() => expect_signal_report(input, site, link, report))
-}
-
-test "a strong link reaches over 100 km, and lines that aren't needed are skipped" with scenarios {
-  input = pattern_file(
-    header: "FREQUENCY 1710-1880, GAIN 17",
-    vertical: "-30 -30, 0 0, 30 -30, 60 -35, 90 -40",
-  )
-  site = "--height 30 --tilts 0 --range 50-1000"
-  link = "--power 43 --need -100 --gain 17 --frequency 1800"
-  report = """
-    Signal from 43 dBm and 17 dBi at 1800 MHz, exponent 2, needing -100 dBm
-
-    Tilt 0° at a height of 30 m covers 100%
-      lower edge  572 m, -35.7 dBm
-      main beam   at or above the horizon
-      upper edge  at or above the horizon
-      weakest     52 m, -43.1 dBm
-      reach       over 100 km
-
-    Best tilt: 0°, which covers 100% of 50 to 1,000 m
-
-    """
-  with_tool(() => expect_signal_report(input, site, link, report))
-}
-
-test "a link that covers none of the range has no best tilt" with scenarios {
-  input = pattern_file(
-    header: "GAIN 3 dBi, FREQUENCY 433",
-    vertical: "-30 -30, 0 0, 30 -30, 60 -35, 90 -40",
-  )
-  site = "--height 30 --tilts 0,-3 --range 600-1000"
-  link = "--power 0 --need -86 --frequency 1000"
-  report = """
-    Signal from 0 dBm and 3 dBi at 1000 MHz, exponent 2, needing -86 dBm
-
-    Tilt 0° at a height of 30 m covers 0%
-      lower edge  572 m, -87.6 dBm
-      main beam   at or above the horizon
-      upper edge  at or above the horizon
-      weakest     1,000 m, -91.2 dBm
-      too weak    600 m to 1,000 m
-      reach       418 m
-
-    Tilt -3° at a height of 30 m covers 0%
-      lower edge  at or above the horizon
-      main beam   at or above the horizon
-      upper edge  at or above the horizon
-      weakest     1,000 m, -94.2 dBm
-      too weak    600 m to 1,000 m
-
-    No tilt gives -86 dBm on 600 to 1,000 m
-
-    """
-  with_tool(() => expect_signal_report(input, site, link, report))
-}
-
-test "of tilts that cover it all, the best has the highest weakest signal" with scenarios {
-  input = pattern_file(header: "FREQUENCY 1800, Gain 15.35 dBd", vertical: sector)
-  site = "--height 35 --tilts 0,2,4 --range 100-800"
-  link = "--power 15 --need -81.5"
-  report = """
-    Signal from 15 dBm and 17.5 dBi at 1800 MHz, exponent 2, needing -81.5 dBm
-
-    Tilt 0° at a height of 35 m covers 100%
-      lower edge    294 m, -57.5 dBm
-      main beam     501 m, -59.1 dBm
-      upper edge    1,671 m, -72.5 dBm
-      gap G1        180 m, -81.3 dBm
-      side lobe S1  140 m, -61.3 dBm
-      weakest       180 m, -81.3 dBm
-      reach         3,864 m
-
-    Tilt 2° at a height of 35 m covers 100%
-      lower edge    226 m, -55.2 dBm
-      main beam     333 m, -55.6 dBm
-      upper edge    626 m, -64 dBm
-      gap G1        152 m, -79.9 dBm
-      side lobe S1  122 m, -60.1 dBm
-      weakest       152 m, -79.9 dBm
-      reach         1,657 m
-
-    Tilt 4° at a height of 35 m covers 100%
-      lower edge    183 m, -53.5 dBm
-      main beam     249 m, -53.1 dBm
-      upper edge    385 m, -59.8 dBm
-      gap G1        131 m, -78.7 dBm
-      side lobe S1  108 m, -59.1 dBm
-      gap G2        2,005 m, -100.1 dBm
-      weakest       800 m, -80.6 dBm
-      reach         827 m
-
-    Best tilt: 2°, which covers 100% of 100 to 800 m
-
-    """
-  with_tool(() => expect_signal_report(input, site, link, report))
-}
-
-test "weakest signals that are shown alike leave the tie to the aim" with scenarios {
-  // The far end is weakest, and a degree more of tilt takes 0.01 or 0.1 dB from it.
-  (fall, best) = each(("-0.2", "4.3°"), ("-2", "3.5°"))
-  input = pattern_file(vertical: "-30 -30, -20 {fall}, 0 0, 20 -0.2, 30 -30")
-  site =
-    "--height 30 --tilts 3.5,4.3,5 --range 300-600 --power 0 --need -100 --gain 0 --frequency 1000"
-  with_tool(() => {
-    expect coverage_of(input, site).last() == "Best tilt: {best}, which covers 100% of 300 to 600 m"
   })
 }
 

@@ -55,3 +55,7 @@ pub const half_counted = pattern_file(
 pub const sector = "-10 -15, -3 -29, 0 -6, 2 -1, 4 0, 6 -1, 8 -6, 11 -31, 14 -13, 22 -20"
 
 pub const sector_site = "--height 35 --tilts 0 --range 100-800"
+
+// Its back is 0.1 dB stronger than its front.
+pub const omni =
+  pattern_file(vertical: "-90 -30, -10 -12.1, 2 -0.1, 14 -12.1, 90 -30, 166 -12, 178 0, 190 -12")

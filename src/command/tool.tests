@@ -20,3 +20,18 @@ pub fn expect_no_change(arguments: Str, input: Str, result: CommandResult) {
   expect run_command(arguments, input: input) == result
   expect all_files() == earlier
 }
+
+// The lines of a report that give coverage.
+pub fn coverage_of(input: Str, site: Str) -> List<Text> {
+  report = run_command("--text {site}", input: input).stdout
+  report.lines()
+    .filter(line => line.contains("covers") or line.starts_with("No tilt"))
+    .map(line => "{line}")
+}
+
+// The cuts' own findings come first, as they do without a link.
+pub fn expect_signal_report(input: Str, site: Str, link: Str, report: Str) {
+  cuts = run_command("--text {site}", input: input).stdout.cut_text("Tilt ").0
+  expect run_command("--text {site} {link}", input: input)
+    == CommandResult { stdout: "{cuts}{report}" }
+}
