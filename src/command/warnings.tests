@@ -1,57 +1,7 @@
-// These tests run the real main on a simulated machine.
+// The warnings of holes, and of readings that differ.
 import server/scenarios { CommandResult, run_command }
-import ./command/samples {
-  antenna, counted_strengths, findings, half_counted, pattern_file, sector, sector_site,
-}
-import ./command/tool { refusal, with_tool }
-
-test "the findings are printed, from a file or from standard input" with scenarios {
-  with_tool(() => {
-    expect run_command("in --text") == CommandResult { stdout: findings }
-    expect run_command("--text", input: antenna) == CommandResult { stdout: findings }
-  })
-}
-
-test "the depth decides what's a ripple" with scenarios {
-  with_tool(() => {
-    expect run_command("in --text --depth 1").stdout.contains("side lobe S2  180°  -38 dB")
-    expect run_command("in --text --depth 31").stdout.contains("No lobes: even to within 30 dB")
-    expect run_command("in --depth 0").exit_code == 2
-  })
-}
-
-test "a 4 dB ripple on either side of either cut is only a lobe if the depth is at most 4 dB"
-    with scenarios {
-  arc = "-60 -40, -40 -16, -20 -20, 0 0, 20 -20, 40 -16, 60 -40"
-  input = pattern_file(horizontal: arc, vertical: arc)
-  (depth, lobes) = each(("3", 4), ("4", 4), ("4.000001", 0), ("6", 0))
-  with_tool(() => {
-    expect run_command("--text --depth {depth}", input: input).stdout.count("side lobe") == lobes
-    expect run_command("--depth {depth}", input: input).stdout.count(", -16 dB</text>") == lobes
-  })
-}
-
-test "the picture is SVG, with the antenna's name escaped and the scale that was asked for"
-    with scenarios {
-  with_tool(() => {
-    picture = run_command("in --scale 25").stdout
-    expect picture.starts_with("<svg xmlns=") and picture.ends_with("</svg>\n")
-    expect picture.contains("<title>Test &lt;panel&gt; &amp; co</title>")
-    expect picture.contains("down to -25 dB at the center")
-
-    // The back lobe is at -20 dB, so it's a fifth of the way from the center to the rim.
-    expect picture.contains("<polyline class='leader lobe' points='0,44 0,220 ")
-  })
-}
-
-test "the picture's caption says what the bars mean at the depth that was asked for"
-    with scenarios {
-  (depth, dips) = each((3, ""), (6, ", and across dips that stay above -6 dB"))
-  with_tool(() => {
-    expect run_command("in --height 30 --tilts 2 --depth {depth}").stdout
-      .contains(">The bars are covered ground: where any lobe is above half power{dips}. ")
-  })
-}
+import ./samples { pattern_file }
+import ./tool { with_tool }
 
 test "a cut that stops at 280 degrees is filled in, and the text and the picture say so"
     with scenarios {
@@ -177,70 +127,6 @@ test "one reading behind the antenna doesn't fill in the ground without a warnin
   })
 }
 
-test "a title may start with a number, but a stray reading is refused" with scenarios {
-  cuts = pattern_file(horizontal: "0 0, 120 -10, 240 -10", vertical: "-10 -20, 0 0, 10 -15")
-  with_tool(() => {
-    expect run_command("--text", input: "2.4 GHz sector\n2027 range test\n742215\n{cuts}")
-      == CommandResult {
-        stdout: """
-          Horizontal
-            Main beam at 0°, half-power width 72° (324° to 36°)
-            gap G1  180°  -10 dB
-
-          Vertical
-            Main beam at 0°, half-power width 3.5° (-1.5° to 2°)
-
-          """,
-      }
-
-    expect run_command("--text", input: "2.4 GHz sector\n60 -3 dB\n{cuts}") == refusal(
-      1,
-      "line 2: expected the heading \"horizontal\" or \"vertical\" before the readings",
-    )
-  })
-}
-
-test "strengths under a count are refused, and not turned inside out" with scenarios {
-  with_tool(() => {
-    expect run_command("--text", input: counted_strengths) == refusal(
-      1,
-      "line 1: a heading with a count is followed by losses, but none is 3 dB or less; "
-        + "for strengths, remove the count",
-    )
-  })
-}
-
-test "a count on only one heading is refused" with scenarios {
-  with_tool(() => {
-    expect run_command("--text", input: half_counted)
-      == refusal(1, "line 5: only the other heading has a count; both need a count, or neither")
-  })
-}
-
-test "one loss of 3 dB, in either cut, is enough" with scenarios {
-  input = pattern_file(
-    horizontal: "0 12, 90 27, 180 37, 270 27",
-    vertical: "0 3, 90 33, 180 28, 270 33",
-    headings: ("horizontal 4", "vertical 4"),
-  )
-  with_tool(() => {
-    expect run_command("--text", input: input) == CommandResult {
-      stdout: """
-        Horizontal
-          Main beam at 0°, half-power width 36° (342° to 18°)
-          gap G1  180°  -25 dB
-
-        Vertical
-          Main beam at 0°, half-power width 18° (-9° to 9°)
-          gap G1         90°  -30 dB
-          side lobe S1  180°  -25 dB
-          gap G2        -90°  -30 dB
-
-        """,
-    }
-  })
-}
-
 test "readings a turn apart are averaged, with a warning if they differ by over 3 dB"
     with scenarios {
   input = pattern_file(
@@ -287,18 +173,5 @@ test "a cut is warned of its largest difference, at the smallest angle as writte
     }
 
     expect report.count("Readings at") == 2
-  })
-}
-
-test "with a link, the picture says where the signal is from, and what its bars and curves are"
-    with scenarios {
-  input = pattern_file(header: "GAIN 17.5 dBi, FREQUENCY 1800", vertical: sector)
-  with_tool(() => {
-    picture = run_command("{sector_site} --power 15 --need -100", input: input).stdout
-    expect picture.contains(
-      ">Signal from 15 dBm and 17.5 dBi at 1800 MHz, exponent 2, needing -100 dBm<"
-    )
-    expect picture.contains("where the signal is at least the need")
-    expect not picture.contains("above half power") and not picture.contains("before any loss")
   })
 }
