@@ -1,6 +1,6 @@
 // The link's numbers: their options, and the file's GAIN and FREQUENCY lines.
-import server/scenarios { run_command }
-import ./samples { pattern_file, sector, sector_site }
+import server/scenarios { CommandResult, run_command }
+import ./samples { one_beam_findings, pattern_file, sector, sector_site }
 import ./tool { expect_signal_report, refusal, with_tool }
 
 test "a link that makes no sense is refused, and the message names the option" with scenarios {
@@ -112,6 +112,33 @@ test "an MSI file's gain is lowered by the loss at its vertical cut's peak" with
   })
 }
 
+test "the loss that comes off a GAIN line is that of the averaged readings" with scenarios {
+  input = pattern_file(
+    header: "GAIN 15.35 dBd, FREQUENCY 1800",
+    horizontal: "0 0, 120 10, 240 10",
+    vertical: "-10 25, 0 4, 10 20, 360 6",
+    headings: ("HORIZONTAL 3", "VERTICAL 4"),
+  )
+  report = """
+    {one_beam_findings}
+    Signal from 15 dBm and 12.5 dBi at 1800 MHz, exponent 3, needing -95 dBm
+
+    Tilt 3° at a height of 30 m covers 100%
+      lower edge  343 m, -89.2 dBm
+      main beam   572 m, -92.8 dBm
+      upper edge  1,146 m, -104.8 dBm
+      weakest     600 m, -93.7 dBm
+      reach       644 m
+
+    Best tilt: 3°, which covers 100% of 150 to 600 m
+
+    """
+  with_tool(() => {
+    expect run_command("--text {twin_site} {twin_link}", input: input)
+      == CommandResult { stdout: report }
+  })
+}
+
 test "--gain is at the vertical cut's peak, even in an MSI file" with scenarios {
   report = """
     Signal from 15 dBm and 12 dBi at 1800 MHz, exponent 3, needing -95 dBm
@@ -131,6 +158,14 @@ test "--gain is at the vertical cut's peak, even in an MSI file" with scenarios 
   })
 }
 
+fn bad_gain(line: Int) -> CommandResult {
+  refusal(
+    1,
+    "line {line}: expected a gain from -200 to 200 dBi with its unit, "
+      + "as in GAIN 17 dBi or GAIN 15.35 dBd; correct it, or use --gain",
+  )
+}
+
 test "a GAIN line has to be within its limits both before and after the loss" with scenarios {
   (inside, shown, outside) = each(
     ("-190 dBi", "-200 dBi", "-190.000001 dBi"),
@@ -141,11 +176,32 @@ test "a GAIN line has to be within its limits both before and after the loss" wi
   with_tool(() => {
     expect run_command(command, input: "GAIN {inside}\n{twin_beam}").stdout
       .contains(" and {shown} at ")
-    expect run_command(command, input: "GAIN {outside}\n{twin_beam}") == refusal(
-      1,
-      "line 1: expected a gain from -200 to 200 dBi with its unit, "
-        + "as in GAIN 17 dBi or GAIN 15.35 dBd; correct it, or use --gain",
-    )
+    expect run_command(command, input: "GAIN {outside}\n{twin_beam}") == bad_gain(1)
+  })
+}
+
+test "a GAIN line that the loss takes out of its limits is refused with its line" with scenarios {
+  input = pattern_file(
+    header: "FREQUENCY 1800, GAIN -191 dBi",
+    horizontal: "0 0, 120 10, 240 10",
+    vertical: "-10 30, 0 10, 10 25",
+    headings: ("HORIZONTAL 3", "VERTICAL 3"),
+  )
+  with_tool(() => {
+    expect run_command("--text {twin_site} {twin_link}", input: input) == bad_gain(2)
+  })
+}
+
+test "a count on only one heading is reported before a bad GAIN line" with scenarios {
+  input = pattern_file(
+    header: "GAIN 17, FREQUENCY 1800",
+    horizontal: "0 0, 120 -10, 240 -10",
+    vertical: "-10 20, 0 0, 10 15",
+    headings: ("horizontal", "VERTICAL 3"),
+  )
+  with_tool(() => {
+    expect run_command("--text {twin_site} {twin_link}", input: input)
+      == refusal(1, "line 3: only the other heading has a count; both need a count, or neither")
   })
 }
 

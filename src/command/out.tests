@@ -4,7 +4,7 @@ import server/scenarios { CommandResult, read_file, run_command, write_file }
 import ../antennas { Antenna }
 import ../units { Decibels }
 import ./samples {
-  antenna, counted_strengths, findings, half_counted, pattern_file, readings_of, sector,
+  antenna, counted_strengths, findings, half_counted, one_beam, pattern_file, readings_of, sector,
 }
 import ./tool { expect_no_change, refusal, with_tool }
 
@@ -37,6 +37,13 @@ test "a run that fails says why, and changes no file" with scenarios {
       "",
       refusal(3, "couldn't write the result: \"nowhere/out\": no such file or folder"),
     )
+  })
+}
+
+test "-o doesn't replace the input, even if that has a bad line" with scenarios {
+  with_tool(() => {
+    write_file("north.pat", "{one_beam}20 oops\n")
+    expect_no_change("north.pat -o ./north.pat", "", pattern_kept)
   })
 }
 

@@ -1,25 +1,36 @@
 // Which pattern files are read, and which are refused.
 import server/scenarios { CommandResult, run_command }
-import ./samples { counted_strengths, half_counted, pattern_file }
+import ./samples { counted_strengths, half_counted, one_beam, one_beam_findings, pattern_file }
 import ./tool { refusal, with_tool }
 
-test "a title may start with a number, but a stray reading is refused" with scenarios {
-  cuts = pattern_file(horizontal: "0 0, 120 -10, 240 -10", vertical: "-10 -20, 0 0, 10 -15")
+test "a file may have a byte-order mark, CR LF, comments, any separators and any order"
+    with scenarios {
+  input =
+    "\u{feff}Horizontal\r\n20;-12\r\n180, 0 # peak\r\n0\t-12\r\n-90 -20\r\n90 -30\r\n350 -12\r\n"
+      + "Vertical\r\n0 0\r\n90 -10\r\n180 -20\r\n270 -10\r\n"
+  report = """
+    Horizontal
+      Main beam at 180°, half-power width 22.5° (171° to 193.5°)
+      gap G1        270°  -20 dB
+      side lobe S1    5°  -12 dB
+      gap G2         90°  -30 dB
+
+    Vertical
+      Main beam at 0°, half-power width 54° (-27° to 27°)
+      gap G1  180°  -20 dB
+
+    """
   with_tool(() => {
-    expect run_command("--text", input: "2.4 GHz sector\n2027 range test\n742215\n{cuts}")
-      == CommandResult {
-        stdout: """
-          Horizontal
-            Main beam at 0°, half-power width 72° (324° to 36°)
-            gap G1  180°  -10 dB
+    expect run_command("--text", input: input) == CommandResult { stdout: report }
+  })
+}
 
-          Vertical
-            Main beam at 0°, half-power width 3.5° (-1.5° to 2°)
+test "a title may start with a number, but a stray reading is refused" with scenarios {
+  with_tool(() => {
+    expect run_command("--text", input: "2.4 GHz sector\n2027 range test\n742215\n{one_beam}")
+      == CommandResult { stdout: one_beam_findings }
 
-          """,
-      }
-
-    expect run_command("--text", input: "2.4 GHz sector\n60 -3 dB\n{cuts}") == refusal(
+    expect run_command("--text", input: "2.4 GHz sector\n60 -3 dB\n{one_beam}") == refusal(
       1,
       "line 2: expected the heading \"horizontal\" or \"vertical\" before the readings",
     )

@@ -2,7 +2,10 @@
 import file_details
 import server/scenarios { CommandResult, read_file, run_command, write_file }
 import ../antennas { Antenna }
-import ./samples { antenna, counted_strengths, findings, pattern_file, readings_of, sector_site }
+import ./samples {
+  antenna, counted_strengths, findings, one_beam, one_beam_findings, pattern_file, readings_of,
+  sector_site,
+}
 import ./tool { all_files, expect_no_change, refusal, with_tool }
 
 const sector_file = pattern_file(
@@ -34,6 +37,22 @@ test "--report saves the text beside the picture, and a rerun replaces both" wit
     expect run_command(report)
       == refusal(1, "line 2: expected an angle in degrees and a strength in dB")
     expect_both_saved("{site} --tilts 1,3 {link}", sector_file, picture, report)
+  })
+}
+
+test "--report replaces an earlier report of another antenna" with scenarios {
+  earlier = """
+    Horizontal
+      No lobes: even to within 0 dB
+
+    Vertical
+      Main beam at 0°, half-power width 3.5° (-1.5° to 2°)
+
+    """
+  with_tool(() => {
+    write_file("north.txt", earlier)
+    expect_both_saved("", one_beam, "north.svg", "north.txt")
+    expect read_file("north.txt") == one_beam_findings
   })
 }
 

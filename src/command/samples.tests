@@ -40,6 +40,19 @@ pub const findings = """
 
   """
 
+pub const one_beam =
+  pattern_file(horizontal: "0 0, 120 -10, 240 -10", vertical: "-10 -20, 0 0, 10 -15")
+
+pub const one_beam_findings = """
+  Horizontal
+    Main beam at 0°, half-power width 72° (324° to 36°)
+    gap G1  180°  -10 dB
+
+  Vertical
+    Main beam at 0°, half-power width 3.5° (-1.5° to 2°)
+
+  """
+
 pub const counted_strengths = pattern_file(
   horizontal: "0 92, 90 70, 180 61, 270 70",
   vertical: "0 92, 90 65, 180 61, 270 65",

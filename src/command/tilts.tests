@@ -1,6 +1,6 @@
 // Without --need: where each tilt lands, what it covers, and the best one.
 import server/scenarios { CommandResult, run_command }
-import ./samples { findings, omni, pattern_file }
+import ./samples { findings, omni, one_beam, one_beam_findings, pattern_file }
 import ./tool { coverage_of, refusal, with_tool }
 
 const tilts = """
@@ -34,6 +34,44 @@ test "tilts are compared over a range" with scenarios {
     expect not run_command("in --text --height 30 --tilts 2,4").stdout.contains("covers")
     expect run_command("in --text --height 30 --tilts 2 --depth 50")
       == refusal(1, "the vertical cut has no half-power beam, so there's nothing to tilt")
+  })
+}
+
+test "the last height counts, a repeated tilt is listed once, and a tilt may point straight down"
+    with scenarios {
+  report = """
+    {one_beam_findings}
+    Tilt 6° at a height of 30 m
+      lower edge  213 m
+      main beam   285 m
+      upper edge  381 m
+
+    Tilt 90° at a height of 30 m
+      lower edge  0.8 m
+      main beam   0 m
+      upper edge  1 m behind
+
+    """
+  with_tool(() => {
+    expect run_command("--text --height 10 --tilts 6,90,6 --height 30", input: one_beam)
+      == CommandResult { stdout: report }
+  })
+}
+
+test "a sliver of the range is under 0.1%, and still gives a best tilt" with scenarios {
+  report = """
+    {one_beam_findings}
+    Tilt 6° at a height of 30 m covers under 0.1%
+      lower edge  213 m
+      main beam   285 m
+      upper edge  381 m
+
+    Best tilt: 6°, which covers under 0.1% of 381 to 1,000 m
+
+    """
+  with_tool(() => {
+    expect run_command("--text --height 30 --tilts 6 --range 381-1000", input: one_beam)
+      == CommandResult { stdout: report }
   })
 }
 
