@@ -108,7 +108,8 @@ test "without --report, an -o that can't be looked up is a wrong option if the p
     with scenarios {
   with_tool(() => {
     file_details.make_symlink("north.svg", "north.svg")
-    expect run_command("in -o north.svg").exit_code == 2
-    expect run_command("-o north.svg", input: antenna).exit_code == 3
+    why = "\"north.svg\": the path or the operation is invalid"
+    expect_no_change("in -o north.svg", "", refusal(2, why))
+    expect_no_change("-o north.svg", antenna, refusal(3, "couldn't write the result: {why}"))
   })
 }

@@ -230,8 +230,8 @@ test "a name that can't even be looked up can't be written" with scenarios {
   looped: Path = each("north.svg", "north.txt")
   with_tool(() => {
     file_details.make_symlink(looped, looped)
-    result = run_command("{each("in", "")} -o north.svg --report", input: antenna)
-    expect result.exit_code == 3 and result.stderr.contains(looped.display())
+    why = "couldn't write the result: \"{looped}\": the path or the operation is invalid"
+    expect_no_change("{each("in", "")} -o north.svg --report", antenna, refusal(3, why))
   })
 }
 
