@@ -86,11 +86,7 @@ fn leads_to(out: Path?, file: io.File) -> Bool {
 fn holds_pattern(out: Path?) -> Bool {
   path = out else return false
   if io.stat(path)?.kind != :file { return false }
-  text = io.read(path).utf8_lossy()
-
-  // A file whose counts are in doubt is refused, but it's still somebody's measurements.
-  _ = pattern.parse(text) catch e { return e is :line(_, :no_small_loss | :missing_count) }
-  true
+  pattern.has_measurements(io.read(path).utf8_lossy())
 }
 
 fn holds_other_than_report(path: Path) -> Bool {

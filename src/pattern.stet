@@ -56,6 +56,21 @@ type Section {
 fn Section.has_losses(self) -> Bool { @stated_count is not none }
 
 pub fn parse(text: Str) -> Pattern {
+  (pattern, sections) = read_cuts(text)
+  check_losses(sections)
+  check_both_counted(sections)
+  pattern
+}
+
+// Whether the text has two cuts that can be read. If its counts leave it in doubt whether they're
+// strengths or losses, `parse` refuses it, but it's still somebody's measurements.
+pub fn has_measurements(text: Str) -> Bool {
+  _ = read_cuts(text) catch _ { return false }
+  true
+}
+
+// Takes each heading's word for whether strengths or losses follow it.
+fn read_cuts(text: Str) -> (Pattern, List<Section>) {
   var name: Text? = none, sections = List<Section>(), headers = List<Header>()
   for index, line in text.trim_prefix("\u{feff}").lines() {
     line_number = index + 1
@@ -85,15 +100,8 @@ pub fn parse(text: Str) -> Pattern {
   }
 
   (horizontal, vertical) = (cut_in(sections, :horizontal), cut_in(sections, :vertical))
-
-  // These come last, so that only a file that's otherwise a pattern fails them.
-  check_losses(sections)
   has_losses = sections.any(section => section.has_losses())
-  if has_losses and sections.first_where(section => not section.has_losses()) is some(bare) {
-    fail Invalid.line(bare.line_number, :missing_count)
-  }
-
-  Pattern { name, horizontal, vertical, headers, has_losses }
+  (Pattern { name, horizontal, vertical, headers, has_losses }, sections)
 }
 
 // A title may start with one number, as "2.4 GHz sector" does.
@@ -109,6 +117,13 @@ fn check_losses(sections: [Section]) {
   })
 
   if not has_small_loss { fail Invalid.line(first.line_number, :no_small_loss) }
+}
+
+fn check_both_counted(sections: [Section]) {
+  bare = sections.first_where(section => not section.has_losses()) else return
+  if sections.any(section => section.has_losses()) {
+    fail Invalid.line(bare.line_number, :missing_count)
+  }
 }
 
 // A name may have separators or a # inside it, so it's taken from the line and not from the fields.

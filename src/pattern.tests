@@ -80,6 +80,13 @@ test "a missing count is only reported if the file has no other fault" {
   expect parse(vertical + counted + "300 5\n") fails :line(5, :wrong_count)
 }
 
+test "two readable cuts are measurements, even if their counts get them refused" {
+  counted = "horizontal 3\n0 9\n120 10\n240 10\n"
+  expect has_measurements(horizontal + vertical) and has_measurements(counted + vertical)
+  expect has_measurements(counted + counted.replace("horizontal", "vertical"))
+  expect not has_measurements(each("", horizontal, "{horizontal}{vertical}x\n"[..]))
+}
+
 test "a damaged file never causes a panic" (position: u16, new_byte: u8?) {
   var input = copy "name x\nhorizontal 3\n0 0\n120 1e1\n240 3\n{vertical}".bytes
   at = Int(position) % input.size
