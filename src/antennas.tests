@@ -1,10 +1,9 @@
 // Antennas for generated tests, and a slow model of what they show. The model is written from
 // NOTES.md, and calls none of the program's code.
-import ./cut { Cut, Strength }
+import ./cut { Cut, Plane, Strength }
 import ./ground { Height }
 import ./helpers { cut_of }
 import ./link { Exponent, Link, Power }
-import ./pattern { Plane }
 import ./units { Degrees }
 
 // With so few levels, equal peaks and flat tops are common.

@@ -1,6 +1,8 @@
 // A cut is one slice through an antenna's pattern: its strength at each angle in one plane.
 import ./units { Decibels, Degrees, direction, full_turn, signed }
 
+pub type Plane = horizontal | vertical
+
 // This is far beyond any measurement, and keeps the arithmetic from overflowing.
 pub type Strength = Decibels where -1_000_000 <= it <= 1_000_000
 

@@ -4,9 +4,7 @@ part proofs/features
 
 import ./cut { Cut, Level, Sample, is_rising }
 import ./runs { find_runs }
-import ./spans {
-  Edges, are_apart, covers_any_turn, covers_step, crossing, spans_along, stay_within,
-}
+import ./spans { Span, are_apart, covers_any_turn, covers_step, crossing, spans_along, stay_within }
 import ./turns { Depth, Kind, Turn, find_turns, stands_out }
 import ./units { Decibels, Degrees, Direction, direction }
 
@@ -14,13 +12,13 @@ pub type Side = start | end
 
 // The directions between a beam's half-power edges. If an arc ends before the beam falls that far,
 // that side is `unmeasured`, and the end of the arc stands in for its edge.
-pub data Bounds { span: Edges, unmeasured: Side? = none }
+pub data Bounds { span: Span, unmeasured: Side? = none }
 
 // A beam has no bounds unless it falls to half power on at least one side.
 pub data Beam { direction: Direction, bounds: Bounds? }
 
 // Returns none unless both edges were measured.
-pub fn Beam.edges(self) -> Edges? {
+pub fn Beam.edges(self) -> Span? {
   bounds = try @bounds
   if bounds.unmeasured is none { bounds.span } else { none }
 }
@@ -31,7 +29,7 @@ pub data Feature { kind: Kind, number: Int, direction: Direction, level: Level, 
 
 // A cut whose whole variation is less than the depth is all ripple, and has no beam. `spans`
 // are all the directions that are covered, in whichever lobe, and they don't overlap.
-pub data Findings { beam: Beam?, features: List<Feature>, spans: List<Edges>, variation: Decibels }
+pub data Findings { beam: Beam?, features: List<Feature>, spans: List<Span>, variation: Decibels }
 
 spec fn levels_of(walk: [Sample]) -> [Level] { walk.map(sample => sample.level) }
 
@@ -162,7 +160,7 @@ pub fn find(cut: Cut, depth: Depth) -> Findings {
 }
 
 // A circle is opened where it's weakest, so that no span is cut in two.
-fn spans_of(cut: Cut, weakest: Size, depth: Depth) -> List<Edges> {
+fn spans_of(cut: Cut, weakest: Size, depth: Depth) -> List<Span> {
   spec whole = cut.walk_forward(0)
   claim every at in 1..whole.size { covers_step(result, whole[at - 1], whole[at], depth) }
   claim cut.is_full_circle or stay_within(result, cut.samples)
@@ -261,7 +259,7 @@ fn half_power_bounds(backward: [Sample], forward: [Sample], depth: Depth) -> Bou
 
   start = edges.0 else backward[backward.size - 1].angle
   end = edges.1 else forward[forward.size - 1].angle
-  Bounds { span: Edges { start: direction(start), width: end - start }, unmeasured }
+  Bounds { span: Span { start: direction(start), width: end - start }, unmeasured }
 }
 
 // Where a walk from the peak falls to half power. A ripple that dips below half power and comes

@@ -9,7 +9,7 @@ type WholeDepth = Int where 1 <= it <= 8
 fn beam_of(pairs: [(Degrees, Strength)]) -> Beam? { find(cut_of(pairs), 3).beam }
 
 fn beam(direction: Direction, start: Direction, width: Degrees) -> Beam {
-  Beam { direction, bounds: Bounds { span: Edges { start, width } } }
+  Beam { direction, bounds: Bounds { span: Span { start, width } } }
 }
 
 test "a main beam that straddles zero is one beam, with edges between the samples" {
@@ -17,7 +17,7 @@ test "a main beam that straddles zero is one beam, with edges between the sample
   expect find(cut, 3) == Findings {
     beam: beam(355, 350, 15),
     features: [Feature { kind: :gap, number: 1, direction: 180, level: -30, nearby_peak: 0 }],
-    spans: [Edges { start: 350, width: 15 }],
+    spans: [Span { start: 350, width: 15 }],
     variation: 30,
   }
 }
@@ -55,7 +55,7 @@ test "a cut that's all ripple has no beam, and a shallow beam has no edges" {
   expect find(cut, 3) == Findings {
     beam: none,
     features: [],
-    spans: [Edges { start: 270, width: 360 }],
+    spans: [Span { start: 270, width: 360 }],
     variation: 2.5,
   }
 
@@ -76,9 +76,9 @@ test "the ends of an arc aren't joined, and aren't lobes or gaps" {
 
 test "the end of an arc stands in for an edge that wasn't measured" {
   expect beam_of([(-4, -1), (0, 0), (10, -6), (20, -20)])?.bounds
-    == Bounds { span: Edges { start: 356, width: 9 }, unmeasured: :start }
+    == Bounds { span: Span { start: 356, width: 9 }, unmeasured: :start }
   expect beam_of([(-20, -20), (-10, -6), (0, 0), (4, -2.999999)])?.bounds
-    == Bounds { span: Edges { start: 355, width: 9 }, unmeasured: :end }
+    == Bounds { span: Span { start: 355, width: 9 }, unmeasured: :end }
   expect beam_of([(-20, -20), (-10, -6), (0, 0), (4, -3)]) == beam(0, 355, 9)
 }
 
@@ -101,7 +101,7 @@ fn circle(drops: [Drop], rotation: Int) -> Cut {
 
 // Spans come in no set order, and one that goes all the way round may start anywhere.
 fn Findings.tidied(self) -> Findings {
-  spans = @spans.map(span => if span.width == 360 { Edges { ..span, start: 0 } } else { span })
+  spans = @spans.map(span => if span.width == 360 { Span { ..span, start: 0 } } else { span })
   Findings { ..self, spans: spans.sorted_by(span => span.start) }
 }
 

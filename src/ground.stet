@@ -4,7 +4,7 @@
 // and 180 is the horizon behind. A distance behind the mast is negative.
 import ./features { Beam, Bounds, Feature, Side }
 import ./reception { Reception }
-import ./spans { Edges }
+import ./spans { Span }
 import ./units { Degrees, Meters, direction, full_turn, half_turn, signed }
 
 // The limit keeps the distance of a ray just below the horizon from overflowing.
@@ -69,7 +69,7 @@ spec fn is_lit(stretches: [Stretch], height: Height, depression: Int) -> Bool {
 }
 
 // Every ray between those that land at the stretch's ends is in the tilted span.
-spec fn comes_from(stretch: Stretch, span: Edges, height: Height, tilt: Tilt) -> Bool {
+spec fn comes_from(stretch: Stretch, span: Span, height: Height, tilt: Tilt) -> Bool {
   any rays: (Degrees, Degrees) {
     is_between(stretch, height, rays)
       and every depression in rays.0.units..=rays.1.units { span.holds(depression - tilt.units) }
@@ -95,7 +95,7 @@ pub fn footprint(
   peak: Degrees,
   bounds: Bounds,
   features: [Feature],
-  spans: [Edges],
+  spans: [Span],
   height: Height,
   tilt: Tilt,
 ) -> Footprint {
@@ -148,7 +148,7 @@ pub fn footprint(
 }
 
 // The upper side of a tilted beam is the one that's further from straight down.
-fn upper_and_lower(span: Edges, tilt: Tilt) -> (Side, Side) {
+fn upper_and_lower(span: Span, tilt: Tilt) -> (Side, Side) {
   claim result.0 != result.1
 
   start = depression_of(span, :start, tilt)
@@ -156,7 +156,7 @@ fn upper_and_lower(span: Edges, tilt: Tilt) -> (Side, Side) {
   if signed(end - 90).abs() > signed(start - 90).abs() { (:end, :start) } else { (:start, :end) }
 }
 
-fn depression_of(span: Edges, side: Side, tilt: Tilt) -> Degrees {
+fn depression_of(span: Span, side: Side, tilt: Tilt) -> Degrees {
   claim result == span.start + tilt + if side == :end { span.width } else { 0 }
 
   match side {
@@ -172,7 +172,7 @@ fn edge_on(side: Side, bounds: Bounds, height: Height, tilt: Tilt) -> Edge {
 
 // A span that's wider than half a turn can leave the ground at one horizon and come back at the
 // other, so there may be two stretches.
-pub fn stretches(span: Edges, height: Height, tilt: Tilt) -> List<Stretch> {
+pub fn stretches(span: Span, height: Height, tilt: Tilt) -> List<Stretch> {
   claim every depression in 1..180_000_000 {
     if span.surrounds(depression - tilt.units) { is_lit(result, height, depression) }
   }

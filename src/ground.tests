@@ -1,8 +1,8 @@
 // A beam that's 10 degrees wide, and points at the horizon until it's tilted.
 fn tilted(tilt: Tilt) -> Footprint {
   back_lobe = Feature { kind: :lobe, number: 1, direction: 180, level: -20, nearby_peak: -20 }
-  edges = Edges { start: 355, width: 10 }
-  footprint(0, Bounds { span: edges }, [back_lobe], [edges], 30, tilt)
+  span = Span { start: 355, width: 10 }
+  footprint(0, Bounds { span }, [back_lobe], [span], 30, tilt)
 }
 
 test "a ray lands in front of the mast, under it or behind it" {
@@ -43,14 +43,14 @@ test "a beam that points straight down lights both sides of the mast" {
 }
 
 test "a beam that faces backward has its lower edge on the ground, behind the mast" {
-  landed = footprint(180, Bounds { span: Edges { start: 175, width: 10 } }, [], [], 30, 0)
+  landed = footprint(180, Bounds { span: Span { start: 175, width: 10 } }, [], [], 30, 0)
   expect (landed.lower_edge, landed.upper_edge) == (:lands(-342.902), :in_sky)
 }
 
 test "the upper edge is the one that points higher" (start: u16, width: u16, tilt: Tilt) {
-  edges = Edges { start: Degrees(start % 360), width: Degrees(1 + width % 359) }
-  sides = upper_and_lower(edges, tilt)
-  (upper, lower) = (depression_of(edges, sides.0, tilt), depression_of(edges, sides.1, tilt))
+  span = Span { start: Degrees(start % 360), width: Degrees(1 + width % 359) }
+  sides = upper_and_lower(span, tilt)
+  (upper, lower) = (depression_of(span, sides.0, tilt), depression_of(span, sides.1, tilt))
   expect F64(upper).to_radians().sin() <= F64(lower).to_radians().sin() + 1e-9
 }
 
@@ -59,8 +59,8 @@ test "at any tilt, the upper edge lands at least as far from the mast as the low
   width: u16,
   tilt: Tilt,
 ) {
-  edges = Edges { start: Degrees(start % 360), width: Degrees(1 + width % 360) }
-  landed = footprint(edges.start, Bounds { span: edges }, [], [], 30, tilt)
+  span = Span { start: Degrees(start % 360), width: Degrees(1 + width % 360) }
+  landed = footprint(span.start, Bounds { span }, [], [], 30, tilt)
   :lands(upper) = landed.upper_edge else return
 
   // Two edges that are equally steep may be rounded to different millimeters.
@@ -69,7 +69,7 @@ test "at any tilt, the upper edge lands at least as far from the mast as the low
 
 test "the end of the arc decides whether the missing edge is the upper one" {
   // This is symmetrical about straight down at a tilt of 80, where the first side is the upper.
-  span = Edges { start: 0, width: 20 }
+  span = Span { start: 0, width: 20 }
   (side, tilt, upper, lower) = each(
     (Side.start, Tilt(25), Edge.unmeasured, Edge.lands(30)),
     (Side.start, Tilt(-20), Edge.unmeasured, Edge.in_sky),
@@ -84,7 +84,7 @@ test "the end of the arc decides whether the missing edge is the upper one" {
 }
 
 test "a very wide beam meets the ground twice" {
-  expect stretches(Edges { start: 135, width: 270 }, 30, 0)
+  expect stretches(Span { start: 135, width: 270 }, 30, 0)
     == [Stretch { from: none, to: -30 }, Stretch { from: 30, to: none }]
 }
 

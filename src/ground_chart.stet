@@ -9,7 +9,7 @@ import ./plan { Plan }
 import ./ranges { Range }
 import ./reception { Reception, far_limit }
 import ./runs { half_power }
-import ./scale { Scale, reach }
+import ./scale { Scale, fraction_of_scale }
 import ./signal_curve { Curves }
 import ./svg { Point }
 import ./units { Degrees, Meters }
@@ -222,7 +222,7 @@ fn Chart.y(self, level: Level) -> F64 {
   claim peak_y <= result <= ground_y
   claim if level <= -@scale { result == ground_y }
 
-  ground_y - (ground_y - peak_y) * F64(reach(level, @scale))
+  ground_y - (ground_y - peak_y) * F64(fraction_of_scale(level, @scale))
 }
 
 fn Chart.spot_y(self, spot: Spot) -> F64 {

@@ -1,6 +1,5 @@
 // Finds the steps between readings that are so wide that some must be missing.
-import ./cut { Cut, Sample }
-import ./pattern { Plane }
+import ./cut { Cut, Plane, Sample }
 import ./units { Degrees }
 
 // A step that's filled in. Its angles are the cut's own, so they rise, and may pass 360.
@@ -13,7 +12,7 @@ pub spec fn steps_along(walk: [Sample]) -> [Step] {
 }
 
 // A step is over four times the median exactly when it's over four times most of the steps.
-spec fn stands_out(step: Step, steps: [Step]) -> Bool {
+spec fn is_unusually_wide(step: Step, steps: [Step]) -> Bool {
   width = step.to.units - step.from.units
   narrow = steps.count(other => 4 * (other.to.units - other.from.units) < width)
   width > 10_000_000 and 2 * narrow > steps.size
@@ -21,7 +20,8 @@ spec fn stands_out(step: Step, steps: [Step]) -> Bool {
 
 // The vertical cut decides what's covered, so a wide step in it counts even if most are as wide.
 spec fn is_hole(plane: Plane, step: Step, steps: [Step]) -> Bool {
-  stands_out(step, steps) or (plane == :vertical and step.to.units - step.from.units > 90_000_000)
+  is_unusually_wide(step, steps)
+    or (plane == :vertical and step.to.units - step.from.units > 90_000_000)
 }
 
 // They're in the order of the cut's samples. The open part of an arc is no step, so it's no hole.
@@ -40,7 +40,8 @@ pub fn find(plane: Plane, cut: Cut) -> List<Step> {
   widths = steps.map(step => step.width())
   usual = median(widths)
   prove every step in steps {
-    stands_out(step, steps) == (step.to.units - step.from.units > max(10_000_000, 4 * usual.units))
+    is_unusually_wide(step, steps)
+      == (step.to.units - step.from.units > max(10_000_000, 4 * usual.units))
   } by {
     median_splits(widths, step.to.units - step.from.units)
   }

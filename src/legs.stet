@@ -19,12 +19,12 @@ const rounding_in_decibels = 1e-12
 const precision_in_meters = 1e-7
 
 // The ground under one step, from the distance `from` to the larger `to`. The samples' angles are
-// depressions, so `before` lands at `to`, unless it's in the sky. `step` is the cut's own angle for
-// `before`.
+// depressions, so `before` lands at `to`, unless it's in the sky. `untilted_angle` is the cut's
+// own angle for `before`.
 pub type Leg {
   pub readonly from: F64,
   pub readonly to: F64,
-  pub readonly step: Degrees,
+  pub readonly untilted_angle: Degrees,
   before: Sample,
   after: Sample,
   height: Height,
@@ -35,14 +35,14 @@ pub fn along(cut: Cut, height: Height, tilt: Tilt) -> List<Leg> {
   walk = cut.walk_forward(0)
   var legs = List<Leg>()
   for at in 1..walk.size {
-    step = walk[at - 1].angle
-    tilted = direction(step + tilt)
+    untilted_angle = walk[at - 1].angle
+    tilted = direction(untilted_angle + tilt)
     for start in [tilted, tilted - full_turn] {
       before = Sample { ..walk[at - 1], angle: start }
-      after = Sample { ..walk[at], angle: start + walk[at].angle - step }
+      after = Sample { ..walk[at], angle: start + walk[at].angle - untilted_angle }
       if before.angle < half_turn and after.angle > 0 {
         (from, to) = (landing(height, after.angle), landing(height, before.angle))
-        legs.push(Leg { from, to, step, before, after, height })
+        legs.push(Leg { from, to, untilted_angle, before, after, height })
       }
     }
   }

@@ -1,11 +1,9 @@
 // Reads a pattern file, in the plain format or as an MSI (Planet) file. README.md describes both.
-import ./cut { Cut, Reading, Strength }
+import ./cut { Cut, Plane, Reading, Strength }
 import ./headers { Header, Key }
 import ./units { Decibels, Degrees, read_number }
 
 const separators = ascii_set(" \t,;")
-
-pub type Plane = horizontal | vertical
 
 pub data Pattern {
   name: Text?,

@@ -1,7 +1,7 @@
 import ./cut { Level }
 import ./features { Bounds }
 import ./helpers { cut_of }
-import ./spans { Edges }
+import ./spans { Span }
 import ./turns { Kind }
 
 type Angle = Int where 0 <= it < 360
@@ -11,11 +11,11 @@ type WholeTilt = Int where -90 <= it <= 90
 // Without a link, a plan comes from the findings alone.
 const unused = cut_of([(0, 0), (120, 0), (240, 0)])
 
-fn plan_for(edges: Edges, tilts: List<Tilt>, range: Range?) -> Plan {
+fn plan_for(span: Span, tilts: List<Tilt>, range: Range?) -> Plan {
   findings = Findings {
-    beam: Beam { direction: 0, bounds: Bounds { span: edges } },
+    beam: Beam { direction: 0, bounds: Bounds { span } },
     features: [],
-    spans: [edges],
+    spans: [span],
     variation: 30,
   }
 
@@ -24,7 +24,7 @@ fn plan_for(edges: Edges, tilts: List<Tilt>, range: Range?) -> Plan {
 
 // The beam is 10 degrees wide, and points at the horizon until it's tilted.
 fn best_tilt(tilts: List<Tilt>, range: Range?) -> Tilt? {
-  plan = plan_for(Edges { start: 355, width: 10 }, tilts, range)
+  plan = plan_for(Span { start: 355, width: 10 }, tilts, range)
   tilts[try plan.best]
 }
 
@@ -42,16 +42,16 @@ test "of tilts that cover it all, the one aimed at its middle wins, in any order
 test "of tilts that are aimed equally well, the smaller wins, in any order" {
   // From 30 m up, the ends of this range are 90 and 45 degrees down, so its middle is at 67.5.
   planned =
-    plan_for(Edges { start: 320, width: 80 }, each([65, 70], [70, 65]), Range { near: 0, far: 30 })
+    plan_for(Span { start: 320, width: 80 }, each([65, 70], [70, 65]), Range { near: 0, far: 30 })
   expect planned.best.map(at => planned.footprints[at].tilt) == 65
 }
 
 test "a tie is settled the short way round when the peak is just above the horizon" {
-  edges = Edges { start: 350, width: 16 }
+  span = Span { start: 350, width: 16 }
   findings = Findings {
-    beam: Beam { direction: 358, bounds: Bounds { span: edges } },
+    beam: Beam { direction: 358, bounds: Bounds { span } },
     features: [],
-    spans: [edges],
+    spans: [span],
     variation: 30,
   }
 
@@ -65,11 +65,11 @@ test "a tie may go to a side lobe's peak, but only if it's above half power" {
 
   // The range's middle is 5 degrees down, which is where a tilt of 2 aims this feature.
   feature = Feature { kind, number: 1, direction: 3, level, nearby_peak: 0 }
-  edges = Edges { start: 355, width: 10 }
+  span = Span { start: 355, width: 10 }
   findings = Findings {
-    beam: Beam { direction: 0.5, bounds: Bounds { span: edges } },
+    beam: Beam { direction: 0.5, bounds: Bounds { span } },
     features: [feature],
-    spans: [edges],
+    spans: [span],
     variation: 30,
   }
 
@@ -89,7 +89,7 @@ test "coverage agrees with walking the range and looking up at the mast" (
   near: u8,
 ) {
   range = Range { near: Meters(near), far: Meters(near) + 300 }
-  plan = plan_for(Edges { start: Degrees(start), width: Degrees(width) }, [Tilt(tilt)], range)
+  plan = plan_for(Span { start: Degrees(start), width: Degrees(width) }, [Tilt(tilt)], range)
   var meters_lit = 0.0
   for step in 0..300 {
     depression = (30.0 / (F64(near) + F64(step) + 0.5)).atan().to_degrees()

@@ -1,14 +1,13 @@
 // Draws one cut on a polar decibel grid, around the point (0, 0).
 import markup
-import ./cut { Level }
+import ./cut { Level, Plane }
 import ./features { Findings }
 import ./holes { Step }
 import ./labels
 import ./marks { Mark }
-import ./pattern { Plane }
 import ./runs { half_power }
-import ./scale { Scale, reach, rings }
-import ./spans { Edges }
+import ./scale { Scale, fraction_of_scale, rings }
+import ./spans { Span }
 import ./survey { View }
 import ./svg { Point }
 import ./units { Degrees, Direction }
@@ -62,7 +61,7 @@ fn Grid.radius(self, level: Level) -> F64 {
   claim 0.0 <= result <= rim
   claim if level <= -@scale { result == 0.0 }
 
-  rim * F64(reach(level, @scale))
+  rim * F64(fraction_of_scale(level, @scale))
 }
 
 fn Grid.plot(self, angle: Degrees, level: Level) -> Point { @point(F64(angle), @radius(level)) }
@@ -115,7 +114,7 @@ fn Grid.hole_sector(self, hole: Step) -> Html {
   svg.polygon("hole", @arc(hole.from, hole.width(), 0) + [center])
 }
 
-fn Grid.half_power_wedge(self, edges: Edges) -> Html {
+fn Grid.half_power_wedge(self, edges: Span) -> Html {
   arc = @arc(edges.start, edges.width, half_power)
   Html.join([
     svg.polygon("wedge", arc + [center]),

@@ -4,7 +4,7 @@ import ./ground { Footprint, Height, Stretch, Tilt }
 import ./legs { Leg }
 import ./link { Link, to_decibels }
 import ./ranges { Range, are_apart, is_covered, outside, overlap }
-import ./spans { Edges }
+import ./spans { Span }
 import ./units { Decibels, Meters }
 
 // Covered ground isn't followed past this distance.
@@ -102,7 +102,7 @@ pub fn apply(
 fn measured_ground(cut: Cut, height: Height, tilt: Tilt) -> List<Stretch> {
   if cut.is_full_circle { return [Stretch { from: none, to: none }] }
   (first, last) = (cut.samples[0], cut.samples[cut.samples.size - 1])
-  ground.stretches(Edges { start: first.angle, width: last.angle - first.angle }, height, tilt)
+  ground.stretches(Span { start: first.angle, width: last.angle - first.angle }, height, tilt)
 }
 
 fn shortfalls(covered: [Stretch], unmeasured: [Stretch], range: Range) -> List<Shortfall> {

@@ -7,8 +7,8 @@ pub type Fraction = Decimal(6)
 // The decibels from the rim to the center.
 pub type Scale = Decibels where 1 <= it <= 1_000_000, "has to be from 1 to 1,000,000 dB"
 
-// How far out a level is drawn, from 0 at the center to 1 at the rim.
-pub fn reach(level: Level, scale: Scale) -> Fraction {
+// How far up the scale a level is, from 0 at a polar chart's center to 1 at its rim.
+pub fn fraction_of_scale(level: Level, scale: Scale) -> Fraction {
   claim 0 <= result <= 1
   claim if level <= -scale { result == 0 }
   claim if level == 0 { result == 1 }
@@ -31,8 +31,8 @@ fn ring_step(scale: Scale) -> Decibels {
   }
 }
 
-expect reach(-10, 40) == 0.75
-expect reach(each(-40, -40.000001, -80, -2_000_000), 40) == 0
+expect fraction_of_scale(-10, 40) == 0.75
+expect fraction_of_scale(each(-40, -40.000001, -80, -2_000_000), 40) == 0
 expect rings(40) == [0, -10, -20, -30]
 expect rings(22) == [0, -5, -10, -15, -20]
 expect rings(1).size == 5

@@ -1,8 +1,8 @@
 import ./antennas { Antenna, Spread }
-import ./cut { Reading }
+import ./cut { Plane, Reading }
 import ./ground { Height, Tilt }
 import ./link { Link }
-import ./pattern { Pattern, Plane }
+import ./pattern { Pattern }
 import ./plan { Site }
 import ./ranges { Range }
 import ./report

@@ -6,7 +6,7 @@ import ./holes
 import ./legs { Leg }
 import ./link { Link, to_decibels }
 import ./plan { Plan }
-import ./scale { Scale, reach, rings }
+import ./scale { Scale, fraction_of_scale, rings }
 import ./svg { Point }
 import ./units { Decibels, Degrees }
 import ./words
@@ -57,7 +57,7 @@ fn pieces(all: [Leg], hole_starts: Set<Degrees>, link: Link, axis: Axis) -> List
     to = min(leg.to, axis.meters_at(axis.width))
     if from >= to { continue }
 
-    is_hole = hole_starts.has(leg.step)
+    is_hole = hole_starts.has(leg.untilted_angle)
     if reached != from or found.last()?.is_hole != is_hole {
       found.push(Piece { is_hole, places: [] })
     }
@@ -96,7 +96,7 @@ pub fn Curves.y(self, signal: Decibels) -> F64 {
   claim top_y <= result <= bottom_y
   claim if signal <= @top - @scale { result == bottom_y }
 
-  bottom_y - (bottom_y - top_y) * F64(reach((signal - @top).clamp(-@scale, 0), @scale))
+  bottom_y - (bottom_y - top_y) * F64(fraction_of_scale((signal - @top).clamp(-@scale, 0), @scale))
 }
 
 pub fn Curves.draw(self, row: Size) -> Html {

@@ -7,17 +7,17 @@ import ./turns { Depth }
 import ./units { Degrees, Direction, direction }
 
 // A span of directions runs from `start` toward larger angles, through zero if need be.
-pub data Edges { start: Direction, width: Degrees }
+pub data Span { start: Direction, width: Degrees }
 
 // The claims count angles and levels in millionths, so they leave out no direction.
-pub spec fn Edges.past_start(self, angle: Int) -> Int {
+pub spec fn Span.past_start(self, angle: Int) -> Int {
   (angle - @start.units).floor_mod(360_000_000)
 }
 
-pub spec fn Edges.holds(self, angle: Int) -> Bool { @past_start(angle) <= @width.units }
+pub spec fn Span.holds(self, angle: Int) -> Bool { @past_start(angle) <= @width.units }
 
 // The same without the span's own ends.
-pub spec fn Edges.surrounds(self, angle: Int) -> Bool { 0 < @past_start(angle) < @width.units }
+pub spec fn Span.surrounds(self, angle: Int) -> Bool { 0 < @past_start(angle) < @width.units }
 
 // The straight line between two samples is above a level at this angle.
 spec fn is_above(before: Sample, after: Sample, angle: Int, level: Int) -> Bool {
@@ -28,7 +28,7 @@ spec fn is_above(before: Sample, after: Sample, angle: Int, level: Int) -> Bool 
 
 // Between two samples, every direction that's above half power is covered, and none that's both
 // 3 dB and the whole depth down is, unless it's the very end of a span.
-pub spec fn covers_step(spans: [Edges], before: Sample, after: Sample, depth: Depth) -> Bool {
+pub spec fn covers_step(spans: [Span], before: Sample, after: Sample, depth: Depth) -> Bool {
   opaque
   every angle in before.angle.units..=after.angle.units {
     covers_angle(spans, before, after, angle, depth)
@@ -36,7 +36,7 @@ pub spec fn covers_step(spans: [Edges], before: Sample, after: Sample, depth: De
 }
 
 spec fn covers_angle(
-  spans: [Edges],
+  spans: [Span],
   before: Sample,
   after: Sample,
   angle: Int,
@@ -51,14 +51,14 @@ spec fn covers_angle(
 }
 
 // No direction outside the walk is covered.
-pub spec fn stay_within(spans: [Edges], walk: [Sample]) -> Bool {
+pub spec fn stay_within(spans: [Span], walk: [Sample]) -> Bool {
   walk.size > 0
     and every angle in walk[walk.size - 1].angle.units + 1..walk[0].angle.units + 360_000_000 {
       every span in spans { not span.holds(angle) }
     }
 }
 
-pub spec fn are_apart(spans: [Edges]) -> Bool {
+pub spec fn are_apart(spans: [Span]) -> Bool {
   opaque
   every angle in 0..360_000_000 {
     every n in 0..spans.size {
@@ -73,7 +73,7 @@ spec fn is_walk(walk: [Sample]) -> Bool {
   walk.size > 0 and is_rising(walk) and walk[walk.size - 1].angle <= walk[0].angle + 360
 }
 
-pub fn spans_along(walk: [Sample], depth: Depth) -> List<Edges> {
+pub fn spans_along(walk: [Sample], depth: Depth) -> List<Span> {
   proved require is_walk(walk)
 
   claim every at in 1..walk.size { covers_step(result, walk[at - 1], walk[at], depth) }
@@ -95,12 +95,12 @@ pub fn spans_along(walk: [Sample], depth: Depth) -> List<Edges> {
   spans
 }
 
-fn span_of(walk: [Sample], run: Run) -> Edges {
+fn span_of(walk: [Sample], run: Run) -> Span {
   claim is_span_of(result, walk, run)
 
   start = edge(walk, run.first, run.first - 1)
   end = edge(walk, run.last, run.last + 1)
-  Edges { start: direction(start), width: end - start }
+  Span { start: direction(start), width: end - start }
 }
 
 // A span that reaches an end of the walk stops there, since nothing beyond it was measured.

@@ -1,8 +1,8 @@
 // All that's worked out for one antenna. The picture and the text report only present it.
-import ./cut { Cut }
+import ./cut { Cut, Plane }
 import ./features { Findings }
 import ./holes { Step }
-import ./pattern { Pattern, Plane }
+import ./pattern { Pattern }
 import ./plan { Plan, Site }
 import ./turns { Depth }
 

@@ -1,4 +1,5 @@
-// The few SVG shapes that the charts are made of. Their looks come from classes in style.html.
+// The few SVG shapes that the charts are made of. Their looks come from classes in style.html, and
+// with a link from those in signal_style.html too.
 import markup
 
 pub data Point { x: F64, y: F64 }

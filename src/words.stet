@@ -1,10 +1,9 @@
 // How numbers and features are written, in the picture and in the text report alike.
-import ./cut { Disagreement }
+import ./cut { Disagreement, Plane }
 import ./features { Feature, Findings }
 import ./ground { Footprint }
 import ./holes { Step }
 import ./link { Link }
-import ./pattern { Plane }
 import ./plan { Plan, covered }
 import ./ranges { Range }
 import ./reception { Reach }

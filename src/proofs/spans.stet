@@ -21,13 +21,13 @@ spec fn is_edge(walk: [Sample], inside: Int, outside: Int, angle: Int) -> Bool {
 }
 
 // `start` is the span's start as an angle of the walk, which may be past 360 degrees.
-spec fn starts_at(span: Edges, walk: [Sample], run: Run, start: Int) -> Bool {
+spec fn starts_at(span: Span, walk: [Sample], run: Run, start: Int) -> Bool {
   span.start.units == start.floor_mod(360_000_000)
     and is_edge(walk, run.first, run.first - 1, start)
     and is_edge(walk, run.last, run.last + 1, start + span.width.units)
 }
 
-spec fn is_span_of(span: Edges, walk: [Sample], run: Run) -> Bool {
+spec fn is_span_of(span: Span, walk: [Sample], run: Run) -> Bool {
   any start: Int { starts_at(span, walk, run, start) }
 }
 
@@ -38,7 +38,7 @@ spec fn is_whole(walk: [Sample], run: Run, depth: Depth) -> Bool {
     and (run.last + 1 == walk.size or walk[run.last + 1].level <= -3)
 }
 
-spec fn are_spans_of(spans: [Edges], walk: [Sample], runs: [Run], depth: Depth) -> Bool {
+spec fn are_spans_of(spans: [Span], walk: [Sample], runs: [Run], depth: Depth) -> Bool {
   is_walk(walk) and spans.size == runs.size and every n, run in runs {
     is_whole(walk, run, depth) and is_span_of(spans[n], walk, run)
   }
@@ -72,7 +72,7 @@ proof fn line_crosses(before: Sample, after: Sample, edge: Int, angle: Int) {
 
 // A span lies between the samples that are just outside its run.
 proof fn span_lies_at_run(
-  span: Edges,
+  span: Span,
   walk: [Sample],
   run: Run,
   start: Int,
@@ -89,7 +89,7 @@ proof fn span_lies_at_run(
   claim if start <= angle <= end { span.holds(angle) }
 }
 
-proof fn span_fits_step(span: Edges, walk: [Sample], run: Run, at: Int, angle: Int, depth: Depth) {
+proof fn span_fits_step(span: Span, walk: [Sample], run: Run, at: Int, angle: Int, depth: Depth) {
   require is_walk(walk), is_whole(walk, run, depth), is_span_of(span, walk, run)
   require 1 <= at < walk.size, walk[at - 1].angle.units <= angle <= walk[at].angle.units
 
@@ -118,7 +118,7 @@ proof fn span_fits_step(span: Edges, walk: [Sample], run: Run, at: Int, angle: I
 }
 
 proof fn angle_is_covered(
-  spans: [Edges],
+  spans: [Span],
   walk: [Sample],
   runs: [Run],
   at: Int,
@@ -151,7 +151,7 @@ proof fn angle_is_covered(
 }
 
 // The angles strictly inside a span are strictly between the samples just outside its run.
-proof fn span_is_near_run(span: Edges, walk: [Sample], run: Run, angle: Int, depth: Depth) {
+proof fn span_is_near_run(span: Span, walk: [Sample], run: Run, angle: Int, depth: Depth) {
   require is_walk(walk), is_whole(walk, run, depth), is_span_of(span, walk, run)
 
   spec same = walk[0].angle.units + (angle - walk[0].angle.units).floor_mod(360_000_000)
@@ -161,7 +161,7 @@ proof fn span_is_near_run(span: Edges, walk: [Sample], run: Run, angle: Int, dep
   claim if span.surrounds(angle) { is_near }
 }
 
-proof fn spans_are_apart(spans: [Edges], walk: [Sample], runs: [Run], depth: Depth) {
+proof fn spans_are_apart(spans: [Span], walk: [Sample], runs: [Run], depth: Depth) {
   require are_spans_of(spans, walk, runs, depth)
   require every n in 0..runs.size {
     every m in 0..n { runs[m].last < runs[n].first }
@@ -185,7 +185,7 @@ proof fn spans_are_apart(spans: [Edges], walk: [Sample], runs: [Run], depth: Dep
 
 // A step is covered alike when it's met a turn later.
 pub proof fn covers_any_turn(
-  spans: [Edges],
+  spans: [Span],
   step: (Sample, Sample),
   later: (Sample, Sample),
   depth: Depth,
