@@ -6,11 +6,17 @@ import ./helpers { cut_of }
 import ./link { Exponent, Link, Power }
 import ./units { Degrees }
 
+pub type Angle = Int where 0 <= it < 360
+pub type WholeTilt = Int where -90 <= it <= 90
+pub type WholeDepth = Int where 1 <= it <= 8
+
+// The antennas fall by up to 8 dB, so most of these scales leave something below them.
+pub type SmallScale = Int where 1 <= it <= 9
+
 // With so few levels, equal peaks and flat tops are common.
 pub type Drop = Int where 0 <= it <= 8
-pub type Step = Int where 1 <= it <= 5
-pub type Steps = List<(Step, Drop)> where 3 <= it.size <= 12
-pub type Angle = Int where 0 <= it < 360
+pub type Stride = Int where 1 <= it <= 5
+pub type Steps = List<(Stride, Drop)> where 3 <= it.size <= 12
 pub type Extent = Int where 60 <= it <= 360
 
 // Unevenly spaced readings at whole degrees, which may be an arc or a circle.
@@ -49,6 +55,20 @@ pub fn Antenna.cut(self) -> Cut { cut_from(@readings()) }
 
 fn cut_from(readings: [(Int, Int)]) -> Cut {
   cut_of(readings.map(((angle, strength)) => (Degrees(angle % 360), Strength(strength))))
+}
+
+pub type Drops = List<Drop> where it.size <= 8
+pub type BeamExtent = Int where 20 <= it <= 360
+
+// An evenly spaced arc or circle that always has a beam somewhere among its readings. It can be
+// narrower than an Antenna, and have more readings.
+pub data Beamed { before: Drops, after: Drops, start: Angle, extent: BeamExtent }
+
+pub fn Beamed.cut(self) -> Cut {
+  drops: List<Drop> = @before + [8, 0, 8] + @after
+  cut_of(List.filled_by(drops.size, at => {
+    (Degrees(@start + @extent * at / drops.size), Strength(-drops[at]))
+  }))
 }
 
 // The readings in order, from one end to the other if they're an arc. A position past either end of
@@ -131,7 +151,6 @@ pub fn Model.holes(self, plane: Plane) -> List<(Int, Int)> {
 // How much of a chart's height or radius a level gets.
 pub fn share_of_scale(level: F64, scale: Int) -> F64 { max(1.0 + level / F64(scale), 0.0) }
 
-pub type WholeTilt = Int where -90 <= it <= 90
 pub type WholeHeight = Int where 1 <= it <= 60
 pub type WholeExponent = Int where 2 <= it <= 6
 pub type Margin = Int where 0 <= it <= 40
@@ -143,6 +162,11 @@ pub data Radio { meters_up: WholeHeight, tilt: WholeTilt, exponent: WholeExponen
 pub type State = covered | too_weak | unmeasured
 
 pub fn Radio.height(self) -> Height { Height(@meters_up) }
+
+// Distances to try, from far behind the mast to far in front of it.
+pub fn Radio.walk(self) -> List<F64> {
+  List.filled_by(800, at => (F64(at - 400) / 50.0 + 0.003).sinh() * F64(@meters_up))
+}
 
 fn Radio.need(self) -> Int {
   loss = 10.0 * F64(@exponent) * F64(@meters_up).log10()

@@ -1,10 +1,8 @@
-import ./antennas { Antenna, Model }
+import ./antennas { Angle, Antenna, Drop, Model, Stride, WholeDepth }
 import ./cut { Strength }
 import ./helpers { cut_of }
 
-type Drop = Int where 0 <= it <= 12
-type Rotation = Int where 0 <= it < 360
-type WholeDepth = Int where 1 <= it <= 8
+type DeepDrop = Int where 0 <= it <= 12
 
 fn beam_of(pairs: [(Degrees, Strength)]) -> Beam? { find(cut_of(pairs), 3).beam }
 
@@ -92,7 +90,7 @@ test "a cosine beam is 90 degrees wide" {
 }
 
 // A circle of evenly spaced samples, whose only peak is at `rotation`.
-fn circle(drops: [Drop], rotation: Int) -> Cut {
+fn circle(drops: [DeepDrop], rotation: Int) -> Cut {
   strengths = [1, 0, 0] + drops.map(drop => -drop)
   cut_of(List.filled_by(strengths.size, at => {
     (Degrees(360 * at).div(strengths.size, :half_even) + Degrees(rotation), Strength(strengths[at]))
@@ -106,8 +104,8 @@ fn Findings.tidied(self) -> Findings {
 }
 
 test "turning the antenna through zero only turns what's found" (
-  drops: List<Drop>,
-  rotation: Rotation,
+  drops: List<DeepDrop>,
+  rotation: Angle,
 ) {
   by = Degrees(rotation)
   var expected = find(circle(drops, 0), 3)
@@ -121,7 +119,7 @@ test "turning the antenna through zero only turns what's found" (
   expect find(circle(drops, rotation), 3).tidied() == expected.tidied()
 }
 
-test "round a circle, one gap follows each lobe" (drops: List<Drop>, rotation: Rotation) {
+test "round a circle, one gap follows each lobe" (drops: List<DeepDrop>, rotation: Angle) {
   findings = find(circle(drops, rotation), 3)
   lobes = findings.features.count(feature => feature.kind == :lobe)
   expect findings.features.size == if findings.beam is none { 0 } else { 2 * lobes + 1 }
@@ -225,7 +223,7 @@ test "so are those of every small antenna, wherever zero falls in it" {
   depth = each(2, 4, 6)
   for code in 0..3.pow(6) {
     steps = List.filled_by(6, at => {
-      (antennas.Step([1, 2, 1, 3, 2, 1][at]), antennas.Drop([0, 4, 7][code / 3.pow(at) % 3]))
+      (Stride([1, 2, 1, 3, 2, 1][at]), Drop([0, 4, 7][code / 3.pow(at) % 3]))
     })
 
     expect_modeled_findings(Antenna { start, extent, steps }, depth)

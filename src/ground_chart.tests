@@ -1,7 +1,7 @@
-import ./antennas { Antenna, Model, Radio, Spread, share_of_scale }
+import ./antennas { Antenna, Model, Radio, SmallScale, Spread, WholeTilt, share_of_scale }
 import ./ground { Tilt }
-import ./helpers { cut_of }
-import ./link { Link, Power }
+import ./helpers { cut_of, plain_link }
+import ./link { Power }
 import ./plan { Site }
 import ./reception { Cause }
 import ./shapes { Shape, is_within, read_shapes }
@@ -118,9 +118,6 @@ test "an omni has a bar to each horizon" {
   drawn = draw(planned, cut, 40, 1560.0).into_text()
   expect drawn.count("<rect class='beam'") == 2 and drawn.count("<polygon class='beam'") == 2
 }
-
-type WholeTilt = Int where -90 <= it <= 90
-type SmallScale = Int where 1 <= it <= 9
 
 // Everything that a chart depends on. Two tilts show whether each row is drawn from its own.
 data Scene { antenna: Antenna, tilts: [WholeTilt; 2], scale: SmallScale, height: u8, near: u8 }
@@ -369,12 +366,9 @@ test "with a link, a row's curve is dashed across every hole, and nowhere else" 
   expect_signal_curve(spread.cut(), spread.model(), radio, 40)
 }
 
-// Where the level is 0, the signal is -72.45 dBm at 100 m, and 20 dB less at ten times that.
-const plain_link = Link { power: 0, need: -100, gain: 0, frequency: 1000, exponent: 2 }
-
 test "a signal's curve dips under the need in a gap that's far narrower than a pixel" {
   cut = cut_of([(-9, -9), (0, 0), (19.999, 0), (20, -2.9), (20.001, 0), (40, 0), (60, -9)])
-  link = Link { ..plain_link, need: -73 }
+  link = plain_link(-73)
   site = Site { height: 30, tilts: [0], range: Range { near: 70, far: 90 }, link }
   drawn = signal_drawing(cut, site, 40) else panic("the beam has edges")
   need_y = drawn.in_tall_row(0, "need")[0].points[0].y
@@ -423,7 +417,13 @@ test "with a link, the bars are the covered ground, and the range's weak stretch
 
 test "a weak stretch of a millimeter is a pixel wide, and its row gives the weakest and the reach" {
   cut = cut_of([(-9, -9), (0, 0), (29.999999, 0), (30, -60), (30.000001, 0), (70, 0)])
-  site = Site { height: 30, tilts: [0, -80], range: Range { near: 20, far: 600 }, link: plain_link }
+  site = Site {
+    height: 30,
+    tilts: [0, -80],
+    range: Range { near: 20, far: 600 },
+    link: plain_link(-100),
+  }
+
   drawn = signal_drawing(cut, site, 40) else panic("the beam has edges")
   [red] = drawn.in_tall_row(0, "weak") else panic("there's one weak stretch")
   expect (red.points[1].x - red.points[0].x).is_near(1.0, 1e-9) and red.spans(drawn.axis.x(51.962))
@@ -436,7 +436,7 @@ test "a weak stretch of a millimeter is a pixel wide, and its row gives the weak
 // The level is 0 from one horizon to the other.
 fn open_country(need: Power, range: Range) -> Drawing {
   cut = cut_of([(0, 0), (90, 0), (180, 0), (270, -30)])
-  site = Site { height: 30, tilts: [0], range, link: Link { ..plain_link, need } }
+  site = Site { height: 30, tilts: [0], range, link: plain_link(need) }
   signal_drawing(cut, site, 40) else panic("the beam has edges")
 }
 

@@ -1,15 +1,10 @@
 import ./antennas { Antenna, Radio }
 import ./cut { Strength }
-import ./helpers { cut_of }
+import ./helpers { cut_of, is_on, plain_link }
 import ./link { Power }
 
-// Where the level is 0, the signal is -72.45 dBm at 100 m, and 20 dB less at ten times that.
-fn needing(need: Power) -> Link {
-  Link { power: 0, need, gain: 0, frequency: 1000, exponent: 2 }
-}
-
 fn weak_under(readings: [(Degrees, Strength)], height: Height, need: Power) -> List<Stretch> {
-  too_weak(along(cut_of(readings), height, 0), needing(need))
+  too_weak(along(cut_of(readings), height, 0), plain_link(need))
 }
 
 test "an even pattern is too weak from one distance on, in front and behind" {
@@ -48,7 +43,7 @@ test "a signal that only fails beyond the largest distance is never too weak" {
   legs = along(cut_of([(0, 0), (120, 0), (240, 0)]), 30, 0)
 
   // This fails at 9.5e15 m.
-  expect too_weak(legs, Link { ..needing(-200), power: 152 }) == []
+  expect too_weak(legs, Link { ..plain_link(-200), power: 152 }) == []
 }
 
 test "the legs follow the formula, and their weak stretches are where it's under the need" (
@@ -58,13 +53,9 @@ test "the legs follow the formula, and their weak stretches are where it's under
   legs = along(antenna.cut(), radio.height(), Tilt(radio.tilt))
   weak = too_weak(legs, radio.link())
   model = antenna.model()
-  for step in -400..400 {
-    meters = (F64(step) / 50.0 + 0.003).sinh() * F64(radio.height())
+  for meters in radio.walk() {
     on = legs.filter(leg => leg.from <= meters < leg.to)
-    is_weak = weak.any(stretch => {
-      (stretch.from.map(from => F64(from) <= meters) else true)
-        and (stretch.to.map(to => meters <= F64(to)) else true)
-    })
+    is_weak = weak.any(stretch => is_on(stretch, meters))
 
     if radio.dbm(model, meters) is some(dbm) {
       expect on is [leg] and leg.dbm(radio.link(), meters).is_near(dbm, 1e-9)

@@ -1,12 +1,11 @@
+import ./antennas { Angle, WholeTilt }
 import ./cut { Level }
 import ./features { Bounds }
 import ./helpers { cut_of }
 import ./spans { Span }
 import ./turns { Kind }
 
-type Angle = Int where 0 <= it < 360
 type Width = Int where 1 <= it <= 360
-type WholeTilt = Int where -90 <= it <= 90
 
 // Without a link, a plan comes from the findings alone.
 const unused = cut_of([(0, 0), (120, 0), (240, 0)])

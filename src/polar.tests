@@ -1,10 +1,7 @@
-import ./antennas { Antenna, Spread, share_of_scale }
+import ./antennas { Antenna, SmallScale, Spread, share_of_scale }
 import ./helpers { cut_of }
 import ./shapes { is_within, read_shapes }
 import ./units { Decibels }
-
-// The antennas fall by up to 8 dB, so most of these scales leave something at the center.
-type SmallScale = Int where 1 <= it <= 9
 
 test "zero is up from above and to the right from the side, and angles run clockwise" {
   above = Grid { plane: :horizontal, scale: 40 }

@@ -1,6 +1,6 @@
 import ./antennas { Antenna, Radio }
 import ./cut { Strength }
-import ./helpers { cut_of }
+import ./helpers { cut_of, plain_link }
 import ./link { Power }
 import ./units { Degrees }
 
@@ -17,10 +17,9 @@ fn reception_of(cut: Cut, link: Link, height: Height, tilt: Tilt, range: Range) 
   apply(bare, cut, link, height, range).reception else panic("a link gives a reception")
 }
 
-// From 30 m up. Where the level is 0, the signal is -72.45 dBm at 100 m.
+// From 30 m up.
 fn under(readings: [(Degrees, Strength)], need: Power, range: Range) -> Reception {
-  link = Link { power: 0, need, gain: 0, frequency: 1000, exponent: 2 }
-  reception_of(cut_of(readings), link, 30, 0, range)
+  reception_of(cut_of(readings), plain_link(need), 30, 0, range)
 }
 
 test "an arc that ends just where the range does leaves none of it unmeasured" {

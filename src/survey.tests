@@ -1,28 +1,10 @@
 // These tests go from readings to covered ground, and judge it by the pattern itself.
-import ./antennas { Radio }
-import ./cut { Strength }
-import ./ground { Stretch, Tilt }
-import ./helpers { cut_of }
+import ./antennas { Antenna, Beamed, Radio, WholeDepth, WholeTilt }
+import ./ground { Tilt }
+import ./helpers { cut_of, is_on }
 import ./plan { covered }
 import ./ranges { Range }
 import ./units { Degrees, Meters }
-
-type Drop = Int where 0 <= it <= 8
-type Drops = List<Drop> where it.size <= 8
-type Angle = Int where 0 <= it < 360
-type Extent = Int where 20 <= it <= 360
-type WholeDepth = Int where 1 <= it <= 8
-type WholeTilt = Int where -90 <= it <= 90
-
-// An arc or a circle of readings at whole degrees, with a beam somewhere among them.
-data Antenna { before: Drops, after: Drops, start: Angle, extent: Extent }
-
-fn Antenna.cut(self) -> Cut {
-  drops: List<Drop> = @before + [8, 0, 8] + @after
-  cut_of(List.filled_by(drops.size, at => {
-    (Degrees(@start + @extent * at / drops.size), Strength(-drops[at]))
-  }))
-}
 
 // Returns none if tilting is refused.
 fn plan_for(cut: Cut, depth: Depth, tilts: List<Tilt>, range: Range?) -> Plan? {
@@ -49,13 +31,8 @@ fn comes_back(cut: Cut, depth: Depth, from: Int, step: Int) -> Bool {
   false
 }
 
-fn Stretch.holds(self, meters: F64) -> Bool {
-  (@from.map(from => F64(from) <= meters) else true)
-    and (@to.map(to => meters <= F64(to)) else true)
-}
-
 test "from horizon to horizon, covered ground counts once, and other ground never does" (
-  antenna: Antenna,
+  antenna: Beamed,
   depth: WholeDepth,
   tilt: WholeTilt,
 ) {
@@ -65,13 +42,13 @@ test "from horizon to horizon, covered ground counts once, and other ground neve
     // No edge of such an antenna is within 0.02 degrees of this, so rounding can't matter.
     depression = Degrees(degrees) + 0.47
     meters = 30.0 / F64(depression).to_radians().tan()
-    times = planned.footprints[0].stretches.count(stretch => stretch.holds(meters))
+    times = planned.footprints[0].stretches.count(stretch => is_on(stretch, meters))
     expect times == if is_covered(cut, Depth(depth), depression - Degrees(tilt)) { 1 } else { 0 }
   }
 }
 
 test "a range's coverage is the meters of it that are covered" (
-  antenna: Antenna,
+  antenna: Beamed,
   depth: WholeDepth,
   tilt: WholeTilt,
   near: u8,
@@ -97,7 +74,7 @@ test "a pattern that only touches half power between two lobes covers all of a r
 }
 
 test "with a link, ground is covered just where the signal meets the need, whatever the depth" (
-  antenna: antennas.Antenna,
+  antenna: Antenna,
   radio: Radio,
   depth: WholeDepth,
 ) {
@@ -107,9 +84,8 @@ test "with a link, ground is covered just where the signal meets the need, whate
   survey = Survey(pattern, Depth(depth), site) catch _ { return }
   stretches = survey.plan?.footprints[0].stretches else panic("a site was given")
   model = antenna.model()
-  for step in -400..400 {
-    meters = (F64(step) / 50.0 + 0.003).sinh() * F64(radio.height())
-    times = stretches.count(stretch => stretch.holds(meters))
+  for meters in radio.walk() {
+    times = stretches.count(stretch => is_on(stretch, meters))
 
     // Ends are rounded to a millimeter.
     expect [-0.001, 0.0, 0.001].any(by => {
