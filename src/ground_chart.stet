@@ -43,12 +43,13 @@ type Bar { left: F64, right: F64, runs_left: Bool, runs_right: Bool }
 pub fn height(plan: Plan) -> F64 { row_top(plan.footprints.size, headroom(plan)) + axis_height }
 
 pub fn draw(plan: Plan, cut: Cut, scale: Scale, width: F64) -> Html {
-  axis = axis_for(plan, width - heading_width - if plan.link is none { 0.0 } else { scale_width })
-  curves = plan.link.map(link => Curves(plan, link, cut, scale, axis))
+  axis =
+    axis_for(plan, width - heading_width - if plan.site.link() is none { 0.0 } else { scale_width })
+  curves = plan.site.link().map(link => Curves(plan, link, cut, scale, axis))
   chart = Chart { plan, cut, scale, axis, curves }
   var shapes: Html = ""
   if plan.best is some(at) { shapes.add(chart.highlight(at)) }
-  if plan.range is some(range) { shapes.add(chart.band(range)) }
+  if plan.site.range() is some(range) { shapes.add(chart.band(range)) }
   shapes.add(chart.grid())
   for at in 0..plan.footprints.size {
     shapes.add(svg.moved(Point { x: 0.0, y: chart.top(at) + headroom(plan) }, chart.row(at)))
@@ -64,20 +65,20 @@ fn axis_for(plan: Plan, width: F64) -> Axis {
     distances.append(footprint.stretches.filter_map(stretch => plain_ends(plan, stretch).1))
   }
 
-  if plan.range is some(range) { distances.push(range.far) }
-  Axis(distances, plan.height, width)
+  if plan.site.range() is some(range) { distances.push(range.far) }
+  Axis(distances, plan.site.height, width)
 }
 
 // A stretch's ends, but for those that run on: to the horizon, or with a link past 100 km.
 fn plain_ends(plan: Plan, stretch: Stretch) -> (Meters?, Meters?) {
-  if plan.link is none { return (stretch.from, stretch.to) }
+  if plan.site.link() is none { return (stretch.from, stretch.to) }
   from = if stretch.from is some(meters) and meters >= -far_limit { stretch.from } else { none }
   to = if stretch.to is some(meters) and meters <= far_limit { stretch.to } else { none }
   (from, to)
 }
 
 fn headroom(plan: Plan) -> F64 {
-  if plan.link is none { 0.0 } else { signal_headroom }
+  if plan.site.link() is none { 0.0 } else { signal_headroom }
 }
 
 fn row_top(at: Int, extra: F64) -> F64 { axis_height + F64(at) * (row_height + extra) }
@@ -169,7 +170,7 @@ fn Chart.row(self, at: Size) -> Html {
 fn Chart.heading(self, footprint: Footprint, all: [Spot], is_best: Bool) -> Html {
   var lines: List<(Text, Text)> = [("heading", "Tilt {words.exact(footprint.tilt)}°")]
   if is_best { lines.push(("verdict", "Best tilt")) }
-  if @plan.range is some(range) {
+  if @plan.site.range() is some(range) {
     lines.push(("summary", "covers {words.coverage(footprint, range)}"))
   }
 
@@ -227,7 +228,7 @@ fn Chart.y(self, level: Level) -> F64 {
 
 fn Chart.spot_y(self, spot: Spot) -> F64 {
   curves = @curves else return @y(spot.level)
-  curves.y(curves.link.signal(@plan.height, spot.level, spot.distance))
+  curves.y(curves.link.signal(@plan.site.height, spot.level, spot.distance))
 }
 
 // The pattern's strength toward each point of the ground. It breaks off where nothing was measured.
@@ -235,7 +236,7 @@ fn Chart.profile(self, tilt: Degrees, all: [Spot]) -> Html {
   steps = 700
   evenly = List.filled_by(steps + 1, step => @axis.width * F64(step) / F64(steps))
   points = (evenly + all.map(spot => @axis.x(spot.distance))).sorted_by(x => x).map(x => {
-    angle = depression_to(@plan.height, @axis.meters_at(x)) - tilt
+    angle = depression_to(@plan.site.height, @axis.meters_at(x)) - tilt
     @cut.level_at(angle).map(level => Point { x, y: @y(level) })
   })
 

@@ -1,8 +1,8 @@
 import ./antennas { Antenna, Model, Radio, SmallScale, Spread, WholeTilt, share_of_scale }
 import ./ground { Tilt }
-import ./helpers { cut_of, plain_link }
+import ./helpers { cut_of, plain_link, without_link }
 import ./link { Power }
-import ./plan { Site }
+import ./plan { Goal, Site }
 import ./reception { Cause }
 import ./shapes { Shape, is_within, read_shapes }
 import ./units { Decibels }
@@ -11,8 +11,12 @@ import ./features
 // The beam is 4 degrees wide, with a gap at 10 degrees and a side lobe at 20.
 fn picture(tilts: List<Tilt>, range: Range?) -> Text {
   cut = cut_of([(-4, -6), (0, 0), (4, -6), (10, -30), (20, -13), (90, -40)])
-  planned = plan.make(cut, features.find(cut, 3), Site { height: 30, tilts, range })
-    else panic("the beam has edges")
+  planned = plan.make(cut, features.find(cut, 3), Site {
+    height: 30,
+    tilts,
+    goal: without_link(range),
+  }) else panic("the beam has edges")
+
   draw(planned, cut, 40, 1560.0).into_text()
 }
 
@@ -41,7 +45,7 @@ test "an edge at the horizon gets a note in place of a distance" {
 
 test "a bar that ends where the readings do isn't labeled as an edge" {
   cut = cut_of([(0, 0), (5, -1), (10, -6), (20, -25)])
-  planned = plan.make(cut, features.find(cut, 3), Site { height: 30, tilts: [5], range: none })
+  planned = plan.make(cut, features.find(cut, 3), Site { height: 30, tilts: [5] })
     else panic("the beam has an edge")
   drawn = draw(planned, cut, 40, 1560.0).into_text()
   expect drawn.count("class='mark edge'") == 1 and drawn.contains(">lower edge</text>")
@@ -58,14 +62,14 @@ test "only the best tilt's row is highlighted" {
 
 test "a row counts the features that it has no room for" {
   comb = cut_of(List.filled_by(101, n => (Degrees(n - 2), Decibels(-20 * (n % 2)))))
-  planned = plan.make(comb, features.find(comb, 3), Site { height: 30, tilts: [0], range: none })
+  planned = plan.make(comb, features.find(comb, 3), Site { height: 30, tilts: [0] })
     else panic("the beam has edges")
   expect draw(planned, comb, 40, 1560.0).text().contains(">{49 + 48 - 20} more with --text<")
 }
 
 test "a bar to the horizon has room for its arrowhead, however long the axis is" {
   cut = cut_of([(0, 0), (-0.000001, 0), (180, 4.632607)])
-  site = Site { height: 0.001, tilts: [0], range: Range { near: 0, far: 1055.361 } }
+  site = Site { height: 0.001, tilts: [0], goal: Goal { range: Range { near: 0, far: 1055.361 } } }
   planned = plan.make(cut, features.find(cut, 3), site) else panic("the beam has edges")
   expect not draw(planned, cut, 1, 1560.0).text().contains("width='-")
 }
@@ -73,7 +77,7 @@ test "a bar to the horizon has room for its arrowhead, however long the axis is"
 test "the axis reaches both ends of a bar that's far from any labeled feature" {
   // The arc's strong end is no side lobe, and lands between 859 and 1,719 m behind the mast.
   cut = cut_of([(40, -6), (45, 0), (50, -6), (110, -30), (177, -4), (179, -2)])
-  planned = plan.make(cut, features.find(cut, 3), Site { height: 30, tilts: [0], range: none })
+  planned = plan.make(cut, features.find(cut, 3), Site { height: 30, tilts: [0] })
     else panic("the beam has edges")
   drawn = draw(planned, cut, 40, 1560.0).into_text()
   expect drawn.count("<rect class='beam'") == 2 and drawn.contains("<rect class='beam' x='60' ")
@@ -81,7 +85,7 @@ test "the axis reaches both ends of a bar that's far from any labeled feature" {
 
 // The widths of the bars in one row.
 fn bar_widths(cut: Cut) -> List<F64> {
-  planned = plan.make(cut, features.find(cut, 3), Site { height: 30, tilts: [0], range: none })
+  planned = plan.make(cut, features.find(cut, 3), Site { height: 30, tilts: [0] })
     else panic("the beam has edges")
   drawn = draw(planned, cut, 40, 1560.0).into_text()
   drawn.lines().filter(line => line.starts_with("<rect class='beam'")).map(line => {
@@ -113,7 +117,7 @@ test "an omni has a bar to each horizon" {
     (178, 0),
     (190, -12),
   ])
-  planned = plan.make(cut, features.find(cut, 3), Site { height: 35, tilts: [0], range: none })
+  planned = plan.make(cut, features.find(cut, 3), Site { height: 35, tilts: [0] })
     else panic("the beam has edges")
   drawn = draw(planned, cut, 40, 1560.0).into_text()
   expect drawn.count("<rect class='beam'") == 2 and drawn.count("<polygon class='beam'") == 2
@@ -130,7 +134,7 @@ fn Scene.drawing(self) -> Drawing? {
   site = Site {
     height: Meters(@height) + 1,
     tilts: @tilts.map(tilt => Tilt(tilt)),
-    range: Range { near: Meters(@near), far: Meters(@near) + 200 },
+    goal: Goal { range: Range { near: Meters(@near), far: Meters(@near) + 200 } },
   }
 
   planned = try plan.make(cut, features.find(cut, 3), site)
@@ -144,7 +148,7 @@ fn Drawing.in_row(self, at: Int, class: Str) -> List<Shape> {
 
 // The angle below the horizon at which the antenna sees the ground at x.
 fn Drawing.depression(self, x: F64) -> F64 {
-  90.0 - (@axis.meters_at(x) / F64(@plan.height)).atan().to_degrees()
+  90.0 - (@axis.meters_at(x) / F64(@plan.site.height)).atan().to_degrees()
 }
 
 fn Shape.spans(self, x: F64) -> Bool { @points[0].x <= x <= @points[@points.size - 1].x }
@@ -246,7 +250,7 @@ test "a row marks and labels what lands on the ground, and nothing else" (scene:
 
 test "the headings, the highlight, the band and the ticks are those of the plan" (scene: Scene) {
   drawn = scene.drawing() else return
-  range = drawn.plan.range else panic("a scene has a range")
+  range = drawn.plan.site.range() else panic("a scene has a range")
   for row, footprint in drawn.plan.footprints {
     expect drawn.in_row(row, "heading").map(text => text.words) == ["Tilt {scene.tilts[row]}°"]
     expect drawn.in_row(row, "summary").map(text => text.words)
@@ -297,7 +301,11 @@ fn Drawing.in_tall_row(self, at: Int, class: Str) -> List<Shape> {
 // The radio's own tilt is in the second row.
 fn site_of(radio: Radio) -> Site {
   range = Range { near: 10, far: 200 }
-  Site { height: radio.height(), tilts: [3, Tilt(radio.tilt)], range, link: radio.link() }
+  Site {
+    height: radio.height(),
+    tilts: [3, Tilt(radio.tilt)],
+    goal: Goal { range, link: radio.link() },
+  }
 }
 
 // The y and the dBm of each label on a row's scale, with the need's last.
@@ -369,7 +377,7 @@ test "with a link, a row's curve is dashed across every hole, and nowhere else" 
 test "a signal's curve dips under the need in a gap that's far narrower than a pixel" {
   cut = cut_of([(-9, -9), (0, 0), (19.999, 0), (20, -2.9), (20.001, 0), (40, 0), (60, -9)])
   link = plain_link(-73)
-  site = Site { height: 30, tilts: [0], range: Range { near: 70, far: 90 }, link }
+  site = Site { height: 30, tilts: [0], goal: Goal { range: Range { near: 70, far: 90 }, link } }
   drawn = signal_drawing(cut, site, 40) else panic("the beam has edges")
   need_y = drawn.in_tall_row(0, "need")[0].points[0].y
   points = drawn.in_tall_row(0, "profile").flat_map(curve => curve.points)
@@ -420,8 +428,7 @@ test "a weak stretch of a millimeter is a pixel wide, and its row gives the weak
   site = Site {
     height: 30,
     tilts: [0, -80],
-    range: Range { near: 20, far: 600 },
-    link: plain_link(-100),
+    goal: Goal { range: Range { near: 20, far: 600 }, link: plain_link(-100) },
   }
 
   drawn = signal_drawing(cut, site, 40) else panic("the beam has edges")
@@ -436,7 +443,7 @@ test "a weak stretch of a millimeter is a pixel wide, and its row gives the weak
 // The level is 0 from one horizon to the other.
 fn open_country(need: Power, range: Range) -> Drawing {
   cut = cut_of([(0, 0), (90, 0), (180, 0), (270, -30)])
-  site = Site { height: 30, tilts: [0], range, link: plain_link(need) }
+  site = Site { height: 30, tilts: [0], goal: Goal { range, link: plain_link(need) } }
   signal_drawing(cut, site, 40) else panic("the beam has edges")
 }
 

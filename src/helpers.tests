@@ -1,6 +1,8 @@
 import ./cut { Cut, Reading, Strength }
 import ./ground { Stretch }
 import ./link { Link, Power }
+import ./plan { Goal }
+import ./ranges { Range }
 import ./units { Degrees }
 
 pub fn cut_of(pairs: [(Degrees, Strength)]) -> Cut {
@@ -12,6 +14,8 @@ pub fn cut_of(pairs: [(Degrees, Strength)]) -> Cut {
 pub fn plain_link(need: Power) -> Link {
   Link { power: 0, need, gain: 0, frequency: 1000, exponent: 2 }
 }
+
+pub fn without_link(range: Range?) -> Goal? { Goal { range: try range } }
 
 // A stretch holds both of its ends.
 pub fn is_on(stretch: Stretch, meters: F64) -> Bool {

@@ -4,7 +4,7 @@ import ./ground { Height, Tilt }
 import ./headers
 import ./link { Exponent, Frequency, Gain, Link, Power, free_space }
 import ./pattern { Pattern }
-import ./plan { Site }
+import ./plan { Goal, Site }
 import ./ranges { Range }
 import ./scale { Scale }
 import ./turns { Depth }
@@ -68,12 +68,11 @@ pub fn Options.report_path(self) -> Path? {
 }
 
 pub fn Options.site(self, antenna: Pattern) -> Site? {
-  Site {
-    height: try @height,
-    tilts: (try @tilts).tilts,
-    range: @range?.range,
-    link: @link(antenna),
-  }
+  Site { height: try @height, tilts: (try @tilts).tilts, goal: @goal(antenna) }
+}
+
+fn Options.goal(self, antenna: Pattern) -> Goal? {
+  Goal { range: (try @range).range, link: @link(antenna) }
 }
 
 fn Options.link(self, antenna: Pattern) -> Link? {

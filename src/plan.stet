@@ -8,22 +8,21 @@ import ./reception
 import ./runs { half_power }
 import ./units { Decibels, Degrees, Meters, signed, to_tenths }
 
-pub data Site { height: Height, tilts: List<Tilt>, range: Range?, link: Link? = none }
-  where link is none or range is not none
+// What the tilts are to cover. A link is judged over a range, so it can't come without one.
+pub data Goal { range: Range, link: Link? = none }
 
-// `best` is a position in `footprints`. It's none if there's no range, or no tilt covers any of it.
-pub data Plan {
-  height: Height,
-  range: Range?,
-  link: Link?,
-  footprints: List<Footprint>,
-  best: Size?,
-}
+pub data Site { height: Height, tilts: List<Tilt>, goal: Goal? = none }
+
+pub fn Site.range(self) -> Range? { @goal?.range }
+pub fn Site.link(self) -> Link? { @goal?.link }
+
+// `best` is a position in `footprints`. It's none if there's no goal, or no tilt covers any of it.
+pub data Plan { site: Site, footprints: List<Footprint>, best: Size? }
 
 // Returns none if the vertical cut has no main beam, or neither of its half-power edges.
 pub fn make(cut: Cut, vertical: Findings, site: Site) -> Plan? {
-  claim if result is some(plan) and site.range is some(range) {
-    plan.range == range and is_best(plan.best, plan.footprints, range)
+  claim if result is some(plan) and site.goal is some(goal) {
+    is_best(plan.best, plan.footprints, goal.range)
   }
 
   claim (result is not none) == (vertical.beam?.bounds is not none)
@@ -35,12 +34,12 @@ pub fn make(cut: Cut, vertical: Findings, site: Site) -> Plan? {
   // Each footprint is made from all of the findings, and then judged by any link, so the claims of
   // both steps are about it.
   claim if result is some(plan) and vertical.beam is some(main) and main.bounds is some(ends) {
-    plan.height == site.height and plan.link == site.link and every at, tilt in site.tilts {
+    plan.site == site and every at, tilt in site.tilts {
       bare =
         ground.footprint(main.direction, ends, vertical.features, vertical.spans, site.height, tilt)
       plan.footprints[at]
-        == if site.link is some(link) and site.range is some(range) {
-          reception.apply(bare, cut, link, site.height, range)
+        == if site.goal is some(goal) and goal.link is some(link) {
+          reception.apply(bare, cut, link, site.height, goal.range)
         } else {
           bare
         }
@@ -52,17 +51,17 @@ pub fn make(cut: Cut, vertical: Findings, site: Site) -> Plan? {
   footprints = site.tilts.map(tilt => {
     footprint =
       ground.footprint(beam.direction, bounds, vertical.features, vertical.spans, site.height, tilt)
-    (some(link), some(range)) = (site.link, site.range) else return footprint
+    some(Goal { range, link: some(link) }) = site.goal else return footprint
     reception.apply(footprint, cut, link, site.height, range)
   })
 
   var best: Size? = none
-  if site.range is some(range) {
+  if site.range() is some(range) {
     ideals = strong_peaks(beam, vertical.features).map(peak => ideal_tilt(peak, site.height, range))
     best = choose(footprints, range, ideals)
   }
 
-  Plan { height: site.height, range: site.range, link: site.link, footprints, best }
+  Plan { site, footprints, best }
 }
 
 spec fn is_best(best: Size?, footprints: [Footprint], range: Range) -> Bool {

@@ -1,7 +1,7 @@
 import ./antennas { Angle, WholeTilt }
 import ./cut { Level }
 import ./features { Bounds }
-import ./helpers { cut_of }
+import ./helpers { cut_of, without_link }
 import ./spans { Span }
 import ./turns { Kind }
 
@@ -18,7 +18,8 @@ fn plan_for(span: Span, tilts: List<Tilt>, range: Range?) -> Plan {
     variation: 30,
   }
 
-  make(unused, findings, Site { height: 30, tilts, range }) else panic("the beam has edges")
+  make(unused, findings, Site { height: 30, tilts, goal: without_link(range) })
+    else panic("the beam has edges")
 }
 
 // The beam is 10 degrees wide, and points at the horizon until it's tilted.
@@ -54,7 +55,7 @@ test "a tie is settled the short way round when the peak is just above the horiz
     variation: 30,
   }
 
-  site = Site { height: 30, tilts: [4, 7, 10], range: Range { near: 300, far: 400 } }
+  site = Site { height: 30, tilts: [4, 7, 10], goal: Goal { range: Range { near: 300, far: 400 } } }
   expect make(unused, findings, site)?.best == 1
 }
 
@@ -72,7 +73,7 @@ test "a tie may go to a side lobe's peak, but only if it's above half power" {
     variation: 30,
   }
 
-  site = Site { height: 30, tilts: [2, 5, 8], range: Range { near: 300, far: 400 } }
+  site = Site { height: 30, tilts: [2, 5, 8], goal: Goal { range: Range { near: 300, far: 400 } } }
   expect make(unused, findings, site)?.best.map(at => site.tilts[at]) == Tilt(best)
 }
 

@@ -12,7 +12,7 @@ import ./words
 pub fn write(survey: Survey) -> Text {
   var sections: List<Text> = [cut_section(survey.horizontal), cut_section(survey.vertical)]
   if survey.plan is some(plan) {
-    if plan.link is some(link) { sections.push("{words.link_summary(link)}\n") }
+    if plan.site.link() is some(link) { sections.push("{words.link_summary(link)}\n") }
     for footprint in plan.footprints { sections.push(tilt_section(plan, footprint)) }
     if words.verdict(plan) is some(verdict) { sections.push("{verdict}\n") }
   }
@@ -44,8 +44,9 @@ fn cut_section(view: View) -> Text {
 }
 
 fn tilt_section(plan: Plan, footprint: Footprint) -> Text {
-  var heading = "Tilt {words.exact(footprint.tilt)}° at a height of {words.exact(plan.height)} m"
-  if plan.range is some(range) { heading += " covers {words.coverage(footprint, range)}" }
+  var heading =
+    "Tilt {words.exact(footprint.tilt)}° at a height of {words.exact(plan.site.height)} m"
+  if plan.site.range() is some(range) { heading += " covers {words.coverage(footprint, range)}" }
 
   var rows: List<List<Text>> = [
     edge_row(plan, "lower edge", footprint.lower_edge),
@@ -73,8 +74,8 @@ fn edge_row(plan: Plan, name: Str, edge: Edge) -> List<Text> {
 
 fn ground_row(plan: Plan, name: Str, distance: Meters?, level: Level) -> List<Text> {
   meters = distance else return ["  {name}", "at or above the horizon"]
-  link = plan.link else return ["  {name}", words.distance(meters)]
-  ["  {name}", words.signal_at(meters, link.signal(plan.height, level, meters))]
+  link = plan.site.link() else return ["  {name}", words.distance(meters)]
+  ["  {name}", words.signal_at(meters, link.signal(plan.site.height, level, meters))]
 }
 
 fn reception_rows(reception: Reception) -> List<List<Text>> {

@@ -40,7 +40,7 @@ pub fn draw(survey: Survey, scale: Scale) -> Text {
 
   var height = header_height + room + polar_height
   if survey.plan is some(plan) {
-    if plan.link is not none { body.add(signal_style) }
+    if plan.site.link() is not none { body.add(signal_style) }
     (ground, ground_height) = ground_panel(plan, survey.vertical.cut, survey.depth, scale)
     body.add(svg.moved(Point { x: margin, y: height }, ground))
     height += ground_height
@@ -104,7 +104,7 @@ fn panel(view: View, scale: Scale, room: F64) -> Html {
 
 // The lines under the ground chart's heading, each with its class.
 fn ground_key(plan: Plan, depth: Depth) -> List<(Text, Text)> {
-  if plan.link is some(link) {
+  if plan.site.link() is some(link) {
     return [
       ("summary", words.link_summary(link)),
       (
@@ -136,7 +136,7 @@ fn ground_key(plan: Plan, depth: Depth) -> List<(Text, Text)> {
 
 // Returns the panel and its height.
 fn ground_panel(plan: Plan, vertical: Cut, depth: Depth, scale: Scale) -> (Html, F64) {
-  heading = "On level ground, from a height of {words.exact(plan.height)} m"
+  heading = "On level ground, from a height of {words.exact(plan.site.height)} m"
   var shapes = svg.text("heading", Point { x: 0.0, y: 16.0 }, heading), y = 19.0
   for (class, line) in ground_key(plan, depth) {
     y += key_line_height

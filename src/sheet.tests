@@ -3,7 +3,7 @@ import ./cut { Plane, Reading }
 import ./ground { Height, Tilt }
 import ./link { Link }
 import ./pattern { Pattern }
-import ./plan { Site }
+import ./plan { Goal, Site }
 import ./ranges { Range }
 import ./report
 import ./turns { Depth }
@@ -22,7 +22,7 @@ test "any pattern and any options that are accepted can be drawn and reported" (
 ) {
   cut = Cut.from_readings(readings) else return
   antenna = Pattern { name: none, horizontal: cut, vertical: cut }
-  site = Site { height, tilts, range, link: if range is none { none } else { link } }
+  site = Site { height, tilts, goal: range.map(wanted => Goal { range: wanted, link }) }
   survey = Survey(antenna, depth, site) catch _ { Survey(antenna, depth, none) }
 
   picture = draw(survey, scale)
@@ -35,7 +35,7 @@ test "the sheet has each cut's own chart, and tilts the vertical one, all at the
   vertical: Antenna,
 ) {
   antenna = Pattern { name: none, horizontal: horizontal.cut(), vertical: vertical.cut() }
-  survey = Survey(antenna, 2, Site { height: 30, tilts: [20], range: none }) catch _ { return }
+  survey = Survey(antenna, 2, Site { height: 30, tilts: [20] }) catch _ { return }
   plan = survey.plan else panic("a site was given")
   picture = draw(survey, 5)
   (left, right) = picture.cut_text(">Vertical<")

@@ -36,7 +36,7 @@ pub type Curves {
 pub fn Curves.new(plan: Plan, link: Link, cut: Cut, least_scale: Scale, axis: Axis) -> Curves {
   hole_starts = Set.of(holes.find(:vertical, cut).map(hole => hole.from))
   rows = plan.footprints.map(footprint => {
-    pieces(legs.along(cut, plan.height, footprint.tilt), hole_starts, link, axis)
+    pieces(legs.along(cut, plan.site.height, footprint.tilt), hole_starts, link, axis)
   })
 
   var highest = F64(link.need)

@@ -1,15 +1,18 @@
 // These tests go from readings to covered ground, and judge it by the pattern itself.
 import ./antennas { Antenna, Beamed, Radio, WholeDepth, WholeTilt }
 import ./ground { Tilt }
-import ./helpers { cut_of, is_on }
-import ./plan { covered }
+import ./helpers { cut_of, is_on, without_link }
+import ./plan { Goal, covered }
 import ./ranges { Range }
 import ./units { Degrees, Meters }
 
 // Returns none if tilting is refused.
 fn plan_for(cut: Cut, depth: Depth, tilts: List<Tilt>, range: Range?) -> Plan? {
   pattern = Pattern { name: none, horizontal: cut, vertical: cut }
-  survey = Survey(pattern, depth, Site { height: 30, tilts, range }) catch _ { return none }
+  survey = Survey(pattern, depth, Site { height: 30, tilts, goal: without_link(range) }) catch _ {
+    return none
+  }
+
   survey.plan
 }
 
@@ -80,7 +83,12 @@ test "with a link, ground is covered just where the signal meets the need, whate
 ) {
   pattern = Pattern { name: none, horizontal: antenna.cut(), vertical: antenna.cut() }
   range = Range { near: 0, far: 100 }
-  site = Site { height: radio.height(), tilts: [Tilt(radio.tilt)], range, link: radio.link() }
+  site = Site {
+    height: radio.height(),
+    tilts: [Tilt(radio.tilt)],
+    goal: Goal { range, link: radio.link() },
+  }
+
   survey = Survey(pattern, Depth(depth), site) catch _ { return }
   stretches = survey.plan?.footprints[0].stretches else panic("a site was given")
   model = antenna.model()

@@ -125,9 +125,9 @@ pub fn coverage(footprint: Footprint, wanted: Range) -> Text {
 
 // Returns none if no range was asked for.
 pub fn verdict(plan: Plan) -> Text? {
-  wanted = try plan.range
+  wanted = try plan.site.range()
   at = plan.best else {
-    link = plan.link else return "No tilt puts the half-power beam on {range(wanted)}"
+    link = plan.site.link() else return "No tilt puts the half-power beam on {range(wanted)}"
     return "No tilt gives {exact(link.need)} dBm on {range(wanted)}"
   }
 
