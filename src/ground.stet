@@ -3,7 +3,6 @@
 // A depression is an angle below the horizon in front of the mast, so 90 degrees is straight down
 // and 180 is the horizon behind. A distance behind the mast is negative.
 import ./features { Beam, Bounds, Feature, Side }
-import ./reception { Reception }
 import ./spans { Span }
 import ./units { Degrees, Meters, direction, full_turn, half_turn, signed }
 
@@ -19,16 +18,13 @@ pub data Landing { feature: Feature, distance: Meters? }
 // What becomes of a beam's edge. One that's at the horizon is in the sky too.
 pub type Edge = lands(Meters) | in_sky | unmeasured
 
-// What one tilt puts on the ground. `stretches` are the covered ground. Only a site with a link has
-// a reception.
+// Where one tilt puts the main beam, its edges and the other features.
 pub data Footprint {
   tilt: Tilt,
   peak: Meters?,
   upper_edge: Edge,
   lower_edge: Edge,
-  stretches: List<Stretch>,
   landings: List<Landing>,
-  reception: Reception? = none,
 }
 
 spec fn points_below_horizon(depression: Degrees) -> Bool {
@@ -95,7 +91,6 @@ pub fn footprint(
   peak: Degrees,
   bounds: Bounds,
   features: [Feature],
-  spans: [Span],
   height: Height,
   tilt: Tilt,
 ) -> Footprint {
@@ -122,24 +117,12 @@ pub fn footprint(
     }
   }
 
-  // The stretches are where the tilted spans meet the ground, with nothing left out or added.
-  claim every depression in 1..180_000_000 {
-    every span in spans {
-      if span.surrounds(depression - tilt.units) { is_lit(result.stretches, height, depression) }
-    }
-  }
-
-  claim every stretch in result.stretches {
-    any span in spans { comes_from(stretch, span, height, tilt) }
-  }
-
   (upper, lower) = upper_and_lower(bounds.span, tilt)
   Footprint {
     tilt,
     peak: distance(height, peak + tilt),
     upper_edge: edge_on(upper, bounds, height, tilt),
     lower_edge: edge_on(lower, bounds, height, tilt),
-    stretches: spans.flat_map(span => stretches(span, height, tilt)),
     landings: features.map(feature => Landing {
       feature,
       distance: distance(height, feature.direction + tilt),
@@ -170,9 +153,24 @@ fn edge_on(side: Side, bounds: Bounds, height: Height, tilt: Tilt) -> Edge {
   :lands(distance(height, depression_of(bounds.span, side, tilt)) else return :in_sky)
 }
 
+pub fn under_spans(spans: [Span], height: Height, tilt: Tilt) -> List<Stretch> {
+  // The stretches are where the tilted spans meet the ground, with nothing left out or added.
+  claim every depression in 1..180_000_000 {
+    every span in spans {
+      if span.surrounds(depression - tilt.units) { is_lit(result, height, depression) }
+    }
+  }
+
+  claim every stretch in result {
+    any span in spans { comes_from(stretch, span, height, tilt) }
+  }
+
+  spans.flat_map(span => under_span(span, height, tilt))
+}
+
 // A span that's wider than half a turn can leave the ground at one horizon and come back at the
 // other, so there may be two stretches.
-pub fn stretches(span: Span, height: Height, tilt: Tilt) -> List<Stretch> {
+pub fn under_span(span: Span, height: Height, tilt: Tilt) -> List<Stretch> {
   claim every depression in 1..180_000_000 {
     if span.surrounds(depression - tilt.units) { is_lit(result, height, depression) }
   }

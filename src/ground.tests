@@ -1,8 +1,9 @@
 // A beam that's 10 degrees wide, and points at the horizon until it's tilted.
+const beam = Span { start: 355, width: 10 }
+
 fn tilted(tilt: Tilt) -> Footprint {
   back_lobe = Feature { kind: :lobe, number: 1, direction: 180, level: -20, nearby_peak: -20 }
-  span = Span { start: 355, width: 10 }
-  footprint(0, Bounds { span }, [back_lobe], [span], 30, tilt)
+  footprint(0, Bounds { span: beam }, [back_lobe], 30, tilt)
 }
 
 test "a ray lands in front of the mast, under it or behind it" {
@@ -23,14 +24,14 @@ test "a beam below the horizon lights the ground between its edges" {
   landed = tilted(10)
   expect (landed.lower_edge, landed.peak, landed.upper_edge)
     == (:lands(111.962), 170.138, :lands(342.902))
-  expect landed.stretches == [Stretch { from: 111.962, to: 342.902 }]
+  expect under_spans([beam], 30, 10) == [Stretch { from: 111.962, to: 342.902 }]
 }
 
 test "an edge exactly at the horizon gets no distance" {
   expect tilted(5).upper_edge is :in_sky
-  expect tilted(5).stretches == [Stretch { from: 170.138, to: none }]
+  expect under_spans([beam], 30, 5) == [Stretch { from: 170.138, to: none }]
   expect tilted(-5).lower_edge is :in_sky
-  expect tilted(-5).stretches == []
+  expect under_spans([beam], 30, -5) == []
 }
 
 test "the back of the antenna dips as the front rises" {
@@ -39,11 +40,11 @@ test "the back of the antenna dips as the front rises" {
 }
 
 test "a beam that points straight down lights both sides of the mast" {
-  expect tilted(90).stretches == [Stretch { from: -2.625, to: 2.625 }]
+  expect under_spans([beam], 30, 90) == [Stretch { from: -2.625, to: 2.625 }]
 }
 
 test "a beam that faces backward has its lower edge on the ground, behind the mast" {
-  landed = footprint(180, Bounds { span: Span { start: 175, width: 10 } }, [], [], 30, 0)
+  landed = footprint(180, Bounds { span: Span { start: 175, width: 10 } }, [], 30, 0)
   expect (landed.lower_edge, landed.upper_edge) == (:lands(-342.902), :in_sky)
 }
 
@@ -60,7 +61,7 @@ test "at any tilt, the upper edge lands at least as far from the mast as the low
   tilt: Tilt,
 ) {
   span = Span { start: Degrees(start % 360), width: Degrees(1 + width % 360) }
-  landed = footprint(span.start, Bounds { span }, [], [], 30, tilt)
+  landed = footprint(span.start, Bounds { span }, [], 30, tilt)
   :lands(upper) = landed.upper_edge else return
 
   // Two edges that are equally steep may be rounded to different millimeters.
@@ -79,12 +80,12 @@ test "the end of the arc decides whether the missing edge is the upper one" {
     (Side.end, Tilt(0), Edge.in_sky, Edge.unmeasured),
     (Side.end, Tilt(90), Edge.unmeasured, Edge.lands(0)),
   )
-  landed = footprint(10, Bounds { span, unmeasured: side }, [], [], 30, tilt)
+  landed = footprint(10, Bounds { span, unmeasured: side }, [], 30, tilt)
   expect (landed.upper_edge, landed.lower_edge) == (upper, lower)
 }
 
 test "a very wide beam meets the ground twice" {
-  expect stretches(Span { start: 135, width: 270 }, 30, 0)
+  expect under_span(Span { start: 135, width: 270 }, 30, 0)
     == [Stretch { from: none, to: -30 }, Stretch { from: 30, to: none }]
 }
 

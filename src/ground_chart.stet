@@ -5,7 +5,7 @@ import ./cut { Cut, Level }
 import ./ground { Edge, Footprint, Stretch, depression_to }
 import ./labels
 import ./marks { Mark }
-import ./plan { Plan }
+import ./plan { Coverage, Outcome, Plan }
 import ./ranges { Range }
 import ./reception { Reception, far_limit }
 import ./runs { half_power }
@@ -40,7 +40,7 @@ type Spot { mark: Mark, name: Text, distance: Meters, level: Level }
 
 type Bar { left: F64, right: F64, runs_left: Bool, runs_right: Bool }
 
-pub fn height(plan: Plan) -> F64 { row_top(plan.footprints.size, headroom(plan)) + axis_height }
+pub fn height(plan: Plan) -> F64 { row_top(plan.outcomes.size, headroom(plan)) + axis_height }
 
 pub fn draw(plan: Plan, cut: Cut, scale: Scale, width: F64) -> Html {
   axis =
@@ -51,7 +51,7 @@ pub fn draw(plan: Plan, cut: Cut, scale: Scale, width: F64) -> Html {
   if plan.best is some(at) { shapes.add(chart.highlight(at)) }
   if plan.site.range() is some(range) { shapes.add(chart.band(range)) }
   shapes.add(chart.grid())
-  for at in 0..plan.footprints.size {
+  for at in 0..plan.outcomes.size {
     shapes.add(svg.moved(Point { x: 0.0, y: chart.top(at) + headroom(plan) }, chart.row(at)))
   }
 
@@ -59,10 +59,11 @@ pub fn draw(plan: Plan, cut: Cut, scale: Scale, width: F64) -> Html {
 }
 
 fn axis_for(plan: Plan, width: F64) -> Axis {
-  var distances = plan.footprints.flat_map(each => spots(each).map(spot => spot.distance))
-  for footprint in plan.footprints {
-    distances.append(footprint.stretches.filter_map(stretch => plain_ends(plan, stretch).0))
-    distances.append(footprint.stretches.filter_map(stretch => plain_ends(plan, stretch).1))
+  var distances = plan.outcomes.flat_map(each => spots(each.footprint).map(spot => spot.distance))
+  for outcome in plan.outcomes {
+    stretches = outcome.coverage.stretches()
+    distances.append(stretches.filter_map(stretch => plain_ends(plan, stretch).0))
+    distances.append(stretches.filter_map(stretch => plain_ends(plan, stretch).1))
   }
 
   if plan.site.range() is some(range) { distances.push(range.far) }
@@ -119,7 +120,7 @@ fn Chart.highlight(self, at: Int) -> Html {
 
 fn Chart.band(self, range: Range) -> Html {
   near = Point { x: @axis.x(range.near), y: axis_height }
-  far = Point { x: @axis.x(range.far), y: @top(@plan.footprints.size) }
+  far = Point { x: @axis.x(range.far), y: @top(@plan.outcomes.size) }
   caption = Point { x: (near.x + far.x) / 2.0, y: 12.0 }
   Html.join([
     svg.rectangle("band", near, far),
@@ -128,7 +129,7 @@ fn Chart.band(self, range: Range) -> Html {
 }
 
 fn Chart.grid(self) -> Html {
-  bottom = @top(@plan.footprints.size)
+  bottom = @top(@plan.outcomes.size)
   var shapes: Html = ""
   for meters in @axis.ticks() {
     x = @axis.x(meters)
@@ -138,7 +139,7 @@ fn Chart.grid(self) -> Html {
     shapes.add(svg.text("tick middle", Point { x, y: bottom + 12.0 }, label))
   }
 
-  for at in 0..=@plan.footprints.size {
+  for at in 0..=@plan.outcomes.size {
     y = @top(at)
     shapes.add(svg.line("grid", Point { x: -heading_width, y }, Point { x: @axis.width, y }))
   }
@@ -147,14 +148,14 @@ fn Chart.grid(self) -> Html {
 }
 
 fn Chart.row(self, at: Size) -> Html {
-  footprint = @plan.footprints[at]
+  Outcome { footprint, coverage } = @plan.outcomes[at]
   up = headroom(@plan)
   all = spots(footprint)
   Html.join([
-    @heading(footprint, all, @plan.best == at),
+    @heading(footprint, coverage, all, @plan.best == at),
     if @curves is some(curves) { curves.draw(at) } else { @profile(footprint.tilt, all) },
     svg.line("ground", Point { x: 0.0, y: ground_y }, Point { x: @axis.width, y: ground_y }),
-    @bars(footprint.stretches),
+    @bars(coverage.stretches()),
     mast(@axis.mast),
     @lane(all.filter(spot => spot.mark != :gap), label_y: 16.0 - up, leader_y: 39.0 - up),
     @lane(
@@ -163,18 +164,24 @@ fn Chart.row(self, at: Size) -> Html {
       leader_y: ground_y + 18.0,
     ),
     // These come last, so that nothing hides them.
-    @weak_bars(footprint),
+    @weak_bars(coverage),
   ])
 }
 
-fn Chart.heading(self, footprint: Footprint, all: [Spot], is_best: Bool) -> Html {
+fn Chart.heading(
+  self,
+  footprint: Footprint,
+  coverage: Coverage,
+  all: [Spot],
+  is_best: Bool,
+) -> Html {
   var lines: List<(Text, Text)> = [("heading", "Tilt {words.exact(footprint.tilt)}°")]
   if is_best { lines.push(("verdict", "Best tilt")) }
   if @plan.site.range() is some(range) {
-    lines.push(("summary", "covers {words.coverage(footprint, range)}"))
+    lines.push(("summary", "covers {words.coverage(coverage, range)}"))
   }
 
-  if footprint.reception is some(reception) {
+  if coverage is :by_signal(reception) {
     for line in reception_notes(reception) { lines.push(("figure", line)) }
   }
 
@@ -274,8 +281,8 @@ fn Chart.bars(self, stretches: [Stretch]) -> Html {
 }
 
 // The range's weak stretches. They're taller than the bars, so that a thin one stands out.
-fn Chart.weak_bars(self, footprint: Footprint) -> Html {
-  reception = footprint.reception else return ""
+fn Chart.weak_bars(self, coverage: Coverage) -> Html {
+  :by_signal(reception) = coverage else return ""
   weak = reception.shortfalls.filter(shortfall => shortfall.cause == :too_weak)
   all = weak.map(each => @bar(Stretch { from: each.part.near, to: each.part.far }))
   Html.join(joined(all).map(bar => strip("weak", bar.left, bar.right, 7.0)))

@@ -189,9 +189,9 @@ test "a row's bars are its covered ground, with an arrowhead where that runs to 
   scene: Scene,
 ) {
   drawn = scene.drawing() else return
-  for row, footprint in drawn.plan.footprints {
+  for row, outcome in drawn.plan.outcomes {
     bars = drawn.in_row(row, "beam").filter(shape => shape.tag == "rect")
-    ends = footprint.stretches.map(stretch => {
+    ends = outcome.coverage.stretches().map(stretch => {
       left = stretch.from.map(meters => drawn.axis.x(meters)) else 0.0
       (left, stretch.to.map(meters => drawn.axis.x(meters)) else 1410.0)
     })
@@ -218,7 +218,8 @@ fn distance_of(edge: Edge) -> Meters? {
 
 test "a row marks and labels what lands on the ground, and nothing else" (scene: Scene) {
   drawn = scene.drawing() else return
-  for row, footprint in drawn.plan.footprints {
+  for row, outcome in drawn.plan.outcomes {
+    footprint = outcome.footprint
     var wanted: List<(Text, Text, Meters?, Level)> = [
       ("beam", "Main", footprint.peak, 0),
       ("edge", "lower edge", distance_of(footprint.lower_edge), -3),
@@ -251,10 +252,11 @@ test "a row marks and labels what lands on the ground, and nothing else" (scene:
 test "the headings, the highlight, the band and the ticks are those of the plan" (scene: Scene) {
   drawn = scene.drawing() else return
   range = drawn.plan.site.range() else panic("a scene has a range")
-  for row, footprint in drawn.plan.footprints {
+  for row, outcome in drawn.plan.outcomes {
+    footprint = outcome.footprint
     expect drawn.in_row(row, "heading").map(text => text.words) == ["Tilt {scene.tilts[row]}°"]
     expect drawn.in_row(row, "summary").map(text => text.words)
-      == ["covers {words.coverage(footprint, range)}"]
+      == ["covers {words.coverage(outcome.coverage, range)}"]
     note = match (footprint.upper_edge, footprint.lower_edge) {
       (:in_sky, :in_sky) => "both edges at or above the horizon"
       (:in_sky, :lands(_)) => "upper edge at or above the horizon"
@@ -351,7 +353,7 @@ fn expect_signal_curve(cut: Cut, model: Model, radio: Radio, scale: Scale) {
     expect kinds.has((solid.any(curve => curve.spans(x)), dashed.any(curve => curve.spans(x))))
   }
 
-  for landing in drawn.plan.footprints[1].landings {
+  for landing in drawn.plan.outcomes[1].footprint.landings {
     meters = landing.distance else continue
     dbm = radio.link().signal(radio.height(), landing.feature.level, meters)
     at = Point { x: drawn.axis.x(meters), y: y_by(marked, F64(dbm)) }
@@ -390,6 +392,7 @@ test "with a link, the bars are the covered ground, and the range's weak stretch
 ) {
   drawn = signal_drawing(antenna.cut(), site_of(radio), 40) else return
   model = antenna.model()
+  :by_signal(reception) = drawn.plan.outcomes[1].coverage else panic("the site has a link")
   (blue, red) = (drawn.in_tall_row(1, "beam"), drawn.in_tall_row(1, "weak"))
   for column in 0..1320 {
     x = F64(column) + 0.5
@@ -405,17 +408,16 @@ test "with a link, the bars are the covered ground, and the range's weak stretch
 
     // A thin bar is widened by up to half a pixel.
     (from, to) = (drawn.axis.meters_at(x - 0.52), drawn.axis.meters_at(x + 0.52))
-    footprint = drawn.plan.footprints[1]
     if is_blue and radio.state(model, meters) != :covered {
-      expect footprint.stretches.any(stretch => {
+      expect reception.covered.any(stretch => {
         [stretch.from, stretch.to].any(end => end is some(at) and from <= F64(at) <= to)
       })
     }
 
     if is_red {
-      expect footprint.reception?.shortfalls.any(each => {
+      expect reception.shortfalls.any(each => {
         each.cause == Cause.too_weak and F64(each.part.near) <= to and from <= F64(each.part.far)
-      }) == true
+      })
     }
   }
 

@@ -4,7 +4,7 @@ import ./features { Beam, Feature, Findings }
 import ./ground { Footprint, Height, Stretch, Tilt, depression_to }
 import ./link { Link }
 import ./ranges { Range, is_covered, overlap }
-import ./reception
+import ./reception { Reception }
 import ./runs { half_power }
 import ./units { Decibels, Degrees, Meters, signed, to_tenths }
 
@@ -16,63 +16,83 @@ pub data Site { height: Height, tilts: List<Tilt>, goal: Goal? = none }
 pub fn Site.range(self) -> Range? { @goal?.range }
 pub fn Site.link(self) -> Link? { @goal?.link }
 
-// `best` is a position in `footprints`. It's none if there's no goal, or no tilt covers any of it.
-pub data Plan { site: Site, footprints: List<Footprint>, best: Size? }
+// What a tilt covers is decided by the signal if there's a link, and otherwise by half power.
+pub type Coverage = by_half_power(List<Stretch>) | by_signal(Reception)
+
+pub fn Coverage.stretches(self) -> [Stretch] {
+  match self {
+    :by_half_power(lit) => lit
+    :by_signal(found) => found.covered
+  }
+}
+
+// What comes of one tilt.
+pub data Outcome { footprint: Footprint, coverage: Coverage }
+
+// `best` is a position in `outcomes`. It's none if there's no goal, or no tilt covers any of it.
+pub data Plan { site: Site, outcomes: List<Outcome>, best: Size? }
 
 // Returns none if the vertical cut has no main beam, or neither of its half-power edges.
 pub fn make(cut: Cut, vertical: Findings, site: Site) -> Plan? {
   claim if result is some(plan) and site.goal is some(goal) {
-    is_best(plan.best, plan.footprints, goal.range)
+    is_best(plan.best, plan.outcomes, goal.range)
   }
 
   claim (result is not none) == (vertical.beam?.bounds is not none)
   claim if result is some(plan) {
-    plan.footprints.size == site.tilts.size
-      and every at, tilt in site.tilts { plan.footprints[at].tilt == tilt }
+    plan.outcomes.size == site.tilts.size
+      and every at, tilt in site.tilts { plan.outcomes[at].footprint.tilt == tilt }
   }
 
-  // Each footprint is made from all of the findings, and then judged by any link, so the claims of
-  // both steps are about it.
+  // Each outcome is made from all of the findings, so the claims of each step are about it.
   claim if result is some(plan) and vertical.beam is some(main) and main.bounds is some(ends) {
     plan.site == site and every at, tilt in site.tilts {
-      bare =
-        ground.footprint(main.direction, ends, vertical.features, vertical.spans, site.height, tilt)
-      plan.footprints[at]
-        == if site.goal is some(goal) and goal.link is some(link) {
-          reception.apply(bare, cut, link, site.height, goal.range)
-        } else {
-          bare
-        }
+      plan.outcomes[at].footprint
+          == ground.footprint(main.direction, ends, vertical.features, site.height, tilt)
+        and plan.outcomes[at].coverage
+          == if site.goal is some(goal) and goal.link is some(link) {
+            Coverage.by_signal(reception.find(cut, link, site.height, tilt, goal.range))
+          } else {
+            Coverage.by_half_power(ground.under_spans(vertical.spans, site.height, tilt))
+          }
     }
   }
 
   beam = try vertical.beam
   bounds = try beam.bounds
-  footprints = site.tilts.map(tilt => {
-    footprint =
-      ground.footprint(beam.direction, bounds, vertical.features, vertical.spans, site.height, tilt)
-    some(Goal { range, link: some(link) }) = site.goal else return footprint
-    reception.apply(footprint, cut, link, site.height, range)
+  outcomes = site.tilts.map(tilt => Outcome {
+    footprint: ground.footprint(beam.direction, bounds, vertical.features, site.height, tilt),
+    coverage: coverage_at(tilt, cut, vertical, site),
   })
 
   var best: Size? = none
   if site.range() is some(range) {
     ideals = strong_peaks(beam, vertical.features).map(peak => ideal_tilt(peak, site.height, range))
-    best = choose(footprints, range, ideals)
+    best = choose(outcomes, range, ideals)
   }
 
-  Plan { site, footprints, best }
+  Plan { site, outcomes, best }
 }
 
-spec fn is_best(best: Size?, footprints: [Footprint], range: Range) -> Bool {
-  at = best else return every other in footprints { millimeters_covered(other, range) <= 0 }
-  at < footprints.size
-    and millimeters_covered(footprints[at], range) > 0
-    and every other in footprints {
-      millimeters_covered(other, range) <= millimeters_covered(footprints[at], range)
-        and if millimeters_covered(other, range) == millimeters_covered(footprints[at], range)
-            and shown_weakest(other) is some(theirs)
-            and shown_weakest(footprints[at]) is some(own) {
+fn coverage_at(tilt: Tilt, cut: Cut, vertical: Findings, site: Site) -> Coverage {
+  if site.goal is some(Goal { range, link: some(link) }) {
+    :by_signal(reception.find(cut, link, site.height, tilt, range))
+  } else {
+    :by_half_power(ground.under_spans(vertical.spans, site.height, tilt))
+  }
+}
+
+spec fn is_best(best: Size?, outcomes: [Outcome], range: Range) -> Bool {
+  at = best else return every other in outcomes { millimeters_covered(other.coverage, range) <= 0 }
+  at < outcomes.size
+    and millimeters_covered(outcomes[at].coverage, range) > 0
+    and every other in outcomes {
+      millimeters_covered(other.coverage, range)
+          <= millimeters_covered(outcomes[at].coverage, range)
+        and if millimeters_covered(other.coverage, range)
+              == millimeters_covered(outcomes[at].coverage, range)
+            and shown_weakest(other.coverage) is some(theirs)
+            and shown_weakest(outcomes[at].coverage) is some(own) {
               theirs <= own
             }
     }
@@ -80,21 +100,23 @@ spec fn is_best(best: Size?, footprints: [Footprint], range: Range) -> Bool {
 
 // Tilts often tie, by covering the whole range. Then the strongest at its weakest place wins, and
 // then the one nearest to any of `ideals`.
-fn choose(footprints: [Footprint], range: Range, ideals: [Degrees]) -> Size? {
-  claim is_best(result, footprints, range)
+fn choose(outcomes: [Outcome], range: Range, ideals: [Degrees]) -> Size? {
+  claim is_best(result, outcomes, range)
 
-  best = try footprints.find_min_by(footprint => {
-    miss = ideals.map(ideal => signed(footprint.tilt - ideal).abs()).min()
+  best = try outcomes.find_min_by(outcome => {
+    (tilt, coverage) = (outcome.footprint.tilt, outcome.coverage)
+    miss = ideals.map(ideal => signed(tilt - ideal).abs()).min()
       else panic("the main beam has an ideal tilt")
-    (-covered(footprint, range), -(shown_weakest(footprint) else 0), miss, footprint.tilt)
+    (-covered(coverage, range), -(shown_weakest(coverage) else 0), miss, tilt)
   })
 
-  if covered(footprints[best], range) > 0 { best } else { none }
+  if covered(outcomes[best].coverage, range) > 0 { best } else { none }
 }
 
 // A difference that the user can't see mustn't settle a tie.
-fn shown_weakest(footprint: Footprint) -> Decibels? {
-  to_tenths((try (try footprint.reception).weakest).signal)
+fn shown_weakest(coverage: Coverage) -> Decibels? {
+  :by_signal(found) = coverage else return none
+  to_tenths((try found.weakest).signal)
 }
 
 // The directions of the main beam, and of each side lobe that's above half power.
@@ -117,35 +139,38 @@ spec fn count_covered(stretches: [Stretch], from: Int, to: Int) -> Int {
   range_list(from, to).count(millimeter => is_covered(stretches, millimeter))
 }
 
-pub spec fn millimeters_covered(footprint: Footprint, range: Range) -> Int {
-  count_covered(footprint.stretches, range.near.units, range.far.units)
+pub spec fn millimeters_covered(coverage: Coverage, range: Range) -> Int {
+  match coverage {
+    :by_half_power(lit) => count_covered(lit, range.near.units, range.far.units)
+    :by_signal(found) => count_covered(found.covered, range.near.units, range.far.units)
+  }
 }
 
 // How much of the range is covered, by any lobe. Stretches shouldn't overlap, but their ends come
 // from floats, so this doesn't rely on that to count each place once.
-pub fn covered(footprint: Footprint, range: Range) -> Meters {
-  claim result.units == millimeters_covered(footprint, range)
+pub fn covered(coverage: Coverage, range: Range) -> Meters {
+  claim result.units == millimeters_covered(coverage, range)
   claim 0 <= result <= range.far - range.near
 
-  parts =
-    footprint.stretches.filter_map(stretch => overlap(stretch, range)).sorted_by(part => part.near)
+  stretches = coverage.stretches()
+  parts = stretches.filter_map(stretch => overlap(stretch, range)).sorted_by(part => part.near)
 
   var total: Meters = 0, reached = range.near
   for at, part in parts {
     invariant range.near <= reached <= range.far
       and every done in parts[..at] { done.far <= reached }
-    invariant total.units == count_covered(footprint.stretches, range.near.units, reached.units)
+    invariant total.units == count_covered(stretches, range.near.units, reached.units)
 
     if reached < part.far {
       from = max(part.near, reached)
-      proof count_grows(footprint.stretches, range.near.units, reached.units, from.units, false)
-      proof count_grows(footprint.stretches, range.near.units, from.units, part.far.units, true)
+      proof count_grows(stretches, range.near.units, reached.units, from.units, false)
+      proof count_grows(stretches, range.near.units, from.units, part.far.units, true)
       total += part.far - from
       reached = part.far
     }
   }
 
-  proof count_grows(footprint.stretches, range.near.units, reached.units, range.far.units, false)
+  proof count_grows(stretches, range.near.units, reached.units, range.far.units, false)
   total
 }
 

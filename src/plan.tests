@@ -43,7 +43,7 @@ test "of tilts that are aimed equally well, the smaller wins, in any order" {
   // From 30 m up, the ends of this range are 90 and 45 degrees down, so its middle is at 67.5.
   planned =
     plan_for(Span { start: 320, width: 80 }, each([65, 70], [70, 65]), Range { near: 0, far: 30 })
-  expect planned.best.map(at => planned.footprints[at].tilt) == 65
+  expect planned.best.map(at => planned.outcomes[at].footprint.tilt) == 65
 }
 
 test "a tie is settled the short way round when the peak is just above the horizon" {
@@ -97,7 +97,7 @@ test "coverage agrees with walking the range and looking up at the mast" (
   }
 
   // The walk can be out by half a step at each of the beam's two edges.
-  expect F64(covered(plan.footprints[0], range)).is_near(meters_lit, 1.001)
+  expect F64(covered(plan.outcomes[0].coverage, range)).is_near(meters_lit, 1.001)
 }
 
 test "ground that's in two stretches counts once" {
@@ -107,14 +107,5 @@ test "ground that's in two stretches counts once" {
     Stretch { from: 105, to: 120 },
     Stretch { from: 160, to: 170 },
   ]
-  footprint = Footprint {
-    tilt: 0,
-    peak: none,
-    upper_edge: :in_sky,
-    lower_edge: :in_sky,
-    stretches,
-    landings: [],
-  }
-
-  expect covered(footprint, Range { near: 100, far: 200 }) == 70
+  expect covered(:by_half_power(stretches), Range { near: 100, far: 200 }) == 70
 }

@@ -1,6 +1,6 @@
 // Judges the ground under one tilt by the signal that reaches it.
 import ./cut { Cut }
-import ./ground { Footprint, Height, Stretch, Tilt }
+import ./ground { Height, Stretch, Tilt }
 import ./legs { Leg }
 import ./link { Link, to_decibels }
 import ./ranges { Range, are_apart, is_covered, outside, overlap }
@@ -21,7 +21,12 @@ pub data Weakest { distance: Meters, signal: Decibels }
 pub type Reach = exactly(Meters) | at_least(Meters) | over_limit
 
 // `shortfalls` are nearest first.
-pub data Reception { weakest: Weakest?, shortfalls: List<Shortfall>, reach: Reach? }
+pub data Reception {
+  covered: List<Stretch>,
+  weakest: Weakest?,
+  shortfalls: List<Shortfall>,
+  reach: Reach?,
+}
 
 spec fn is_listed(all: [Shortfall], cause: Cause, millimeter: Int) -> Bool {
   any shortfall in all {
@@ -51,58 +56,48 @@ spec fn is_in(range: Range, millimeter: Int) -> Bool {
   range.near.units <= millimeter < range.far.units
 }
 
-// Replaces what half power covers with what the signal does.
-pub fn apply(
-  footprint: Footprint,
-  cut: Cut,
-  link: Link,
-  height: Height,
-  range: Range,
-) -> Footprint {
+pub fn find(cut: Cut, link: Link, height: Height, tilt: Tilt, range: Range) -> Reception {
   // Ground is covered exactly when it's measured, and not found to be too weak.
-  spec known = measured_ground(cut, height, footprint.tilt)
-  spec weak = legs.too_weak(legs.along(cut, height, footprint.tilt), link)
+  spec known = measured_ground(cut, height, tilt)
+  spec weak = legs.too_weak(legs.along(cut, height, tilt), link)
   claim every millimeter: Int {
-    is_covered(result.stretches, millimeter)
+    is_covered(result.covered, millimeter)
       == (is_covered(known, millimeter) and not is_covered(weak, millimeter))
   }
 
   // All of the range that isn't covered is listed, with its cause, and nothing else is.
-  claim result.reception is some(found) and every millimeter: Int {
-    is_listed(found.shortfalls, :unmeasured, millimeter)
+  claim every millimeter: Int {
+    is_listed(result.shortfalls, :unmeasured, millimeter)
         == (is_in(range, millimeter) and not is_covered(known, millimeter))
-      and is_listed(found.shortfalls, :too_weak, millimeter)
+      and is_listed(result.shortfalls, :too_weak, millimeter)
         == (is_in(range, millimeter)
           and is_covered(known, millimeter)
-          and not is_covered(result.stretches, millimeter))
+          and not is_covered(result.covered, millimeter))
   }
 
-  claim result.reception is some(found) and every n in 1..found.shortfalls.size {
-    found.shortfalls[n - 1].part.near <= found.shortfalls[n].part.near
+  claim every n in 1..result.shortfalls.size {
+    result.shortfalls[n - 1].part.near <= result.shortfalls[n].part.near
   }
 
-  claim result.reception is some(found) and is_reach(found.reach, result.stretches, outside(known))
-  claim result
-    == Footprint { ..footprint, stretches: result.stretches, reception: result.reception }
+  claim is_reach(result.reach, result.covered, outside(known))
 
-  all = legs.along(cut, height, footprint.tilt)
-  measured = measured_ground(cut, height, footprint.tilt)
+  all = legs.along(cut, height, tilt)
+  measured = measured_ground(cut, height, tilt)
   unmeasured = outside(measured)
   covered = outside(legs.too_weak(all, link) + unmeasured)
   has_signal = measured.any(stretch => overlap(stretch, range) is not none)
-  reception = Reception {
+  Reception {
+    covered,
     weakest: if has_signal { weakest(all, link, height, range) } else { none },
     shortfalls: shortfalls(covered, unmeasured, range),
     reach: reach(covered, unmeasured),
   }
-
-  Footprint { ..footprint, stretches: covered, reception }
 }
 
 fn measured_ground(cut: Cut, height: Height, tilt: Tilt) -> List<Stretch> {
   if cut.is_full_circle { return [Stretch { from: none, to: none }] }
   (first, last) = (cut.samples[0], cut.samples[cut.samples.size - 1])
-  ground.stretches(Span { start: first.angle, width: last.angle - first.angle }, height, tilt)
+  ground.under_span(Span { start: first.angle, width: last.angle - first.angle }, height, tilt)
 }
 
 fn shortfalls(covered: [Stretch], unmeasured: [Stretch], range: Range) -> List<Shortfall> {

@@ -4,22 +4,9 @@ import ./helpers { cut_of, plain_link }
 import ./link { Power }
 import ./units { Degrees }
 
-fn reception_of(cut: Cut, link: Link, height: Height, tilt: Tilt, range: Range) -> Reception {
-  bare = Footprint {
-    tilt,
-    peak: none,
-    upper_edge: :in_sky,
-    lower_edge: :in_sky,
-    stretches: [],
-    landings: [],
-  }
-
-  apply(bare, cut, link, height, range).reception else panic("a link gives a reception")
-}
-
 // From 30 m up.
 fn under(readings: [(Degrees, Strength)], need: Power, range: Range) -> Reception {
-  reception_of(cut_of(readings), plain_link(need), 30, 0, range)
+  find(cut_of(readings), plain_link(need), 30, 0, range)
 }
 
 test "an arc that ends just where the range does leaves none of it unmeasured" {
@@ -30,6 +17,7 @@ test "an arc that ends just where the range does leaves none of it unmeasured" {
 test "a range that only touches measured ground has no weakest signal" {
   range = Range { near: 30, far: 100 }
   expect under([(45, 0), (60, 0), (90, 0)], -100, range) == Reception {
+    covered: [Stretch { from: 0, to: 30 }],
     weakest: none,
     shortfalls: [Shortfall { cause: :unmeasured, part: range }],
     reach: :at_least(30),
@@ -70,7 +58,7 @@ test "the shortfalls, the weakest signal and the reach agree with a walk along t
   near: u8,
 ) {
   range = Range { near: Meters(near / 4), far: Meters(near / 4) + 100 }
-  found = reception_of(antenna.cut(), radio.link(), radio.height(), Tilt(radio.tilt), range)
+  found = find(antenna.cut(), radio.link(), radio.height(), Tilt(radio.tilt), range)
   model = antenna.model()
 
   // Ends are rounded to a millimeter, so the model is asked on both sides too.

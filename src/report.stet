@@ -1,8 +1,8 @@
 // Writes a survey as plain text.
 import unicode
 import ./cut { Level }
-import ./ground { Edge, Footprint }
-import ./plan { Plan }
+import ./ground { Edge }
+import ./plan { Outcome, Plan }
 import ./reception { Reception }
 import ./runs { half_power }
 import ./survey { Survey, View }
@@ -13,7 +13,7 @@ pub fn write(survey: Survey) -> Text {
   var sections: List<Text> = [cut_section(survey.horizontal), cut_section(survey.vertical)]
   if survey.plan is some(plan) {
     if plan.site.link() is some(link) { sections.push("{words.link_summary(link)}\n") }
-    for footprint in plan.footprints { sections.push(tilt_section(plan, footprint)) }
+    for outcome in plan.outcomes { sections.push(tilt_section(plan, outcome)) }
     if words.verdict(plan) is some(verdict) { sections.push("{verdict}\n") }
   }
 
@@ -43,10 +43,11 @@ fn cut_section(view: View) -> Text {
     + unicode.format_table(rows, [:left, :right, :right])
 }
 
-fn tilt_section(plan: Plan, footprint: Footprint) -> Text {
+fn tilt_section(plan: Plan, outcome: Outcome) -> Text {
+  Outcome { footprint, coverage } = outcome
   var heading =
     "Tilt {words.exact(footprint.tilt)}° at a height of {words.exact(plan.site.height)} m"
-  if plan.site.range() is some(range) { heading += " covers {words.coverage(footprint, range)}" }
+  if plan.site.range() is some(range) { heading += " covers {words.coverage(coverage, range)}" }
 
   var rows: List<List<Text>> = [
     edge_row(plan, "lower edge", footprint.lower_edge),
@@ -60,7 +61,7 @@ fn tilt_section(plan: Plan, footprint: Footprint) -> Text {
     }
   }
 
-  if footprint.reception is some(reception) { rows.append(reception_rows(reception)) }
+  if coverage is :by_signal(reception) { rows.append(reception_rows(reception)) }
   "{heading}\n{unicode.format_table(rows, [])}"
 }
 

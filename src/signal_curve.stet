@@ -35,8 +35,8 @@ pub type Curves {
 
 pub fn Curves.new(plan: Plan, link: Link, cut: Cut, least_scale: Scale, axis: Axis) -> Curves {
   hole_starts = Set.of(holes.find(:vertical, cut).map(hole => hole.from))
-  rows = plan.footprints.map(footprint => {
-    pieces(legs.along(cut, plan.site.height, footprint.tilt), hole_starts, link, axis)
+  rows = plan.site.tilts.map(tilt => {
+    pieces(legs.along(cut, plan.site.height, tilt), hole_starts, link, axis)
   })
 
   var highest = F64(link.need)

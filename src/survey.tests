@@ -45,7 +45,7 @@ test "from horizon to horizon, covered ground counts once, and other ground neve
     // No edge of such an antenna is within 0.02 degrees of this, so rounding can't matter.
     depression = Degrees(degrees) + 0.47
     meters = 30.0 / F64(depression).to_radians().tan()
-    times = planned.footprints[0].stretches.count(stretch => is_on(stretch, meters))
+    times = planned.outcomes[0].coverage.stretches().count(stretch => is_on(stretch, meters))
     expect times == if is_covered(cut, Depth(depth), depression - Degrees(tilt)) { 1 } else { 0 }
   }
 }
@@ -66,14 +66,15 @@ test "a range's coverage is the meters of it that are covered" (
 
   // The walk can be out by half a step at each edge, and there's at most one for each reading.
   walked = F64(steps.count(step => step)) / 10.0
-  expect F64(covered(planned.footprints[0], range)).is_near(walked, 0.051 * F64(cut.samples.size))
+  expect F64(covered(planned.outcomes[0].coverage, range))
+    .is_near(walked, 0.051 * F64(cut.samples.size))
 }
 
 test "a pattern that only touches half power between two lobes covers all of a range, once" {
   cut = cut_of([(-10, -30), (5, 0), (10, -3), (15, -1), (40, -30)])
   range = Range { near: 120, far: 300 }
   planned = plan_for(cut, each(1, 3, 6), [0], range) else panic("the beam has edges")
-  expect covered(planned.footprints[0], range) == 180
+  expect covered(planned.outcomes[0].coverage, range) == 180
 }
 
 test "with a link, ground is covered just where the signal meets the need, whatever the depth" (
@@ -90,7 +91,7 @@ test "with a link, ground is covered just where the signal meets the need, whate
   }
 
   survey = Survey(pattern, Depth(depth), site) catch _ { return }
-  stretches = survey.plan?.footprints[0].stretches else panic("a site was given")
+  stretches = survey.plan?.outcomes[0].coverage.stretches() else panic("a site was given")
   model = antenna.model()
   for meters in radio.walk() {
     times = stretches.count(stretch => is_on(stretch, meters))

@@ -1,10 +1,9 @@
 // How numbers and features are written, in the picture and in the text report alike.
 import ./cut { Disagreement, Plane }
 import ./features { Feature, Findings }
-import ./ground { Footprint }
 import ./holes { Step }
 import ./link { Link }
-import ./plan { Plan, covered }
+import ./plan { Coverage, Plan, covered }
 import ./ranges { Range }
 import ./reception { Reach }
 import ./units { Decibels, Degrees, Meters, direction, rounded_to, signed, to_tenths }
@@ -117,8 +116,8 @@ fn thousandths(part: Meters, whole: Meters) -> Int {
   Int(i128(part.units) * 1000 / whole.units)
 }
 
-pub fn coverage(footprint: Footprint, wanted: Range) -> Text {
-  meters = covered(footprint, wanted)
+pub fn coverage(found: Coverage, wanted: Range) -> Text {
+  meters = covered(found, wanted)
   tenths = thousandths(meters, wanted.far - wanted.near)
   if tenths == 0 and meters > 0 { "under 0.1%" } else { "{F64(tenths) / 10.0}%" }
 }
@@ -131,8 +130,9 @@ pub fn verdict(plan: Plan) -> Text? {
     return "No tilt gives {exact(link.need)} dBm on {range(wanted)}"
   }
 
-  best = plan.footprints[at]
-  "Best tilt: {exact(best.tilt)}°, which covers {coverage(best, wanted)} of {range(wanted)}"
+  best = plan.outcomes[at]
+  share = coverage(best.coverage, wanted)
+  "Best tilt: {exact(best.footprint.tilt)}°, which covers {share} of {range(wanted)}"
 }
 
 expect distance(42.26) == "42.3 m"
