@@ -1,92 +1,95 @@
 // Draws a row for each tilt, which shows where the vertical cut's features meet the ground.
 import markup
 import ./axis { Axis }
-import ./cut { Cut, Level }
-import ./ground { Edge, Footprint, Stretch, depression_to }
+import ./cut { Level }
+import ./ground { Edge, Footprint, Stretch }
 import ./labels
+import ./level_curve
 import ./marks { Mark }
 import ./plan { Coverage, Outcome, Plan }
 import ./ranges { Range }
-import ./reception { Reception, far_limit }
+import ./reception { Reception }
+import ./row_layout { Lane, Layout, RowCurves, gap_lane, ground_y }
 import ./runs { half_power }
-import ./scale { Scale, fraction_of_scale }
-import ./signal_curve { Curves }
+import ./scale { Scale }
+import ./signal_curve
+import ./survey { View }
 import ./svg { Point }
-import ./units { Degrees, Meters }
+import ./units { Meters }
 import ./words
 
 // The rows' headings are to the left of x = 0, where the axis starts.
 const heading_width = 150.0
 const axis_height = 44.0
-const row_height = 168.0
-
-// With a link, a row is taller, and the labels of its scale are to the right of the axis.
-const signal_headroom = peak_y - signal_curve.top_y
-const scale_width = 90.0
-
-// These are measured down from the top of a row, after any headroom.
-const peak_y = 56.0
-const ground_y = 114.0
 
 const label_spacing = 66.0
 const labels_of_each_kind = 10
 const min_bar_width = 1.0
 const arrow_length = 15.0
 
-type Chart { plan: read Plan, cut: read Cut, scale: Scale, axis: Axis, curves: Curves? }
+// `spots` has a list for each row.
+type Chart { plan: read Plan, layout: Layout, axis: Axis, spots: List<List<Spot>> }
 
 // A feature that meets the ground.
 type Spot { mark: Mark, name: Text, distance: Meters, level: Level }
 
 type Bar { left: F64, right: F64, runs_left: Bool, runs_right: Bool }
 
-pub fn height(plan: Plan) -> F64 { row_top(plan.outcomes.size, headroom(plan)) + axis_height }
-
-pub fn draw(plan: Plan, cut: Cut, scale: Scale, width: F64) -> Html {
-  axis =
-    axis_for(plan, width - heading_width - if plan.site.link() is none { 0.0 } else { scale_width })
-  curves = plan.site.link().map(link => Curves(plan, link, cut, scale, axis))
-  chart = Chart { plan, cut, scale, axis, curves }
-  var shapes: Html = ""
-  if plan.best is some(at) { shapes.add(chart.highlight(at)) }
-  if plan.site.range() is some(range) { shapes.add(chart.band(range)) }
-  shapes.add(chart.grid())
-  for at in 0..plan.outcomes.size {
-    shapes.add(svg.moved(Point { x: 0.0, y: chart.top(at) + headroom(plan) }, chart.row(at)))
+// Returns the chart and its height.
+pub fn draw(plan: Plan, vertical: View, scale: Scale, width: F64) -> (Html, F64) {
+  site = plan.site
+  if site.link() is some(link) {
+    chart = Chart(plan, signal_curve.layout, width)
+    chart.draw(signal_curve.Curves(site, link, vertical, scale, chart.axis))
+  } else {
+    chart = Chart(plan, level_curve.layout, width)
+    marked = chart.spots.map(row => row.map(spot => spot.distance))
+    chart.draw(level_curve.Curves { site, cut: vertical.cut, scale, axis: chart.axis, marked })
   }
-
-  svg.moved(Point { x: heading_width, y: 0.0 }, shapes)
 }
 
-fn axis_for(plan: Plan, width: F64) -> Axis {
-  var distances = plan.outcomes.flat_map(each => spots(each.footprint).map(spot => spot.distance))
+fn Chart.new(plan: Plan, layout: Layout, width: F64) -> Chart {
+  spots = plan.outcomes.map(outcome => spots_of(outcome.footprint))
+  var distances = spots.flat_map(row => row.map(spot => spot.distance))
   for outcome in plan.outcomes {
-    stretches = outcome.coverage.stretches()
-    distances.append(stretches.filter_map(stretch => plain_ends(plan, stretch).0))
-    distances.append(stretches.filter_map(stretch => plain_ends(plan, stretch).1))
+    for stretch in outcome.coverage.stretches() {
+      (from, to) = plain_ends(stretch, layout.far_limit)
+      if from is some(meters) { distances.push(meters) }
+      if to is some(meters) { distances.push(meters) }
+    }
   }
 
   if plan.site.range() is some(range) { distances.push(range.far) }
-  Axis(distances, plan.site.height, width)
+  axis = Axis(distances, plan.site.height, width - heading_width - layout.scale_width)
+  Chart { plan, layout, axis, spots }
 }
 
-// A stretch's ends, but for those that run on: to the horizon, or with a link past 100 km.
-fn plain_ends(plan: Plan, stretch: Stretch) -> (Meters?, Meters?) {
-  if plan.site.link() is none { return (stretch.from, stretch.to) }
-  from = if stretch.from is some(meters) and meters >= -far_limit { stretch.from } else { none }
-  to = if stretch.to is some(meters) and meters <= far_limit { stretch.to } else { none }
+fn Chart.draw(self, curves: any RowCurves) -> (Html, F64) {
+  var shapes: Html = ""
+  if @plan.best is some(at) { shapes.add(@highlight(at)) }
+  if @plan.site.range() is some(range) { shapes.add(@band(range)) }
+  shapes.add(@grid())
+  for at in 0..@plan.outcomes.size {
+    origin = Point { x: 0.0, y: @top(at) - @layout.top_y() }
+    shapes.add(svg.moved(origin, @row(at, curves)))
+  }
+
+  (svg.moved(Point { x: heading_width, y: 0.0 }, shapes), @bottom() + axis_height)
+}
+
+// A stretch's ends, but for those that run on: to the horizon, or past the limit.
+fn plain_ends(stretch: Stretch, far_limit: Meters?) -> (Meters?, Meters?) {
+  limit = far_limit else return (stretch.from, stretch.to)
+  from = if stretch.from is some(meters) and meters >= -limit { stretch.from } else { none }
+  to = if stretch.to is some(meters) and meters <= limit { stretch.to } else { none }
   (from, to)
 }
 
-fn headroom(plan: Plan) -> F64 {
-  if plan.site.link() is none { 0.0 } else { signal_headroom }
-}
+fn Chart.top(self, at: Int) -> F64 { axis_height + F64(at) * @layout.height() }
 
-fn row_top(at: Int, extra: F64) -> F64 { axis_height + F64(at) * (row_height + extra) }
+fn Chart.bottom(self) -> F64 { @top(@plan.outcomes.size) }
 
-fn Chart.top(self, at: Int) -> F64 { row_top(at, headroom(@plan)) }
-
-fn spots(footprint: Footprint) -> List<Spot> {
+fn spots_of(footprint: Footprint) -> List<Spot> {
   var found = List<Spot>()
   if footprint.lower_edge is :lands(distance) {
     found.push(Spot { mark: :edge, name: "lower edge", distance, level: half_power })
@@ -120,7 +123,7 @@ fn Chart.highlight(self, at: Int) -> Html {
 
 fn Chart.band(self, range: Range) -> Html {
   near = Point { x: @axis.x(range.near), y: axis_height }
-  far = Point { x: @axis.x(range.far), y: @top(@plan.outcomes.size) }
+  far = Point { x: @axis.x(range.far), y: @bottom() }
   caption = Point { x: (near.x + far.x) / 2.0, y: 12.0 }
   Html.join([
     svg.rectangle("band", near, far),
@@ -129,7 +132,7 @@ fn Chart.band(self, range: Range) -> Html {
 }
 
 fn Chart.grid(self) -> Html {
-  bottom = @top(@plan.outcomes.size)
+  bottom = @bottom()
   var shapes: Html = ""
   for meters in @axis.ticks() {
     x = @axis.x(meters)
@@ -147,36 +150,25 @@ fn Chart.grid(self) -> Html {
   shapes
 }
 
-fn Chart.row(self, at: Size) -> Html {
-  Outcome { footprint, coverage } = @plan.outcomes[at]
-  up = headroom(@plan)
-  all = spots(footprint)
+fn Chart.row(self, at: Size, curves: any RowCurves) -> Html {
+  coverage = @plan.outcomes[at].coverage
   Html.join([
-    @heading(footprint, coverage, all, @plan.best == at),
-    if @curves is some(curves) { curves.draw(at) } else { @profile(footprint.tilt, all) },
+    @heading(at),
+    curves.draw(at),
     svg.line("ground", Point { x: 0.0, y: ground_y }, Point { x: @axis.width, y: ground_y }),
     @bars(coverage.stretches()),
     mast(@axis.mast),
-    @lane(all.filter(spot => spot.mark != :gap), label_y: 16.0 - up, leader_y: 39.0 - up),
-    @lane(
-      all.filter(spot => spot.mark == :gap),
-      label_y: ground_y + 26.0,
-      leader_y: ground_y + 18.0,
-    ),
+    @labeled(@spots[at].filter(spot => spot.mark != :gap), @layout.lobe_lane(), curves),
+    @labeled(@spots[at].filter(spot => spot.mark == :gap), gap_lane, curves),
     // These come last, so that nothing hides them.
     @weak_bars(coverage),
   ])
 }
 
-fn Chart.heading(
-  self,
-  footprint: Footprint,
-  coverage: Coverage,
-  all: [Spot],
-  is_best: Bool,
-) -> Html {
+fn Chart.heading(self, at: Size) -> Html {
+  Outcome { footprint, coverage } = @plan.outcomes[at]
   var lines: List<(Text, Text)> = [("heading", "Tilt {words.exact(footprint.tilt)}°")]
-  if is_best { lines.push(("verdict", "Best tilt")) }
+  if @plan.best == at { lines.push(("verdict", "Best tilt")) }
   if @plan.site.range() is some(range) {
     lines.push(("summary", "covers {words.coverage(coverage, range)}"))
   }
@@ -188,12 +180,12 @@ fn Chart.heading(
   for line in edge_notes(footprint) { lines.push(("tick", line)) }
 
   left_out = footprint.landings.count(landing => landing.distance is not none)
-    - all.count(spot => spot.mark is :lobe | :gap)
+    - @spots[at].count(spot => spot.mark is :lobe | :gap)
   if left_out > 0 {
     lines.push(("tick", "{left_out.with_commas()} more with --text"))
   }
 
-  var shapes: Html = "", y = 36.0 - headroom(@plan)
+  var shapes: Html = "", y = @layout.heading_y()
   for (class, text) in lines {
     shapes.add(svg.text(class, Point { x: 12.0 - heading_width, y }, text))
     y += if class is "tick" | "figure" { 14.0 } else { 23.0 }
@@ -223,40 +215,6 @@ fn edge_note(name: Str, edge: Edge) -> List<Text> {
     :in_sky => ["{name} at or", "above the horizon"]
     :unmeasured => ["{name} not measured"]
   }
-}
-
-fn Chart.y(self, level: Level) -> F64 {
-  // Nothing is drawn under the ground, and what's below the scale is on it.
-  claim peak_y <= result <= ground_y
-  claim if level <= -@scale { result == ground_y }
-
-  ground_y - (ground_y - peak_y) * F64(fraction_of_scale(level, @scale))
-}
-
-fn Chart.spot_y(self, spot: Spot) -> F64 {
-  curves = @curves else return @y(spot.level)
-  curves.y(curves.link.signal(@plan.site.height, spot.level, spot.distance))
-}
-
-// The pattern's strength toward each point of the ground. It breaks off where nothing was measured.
-fn Chart.profile(self, tilt: Degrees, all: [Spot]) -> Html {
-  steps = 700
-  evenly = List.filled_by(steps + 1, step => @axis.width * F64(step) / F64(steps))
-  points = (evenly + all.map(spot => @axis.x(spot.distance))).sorted_by(x => x).map(x => {
-    angle = depression_to(@plan.site.height, @axis.meters_at(x)) - tilt
-    @cut.level_at(angle).map(level => Point { x, y: @y(level) })
-  })
-
-  var shapes: Html = ""
-  for run in points.chunks_by(point => point is none) {
-    curve = run.filter_map(point => point)
-    [first, .., last] = curve else continue
-    base = [Point { ..last, y: ground_y }, Point { ..first, y: ground_y }]
-    shapes.add(svg.polygon("area", curve + base))
-    shapes.add(svg.polyline("profile", curve))
-  }
-
-  shapes
 }
 
 // The covered ground. An end that runs on is an arrowhead.
@@ -309,7 +267,7 @@ fn Chart.bar(self, stretch: Stretch) -> Bar {
   left = stretch.from.map(meters => max(@axis.x(meters), 0.0)) else 0.0
   right = stretch.to.map(meters => min(@axis.x(meters), @axis.width)) else @axis.width
   extra = max(min_bar_width - (right - left), 0.0) / 2.0
-  (from, to) = plain_ends(@plan, stretch)
+  (from, to) = plain_ends(stretch, @layout.far_limit)
   Bar { left: left - extra, right: right + extra, runs_left: from is none, runs_right: to is none }
 }
 
@@ -328,16 +286,16 @@ fn mast(x: F64) -> Html {
   svg.polygon("mast", corners.map(((across, y)) => Point { x: across, y }))
 }
 
-// Marks some spots, and labels them side by side. Their leaders end at `leader_y`.
-fn Chart.lane(self, lane: [Spot], label_y: F64, leader_y: F64) -> Html {
-  wanted = lane.map(spot => @axis.x(spot.distance))
+// Marks some spots, and labels them side by side.
+fn Chart.labeled(self, spots: [Spot], lane: Lane, curves: any RowCurves) -> Html {
+  Lane { label_y, leader_y, knee_y } = lane
+  wanted = spots.map(spot => @axis.x(spot.distance))
   inset = label_spacing / 2.0
   places = labels.spread(wanted, label_spacing, inset, @axis.width - inset)
-  knee_y = if leader_y < ground_y { peak_y - headroom(@plan) - 6.0 } else { ground_y + 6.0 }
   var shapes: Html = ""
-  for at, spot in lane {
+  for at, spot in spots {
     name = spot.mark.name
-    on_curve = Point { x: wanted[at], y: @spot_y(spot) }
+    on_curve = Point { x: wanted[at], y: curves.mark_y(spot.level, spot.distance) }
     knee = Point { ..on_curve, y: knee_y }
     x = places[at]
     foot = Point { ..on_curve, y: ground_y }

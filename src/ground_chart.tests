@@ -1,23 +1,71 @@
 import ./antennas { Antenna, Model, Radio, SmallScale, Spread, WholeTilt, share_of_scale }
+import ./cut { Cut }
 import ./ground { Tilt }
 import ./helpers { cut_of, plain_link, without_link }
 import ./link { Power }
 import ./plan { Goal, Site }
 import ./reception { Cause }
 import ./shapes { Shape, is_within, read_shapes }
-import ./units { Decibels }
-import ./features
+import ./units { Decibels, Degrees }
+
+const chart_width = 1560.0
+
+// Where a chart should put things. These aren't taken from the code, so a change there shows up.
+const first_row_y = 44.0
+const plain_row_height = 168.0
+
+data Measures { layout: Layout, axis_width: F64, headroom: F64 }
+
+const level_rows = Measures { layout: level_curve.layout, axis_width: 1410.0, headroom: 0.0 }
+const signal_rows = Measures { layout: signal_curve.layout, axis_width: 1320.0, headroom: 50.0 }
+
+data Drawing { plan: Plan, axis: Axis, headroom: F64, text: Text, shapes: List<Shape> }
+
+// Returns none if tilting is refused.
+fn try_drawing(cut: Cut, site: Site, scale: Scale) -> Drawing? {
+  vertical = View(:vertical, cut, 3)
+  planned = try plan.make(cut, vertical.findings, site)
+  measures = if site.link() is none { level_rows } else { signal_rows }
+  axis = Chart(planned, measures.layout, chart_width).axis
+  expect axis.width == measures.axis_width
+
+  (chart, _) = draw(planned, vertical, scale, chart_width)
+  Drawing {
+    plan: planned,
+    axis,
+    headroom: measures.headroom,
+    text: chart.text(),
+    shapes: read_shapes(chart),
+  }
+}
+
+fn drawing(cut: Cut, site: Site, scale: Scale = 40) -> Drawing {
+  try_drawing(cut, site, scale) else panic("the beam has an edge")
+}
+
+fn Drawing.columns(self) -> Int { @axis.width.to_int() else panic("a width is a number") }
+
+fn Drawing.row_top(self, at: Int) -> F64 { first_row_y + F64(at) * (plain_row_height + @headroom) }
+
+fn Drawing.row(self, at: Int) -> List<Shape> {
+  @shapes.filter(shape => shape.origin.y == @row_top(at) + @headroom)
+}
+
+fn Drawing.in_row(self, at: Int, class: Str) -> List<Shape> {
+  @row(at).filter(shape => shape.class == class)
+}
+
+// The angle below the horizon at which the antenna sees the ground at x.
+fn Drawing.depression(self, x: F64) -> F64 {
+  90.0 - (@axis.meters_at(x) / F64(@plan.site.height)).atan().to_degrees()
+}
+
+fn Shape.spans(self, x: F64) -> Bool { @points[0].x <= x <= @points[@points.size - 1].x }
 
 // The beam is 4 degrees wide, with a gap at 10 degrees and a side lobe at 20.
-fn picture(tilts: List<Tilt>, range: Range?) -> Text {
+fn picture(tilts: List<Tilt>, range: Range?) -> Drawing {
   cut = cut_of([(-4, -6), (0, 0), (4, -6), (10, -30), (20, -13), (90, -40)])
-  planned = plan.make(cut, features.find(cut, 3), Site {
-    height: 30,
-    tilts,
-    goal: without_link(range),
-  }) else panic("the beam has edges")
-
-  draw(planned, cut, 40, 1560.0).into_text()
+  drawing(cut, Site { height: 30, tilts, goal: without_link(range) })
 }
 
 test "each feature is labeled with its distance" {
@@ -33,61 +81,54 @@ test "each feature is labeled with its distance" {
     "S1",
     "67.4 m",
   )
-  expect picture([4], none).contains(">{label}</text>")
+  expect picture([4], none).text.contains(">{label}</text>")
 }
 
 test "an edge at the horizon gets a note in place of a distance" {
-  drawn = picture([2], none)
+  drawn = picture([2], none).text
   expect drawn.count("class='mark edge'") == 1 and not drawn.contains(">upper edge</text>")
   expect drawn.contains(">upper edge at or</text>")
-  expect picture([-2], none).contains(">both edges at or</text>")
+  expect picture([-2], none).text.contains(">both edges at or</text>")
 }
 
 test "a bar that ends where the readings do isn't labeled as an edge" {
   cut = cut_of([(0, 0), (5, -1), (10, -6), (20, -25)])
-  planned = plan.make(cut, features.find(cut, 3), Site { height: 30, tilts: [5] })
-    else panic("the beam has an edge")
-  drawn = draw(planned, cut, 40, 1560.0).into_text()
+  drawn = drawing(cut, Site { height: 30, tilts: [5] }).text
   expect drawn.count("class='mark edge'") == 1 and drawn.contains(">lower edge</text>")
   expect drawn.count("upper edge") == 1 and drawn.contains(">upper edge not measured</text>")
 }
 
 test "only the best tilt's row is highlighted" {
-  drawn = picture([2, 4, 6], Range { near: 200, far: 800 })
+  chart = picture([2, 4, 6], Range { near: 200, far: 800 })
+  drawn = chart.text
   expect drawn.count("class='best'") == 1 and drawn.count(">Best tilt<") == 1
-  expect drawn.contains("<rect class='best' x='-150' y='{row_top(1, 0.0)}'")
+  expect drawn.contains("<rect class='best' x='-150' y='{chart.row_top(1)}'")
   expect drawn.cut_text("Tilt 4°").1?.cut_text("Tilt 6°").0.contains("Best tilt") == true
-  expect not picture([-9, 60], Range { near: 200, far: 800 }).contains("class='best'")
+  expect not picture([-9, 60], Range { near: 200, far: 800 }).text.contains("class='best'")
 }
 
 test "a row counts the features that it has no room for" {
   comb = cut_of(List.filled_by(101, n => (Degrees(n - 2), Decibels(-20 * (n % 2)))))
-  planned = plan.make(comb, features.find(comb, 3), Site { height: 30, tilts: [0] })
-    else panic("the beam has edges")
-  expect draw(planned, comb, 40, 1560.0).text().contains(">{49 + 48 - 20} more with --text<")
+  expect drawing(comb, Site { height: 30, tilts: [0] }).text
+    .contains(">{49 + 48 - 20} more with --text<")
 }
 
 test "a bar to the horizon has room for its arrowhead, however long the axis is" {
   cut = cut_of([(0, 0), (-0.000001, 0), (180, 4.632607)])
   site = Site { height: 0.001, tilts: [0], goal: Goal { range: Range { near: 0, far: 1055.361 } } }
-  planned = plan.make(cut, features.find(cut, 3), site) else panic("the beam has edges")
-  expect not draw(planned, cut, 1, 1560.0).text().contains("width='-")
+  expect not drawing(cut, site, 1).text.contains("width='-")
 }
 
 test "the axis reaches both ends of a bar that's far from any labeled feature" {
   // The arc's strong end is no side lobe, and lands between 859 and 1,719 m behind the mast.
   cut = cut_of([(40, -6), (45, 0), (50, -6), (110, -30), (177, -4), (179, -2)])
-  planned = plan.make(cut, features.find(cut, 3), Site { height: 30, tilts: [0] })
-    else panic("the beam has edges")
-  drawn = draw(planned, cut, 40, 1560.0).into_text()
+  drawn = drawing(cut, Site { height: 30, tilts: [0] }).text
   expect drawn.count("<rect class='beam'") == 2 and drawn.contains("<rect class='beam' x='60' ")
 }
 
 // The widths of the bars in one row.
 fn bar_widths(cut: Cut) -> List<F64> {
-  planned = plan.make(cut, features.find(cut, 3), Site { height: 30, tilts: [0] })
-    else panic("the beam has edges")
-  drawn = draw(planned, cut, 40, 1560.0).into_text()
+  drawn = drawing(cut, Site { height: 30, tilts: [0] }).text
   drawn.lines().filter(line => line.starts_with("<rect class='beam'")).map(line => {
     line.cut_text("width='").1?.cut('\'').0.to_float() else panic("a bar has a width")
   })
@@ -117,41 +158,23 @@ test "an omni has a bar to each horizon" {
     (178, 0),
     (190, -12),
   ])
-  planned = plan.make(cut, features.find(cut, 3), Site { height: 35, tilts: [0] })
-    else panic("the beam has edges")
-  drawn = draw(planned, cut, 40, 1560.0).into_text()
+  drawn = drawing(cut, Site { height: 35, tilts: [0] }).text
   expect drawn.count("<rect class='beam'") == 2 and drawn.count("<polygon class='beam'") == 2
 }
 
 // Everything that a chart depends on. Two tilts show whether each row is drawn from its own.
 data Scene { antenna: Antenna, tilts: [WholeTilt; 2], scale: SmallScale, height: u8, near: u8 }
 
-data Drawing { plan: Plan, axis: Axis, shapes: List<Shape> }
-
 // Returns none if tilting is refused.
 fn Scene.drawing(self) -> Drawing? {
-  cut = @antenna.cut()
   site = Site {
     height: Meters(@height) + 1,
     tilts: @tilts.map(tilt => Tilt(tilt)),
     goal: Goal { range: Range { near: Meters(@near), far: Meters(@near) + 200 } },
   }
 
-  planned = try plan.make(cut, features.find(cut, 3), site)
-  shapes = read_shapes(draw(planned, cut, Scale(@scale), 1560.0))
-  Drawing { axis: axis_for(planned, 1410.0), plan: planned, shapes }
+  try_drawing(@antenna.cut(), site, Scale(@scale))
 }
-
-fn Drawing.in_row(self, at: Int, class: Str) -> List<Shape> {
-  @shapes.filter(shape => shape.origin.y == row_top(at, 0.0) and shape.class == class)
-}
-
-// The angle below the horizon at which the antenna sees the ground at x.
-fn Drawing.depression(self, x: F64) -> F64 {
-  90.0 - (@axis.meters_at(x) / F64(@plan.site.height)).atan().to_degrees()
-}
-
-fn Shape.spans(self, x: F64) -> Bool { @points[0].x <= x <= @points[@points.size - 1].x }
 
 fn expected_y(level: F64, scale: Int) -> F64 { 114.0 - 58.0 * share_of_scale(level, scale) }
 
@@ -168,11 +191,11 @@ test "a row's curve is the tilted pattern wherever it was measured, and stops at
       slack = 0.01 + 58.0 * 8.0 * (angles[0] - angles[1]) / F64(scene.scale)
       levels = angles.filter_map(angle => model.level_toward(angle))
       expect levels.any(level => point.y.is_near(expected_y(level, scene.scale), slack))
-      expect peak_y <= point.y <= ground_y
+      expect expected_y(0.0, scene.scale) <= point.y <= ground_y
     }
 
     // The curve has a point every two pixels or so, and may end that far short.
-    for column in 5..1410 by 10 {
+    for column in 5..drawn.columns() by 10 {
       x = F64(column)
       measured = [-2.1, 0.0, 2.1].count(by => {
         model.level_toward(drawn.depression(x + by) - F64(tilt)) is not none
@@ -193,11 +216,11 @@ test "a row's bars are its covered ground, with an arrowhead where that runs to 
     bars = drawn.in_row(row, "beam").filter(shape => shape.tag == "rect")
     ends = outcome.coverage.stretches().map(stretch => {
       left = stretch.from.map(meters => drawn.axis.x(meters)) else 0.0
-      (left, stretch.to.map(meters => drawn.axis.x(meters)) else 1410.0)
+      (left, stretch.to.map(meters => drawn.axis.x(meters)) else drawn.axis.width)
     })
 
     // An arrowhead takes the last 15 pixels, and a thin bar is widened by up to half a pixel.
-    for column in 15..=1395 {
+    for column in 15..=drawn.columns() - 15 {
       x = F64(column)
       if bars.any(bar => bar.spans(x)) {
         expect ends.any(((left, right)) => left - 0.52 <= x <= right + 0.52)
@@ -208,7 +231,7 @@ test "a row's bars are its covered ground, with an arrowhead where that runs to 
 
     arrowheads = drawn.in_row(row, "beam").filter(shape => shape.tag == "polygon")
     expect arrowheads.map(shape => shape.points[1].x)
-      == [0.0, 1410.0].filter(x => ends.any(((left, right)) => x == left or x == right))
+      == [0.0, drawn.axis.width].filter(x => ends.any(((left, right)) => x == left or x == right))
   }
 }
 
@@ -274,7 +297,7 @@ test "the headings, the highlight, the band and the ticks are those of the plan"
     expect drawn.in_row(row, "verdict").size == if is_best { 1 } else { 0 }
     expect is_best == drawn.shapes.any(shape => {
       shape.class == "best"
-        and shape.points.map(point => point.y) == [row_top(row, 0.0), row_top(row + 1, 0.0)]
+        and shape.points.map(point => point.y) == [drawn.row_top(row), drawn.row_top(row + 1)]
     })
 
     expect drawn.in_row(row, "mast")[0].middle().x.is_near(drawn.axis.x(0), 0.01)
@@ -289,17 +312,6 @@ test "the headings, the highlight, the band and the ticks are those of the plan"
   }
 }
 
-// Returns none if tilting is refused.
-fn signal_drawing(cut: Cut, site: Site, scale: Scale) -> Drawing? {
-  planned = try plan.make(cut, features.find(cut, 3), site)
-  shapes = read_shapes(draw(planned, cut, scale, 1560.0))
-  Drawing { axis: axis_for(planned, 1320.0), plan: planned, shapes }
-}
-
-fn Drawing.in_tall_row(self, at: Int, class: Str) -> List<Shape> {
-  @shapes.filter(shape => shape.origin.y == row_top(at, 50.0) + 50.0 and shape.class == class)
-}
-
 // The radio's own tilt is in the second row.
 fn site_of(radio: Radio) -> Site {
   range = Range { near: 10, far: 200 }
@@ -312,7 +324,7 @@ fn site_of(radio: Radio) -> Site {
 
 // The y and the dBm of each label on a row's scale, with the need's last.
 fn Drawing.scale_labels(self, row: Int) -> List<(F64, F64)> {
-  (@in_tall_row(row, "tick dbm") + @in_tall_row(row, "need-label")).map(label => {
+  (@in_row(row, "tick dbm") + @in_row(row, "need-label")).map(label => {
     dbm = label.words.trim_prefix("need ").trim_suffix(" dBm").to_float() else panic("it's in dBm")
     (label.points[0].y, dbm)
   })
@@ -325,14 +337,14 @@ fn y_by(scale_labels: [(F64, F64)], dbm: F64) -> F64 {
 }
 
 fn expect_signal_curve(cut: Cut, model: Model, radio: Radio, scale: Scale) {
-  drawn = signal_drawing(cut, site_of(radio), scale) else return
+  drawn = try_drawing(cut, site_of(radio), scale) else return
   marked = drawn.scale_labels(1)
   expect marked == drawn.scale_labels(0)
   for (y, dbm) in marked { expect y.is_near(y_by(marked, dbm), 0.02) }
-  [need] = drawn.in_tall_row(1, "need") else panic("a row has one line at the need")
+  [need] = drawn.in_row(1, "need") else panic("a row has one line at the need")
   expect need.points.all(point => point.y.is_near(y_by(marked, F64(radio.link().need)), 0.02))
 
-  (solid, dashed) = (drawn.in_tall_row(1, "profile"), drawn.in_tall_row(1, "profile dashed"))
+  (solid, dashed) = (drawn.in_row(1, "profile"), drawn.in_row(1, "profile dashed"))
   for point in (solid + dashed).flat_map(curve => curve.points) {
     // An x is rounded to 0.01 pixels, and no antenna is steeper than 8 dB a degree.
     xs = [point.x - 0.006, point.x + 0.006]
@@ -342,7 +354,7 @@ fn expect_signal_curve(cut: Cut, model: Model, radio: Radio, scale: Scale) {
   }
 
   holes = model.holes(:vertical)
-  for column in 5..1320 by 10 {
+  for column in 5..drawn.columns() by 10 {
     x = F64(column) + 0.123
     kinds = [-0.01, 0.01].map(by => {
       angle = drawn.depression(x + by) - F64(radio.tilt)
@@ -357,7 +369,7 @@ fn expect_signal_curve(cut: Cut, model: Model, radio: Radio, scale: Scale) {
     meters = landing.distance else continue
     dbm = radio.link().signal(radio.height(), landing.feature.level, meters)
     at = Point { x: drawn.axis.x(meters), y: y_by(marked, F64(dbm)) }
-    marks = drawn.in_tall_row(1, "mark {landing.feature.kind.name}")
+    marks = drawn.in_row(1, "mark {landing.feature.kind.name}")
     expect marks.any(mark => is_within(mark.middle(), at, 0.55))
   }
 }
@@ -380,9 +392,9 @@ test "a signal's curve dips under the need in a gap that's far narrower than a p
   cut = cut_of([(-9, -9), (0, 0), (19.999, 0), (20, -2.9), (20.001, 0), (40, 0), (60, -9)])
   link = plain_link(-73)
   site = Site { height: 30, tilts: [0], goal: Goal { range: Range { near: 70, far: 90 }, link } }
-  drawn = signal_drawing(cut, site, 40) else panic("the beam has edges")
-  need_y = drawn.in_tall_row(0, "need")[0].points[0].y
-  points = drawn.in_tall_row(0, "profile").flat_map(curve => curve.points)
+  drawn = drawing(cut, site)
+  need_y = drawn.in_row(0, "need")[0].points[0].y
+  points = drawn.in_row(0, "profile").flat_map(curve => curve.points)
   expect points.any(point => point.x.is_near(drawn.axis.x(82.424), 0.01) and point.y > need_y)
 }
 
@@ -390,11 +402,11 @@ test "with a link, the bars are the covered ground, and the range's weak stretch
   antenna: Antenna,
   radio: Radio,
 ) {
-  drawn = signal_drawing(antenna.cut(), site_of(radio), 40) else return
+  drawn = try_drawing(antenna.cut(), site_of(radio), 40) else return
   model = antenna.model()
   :by_signal(reception) = drawn.plan.outcomes[1].coverage else panic("the site has a link")
-  (blue, red) = (drawn.in_tall_row(1, "beam"), drawn.in_tall_row(1, "weak"))
-  for column in 0..1320 {
+  (blue, red) = (drawn.in_row(1, "beam"), drawn.in_row(1, "weak"))
+  for column in 0..drawn.columns() {
     x = F64(column) + 0.5
     meters = drawn.axis.meters_at(x)
     (is_blue, is_red) = (blue.any(bar => bar.spans(x)), red.any(bar => bar.spans(x)))
@@ -421,8 +433,7 @@ test "with a link, the bars are the covered ground, and the range's weak stretch
     }
   }
 
-  row = drawn.shapes.filter(shape => shape.origin.y == row_top(1, 50.0) + 50.0)
-  expect row.last_items(red.size).all(shape => shape.class == "weak")
+  expect drawn.row(1).last_items(red.size).all(shape => shape.class == "weak")
 }
 
 test "a weak stretch of a millimeter is a pixel wide, and its row gives the weakest and the reach" {
@@ -433,12 +444,12 @@ test "a weak stretch of a millimeter is a pixel wide, and its row gives the weak
     goal: Goal { range: Range { near: 20, far: 600 }, link: plain_link(-100) },
   }
 
-  drawn = signal_drawing(cut, site, 40) else panic("the beam has edges")
-  [red] = drawn.in_tall_row(0, "weak") else panic("there's one weak stretch")
+  drawn = drawing(cut, site)
+  [red] = drawn.in_row(0, "weak") else panic("there's one weak stretch")
   expect (red.points[1].x - red.points[0].x).is_near(1.0, 1e-9) and red.spans(drawn.axis.x(51.962))
-  expect drawn.in_tall_row(0, "figure").map(text => text.words)
+  expect drawn.in_row(0, "figure").map(text => text.words)
     == ["weakest -128 dBm", "at 52 m", "reach 2,385 m"]
-  expect drawn.in_tall_row(1, "figure").map(text => text.words)
+  expect drawn.in_row(1, "figure").map(text => text.words)
     == ["range not measured", "no reach in front"]
 }
 
@@ -446,22 +457,22 @@ test "a weak stretch of a millimeter is a pixel wide, and its row gives the weak
 fn open_country(need: Power, range: Range) -> Drawing {
   cut = cut_of([(0, 0), (90, 0), (180, 0), (270, -30)])
   site = Site { height: 30, tilts: [0], goal: Goal { range, link: plain_link(need) } }
-  signal_drawing(cut, site, 40) else panic("the beam has edges")
+  drawing(cut, site)
 }
 
 fn Drawing.arrow_tips(self) -> List<F64> {
-  @in_tall_row(0, "beam").filter(shape => shape.tag == "polygon").map(shape => shape.points[1].x)
+  @in_row(0, "beam").filter(shape => shape.tag == "polygon").map(shape => shape.points[1].x)
 }
 
 test "a bar has arrowheads only past 100 km, in front and behind" {
   range = Range { near: 100, far: 500 }
   expect open_country(-132.45, range).arrow_tips() == []
-  expect open_country(-132.450001, range).arrow_tips() == [0.0, 1320.0]
+  expect open_country(-132.450001, range).arrow_tips() == [0.0, signal_rows.axis_width]
 }
 
 test "an arrowhead stops where the signal does, if the range goes further" {
   drawn = open_country(-152.45, Range { near: 0, far: 9_000_000 })
   end = drawn.axis.x(1_000_000)
   expect drawn.arrow_tips() is [_, tip] and tip.is_near(end, 0.01)
-  expect drawn.in_tall_row(0, "weak") is [red] and red.points[0].x.is_near(end, 0.01)
+  expect drawn.in_row(0, "weak") is [red] and red.points[0].x.is_near(end, 0.01)
 }

@@ -1,6 +1,5 @@
 // Lays a survey's charts out as one SVG picture.
 import markup
-import ./cut { Cut }
 import ./ground_chart
 import ./marks
 import ./plan { Plan }
@@ -41,7 +40,7 @@ pub fn draw(survey: Survey, scale: Scale) -> Text {
   var height = header_height + room + polar_height
   if survey.plan is some(plan) {
     if plan.site.link() is not none { body.add(signal_style) }
-    (ground, ground_height) = ground_panel(plan, survey.vertical.cut, survey.depth, scale)
+    (ground, ground_height) = ground_panel(plan, survey.vertical, survey.depth, scale)
     body.add(svg.moved(Point { x: margin, y: height }, ground))
     height += ground_height
   }
@@ -135,7 +134,7 @@ fn ground_key(plan: Plan, depth: Depth) -> List<(Text, Text)> {
 }
 
 // Returns the panel and its height.
-fn ground_panel(plan: Plan, vertical: Cut, depth: Depth, scale: Scale) -> (Html, F64) {
+fn ground_panel(plan: Plan, vertical: View, depth: Depth, scale: Scale) -> (Html, F64) {
   heading = "On level ground, from a height of {words.exact(plan.site.height)} m"
   var shapes = svg.text("heading", Point { x: 0.0, y: 16.0 }, heading), y = 19.0
   for (class, line) in ground_key(plan, depth) {
@@ -145,7 +144,7 @@ fn ground_panel(plan: Plan, vertical: Cut, depth: Depth, scale: Scale) -> (Html,
 
   shapes.add(svg.text("verdict", Point { x: 0.0, y: y + 25.0 }, words.verdict(plan) else ""))
   chart_y = y + 44.0
-  chart = ground_chart.draw(plan, vertical, scale, width - 2.0 * margin)
+  (chart, chart_height) = ground_chart.draw(plan, vertical, scale, width - 2.0 * margin)
   shapes.add(svg.moved(Point { x: 0.0, y: chart_y }, chart))
-  (shapes, chart_y + ground_chart.height(plan))
+  (shapes, chart_y + chart_height)
 }

@@ -1,5 +1,5 @@
 import ./antennas { Antenna, Spread }
-import ./cut { Plane, Reading }
+import ./cut { Cut, Plane, Reading }
 import ./ground { Height, Tilt }
 import ./link { Link }
 import ./pattern { Pattern }
@@ -41,7 +41,7 @@ test "the sheet has each cut's own chart, and tilts the vertical one, all at the
   (left, right) = picture.cut_text(">Vertical<")
   expect left.contains(polar.draw(survey.horizontal, 5).text())
   expect right?.contains(polar.draw(survey.vertical, 5).text()) == true
-  expect picture.contains(ground_chart.draw(plan, antenna.vertical, 5, 1560.0).text())
+  expect picture.contains(ground_chart.draw(plan, survey.vertical, 5, 1560.0).0.text())
 }
 
 fn as_written(plane: Plane, angle: Int) -> Int {

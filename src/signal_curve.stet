@@ -1,19 +1,24 @@
 // Draws the signal along the ground, for the ground chart's rows, on a scale that they all share.
 import markup
 import ./axis { Axis }
-import ./cut { Cut }
-import ./holes
+import ./cut { Level }
+import ./ground { Height }
 import ./legs { Leg }
 import ./link { Link, to_decibels }
-import ./plan { Plan }
+import ./plan { Site }
+import ./reception { far_limit }
+import ./row_layout { Layout, RowCurves }
 import ./scale { Scale, fraction_of_scale, rings }
+import ./survey { View }
 import ./svg { Point }
-import ./units { Decibels, Degrees }
+import ./units { Decibels, Degrees, Meters }
 import ./words
 
 // The scale's ends, in a row. It stops short of the ground, so that no bar hides a deep gap's mark.
-pub const top_y = 6.0
+const top_y = 6.0
 const bottom_y = 102.0
+
+pub const layout = Layout { curve_top_y: top_y, scale_width: 90.0, far_limit }
 
 const room_under_need: Decibels = 20
 const point_spacing = 2.0
@@ -24,19 +29,26 @@ type Place { x: F64, dbm: F64 }
 // A part of a curve that's all solid, or all across holes.
 type Piece { is_hole: Bool, places: List<Place> }
 
-// `rows` has a curve for each of the plan's tilts. The scale runs `scale` dB down from `top` dBm.
+// `rows` has a curve for each of the site's tilts. The scale runs `scale` dB down from `top` dBm.
 pub type Curves {
-  pub readonly link: Link,
+  link: Link,
+  height: Height,
   top: Decibels,
   scale: Scale,
   width: F64,
   rows: List<List<Piece>>,
 }
 
-pub fn Curves.new(plan: Plan, link: Link, cut: Cut, least_scale: Scale, axis: Axis) -> Curves {
-  hole_starts = Set.of(holes.find(:vertical, cut).map(hole => hole.from))
-  rows = plan.site.tilts.map(tilt => {
-    pieces(legs.along(cut, plan.site.height, tilt), hole_starts, link, axis)
+pub fn Curves.new(
+  site: Site,
+  link: Link,
+  vertical: View,
+  least_scale: Scale,
+  axis: Axis,
+) -> Curves {
+  hole_starts = Set.of(vertical.holes.map(hole => hole.from))
+  rows = site.tilts.map(tilt => {
+    pieces(legs.along(vertical.cut, site.height, tilt), hole_starts, link, axis)
   })
 
   var highest = F64(link.need)
@@ -46,7 +58,7 @@ pub fn Curves.new(plan: Plan, link: Link, cut: Cut, least_scale: Scale, axis: Ax
 
   top = to_decibels((highest / 10.0).floor() * 10.0 + 10.0)
   scale = max(least_scale, top - link.need + room_under_need)
-  Curves { link, top, scale, width: axis.width, rows }
+  Curves { link, height: site.height, top, scale, width: axis.width, rows }
 }
 
 // A curve breaks off where nothing was measured.
@@ -91,7 +103,7 @@ fn thinned(places: [Place]) -> List<Place> {
   })
 }
 
-pub fn Curves.y(self, signal: Decibels) -> F64 {
+fn Curves.y(self, signal: Decibels) -> F64 {
   // Nothing is drawn off the scale, and what's below it is at its bottom.
   claim top_y <= result <= bottom_y
   claim if signal <= @top - @scale { result == bottom_y }
@@ -99,19 +111,25 @@ pub fn Curves.y(self, signal: Decibels) -> F64 {
   bottom_y - (bottom_y - top_y) * F64(fraction_of_scale((signal - @top).clamp(-@scale, 0), @scale))
 }
 
-pub fn Curves.draw(self, row: Size) -> Html {
-  var shapes = @grid()
-  for piece in @rows[row] {
-    curve = piece.places.map(place => Point { x: place.x, y: @y(to_decibels(place.dbm)) })
-    [first, .., last] = curve else panic("a piece has two ends")
-    base = [Point { ..last, y: bottom_y }, Point { ..first, y: bottom_y }]
-    shapes.add(svg.polygon("area", curve + base))
-    shapes.add(svg.polyline(if piece.is_hole { "profile dashed" } else { "profile" }, curve))
+pub Curves is RowCurves {
+  fn draw(self, row: Size) -> Html {
+    var shapes = @grid()
+    for piece in @rows[row] {
+      curve = piece.places.map(place => Point { x: place.x, y: @y(to_decibels(place.dbm)) })
+      [first, .., last] = curve else panic("a piece has two ends")
+      base = [Point { ..last, y: bottom_y }, Point { ..first, y: bottom_y }]
+      shapes.add(svg.polygon("area", curve + base))
+      shapes.add(svg.polyline(if piece.is_hole { "profile dashed" } else { "profile" }, curve))
+    }
+
+    shapes.add(@rule("need", @link.need))
+    shapes.add(@label("need-label", @link.need, "need "))
+    shapes
   }
 
-  shapes.add(@rule("need", @link.need))
-  shapes.add(@label("need-label", @link.need, "need "))
-  shapes
+  fn mark_y(self, level: Level, distance: Meters) -> F64 {
+    @y(@link.signal(@height, level, distance))
+  }
 }
 
 fn Curves.grid(self) -> Html {
