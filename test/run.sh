@@ -15,7 +15,16 @@ expect_refusal() {
   expect_text err 'would overwrite the pattern file'
 }
 
-# The example in README.md gives the same picture from a file, a redirection and a pipe.
+# README.md's first example runs as it's shown there, and gives the answer that's shown.
+readme="$(dirname "$0")/../README.md"
+mkdir tmp examples
+ln -s "$PROGRAM" tmp/main
+cp "$example" examples/
+sh -c "$(grep -m 1 '^    tmp/main ' "$readme")" > answer
+sed -n '/^The answer is:/,/^    Best tilt/s/^    //p' "$readme" | cmp - answer
+expect_text answer 'Best tilt: 3°'
+
+# It gives the same picture from a file, a redirection and a pipe.
 cp "$example" panel.txt
 site='--height 30 --tilts 0,3,6,9 --range 150-600'
 "$PROGRAM" panel.txt $site -o panel.svg
@@ -24,10 +33,11 @@ expect_text panel.svg 'Best tilt: 3°, which covers 89.6% of 150 to 600 m'
 cat panel.txt | "$PROGRAM" $site | cmp - panel.svg
 cat panel.txt | "$PROGRAM" /dev/stdin $site | cmp - panel.svg
 
-# So does its example of a link.
+# Its example of a link gives the answer that it shows too.
 link='--power 15 --need -95 --gain 17 --frequency 1800 --exponent 3'
 "$PROGRAM" panel.txt $site $link -o signal.svg
 expect_text signal.svg 'Signal from 15 dBm and 17 dBi at 1800 MHz, exponent 3, needing -95 dBm'
+expect_text signal.svg "$(grep '^    Best tilt' "$readme" | sed -n '2s/^ *//p')"
 
 # The example has no holes, until its horizontal cut stops at 280 degrees.
 [ "$(grep -c 'filled in' panel.svg)" = 0 ]
